@@ -1,0 +1,16 @@
+# Notes
+
+## Open questions
+- SPEC.md doesn't say what should happen when two senders talk at once. Here a block with two
+  strong tones in one group counts for nothing, since a lost command can be sent again and a sluice
+  that moves by mistake floods a field. Is that the right way to lean?
+
+## Rules that must always hold
+1. A clear command is reported exactly once, with the time it began.
+2. A burst that's too short is ignored.
+3. Two tones count only when they hold most of a block's energy and are reasonably balanced.
+4. I get the same reports however I divide the samples between calls.
+5. The accumulators never overflow, even at full volume.
+6. The measured energies agree with a direct Fourier calculation, within rounding.
+7. Detection uses integers alone and a small, constant amount of state, and gets through an hour of
+   audio in a few seconds.
