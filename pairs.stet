@@ -1,0 +1,47 @@
+// Decides whether one block holds a command's pair of tones.
+
+import ./commands { Action, Command, Sluice }
+import ./goertzel { Energies, Energy, block_size }
+
+// The two tones together have to hold this much of the block's energy.
+const min_share_percent = 60
+
+// One tone may have up to six times the other's energy, which is 7.8 dB.
+const max_imbalance = 6
+
+// Each tone has to have over six times the energy of any other in its group. With a lead that's at
+// least `max_imbalance`, two senders who talk at once can't be heard as one's sluice with the
+// other's action.
+const min_lead = 6
+
+// Each tone has to have an amplitude of 100, which is 50 dB below full volume, so that faint
+// crosstalk on an idle wire moves nothing.
+const min_tone_energy = 100 * 100 * block_size / 2
+
+// Returns the command whose tones count in a block, if there is one.
+pub fn command_in(energies: Energies) -> Command? {
+  sluice = try leader(energies.sluices)
+  action = try leader(energies.actions)
+  low = energies.sluices[sluice]
+  high = energies.actions[action]
+
+  is_loud = min(low, high) >= min_tone_energy
+  is_balanced = max(low, high) <= max_imbalance * min(low, high)
+  holds_most = 100 * (low + high) >= min_share_percent * energies.total
+  if not (is_loud and is_balanced and holds_most) { return none }
+
+  Command { sluice: Sluice.all[sluice], action: Action.all[action] }
+}
+
+type Position = Int where 0 <= it < 4
+
+// Returns the position of the tone that stands clear of the rest of its group, if one does.
+fn leader(group: [Energy; 4]) -> Position? {
+  var best: Position = 0, runner_up = 0
+  for k in 1..4 {
+    runner_up = max(runner_up, min(group[k], group[best]))
+    if group[k] > group[best] { best = k }
+  }
+
+  if group[best] > min_lead * runner_up { best } else { none }
+}
