@@ -7,10 +7,8 @@ import math { tau }
 
 import ./commands { sample_rate }
 
-pub type Action = commands.Action
-
 pub type Sluice = commands.Sluice
-
+pub type Action = commands.Action
 pub type Command = commands.Command
 
 // Levels are in steps of a 16-bit sample, and positions and lengths are in samples.

@@ -1,0 +1,181 @@
+import math { tau }
+import random
+
+import ./wire { Wire }
+
+const east_open = Command { sluice: :east, action: :open }
+
+fn detect(samples: [i16]) -> List<Report> {
+  var detector = Detector.new()
+  detector.feed(samples)
+}
+
+fn heard_on(wire: Wire) -> List<Command> { detect(wire.samples()).map(report => report.command) }
+
+// Adds a command from anywhere in the range that README.md calls clear, and favors its edges. The
+// tones are up to 0.5% off pitch and up to 6 dB apart, with amplitudes of at least 150.
+fn add_clear(edit wire: Wire, command: Command, start: Size, length: Size, edit rng: random.Rng) {
+  weak = pick(150.0, 10_900.0, edit rng)
+  strong = weak * pick(1.0, 2.0, edit rng)
+  (low, high) = if rng.chance(0.5) { (weak, strong) } else { (strong, weak) }
+  for (hertz, amplitude) in [(command.sluice.hertz, low), (command.action.hertz, high)] {
+    pitch = F64(hertz) * pick(0.995, 1.005, edit rng)
+    wire.add_tone(pitch, amplitude, start, length, phase: tau * rng.float())
+  }
+}
+
+fn pick(low: F64, high: F64, edit rng: random.Rng) -> F64 {
+  match rng.below(3) {
+    0 => low
+    1 => high
+    else => low + (high - low) * rng.float()
+  }
+}
+
+test "a command is reported with the time it began" {
+  var wire = Wire.new(4000)
+  wire.add_command(east_open, 5000.0, start: 2000)
+  reports = detect(wire.samples())
+  expect reports == [Report { command: east_open, start: 2000 }]
+  expect reports[0].start_time() == 250ms
+}
+
+test "a command is reported as soon as it has lasted 50 ms" {
+  var wire = Wire.new(800), detector = Detector.new()
+  wire.add_command(east_open, 5000.0, start: 0)
+  samples = wire.samples()
+  expect detector.feed(samples[..399]) == []
+  expect detector.feed(samples[399..400]) == [Report { command: east_open, start: 0 }]
+  expect detector.feed(samples[400..]) == []
+}
+
+type Offset = Int where 0 <= it < 80
+type ClearLength = Int where 480 <= it <= 2000
+type ShortLength = Int where 0 <= it <= 320
+
+test "a clear command is reported exactly once" (
+  command: Command,
+  offset: Offset,
+  length: ClearLength,
+  seed: u32,
+) {
+  var wire = Wire.new(length + 800), rng = random.new(seed)
+  add_clear(edit wire, command, 160 + offset, length, edit rng)
+  reports = detect(wire.samples())
+  expect reports.map(report => report.command) == [command]
+  expect (reports[0].start - (160 + offset)).abs() < 80
+}
+
+test "a burst of up to 40 ms is ignored" (
+  command: Command,
+  offset: Offset,
+  length: ShortLength,
+  seed: u32,
+) {
+  var wire = Wire.new(800), rng = random.new(seed)
+  add_clear(edit wire, command, 160 + offset, length, edit rng)
+  expect heard_on(wire) == []
+}
+
+test "for every command and alignment, 60 ms is enough and 40 ms isn't" {
+  var rng = random.new(1)
+  for command in Command.all() {
+    for offset in 0..80 {
+      var wire = Wire.new(1280)
+      add_clear(edit wire, command, offset, 320, edit rng)
+      add_clear(edit wire, command, 720 + offset, 480, edit rng)
+      reports = detect(wire.samples())
+      expect reports.map(report => report.command) == [command]
+      expect (reports[0].start - (720 + offset)).abs() < 80
+    }
+  }
+}
+
+test "a command that's held for ten seconds is reported once" {
+  var wire = Wire.new(80_000)
+  wire.add_command(east_open, 5000.0, start: 0, length: 80_000)
+  expect heard_on(wire) == [east_open]
+}
+
+test "a command that's loud enough to clip is still heard" {
+  amplitude = each(16_384.0, 32_767.0, 65_536.0)
+  for command in Command.all() {
+    var wire = Wire.new(800)
+    wire.add_command(command, amplitude, start: 0)
+    expect heard_on(wire) == [command]
+  }
+}
+
+// Clipping 1300 and 2900 Hz this hard makes a third tone at 900 Hz, with over a sixth of the energy
+// of the one at 1300, so the detector is right not to choose between west and east.
+test "at sixty times full volume, one command is lost and none is mistaken" {
+  for command in Command.all() {
+    var wire = Wire.new(800)
+    wire.add_command(command, 1_000_000.0, start: 0)
+    is_lost = command == Command { sluice: :west, action: :flush }
+    expect heard_on(wire) == List.filled(if is_lost { 0 } else { 1 }, command)
+  }
+}
+
+test "a dropout of 20 ms doesn't repeat a command, and a pause of 50 ms does" {
+  (gap, count) = each((160, 1), (400, 2))
+  for offset in 0..80 {
+    var wire = Wire.new(1600)
+    wire.add_command(east_open, 5000.0, start: offset, length: 480)
+    wire.add_command(east_open, 5000.0, start: offset + 480 + gap, length: 480)
+    expect heard_on(wire) == List.filled(count, east_open)
+  }
+}
+
+test "different commands need no pause between them" (offset: Offset) {
+  var wire = Wire.new(16 * 480 + 80)
+  for index, command in Command.all() {
+    wire.add_command(command, 5000.0, start: offset + index * 480, length: 480)
+  }
+
+  expect heard_on(wire) == Command.all()
+}
+
+test "two senders at once never make up a command that neither sent" {
+  var rng = random.new(2)
+  for first in Command.all() {
+    for second in Command.all() {
+      var wire = Wire.new(800)
+      add_clear(edit wire, first, 0, 800, edit rng)
+      add_clear(edit wire, second, 0, 800, edit rng)
+      expect heard_on(wire).all(command => command == first or command == second)
+    }
+  }
+}
+
+type Piece = Int where 0 <= it <= 250
+
+test "the reports are the same however the samples are divided" (pieces: List<Piece>, seed: u32) {
+  var wire = Wire.new(4000), rng = random.new(seed)
+
+  // At about 44 ms, whether a burst is heard turns on a few samples at its ends.
+  for index in 0..4 {
+    length = if index == 0 { 480 } else { rng.between(320, 440) }
+    add_clear(
+      edit wire,
+      Command.all()[rng.below(16)],
+      index * 950 + rng.below(80),
+      length,
+      edit rng,
+    )
+  }
+
+  samples = wire.samples()
+  sizes = pieces + [1]
+  var detector = Detector.new(), reports = List<Report>(), at = 0
+  while at < samples.size {
+    for size in sizes {
+      end = min(at + size, samples.size)
+      reports.append(detector.feed(samples[at..end]))
+      at = end
+    }
+  }
+
+  expect reports.size > 0
+  expect reports == detect(samples)
+}
