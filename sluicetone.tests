@@ -1,7 +1,7 @@
 import math { tau }
 import random
 
-import ./wire { Wire }
+import ./wire { Noise, Wire }
 
 const east_open = Command { sluice: :east, action: :open }
 
@@ -178,4 +178,17 @@ test "the reports are the same however the samples are divided" (pieces: List<Pi
 
   expect reports.size > 0
   expect reports == detect(samples)
+}
+
+test "commands are heard through noise that's 12 dB below them" {
+  var wire = Wire.new(16 * 2003)
+  wire.add_noise(each(Noise.all), 1000.0, seed: 1)
+  for index, command in Command.all() { wire.add_command(command, 4000.0, start: index * 2003) }
+  expect heard_on(wire) == Command.all()
+}
+
+test "twenty seconds of loud noise isn't taken for a command" {
+  var wire = Wire.new(160_000)
+  wire.add_noise(each(Noise.all), 8000.0, seed: 1)
+  expect heard_on(wire) == []
 }

@@ -4,12 +4,19 @@
 pub module
 
 import math { tau }
+import random
 
 import ./commands { sample_rate }
+import ./noise
 
 pub type Sluice = commands.Sluice
 pub type Action = commands.Action
 pub type Command = commands.Command
+
+pub type Noise =
+  | hiss     // white noise
+  | pump     // a motor's drone
+  | chatter  // synthetic voices
 
 // Levels are in steps of a 16-bit sample, and positions and lengths are in samples.
 pub type Wire { signal: List<F64> }
@@ -49,6 +56,23 @@ pub fn Wire.add_command(
 
   @add_tone(F64(command.sluice.hertz), amplitude, start, length)
   @add_tone(F64(command.action.hertz), amplitude, start, length)
+}
+
+// Adds noise along the whole wire, with the given RMS level. The same seed gives the same noise.
+pub fn Wire.add_noise(edit self, kind: Noise, level: F64, seed: Int) {
+  var rng = random.stream(seed, Int(kind))
+  signal = match kind {
+    :hiss => noise.hiss(@length(), edit rng)
+    :pump => noise.pump(@length(), edit rng)
+    :chatter => noise.chatter(@length(), edit rng)
+  }
+
+  // Chatter starts from silence, so a few samples of it may have no energy to scale.
+  energy = signal.sum(value => value * value)
+  if energy == 0.0 { return }
+
+  gain = level / (energy / F64(signal.size)).sqrt()
+  for at, value in signal { @signal[at] += gain * value }
 }
 
 // Samples the wire as a 16-bit converter would, which rounds, and clips whatever is too loud.

@@ -23,3 +23,26 @@ test "a command puts half of its energy in each of its tones" {
     expect (energies.total - 80_000_000).abs() < 100_000
   }
 }
+
+fn noise_samples(kind: Noise, length: Size, seed: Int) -> List<i16> {
+  var wire = Wire.new(length)
+  wire.add_noise(kind, 1000.0, seed)
+  wire.samples()
+}
+
+test "noise has the level that was asked for" (kind: Noise, seed: Int) {
+  samples = noise_samples(kind, 4000, seed)
+  mean_square = samples.sum(sample => Int(sample) * Int(sample)) / samples.size
+  expect (mean_square - 1_000_000).abs() < 1000
+}
+
+test "a seed repeats its noise, and another seed doesn't" {
+  kind = each(Noise.all)
+  expect noise_samples(kind, 800, 1) == noise_samples(kind, 800, 1)
+  expect noise_samples(kind, 800, 1) != noise_samples(kind, 800, 2)
+}
+
+test "noise can be added to a very short wire" {
+  length = each(0, 1, 2)
+  expect noise_samples(each(Noise.all), length, 1).size == length
+}
