@@ -1,0 +1,23 @@
+const sent = Report { command: Command { sluice: :east, action: :open }, start: 1000 }
+const other = Report { command: Command { sluice: :west, action: :open }, start: 1000 }
+
+fn outcome(reports: [Report]) -> Tally {
+  var tally = Tally {}
+  tally.add(sent, reports)
+  tally
+}
+
+test "each outcome is tallied as what it is" {
+  expect outcome([]) == Tally { hidden: 1 }
+  expect outcome([Report { ..sent, start: 1079 }]) == Tally { on_time: 1 }
+  expect outcome([Report { ..sent, start: 1080 }]) == Tally { late: 1 }
+  expect outcome([sent, Report { ..sent, start: 1720 }]) == Tally { on_time: 1, extra: 1 }
+  expect outcome([other]) == Tally { hidden: 1, extra: 1 }
+  expect outcome([Report { ..sent, start: 3000 }]) == Tally { hidden: 1, extra: 1 }
+}
+
+test "hiss that's far below the commands hides none, and hiss as loud as they are hides all" {
+  tallies = send_through(:hiss, trials: 1)
+  expect tallies.first() == Tally { on_time: 20 }
+  expect tallies.last() == Tally { hidden: 20 }
+}
