@@ -1,25 +1,25 @@
 // The commands, and the tones that stand for them. A command is one low tone, which names a sluice,
 // played together with one high tone, which says what that sluice should do.
 //
-// Every tone is a prime number of hundreds of hertz. So none is a harmonic of another, and no voice
-// pitched above 100 Hz has harmonics exactly on two of them. goertzel.stet also relies on those
-// numbers being odd.
+// The tones are all above 1 kHz. A vowel has much of its energy below that, so it can seldom put
+// most of it in a pair. Counted in hundreds of hertz, no two tones have a common factor, so none is
+// a harmonic of another. goertzel.stet relies on those numbers being odd.
 
 // Samples in a second.
 pub const sample_rate = 8000
 
 pub table Sluice | hertz: Int {
-  north          | 700
-  east           | 900
-  south          | 1100
-  west           | 1300
+  north          | 1100
+  east           | 1300
+  south          | 1700
+  west           | 1900
 }
 
 pub table Action | hertz: Int {
-  open           | 1700
-  close          | 1900
-  hold           | 2300
-  flush          | 2900
+  open           | 2300
+  close          | 2500
+  hold           | 2900
+  flush          | 3100
 }
 
 pub data Command { sluice: Sluice, action: Action }

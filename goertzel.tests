@@ -1,6 +1,6 @@
 import random
 
-const tones = [700, 900, 1100, 1300, 1700, 1900, 2300, 2900]
+const tones = [1100, 1300, 1700, 1900, 2300, 2500, 2900, 3100]
 
 fn angle(hertz: Int, at: Int) -> F64 { tau * F64(hertz) * F64(at) / 8000.0 }
 
@@ -37,7 +37,7 @@ test "silence has no energy" {
 
 test "a tone alone has the block's energy, and leaves none for the others" {
   block = List.filled_by(80, at => {
-    i16((10_000.0 * angle(1900, at).sin()).round().to_int() else panic("a sine is finite"))
+    i16((10_000.0 * angle(2500, at).sin()).round().to_int() else panic("a sine is finite"))
   })
 
   energies = measure(block)

@@ -11,8 +11,7 @@ const rate = F64(sample_rate)
 pub fn hiss(length: Size, edit rng: Rng) -> List<F64> { List.filled_by(length, _ => rng.normal()) }
 
 // An induction motor, running a little under 50 Hz and wavering with its load. Its harmonics fall
-// off as 1/n, apart from the 7th and 14th, where the pump's seven vanes pass the outlet. The 14th
-// is close to the north sluice's tone.
+// off as 1/n, apart from the 7th and 14th, where the pump's seven vanes pass the outlet.
 pub fn pump(length: Size, edit rng: Rng) -> List<F64> {
   speed = uniform(48.0, 50.0, edit rng)
   waver_hertz = uniform(0.2, 1.0, edit rng)

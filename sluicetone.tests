@@ -106,13 +106,13 @@ test "a command that's loud enough to clip is still heard" {
   }
 }
 
-// Clipping 1300 and 2900 Hz this hard makes a third tone at 900 Hz, with over a sixth of the energy
-// of the one at 1300, so the detector is right not to choose between west and east.
-test "at sixty times full volume, one command is lost and none is mistaken" {
+// For four commands, clipping this hard makes a third tone that has over a sixth of the energy of
+// the real one in its group, so the detector is right not to choose between them.
+test "at sixty times full volume, four commands are lost and none is mistaken" {
   for command in Command.all() {
     var wire = Wire.new(800)
     wire.add_command(command, 1_000_000.0, start: 0)
-    is_lost = command == Command { sluice: :west, action: :flush }
+    is_lost = "{command}" is "east close" | "south close" | "south hold" | "west close"
     expect heard_on(wire) == List.filled(if is_lost { 0 } else { 1 }, command)
   }
 }
