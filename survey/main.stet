@@ -3,8 +3,8 @@
 
 import random
 
-import ../sluicetone { Command, Detector, Report, sample_rate }
-import ../wire { Noise, Wire }
+import sluicetone { Command, Detector, Report, sample_rate }
+import sluicetone/wire { Noise, Wire }
 
 const noise_level = 1000.0
 
