@@ -1,0 +1,68 @@
+// Times the detector on an hour of audio, in pieces of several sizes, and checks every report.
+
+import sluicetone { Command, Detector, Report, sample_rate }
+import sluicetone/wire { Wire }
+
+const minute = 60 * sample_rate
+
+// SPEC.md asks for "a few seconds".
+const time_limit = 5s
+
+// Returns an hour of noise with a command each second, and those commands. It's one minute over and
+// over, since making noise takes far longer than listening to it.
+fn busy_hour() -> (List<i16>, List<Report>) {
+  var wire = Wire.new(minute)
+  wire.add_noise(:chatter, 600.0, seed: 1)
+  wire.add_noise(:pump, 600.0, seed: 1)
+  wire.add_noise(:hiss, 200.0, seed: 1)
+  plan = List.filled_by(60, second => {
+    Report { command: Command.all()[second % 16], start: second * (sample_rate + 7) }
+  })
+
+  for sent in plan { wire.add_command(sent.command, 8000.0, sent.start) }
+
+  one_minute = wire.samples()
+  var samples = List<i16>(), all_sent = List<Report>()
+  for _ in 0..60 {
+    for sent in plan {
+      all_sent.push(Report { ..sent, start: samples.size + sent.start })
+    }
+
+    samples.extend(one_minute)
+  }
+
+  (samples, all_sent)
+}
+
+fn agree(reports: [Report], all_sent: [Report]) -> Bool {
+  if reports.size != all_sent.size { return false }
+  for index, sent in all_sent {
+    report = reports[index]
+    if report.command != sent.command or (report.start - sent.start).abs() >= 80 { return false }
+  }
+
+  true
+}
+
+fn main() -> u8 {
+  (samples, all_sent) = busy_hour()
+  for piece_size in [samples.size, 4096, 160, 1] {
+    started = Clock.monotonic()
+    var detector = Detector.new(), reports = List<Report>()
+    for piece in samples.chunks(piece_size) { reports.append(detector.feed(piece)) }
+    elapsed = Clock.monotonic() - started
+
+    Console.print("pieces of {piece_size}: {reports.size} commands in {elapsed}")
+    if not agree(reports, all_sent) {
+      Log.line("those aren't the {all_sent.size} commands that were sent")
+      return 1
+    }
+
+    if elapsed > time_limit {
+      Log.line("that took over {time_limit}")
+      return 1
+    }
+  }
+
+  0
+}
