@@ -1,5 +1,7 @@
 // Measures how much of a block's energy is in each of the eight tones, in integers alone.
 
+must not panic
+
 import arrays
 import math { tau }
 
@@ -12,51 +14,127 @@ const half_block = block_size / 2
 const tone_count = 8
 
 // A sum of squared samples. A block can't hold more than 2^37, so this range has room to spare.
-pub type Energy = Int where 0 <= it <= 1 << 44
+pub type Energy = Int where 0 <= it <= 1 << 50
 
 // A tone that fills the block alone has all of `total`, within rounding. The arrays are in the
 // order of `Sluice.all` and `Action.all`.
 pub data Energies { total: Energy, sluices: [Energy; 4], actions: [Energy; 4] }
 
+const fraction_bits = 30
+const one = 1 << fraction_bits
+
+// The proof that nothing overflows needs this to be clear of 2 and -2. This range allows tones from
+// 820 to 3180 Hz.
+type Coefficient = i32 where -(one * 8 / 5) <= it <= one * 8 / 5
+
+type Input = Int where -65_535 <= it <= 65_535
+type Accumulator = Int where -(1 << 26) <= it <= 1 << 26
+
 // Each tone's 2 cos(w), where w is its angle from one sample to the next, times 2^30. The build
 // works these out, so no floating point is left when the program runs.
-const fraction_bits = 30
-const coefficients: [i32; tone_count] = arrays.filled_by(lane => coefficient_of(lane))
-
-fn coefficient_of(lane: Int) -> i32 {
+const coefficients: [Coefficient; tone_count] = arrays.filled_by(lane => {
   hertz = if lane < 4 { Sluice.all[lane].hertz } else { Action.all[lane - 4].hertz }
-  exact = 2.0 * (tau * F64(hertz) / F64(sample_rate)).cos() * F64(1 << fraction_bits)
-  i32(exact.round().to_int() else panic("a cosine is finite"))
+  coefficient_of(hertz) else panic("a tone is outside the range that a Coefficient allows")
+})
+
+fn coefficient_of(hertz: Int) -> Coefficient? {
+  exact = 2.0 * (tau * F64(hertz) / F64(sample_rate)).cos() * F64(one)
+  Coefficient.of(try i32.of(try exact.round().to_int()))
 }
 
 // Multiplies by a coefficient, and rounds to the nearest integer. Both factors have 32 bits, which
 // is what a vector unit can multiply in one instruction.
-inline fn scaled(coefficient: i32, accumulator: Int) -> Int {
-  (Int(coefficient) * Int(i32(accumulator)) + (1 << (fraction_bits - 1))) >> fraction_bits
+inline fn scaled(coefficient: Coefficient, accumulator: Accumulator) -> Int {
+  (Int(coefficient) * Int(i32(accumulator)) + one / 2) >> fraction_bits
+}
+
+// The energy that a filter has stored, exactly, times 2^30. With no input and no rounding it would
+// stay the same from step to step. It bounds both accumulators, which is why they can't overflow.
+spec fn stored(coefficient: Int, last: Int, before: Int) -> Int {
+  one * (last * last + before * before) - coefficient * last * before
+}
+
+// Whether a filter has stored no more than this many steps could have given it.
+spec fn is_within(steps: Int, coefficient: Int, last: Int, before: Int) -> Bool {
+  stored(coefficient, last, before) <= steps * one * (1 << 44)
+}
+
+proof fn step_adds_little(
+  coefficient: Coefficient,
+  last: Accumulator,
+  before: Accumulator,
+  next: Int,
+  push: Int,
+) {
+  require push == one * (next + before) - coefficient * last
+  require -one * 65_536 <= push <= one * 65_536
+  claim stored(coefficient, next, last) <= stored(coefficient, last, before) + one * (1 << 44)
+
+  prove stored(coefficient, next, last)
+    == stored(coefficient, last, before) + (next - before) * push
+  prove -(1 << 28) <= next - before <= 1 << 28
+}
+
+proof fn stored_bounds_accumulator(coefficient: Coefficient, last: Int, before: Int) {
+  require is_within(half_block, coefficient, last, before)
+  claim -(1 << 26) <= last <= 1 << 26
+
+  prove 5 * stored(coefficient, last, before) >= one * last * last
+}
+
+// One step of a Goertzel filter.
+inline fn step(
+  coefficient: Coefficient,
+  input: Input,
+  last: Accumulator,
+  before: Accumulator,
+  done: Int,
+) -> Accumulator {
+  proved require done < half_block and is_within(done, coefficient, last, before)
+  claim is_within(done + 1, coefficient, result, last)
+
+  next = input - before + scaled(coefficient, last)
+  proof step_adds_little(
+    coefficient,
+    last,
+    before,
+    next,
+    one * (next + before) - coefficient * last,
+  )
+  proof stored_bounds_accumulator(coefficient, next, last)
+  next
 }
 
 // Turns a filter's last two accumulators into its tone's energy.
-inline fn energy_of(coefficient: i32, last: Int, before: Int) -> Energy {
+inline fn energy_of(coefficient: Coefficient, last: Accumulator, before: Accumulator) -> Energy {
   (last * last + before * before - scaled(coefficient, last) * before) / half_block
 }
 
 // Runs the eight Goertzel filters side by side, one in each vector lane.
 pub simd fn measure(block: [i16]) -> Energies {
   require block.size == block_size
+  claim result.total == block.sum(sample => Int(sample) * Int(sample))
 
   var total = 0
   for sample in block { total += Int(sample) * Int(sample) }
 
   // Half a block is an odd number of half cycles of every tone. So subtracting the second half from
   // the first leaves their Fourier sums as they were, and the filters take half as many steps.
-  var folded = [0; half_block]
+  var folded: [Input; half_block] = [0; half_block]
   for at in 0..half_block { folded[at] = Int(block[at]) - Int(block[at + half_block]) }
 
-  var last = [0; tone_count], before = [0; tone_count]
+  var last: [Accumulator; tone_count] = [0; tone_count]
+  var before: [Accumulator; tone_count] = [0; tone_count]
   for at in 0..half_block {
+    invariant every k in 0..tone_count { is_within(at, coefficients[k], last[k], before[k]) }
+
     input = folded[at]
     for lane in 0..tone_count {
-      next = input - before[lane] + scaled(coefficients[lane], last[lane])
+      invariant every k in 0..tone_count {
+        is_within(if k < lane { at + 1 } else { at }, coefficients[k], last[k], before[k])
+      }
+
+      next = step(coefficients[lane], input, last[lane], before[lane], done: at)
       (last[lane], before[lane]) = (next, last[lane])
     }
   }
