@@ -28,7 +28,9 @@ const one = 1 << fraction_bits
 type Coefficient = i32 where -(one * 8 / 5) <= it <= one * 8 / 5
 
 type Input = Int where -65_535 <= it <= 65_535
-type Accumulator = Int where -(1 << 26) <= it <= 1 << 26
+
+const max_accumulator = 1 << 26
+type Accumulator = Int where -max_accumulator <= it <= max_accumulator
 
 // Each tone's 2 cos(w), where w is its angle from one sample to the next, times 2^30. The build
 // works these out, so no floating point is left when the program runs.
@@ -40,74 +42,6 @@ const coefficients: [Coefficient; tone_count] = arrays.filled_by(lane => {
 fn coefficient_of(hertz: Int) -> Coefficient? {
   exact = 2.0 * (tau * F64(hertz) / F64(sample_rate)).cos() * F64(one)
   Coefficient.of(try i32.of(try exact.round().to_int()))
-}
-
-// Multiplies by a coefficient, and rounds to the nearest integer. Both factors have 32 bits, which
-// is what a vector unit can multiply in one instruction.
-inline fn scaled(coefficient: Coefficient, accumulator: Accumulator) -> Int {
-  (Int(coefficient) * Int(i32(accumulator)) + one / 2) >> fraction_bits
-}
-
-// The energy that a filter has stored, exactly, times 2^30. With no input and no rounding it would
-// stay the same from step to step. It bounds both accumulators, which is why they can't overflow.
-spec fn stored(coefficient: Int, last: Int, before: Int) -> Int {
-  one * (last * last + before * before) - coefficient * last * before
-}
-
-// Whether a filter has stored no more than this many steps could have given it.
-spec fn is_within(steps: Int, coefficient: Int, last: Int, before: Int) -> Bool {
-  stored(coefficient, last, before) <= steps * one * (1 << 44)
-}
-
-proof fn step_adds_little(
-  coefficient: Coefficient,
-  last: Accumulator,
-  before: Accumulator,
-  next: Int,
-  push: Int,
-) {
-  require push == one * (next + before) - coefficient * last
-  require -one * 65_536 <= push <= one * 65_536
-  claim stored(coefficient, next, last) <= stored(coefficient, last, before) + one * (1 << 44)
-
-  prove stored(coefficient, next, last)
-    == stored(coefficient, last, before) + (next - before) * push
-  prove -(1 << 28) <= next - before <= 1 << 28
-}
-
-proof fn stored_bounds_accumulator(coefficient: Coefficient, last: Int, before: Int) {
-  require is_within(half_block, coefficient, last, before)
-  claim -(1 << 26) <= last <= 1 << 26
-
-  prove 5 * stored(coefficient, last, before) >= one * last * last
-}
-
-// One step of a Goertzel filter.
-inline fn step(
-  coefficient: Coefficient,
-  input: Input,
-  last: Accumulator,
-  before: Accumulator,
-  done: Int,
-) -> Accumulator {
-  proved require done < half_block and is_within(done, coefficient, last, before)
-  claim is_within(done + 1, coefficient, result, last)
-
-  next = input - before + scaled(coefficient, last)
-  proof step_adds_little(
-    coefficient,
-    last,
-    before,
-    next,
-    one * (next + before) - coefficient * last,
-  )
-  proof stored_bounds_accumulator(coefficient, next, last)
-  next
-}
-
-// Turns a filter's last two accumulators into its tone's energy.
-inline fn energy_of(coefficient: Coefficient, last: Accumulator, before: Accumulator) -> Energy {
-  (last * last + before * before - scaled(coefficient, last) * before) / half_block
 }
 
 // Runs the eight Goertzel filters side by side, one in each vector lane.
@@ -123,8 +57,7 @@ pub simd fn measure(block: [i16]) -> Energies {
   var folded: [Input; half_block] = [0; half_block]
   for at in 0..half_block { folded[at] = Int(block[at]) - Int(block[at + half_block]) }
 
-  var last: [Accumulator; tone_count] = [0; tone_count]
-  var before: [Accumulator; tone_count] = [0; tone_count]
+  var last = [0; tone_count], before = [0; tone_count]
   for at in 0..half_block {
     invariant every k in 0..tone_count { is_within(at, coefficients[k], last[k], before[k]) }
 
@@ -146,4 +79,64 @@ pub simd fn measure(block: [i16]) -> Energies {
   }
 
   energies
+}
+
+// One step of a Goertzel filter. A range check here would double the time that a block takes, so
+// it uses wrapping operators, and the first claim shows that they never do wrap.
+inline fn step(coefficient: Coefficient, input: Input, last: Int, before: Int, done: Int) -> Int {
+  proved require done < half_block and is_within(done, coefficient, last, before)
+  claim result == input - before + rounded(coefficient * last)
+  claim is_within(done + 1, coefficient, result, last)
+
+  // Both factors have 32 bits, which is what a vector unit can multiply in one instruction.
+  next = input -% before +% rounded(Int(coefficient) * Int(i32.wrap(last)))
+  proof step_adds_little(coefficient, last, before, next)
+  proof stored_bounds_accumulator(coefficient, next, last)
+  next
+}
+
+// Drops a product's fraction, rounding to the nearest integer.
+inline fn rounded(product: Int) -> Int {
+  require product < 1 << 62
+  claim -one <= 2 * (result * one - product) <= one
+
+  (product + one / 2) >> fraction_bits
+}
+
+// Turns a filter's last two accumulators into its tone's energy.
+inline fn energy_of(coefficient: Coefficient, last: Accumulator, before: Accumulator) -> Energy {
+  (last * last + before * before - rounded(Int(coefficient) * last) * before) / half_block
+}
+
+// The energy that a filter has stored, exactly, times 2^30. With no input and no rounding it would
+// stay the same from step to step. It bounds both accumulators, which is why they can't overflow.
+spec fn stored(coefficient: Int, last: Int, before: Int) -> Int {
+  one * (last * last + before * before) - coefficient * last * before
+}
+
+spec fn fits(accumulator: Int) -> Bool { -max_accumulator <= accumulator <= max_accumulator }
+
+// Whether a filter is in range, and has stored no more than this many steps could have given it.
+spec fn is_within(steps: Int, coefficient: Int, last: Int, before: Int) -> Bool {
+  fits(last) and fits(before) and stored(coefficient, last, before) <= steps * one * (1 << 44)
+}
+
+// The middle term is the step's input plus its rounding error, times 2^30.
+proof fn step_adds_little(coefficient: Coefficient, last: Int, before: Int, next: Int) {
+  require fits(last), fits(before)
+  require -one * 65_536 <= one * (next + before) - coefficient * last <= one * 65_536
+  claim stored(coefficient, next, last) <= stored(coefficient, last, before) + one * (1 << 44)
+
+  push = one * (next + before) - coefficient * last
+  prove stored(coefficient, next, last)
+    == stored(coefficient, last, before) + (next - before) * push
+  prove -(1 << 28) <= next - before <= 1 << 28
+  prove (next - before) * push <= one * (1 << 44) by { cases push >= 0 }
+}
+
+proof fn stored_bounds_accumulator(coefficient: Coefficient, last: Int, before: Int) {
+  require stored(coefficient, last, before) <= half_block * one * (1 << 44)
+  claim fits(last)
+
+  prove 5 * stored(coefficient, last, before) >= one * last * last
 }
