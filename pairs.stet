@@ -1,5 +1,7 @@
 // Decides whether one block holds a command's pair of tones.
 
+must not panic
+
 import ./commands { Action, Command, Sluice }
 import ./goertzel { Energies, Energy, block_size }
 
@@ -20,6 +22,8 @@ const min_tone_energy = 100 * 100 * block_size / 2
 
 // Returns the command whose tones count in a block, if there is one.
 pub fn command_in(energies: Energies) -> Command? {
+  claim every command: Command { (result == command) == counts(command, energies) }
+
   sluice = try leader(energies.sluices)
   action = try leader(energies.actions)
   low = energies.sluices[sluice]
@@ -37,6 +41,8 @@ type Position = Int where 0 <= it < 4
 
 // Returns the position of the tone that stands clear of the rest of its group, if one does.
 fn leader(group: [Energy; 4]) -> Position? {
+  claim every k in 0..4 { (result == k) == stands_clear(group, k) }
+
   var best: Position = 0, runner_up = 0
   for k in 1..4 {
     runner_up = max(runner_up, min(group[k], group[best]))
@@ -44,4 +50,33 @@ fn leader(group: [Energy; 4]) -> Position? {
   }
 
   if group[best] > min_lead * runner_up { best } else { none }
+}
+
+// The rule, as README.md words it. It has its own copy of each number, so that a slip in the
+// constants above is caught.
+spec fn counts(command: Command, energies: Energies) -> Bool {
+  low = energies.sluices[Int(command.sluice)]
+  high = energies.actions[Int(command.action)]
+  5 * (low + high) >= 3 * energies.total
+    and low <= 6 * high
+    and high <= 6 * low
+    and low >= 400_000
+    and high >= 400_000
+    and stands_clear(energies.sluices, Int(command.sluice))
+    and stands_clear(energies.actions, Int(command.action))
+}
+
+spec fn stands_clear(group: [Energy; 4], position: Int) -> Bool {
+  require 0 <= position < 4
+
+  every other in 0..4 { other == position or group[position] > 6 * group[other] }
+}
+
+// Two senders who talk at once, to different sluices about different actions, can't have one's
+// sluice carry out the other's action, so long as each one's own tones are within 6 dB.
+pub proof fn senders_are_not_crossed(energies: Energies, first: Command, second: Command) {
+  require first.sluice != second.sluice, first.action != second.action
+  require energies.sluices[Int(first.sluice)] <= 4 * energies.actions[Int(first.action)]
+  require energies.actions[Int(second.action)] <= 4 * energies.sluices[Int(second.sluice)]
+  claim command_in(energies) != Command { sluice: first.sluice, action: second.action }
 }
