@@ -4,8 +4,11 @@
 
 pub module
 
+must only panic explicitly
+
 import ./commands
 import ./goertzel { block_size }
+import ./model { Due, due_after, due_in, history_of }
 import ./pairs
 import ./tracker { Tracker, blocks_to_confirm }
 
@@ -32,10 +35,26 @@ pub type Detector {
 }
 
 // What's remembered of the blocks that are complete.
-type Blocks { sample_count: Int, tracker: Tracker }
+type Blocks {
+  sample_count: Size,
+  tracker: Tracker,
+  samples: ProofOnly<List<i16>>,  // Only proofs have these, so they take no memory.
+}
+  claim @sample_count == @samples.size and @sample_count % block_size == 0
+  claim @tracker.history == history_of(@samples)
+
+// All the samples that the detector has been fed.
+internal spec fn Detector.fed(self) -> [i16] { @blocks.samples + @pending[..@filled] }
+
+internal spec fn as_due(reports: [Report]) -> [Due] {
+  reports.map(report => Due { command: report.command, start: report.start })
+}
 
 pub fn Detector.new() -> Detector {
-  blocks = Blocks { sample_count: 0, tracker: Tracker.new() }
+  claim never allocates
+  claim result.fed().size == 0
+
+  blocks = Blocks { sample_count: 0, tracker: Tracker.new(), samples: proof_only([]) }
   Detector { pending: [0; block_size], filled: 0, blocks }
 }
 
@@ -43,6 +62,10 @@ pub fn Detector.new() -> Detector {
 // A command is reported 50 ms after its `start`, without waiting for it to end, so there's nothing
 // to flush when the samples run out.
 pub fn Detector.feed(edit self, samples: [i16]) -> List<Report> {
+  claim @fed() == (old self).fed() + samples
+  claim due_after(@fed()) == due_after((old self).fed()) + as_due(result)
+
+  spec fed_before = @fed()
   var reports = List<Report>()
   missing = block_size - @filled
   if samples.size < missing {
@@ -57,6 +80,9 @@ pub fn Detector.feed(edit self, samples: [i16]) -> List<Report> {
   // Whole blocks are measured where they lie.
   var at = missing
   while samples.size - at >= block_size {
+    invariant @blocks.samples == fed_before + samples[..at]
+    invariant due_in(@blocks.tracker.history) == due_after(fed_before) + as_due(reports)
+
     if @blocks.add(samples[at..at + block_size]) is some(report) { reports.push(report) }
     at += block_size
   }
@@ -68,8 +94,13 @@ pub fn Detector.feed(edit self, samples: [i16]) -> List<Report> {
 
 fn Blocks.add(edit self, block: [i16]) -> Report? {
   require block.size == block_size
+  claim never allocates
+  claim @samples == old @samples + block
+  claim due_in(@tracker.history)
+    == due_in(old @tracker.history) + if result is some(report) { as_due([report]) } else { [] }
 
-  @sample_count += block_size
+  @sample_count = Size.of(@sample_count + block_size) else panic("fed for over 285,000 years")
+  @samples = proof_only(@samples + block)
   command = try @tracker.advance(pairs.command_in(goertzel.measure(block)))
   Report { command, start: @sample_count - blocks_to_confirm * block_size }
 }

@@ -1,0 +1,32 @@
+// What a detector should report, as a function of all the samples that it has been fed. Only proofs
+// use this, and nothing in it knows how the samples were divided between calls.
+
+import ./commands { Command }
+import ./goertzel
+import ./pairs
+import ./tracker { confirmed_by }
+
+// A report, with no limit on its start.
+pub spec data Due { command: Command, start: Int }
+
+// The reports that are due after these samples. A block that isn't complete counts for nothing.
+pub spec fn due_after(samples: [i16]) -> [Due] {
+  due_in(history_of(samples[..samples.size - samples.size % 80]))
+}
+
+// The command, if any, that each of some whole blocks holds.
+pub spec fn history_of(samples: [i16]) -> [Command?] {
+  claim result.size == samples.size / 80
+
+  if samples.size < 80 { return [] }
+  last = samples.size - 80
+  history_of(samples[..last]) + [pairs.command_in(goertzel.measure(samples[last..]))]
+}
+
+// Each block that confirms a command makes a report, which starts five blocks before that one ends.
+pub spec fn due_in(history: [Command?]) -> [Due] {
+  if history.size == 0 { return [] }
+  earlier = due_in(history[..history.size - 1])
+  command = confirmed_by(history) else return earlier
+  earlier + [Due { command, start: 80 * (history.size - 5) }]
+}
