@@ -47,6 +47,8 @@ fn coefficient_of(hertz: Int) -> Coefficient? {
 // Runs the eight Goertzel filters side by side, one in each vector lane.
 pub simd fn measure(block: [i16]) -> Energies {
   require block.size == block_size
+  claim never panics
+  claim terminates
   claim result.total == block.sum(sample => Int(sample) * Int(sample))
 
   var total = 0

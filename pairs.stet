@@ -22,6 +22,8 @@ const min_tone_energy = 100 * 100 * block_size / 2
 
 // Returns the command whose tones count in a block, if there is one.
 pub fn command_in(energies: Energies) -> Command? {
+  claim never panics
+  claim terminates
   claim every command: Command { (result == command) == counts(command, energies) }
 
   sluice = try leader(energies.sluices)

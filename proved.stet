@@ -1,0 +1,105 @@
+// Laws about whole runs of a detector. This file is only here for its proofs, and the package's
+// users can't import it.
+
+import ./goertzel
+import ./model { Due, due_after, due_in, history_of }
+import ./pairs
+import ./sluicetone { Command, Detector, Report, as_due }
+import ./tracker { is_gone, is_held }
+
+// What a new detector reports when it's fed everything in one call.
+pub fn detect(samples: [i16]) -> List<Report> {
+  claim as_due(result) == due_after(samples)
+
+  var detector = Detector.new()
+  detector.feed(samples)
+}
+
+// It reports the same when it's fed pieces of any sizes, and then the rest.
+pub fn detect_in_pieces(samples: [i16], sizes: [Size]) -> List<Report> {
+  claim result == detect(samples)
+
+  var detector = Detector.new(), reports = List<Report>(), at = 0
+  for size in sizes {
+    invariant 0 <= at <= samples.size and detector.fed() == samples[..at]
+    invariant as_due(reports) == due_after(samples[..at])
+
+    end = min(at + size, samples.size)
+    reports.append(detector.feed(samples[at..end]))
+    at = end
+  }
+
+  reports.append(detector.feed(samples[at..]))
+  prove as_due(reports) == due_after(samples)
+  reports
+}
+
+// The command that counts in a block, where the first block is number 0.
+spec fn heard_in(samples: [i16], block: Int) -> Command? {
+  require 0 <= block < samples.size / 80
+
+  pairs.command_in(goertzel.measure(samples[80 * block..80 * block + 80]))
+}
+
+// Nothing is reported unless it counted in five blocks in a row, from the report's start.
+pub proof fn short_bursts_are_ignored(samples: [i16], index: Int) {
+  require 0 <= index < detect(samples).size
+
+  spec report = detect(samples)[index]
+  claim report.start % 80 == 0 and 0 <= report.start <= samples.size - 400
+  claim every block in report.start / 80..report.start / 80 + 5 {
+    heard_in(samples, block) == report.command
+  }
+
+  whole = samples[..samples.size - samples.size % 80]
+  history_lists_blocks(whole)
+  due_has_lasted(history_of(whole))
+  prove as_due(detect(samples))[index] == Due { command: report.command, start: report.start }
+}
+
+// A command that counts in five or more blocks in a row, and didn't in the four before them, is
+// reported with the start of the first. Nothing else is reported until it ends, however long it is.
+pub proof fn a_command_is_reported_once(samples: [i16], command: Command, first: Int, end: Int) {
+  require 0 <= first, first + 5 <= end, end <= samples.size / 80
+  require every block in max(first - 4, 0)..first { heard_in(samples, block) != command }
+  require every block in first..end { heard_in(samples, block) == command }
+  claim as_due(detect(samples[..80 * end]))
+    == as_due(detect(samples[..80 * first])) + [Due { command, start: 80 * first }]
+
+  history_lists_blocks(samples[..80 * end])
+  history_lists_blocks(samples[..80 * first])
+  history = history_of(samples[..80 * end])
+  prove history_of(samples[..80 * first]) == history[..first]
+  run_is_due_once(history, command, first, end)
+}
+
+proof fn history_lists_blocks(samples: [i16]) {
+  require samples.size % 80 == 0
+  claim every block in 0..samples.size / 80 {
+    history_of(samples)[block] == heard_in(samples, block)
+  }
+
+  if samples.size > 0 { history_lists_blocks(samples[..samples.size - 80]) }
+}
+
+proof fn due_has_lasted(history: [Command?]) {
+  claim every due in due_in(history) {
+    due.start % 80 == 0
+      and 0 <= due.start / 80 <= history.size - 5
+      and every block in due.start / 80..due.start / 80 + 5 { history[block] == due.command }
+  }
+
+  if history.size > 0 { due_has_lasted(history[..history.size - 1]) }
+}
+
+proof fn run_is_due_once(history: [Command?], command: Command, first: Int, end: Int) {
+  require 0 <= first <= end <= history.size
+  require is_gone(history[..first], command)
+  require every block in first..end { history[block] == command }
+  claim is_held(history[..end], command) == (end - first >= 5)
+  claim due_in(history[..end])
+    == due_in(history[..first])
+      + if end - first >= 5 { [Due { command, start: 80 * first }] } else { [] }
+
+  if end > first { run_is_due_once(history, command, first, end - 1) }
+}
