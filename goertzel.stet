@@ -2,11 +2,6 @@
 
 must not panic
 
-import arrays
-import math { tau }
-
-import ./commands { Action, Sluice, sample_rate }
-
 // A block lasts 10 ms, so each tone fits in it a whole, odd number of times.
 pub const block_size = 80
 
@@ -32,17 +27,12 @@ type Input = Int where -65_535 <= it <= 65_535
 const max_accumulator = 1 << 26
 type Accumulator = Int where -max_accumulator <= it <= max_accumulator
 
-// Each tone's 2 cos(w), where w is its angle from one sample to the next, times 2^30. The build
-// works these out, so no floating point is left when the program runs.
-const coefficients: [Coefficient; tone_count] = arrays.filled_by(lane => {
-  hertz = if lane < 4 { Sluice.all[lane].hertz } else { Action.all[lane - 4].hertz }
-  coefficient_of(hertz) else panic("a tone is outside the range that a Coefficient allows")
-})
-
-fn coefficient_of(hertz: Int) -> Coefficient? {
-  exact = 2.0 * (tau * F64(hertz) / F64(sample_rate)).cos() * F64(one)
-  Coefficient.of(try i32.of(try exact.round().to_int()))
-}
+// Each tone's 2 cos(w), where w is its angle from one sample to the next, times 2^30. The sluices'
+// tones come first, and then the actions'. A test works these out again from commands.stet.
+const coefficients: [Coefficient; tone_count] = [
+  1_394_679_064, 1_122_057_124, 501_320_102, 168_489_625, -501_320_102, -821_806_413,
+  -1_394_679_064, -1_632_959_377,
+]
 
 // Runs the eight Goertzel filters side by side, one in each vector lane.
 pub simd fn measure(block: [i16]) -> Energies {

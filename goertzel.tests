@@ -1,4 +1,7 @@
+import math { tau }
 import random
+
+import ./commands { Action, Sluice }
 
 const tones = [1100, 1300, 1700, 1900, 2300, 2500, 2900, 3100]
 
@@ -29,6 +32,13 @@ fn agrees_with_fourier(block: [i16]) -> Bool {
   }
 
   energies.total == block.sum(sample => Int(sample) * Int(sample))
+}
+
+test "each coefficient is the nearest to its tone's 2 cos(w)" {
+  expect tones == Sluice.all.map(sluice => sluice.hertz) + Action.all.map(action => action.hertz)
+  for lane, hertz in tones {
+    expect F64(coefficients[lane]) == (2.0 * angle(hertz, 1).cos() * F64(1 << 30)).round()
+  }
 }
 
 test "silence has no energy" {
