@@ -97,7 +97,9 @@ inline fn rounded(product: Int) -> Int {
 
 // Turns a filter's last two accumulators into its tone's energy.
 inline fn energy_of(coefficient: Coefficient, last: Accumulator, before: Accumulator) -> Energy {
-  (last * last + before * before - rounded(Int(coefficient) * last) * before) / half_block
+  cross = rounded(Int(coefficient) * last)
+  proof power_is_in_range(last, before, cross)
+  (last * last + before * before - cross * before) / half_block
 }
 
 // The energy that a filter has stored, exactly, times 2^30. With no input and no rounding it would
@@ -120,6 +122,8 @@ proof fn step_adds_little(coefficient: Coefficient, last: Int, before: Int, next
   claim stored(coefficient, next, last) <= stored(coefficient, last, before) + one * (1 << 44)
 
   push = one * (next + before) - coefficient * last
+
+  // The stored energy changes by a product of two numbers, and both are bounded.
   prove stored(coefficient, next, last)
     == stored(coefficient, last, before) + (next - before) * push
   prove -(1 << 28) <= next - before <= 1 << 28
@@ -130,5 +134,12 @@ proof fn stored_bounds_accumulator(coefficient: Coefficient, last: Int, before: 
   require stored(coefficient, last, before) <= half_block * one * (1 << 44)
   claim fits(last)
 
+  // A coefficient is clear of 2 and -2, so the two accumulators can't cancel each other out.
   prove 5 * stored(coefficient, last, before) >= one * last * last
+}
+
+// Rounding can't make an energy negative, since the sum is still at least (|last| - |before|)^2.
+proof fn power_is_in_range(last: Accumulator, before: Accumulator, cross: Int) {
+  require -2 * last.abs() <= cross <= 2 * last.abs()
+  claim 0 <= last * last + before * before - cross * before <= 1 << 54
 }
