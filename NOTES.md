@@ -14,3 +14,9 @@
 6. The measured energies agree with a direct Fourier calculation, within rounding.
 7. Detection uses integers alone and a small, constant amount of state, and gets through an hour of
    audio in a few seconds.
+
+## Other rules
+- A command that's missing from four blocks in a row, whether by a pause or under a burst of noise,
+  is a new command when it comes back.
+- A steady offset in the samples is energy like any other noise, so a large one hides commands.
+- The simulated wire panics if a signal would run past its end, or isn't a number.
