@@ -8,11 +8,17 @@ import ./commands { sample_rate }
 const rate = F64(sample_rate)
 
 // White noise.
-pub fn hiss(length: Size, edit rng: Rng) -> List<F64> { List.filled_by(length, _ => rng.normal()) }
+pub fn hiss(length: Size, edit rng: Rng) -> List<F64> {
+  claim result.size == length
+
+  List.filled_by(length, _ => rng.normal())
+}
 
 // An induction motor, running a little under 50 Hz and wavering with its load. Its harmonics fall
 // off as 1/n, apart from the 7th and 14th, where the pump's seven vanes pass the outlet.
 pub fn pump(length: Size, edit rng: Rng) -> List<F64> {
+  claim result.size == length
+
   speed = uniform(48.0, 50.0, edit rng)
   waver_hertz = uniform(0.2, 1.0, edit rng)
   phases = List.filled_by(24, _ => uniform(0.0, tau, edit rng))
@@ -44,8 +50,12 @@ const vowels = [
 
 // Talk on a party line: one syllable after another, each from a new voice, with pauses.
 pub fn chatter(length: Size, edit rng: Rng) -> List<F64> {
+  claim result.size == length
+
   var signal = List<F64>()
   while signal.size < length {
+    decreases length - signal.size
+
     signal.append(syllable(edit rng))
     if rng.chance(0.3) { signal.grow_by(rng.between(400, 2400), 0.0) }
   }
@@ -58,6 +68,8 @@ pub fn chatter(length: Size, edit rng: Rng) -> List<F64> {
 // are in parallel, and the second may be as strong as the first. That makes a voice brighter, and
 // so more like a pair of tones, than most real ones.
 fn syllable(edit rng: Rng) -> List<F64> {
+  claim result.size > 0
+
   length = rng.between(640, 2400)
   pitch = uniform(85.0, 300.0, edit rng)
   glide = uniform(-0.2, 0.2, edit rng)

@@ -62,6 +62,7 @@ pub fn Detector.new() -> Detector {
 // A command is reported 50 ms after its `start`, without waiting for it to end, so there's nothing
 // to flush when the samples run out.
 pub fn Detector.feed(edit self, samples: [i16]) -> List<Report> {
+  claim never panics except [out_of_time]
   claim @fed() == (old self).fed() + samples
   claim due_after(@fed()) == due_after((old self).fed()) + as_due(result)
 
@@ -99,8 +100,12 @@ fn Blocks.add(edit self, block: [i16]) -> Report? {
   claim due_in(@tracker.history)
     == due_in(old @tracker.history) + if result is some(report) { as_due([report]) } else { [] }
 
-  @sample_count = Size.of(@sample_count + block_size) else panic("fed for over 285,000 years")
+  @sample_count = Size.of(@sample_count + block_size) else out_of_time()
   @samples = proof_only(@samples + block)
   command = try @tracker.advance(pairs.command_in(goertzel.measure(block)))
   Report { command, start: @sample_count - blocks_to_confirm * block_size }
+}
+
+fn out_of_time() -> never {
+  panic("the detector has been fed over 285,000 years of audio")
 }
