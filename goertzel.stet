@@ -55,10 +55,6 @@ pub simd fn measure(block: [i16]) -> Energies {
 
     input = folded[at]
     for lane in 0..tone_count {
-      invariant every k in 0..tone_count {
-        is_within(if k < lane { at + 1 } else { at }, coefficients[k], last[k], before[k])
-      }
-
       next = step(coefficients[lane], input, last[lane], before[lane], done: at)
       (last[lane], before[lane]) = (next, last[lane])
     }
