@@ -20,3 +20,4 @@
   is a new command when it comes back.
 - A steady offset in the samples is energy like any other noise, so a large one hides commands.
 - The simulated wire panics if a signal would run past its end, or isn't a number.
+- `start_time` stops at the longest Duration, after about 36,000 years. `start` goes on counting.

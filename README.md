@@ -87,6 +87,7 @@ For every input:
   exactly once during them, with the first one's start.
 - Nothing is reported unless it counted in five blocks in a row from the report's start.
 - The reports are the same however the samples are divided between calls.
+- `start_time` is exactly 125 µs for each sample before the `start`, for the first 36,000 years.
 
 ## What's only tested
 - Each tone's energy agrees with a direct Fourier calculation, to within 0.7 of a sample's step in
@@ -95,4 +96,4 @@ For every input:
   its start right to within 10 ms, and a burst that's too short doesn't.
 - A dropout of 20 ms doesn't repeat a command, and one that's sent at four times full volume, and so
   clipped, is still heard.
-- The speed, `start_time` and the simulated wire.
+- The speed and the simulated wire.

@@ -23,8 +23,13 @@ pub const sample_rate = commands.sample_rate
 // counting from 0 at the first sample that the detector was fed.
 pub data Report { command: Command, start: Int }
 
-// When the command began, measured from the first sample that the detector was fed.
-pub fn Report.start_time(self) -> Duration { (1s / sample_rate) * @start }
+// When the command began, measured from the first sample that the detector was fed. The time stops
+// at the longest Duration, which is over 36,000 years.
+pub fn Report.start_time(self) -> Duration {
+  claim result.micros() == (125 * @start).clamp(-(1 << 60), 1 << 60)
+
+  (1s / sample_rate) * @start
+}
 
 type Filled = Int where 0 <= it < block_size
 

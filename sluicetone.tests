@@ -40,6 +40,21 @@ test "a command is reported with the time it began" {
   expect reports[0].start_time() == 250ms
 }
 
+fn time_of(start: Int) -> Duration { Report { command: east_open, start }.start_time() }
+
+test "a start's time is exact, however long the detector has been listening" {
+  expect time_of(0) == 0s
+  expect time_of(1) == 125us
+  expect time_of(7999) == 999_875us
+  expect time_of(28_800_080) == 1h + 10ms
+  expect time_of(1 << 32) == 536_870_912ms
+  expect time_of(8000 * 86_400 * 365 + 3) == 24h * 365 + 375us
+}
+
+test "a time that's too long for a Duration stops at the longest one" {
+  expect time_of(1 << 56).micros() == 1 << 60
+}
+
 test "a command is reported as soon as it has lasted 50 ms" {
   var wire = Wire.new(800), detector = Detector.new()
   wire.add_command(east_open, 5000.0, start: 0)
