@@ -87,6 +87,8 @@ For every input:
   exactly once during them, with the first one's start.
 - Nothing is reported unless it counted in five blocks in a row from the report's start.
 - The reports are the same however the samples are divided between calls.
+- A detector's whole state fits in 256 bytes, whatever it has been fed, and the work that `feed` does
+  is at most proportional to its samples. These two go by Stet's models of memory and of steps.
 - `start_time` is exactly 125 µs for each sample before the `start`, for the first 36,000 years.
 
 ## What's only tested
