@@ -98,4 +98,6 @@ For every input:
   its start right to within 10 ms, and a burst that's too short doesn't.
 - A dropout of 20 ms doesn't repeat a command, and one that's sent at four times full volume, and so
   clipped, is still heard.
+- Detection uses integers alone: test/integers.sh finds no floating-point arithmetic in its x86-64
+  machine code. It needs objdump, and is skipped without it.
 - The speed and the simulated wire.
