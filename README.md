@@ -73,8 +73,8 @@ None was repeated or taken for another. Noise that covers a command's beginning 
 late by 10 ms or more. That happened to 6% of commands at 6 dB above chatter, and to 21% at worst,
 at 3 dB above hiss.
 
-Five hours of each noise alone **imitated** no command. The voices are synthetic vowels, so real
-speech, singing or music may do worse.
+In the survey, 5 hours of each noise alone **imitated** no command. The voices are synthetic vowels,
+so real speech, singing or music may do worse.
 
 ## What's proved
 For every input:
@@ -98,6 +98,8 @@ For every input:
   its start right to within 10 ms, and a burst that's too short doesn't.
 - A dropout of 20 ms doesn't repeat a command, and one that's sent at four times full volume, and so
   clipped, is still heard.
+- The noise figures. test/noise_figures.stet measures them again, and fails if this page differs. It
+  listens to only ten minutes of the pump alone, and slow/pump.stet listens to all five hours.
 - Detection uses integers alone: test/integers.sh finds no floating-point arithmetic in its x86-64
   machine code. It needs objdump, and is skipped without it.
 - The speed and the simulated wire.
