@@ -1,0 +1,64 @@
+// Square roots and the lengths of vectors, in integers. Callers scale their numbers up first, so
+// rounding to an integer costs them next to nothing.
+
+// The square root, rounded up.
+pub spec fn root(square: Int) -> Int {
+  opaque
+
+  claim result >= 0 and square <= result * result
+  claim result == 0 or (result - 1) * (result - 1) < square
+
+  if square <= 0 { return 0 }
+  before = root(square - 1)
+  if square <= before * before { before } else { before + 1 }
+}
+
+pub spec fn length(x: Int, y: Int) -> Int { root(x * x + y * y) }
+
+pub proof fn root_is_at_most(square: Int, limit: Int) {
+  require limit >= 0, square <= limit * limit
+  claim root(square) <= limit
+}
+
+pub proof fn root_is_at_least(square: Int, limit: Int) {
+  require limit <= 0 or limit * limit <= square
+  claim root(square) >= limit
+}
+
+// Adding a vector to another changes that one's length by no more than its own.
+pub proof fn triangle(x: Int, y: Int, dx: Int, dy: Int) {
+  claim (length(x + dx, y + dy) - length(x, y)).abs() <= length(dx, dy)
+
+  sum_is_no_longer(x, y, dx, dy)
+  sum_is_no_longer(x + dx, y + dy, -dx, -dy)
+}
+
+proof fn sum_is_no_longer(x: Int, y: Int, dx: Int, dy: Int) {
+  claim length(x + dx, y + dy) <= length(x, y) + length(dx, dy)
+
+  a = length(x, y)
+  b = length(dx, dy)
+  along = x * dx + y * dy
+  across = x * dy - y * dx
+  prove along * along + across * across == (x * x + y * y) * (dx * dx + dy * dy)
+  product_grows(x * x + y * y, dx * dx + dy * dy, a * a, b * b)
+  prove (a * a) * (b * b) == (a * b) * (a * b)
+  mul_nonnegative(a, b)
+  square_is_positive(across)
+  smaller_square(along, a * b)
+  root_is_at_most((x + dx) * (x + dx) + (y + dy) * (y + dy), a + b)
+}
+
+pub proof fn square_is_positive(n: Int) { claim n * n >= 0 }
+
+pub proof fn smaller_square(n: Int, limit: Int) {
+  require limit >= 0
+  claim (n * n <= limit * limit) == (-limit <= n <= limit)
+}
+
+pub proof fn product_is_within(a: Int, b: Int, most_a: Int, most_b: Int) {
+  require -most_a <= a <= most_a, -most_b <= b <= most_b
+  claim -(most_a * most_b) <= a * b <= most_a * most_b
+
+  product_grows(a.abs(), b.abs(), most_a, most_b)
+}
