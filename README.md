@@ -80,6 +80,8 @@ so real speech, singing or music may do worse.
 For every input:
 - No accumulator overflows, even at full volume, and nothing else in measuring a block does. `feed`
   can panic only after 285,000 years of audio, or if memory for its reports runs out.
+- Each tone's energy agrees with a direct Fourier calculation at that tone's pitch, to within one step
+  of a sample in amplitude. That calculation's sines and cosines are rounded to eleven places.
 - Given a block's measured energies, a command counts exactly when the four rules above say so.
 - If those energies come from two senders, with different sluices and actions, and each one's tones
   are within 6 dB, then one's sluice never counts with the other's action.
@@ -92,8 +94,8 @@ For every input:
 - `start_time` is exactly 125 µs for each sample before the `start`, for the first 36,000 years.
 
 ## What's only tested
-- Each tone's energy agrees with a direct Fourier calculation, to within 0.7 of a sample's step in
-  amplitude.
+- The proofs' table of sines and cosines is right, and the energies agree with a Fourier calculation
+  in floating point to within 0.7 of a step, which is closer than the proof's bound.
 - The step from sound to blocks: a clear command counts in enough of them to be reported once, with
   its start right to within 10 ms, and a burst that's too short doesn't.
 - A dropout of 20 ms doesn't repeat a command, and one that's sent at four times full volume, and so

@@ -2,6 +2,11 @@
 
 must not panic
 
+part proofs/agreement
+
+import ./commands { Action, Sluice }
+import ./proofs/fourier { agrees_with_fourier }
+
 // A block lasts 10 ms, so each tone fits in it a whole, odd number of times.
 pub const block_size = 80
 
@@ -40,6 +45,13 @@ pub simd fn measure(block: [i16]) -> Energies {
   claim never panics
   claim terminates
   claim result.total == block.sum(sample => Int(sample) * Int(sample))
+  claim every sluice: Sluice {
+    agrees_with_fourier(result.sluices[Int(sluice)], block, sluice.hertz)
+  }
+
+  claim every action: Action {
+    agrees_with_fourier(result.actions[Int(action)], block, action.hertz)
+  }
 
   var total = 0
   for sample in block { total += Int(sample) * Int(sample) }
@@ -50,16 +62,20 @@ pub simd fn measure(block: [i16]) -> Energies {
   for at in 0..half_block { folded[at] = Int(block[at]) - Int(block[at + half_block]) }
 
   var last = [0; tone_count], before = [0; tone_count]
+  proof sums_start_empty(block)
   for at in 0..half_block {
     invariant every k in 0..tone_count { is_within(at, coefficients[k], last[k], before[k]) }
+    invariant every k in 0..tone_count { holds_sums(block, k, at, last[k], before[k]) }
 
     input = folded[at]
+    proof step_keeps_sums(block, at, last, before)
     for lane in 0..tone_count {
       next = step(coefficients[lane], input, last[lane], before[lane], done: at)
       (last[lane], before[lane]) = (next, last[lane])
     }
   }
 
+  proof energies_agree(block, last, before)
   var energies = Energies { total, sluices: [0; 4], actions: [0; 4] }
   for k in 0..4 {
     energies.sluices[k] = energy_of(coefficients[k], last[k], before[k])

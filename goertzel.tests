@@ -1,8 +1,6 @@
 import math { tau }
 import random
 
-import ./commands { Action, Sluice }
-
 const tones = [1100, 1300, 1700, 1900, 2300, 2500, 2900, 3100]
 
 fn angle(hertz: Int, at: Int) -> F64 { tau * F64(hertz) * F64(at) / 8000.0 }
@@ -23,7 +21,7 @@ fn fourier_amplitude(block: [i16], hertz: Int) -> F64 {
 // the one in `energy_of` to 0.03, and its division to the square root of 1/40, which is 0.16.
 const rounding = 0.7
 
-fn agrees_with_fourier(block: [i16]) -> Bool {
+fn agrees_with_floats(block: [i16]) -> Bool {
   energies = measure(block)
   for lane, hertz in tones {
     energy = if lane < 4 { energies.sluices[lane] } else { energies.actions[lane - 4] }
@@ -56,14 +54,14 @@ test "a tone alone has the block's energy, and leaves none for the others" {
 }
 
 test "any block agrees with a direct Fourier calculation" (block: [i16; 80]) {
-  expect agrees_with_fourier(block)
+  expect agrees_with_floats(block)
 }
 
 test "noise at every volume agrees with a direct Fourier calculation" (seed: u32) {
   var rng = random.new(seed)
   for bits in 0..16 {
     block = List.filled_by(80, _ => i16(rng.below(2 << bits) - (1 << bits)))
-    expect agrees_with_fourier(block)
+    expect agrees_with_floats(block)
   }
 }
 
@@ -76,7 +74,7 @@ test "square waves at full volume agree with a direct Fourier calculation" {
         if (angle(hertz, at) + phase).sin() > 0.0 { i16(32_767) } else { i16(-32_768) }
       })
 
-      expect agrees_with_fourier(block)
+      expect agrees_with_floats(block)
     }
   }
 }
