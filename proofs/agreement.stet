@@ -6,27 +6,11 @@
 
 part of goertzel
 
-import ./fourier {
-  Hertz, Level, Phase, dot, dot_to, sample_wave, signal_of, size_of_energy, unit, wave,
-}
+import ./fourier { Level, Phase, dot, dot_to, sample_wave, signal_of, size_of_energy, unit, wave }
+import ./lanes { Lane, pitch_of }
 import ./lengths {
   length, product_is_within, root_is_at_least, root_is_at_most, smaller_square, square_is_positive,
   triangle,
-}
-
-type Lane = Int where 0 <= it < tone_count
-
-// This comes from commands.stet, so a wrong or misplaced coefficient fails the proof.
-fn pitch_of(lane: Lane) -> Hertz {
-  claim every sluice: Sluice {
-    if lane == Int(sluice) { result == sluice.hertz }
-  }
-
-  claim every action: Action {
-    if lane == Int(action) + 4 { result == action.hertz }
-  }
-
-  if lane < 4 { Sluice.all[lane].hertz } else { Action.all[lane - 4].hertz }
 }
 
 // The position before this one. A tone's wave repeats from block to block.
@@ -70,8 +54,7 @@ spec fn lane_is_tuned(lane: Lane) -> Bool {
 type TunedLane { lane: Lane }
   claim lane_is_tuned(@lane)
 
-const lanes: [Lane; tone_count] = [0, 1, 2, 3, 4, 5, 6, 7]
-const tuned_lanes = lanes.filter_map(check_lane)
+const tuned_lanes = lanes.all.filter_map(check_lane)
 
 fn check_lane(lane: Lane) -> TunedLane? {
   coefficient = coefficients[lane]
