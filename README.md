@@ -88,6 +88,8 @@ For every input:
 - A command that counts in five or more blocks in a row, and didn't in the four before, is reported
   exactly once during them, with the first one's start.
 - Nothing is reported unless it counted in five blocks in a row from the report's start.
+- Any sound at all that lasts 40 ms or less is ignored, if the wire is quiet for 10 ms before it and
+  from then on. **Quiet** means that no sample is over 10 steps from zero.
 - The reports are the same however the samples are divided between calls.
 - A detector's whole state fits in 256 bytes, whatever it has been fed, and the work that `feed` does
   is at most proportional to its samples. These two go by Stet's models of memory and of steps.
@@ -97,7 +99,7 @@ For every input:
 - The proofs' table of sines and cosines is right, and the energies agree with a Fourier calculation
   in floating point to within 0.7 of a step, which is closer than the proof's bound.
 - The step from sound to blocks: a clear command counts in enough of them to be reported once, with
-  its start right to within 10 ms, and a burst that's too short doesn't.
+  its start right to within 10 ms.
 - A dropout of 20 ms doesn't repeat a command, and one that's sent at four times full volume, and so
   clipped, is still heard.
 - The noise figures. test/noise_figures.stet measures them again, and fails if this page differs. It

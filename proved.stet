@@ -6,6 +6,7 @@ import cost
 import ./goertzel
 import ./model { Due, due_after, due_in, history_of }
 import ./pairs
+import ./proofs/quiet { half_quiet_holds_nothing, is_quiet }
 import ./sluicetone { Command, Detector, Report, as_due }
 import ./tracker { is_gone, is_held }
 
@@ -83,6 +84,63 @@ pub proof fn a_command_is_reported_once(samples: [i16], command: Command, first:
   history = history_of(samples[..80 * end])
   prove history_of(samples[..80 * first]) == history[..first]
   run_is_due_once(history, command, first, end)
+}
+
+// Any sound at all is ignored if it lasts 40 ms or less, and the wire is quiet for 10 ms before it
+// and from then on.
+pub proof fn a_short_sound_is_ignored(samples: [i16], start: Int, end: Int) {
+  require 0 <= start <= end <= samples.size, end - start <= 320
+  require is_quiet(samples, start - 80, start), is_quiet(samples, end, samples.size)
+  claim as_due(detect(samples)) == as_due(detect(samples[..start]))
+
+  whole = samples[..samples.size - samples.size % 80]
+  history = history_of(whole)
+  history_lists_blocks(whole)
+  history_of_prefix(whole, start / 80)
+
+  // A block can only count if its middle is inside the sound, and at most four blocks' middles are.
+  first = (start + 40) / 80
+  prove every block in 0..history.size {
+    if block == first - 1 or block >= first + 4 { history[block] is none }
+  } by {
+    quiet_block(samples, block)
+  }
+
+  nothing_lasts(history, first, start / 80, history.size)
+}
+
+proof fn quiet_block(samples: [i16], block: Int) {
+  require 0 <= block < samples.size / 80
+
+  spec at = 80 * block
+  claim if is_quiet(samples, at, at + 40) or is_quiet(samples, at + 40, at + 80) {
+    heard_in(samples, block) is none
+  } by {
+    half_quiet_holds_nothing(samples[at..at + 80])
+  }
+}
+
+proof fn history_of_prefix(samples: [i16], count: Int) {
+  require samples.size % 80 == 0, 0 <= count <= samples.size / 80
+  claim history_of(samples[..80 * count]) == history_of(samples)[..count]
+
+  history_lists_blocks(samples)
+  history_lists_blocks(samples[..80 * count])
+}
+
+// Nothing is due if only the four blocks from `first` hold anything.
+proof fn nothing_lasts(history: [Command?], first: Int, from: Int, end: Int) {
+  require 0 <= from <= end <= history.size, from <= first <= from + 1
+  require every block in 0..history.size {
+    if block == first - 1 or block >= first + 4 { history[block] is none }
+  }
+
+  claim due_in(history[..end]) == due_in(history[..from])
+
+  if end > from {
+    nothing_lasts(history, first, from, end - 1)
+    if 0 < first <= end <= first + 4 { prove history[..end][first - 1] is none }
+  }
 }
 
 proof fn history_lists_blocks(samples: [i16]) {

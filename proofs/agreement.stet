@@ -6,7 +6,9 @@
 
 part of goertzel
 
-import ./fourier { Level, Phase, dot, dot_to, sample_wave, signal_of, size_of_energy, unit, wave }
+import ./fourier {
+  Level, Phase, dot, dot_of_halves, sample_wave, signal_of, size_of_energy, unit, wave,
+}
 import ./lanes { Lane, pitch_of }
 import ./lengths {
   length, product_is_within, root_is_at_least, root_is_at_most, smaller_square, square_is_positive,
@@ -102,8 +104,7 @@ proof fn read_evidence(tuned: TunedLane) { claim lane_is_tuned(tuned.lane) }
 spec fn holds_sum(block: [i16], w: [Int], steps: Int, last: Int, before: Int) -> Bool {
   require w.size == block_size, 0 <= steps <= half_block
 
-  x = signal_of(block)
-  sum = dot_to(x, w, steps) + dot_to(x, w, half_block + steps) - dot_to(x, w, half_block)
+  sum = dot_of_halves(signal_of(block), w, steps)
   16 * (sum - (last * w[previous(steps)] - before * w[steps])).abs() <= 9 * unit * steps
 }
 

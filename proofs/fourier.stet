@@ -65,6 +65,11 @@ pub spec fn dot_to(a: [Int], b: [Int], count: Int) -> Int {
 // The same, over a whole block.
 pub spec fn dot(a: [Int], b: [Int]) -> Int { dot_to(a, b, 80) }
 
+// The same, over the first `count` samples of each half of a block.
+pub spec fn dot_of_halves(a: [Int], b: [Int], count: Int) -> Int {
+  dot_to(a, b, count) + dot_to(a, b, 40 + count) - dot_to(a, b, 40)
+}
+
 // The size of a signal's Fourier sum at a pitch. A tone of that pitch gives 40 times `unit` for
 // each step of its amplitude.
 pub spec fn fourier_size(signal: [Int], hertz: Int) -> Int {
