@@ -88,6 +88,9 @@ For every input:
 - A command that counts in five or more blocks in a row, and didn't in the four before, is reported
   exactly once during them, with the first one's start.
 - Nothing is reported unless it counted in five blocks in a row from the report's start.
+- A clear command is reported exactly once, with its start right to within 10 ms, if the wire is quiet
+  for 50 ms before it and from then on. That's for any phases, and with any noise that's 30 dB below
+  the weaker tone in each block. The proof takes each tone's pitch to be a whole number of hertz.
 - Any sound at all that lasts 40 ms or less is ignored, if the wire is quiet for 10 ms before it and
   from then on. **Quiet** means that no sample is over 10 steps from zero.
 - The reports are the same however the samples are divided between calls.
@@ -98,8 +101,7 @@ For every input:
 ## What's only tested
 - The proofs' table of sines and cosines is right, and the energies agree with a Fourier calculation
   in floating point to within 0.7 of a step, which is closer than the proof's bound.
-- The step from sound to blocks: a clear command counts in enough of them to be reported once, with
-  its start right to within 10 ms.
+- A clear command is also reported once if its pitches aren't whole numbers of hertz.
 - A dropout of 20 ms doesn't repeat a command, and one that's sent at four times full volume, and so
   clipped, is still heard.
 - The noise figures. test/noise_figures.stet measures them again, and fails if this page differs. It

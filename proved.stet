@@ -6,6 +6,7 @@ import cost
 import ./goertzel
 import ./model { Due, due_after, due_in, history_of }
 import ./pairs
+import ./proofs/clear { a_clear_block_counts, is_clear }
 import ./proofs/quiet { half_quiet_holds_nothing, is_quiet }
 import ./sluicetone { Command, Detector, Report, as_due }
 import ./tracker { is_gone, is_held }
@@ -86,6 +87,49 @@ pub proof fn a_command_is_reported_once(samples: [i16], command: Command, first:
   run_is_due_once(history, command, first, end)
 }
 
+// A command that lasts 60 ms or more, and is clear in each block that it fills, is reported exactly
+// once, with a start that's right to within 10 ms. The wire has to be quiet for 50 ms before it and
+// from then on. Anything may have happened earlier, or in the two blocks that it only partly fills.
+pub proof fn a_clear_command_is_reported_once(
+  samples: [i16],
+  command: Command,
+  start: Int,
+  end: Int,
+) {
+  require 0 <= start, start + 480 <= end, end <= samples.size
+  require is_quiet(samples, start - 400, start), is_quiet(samples, end, samples.size)
+  require every block in 0..samples.size / 80 {
+    if start <= 80 * block and 80 * block + 80 <= end {
+      is_clear(samples[80 * block..80 * block + 80], command)
+    }
+  }
+
+  spec before = as_due(detect(samples[..start]))
+  spec after = as_due(detect(samples))
+  claim after.size == before.size + 1 and after[..before.size] == before
+  claim after[before.size].command == command and (after[before.size].start - start).abs() < 80
+
+  whole = samples[..samples.size - samples.size % 80]
+  history = history_of(whole)
+  (edge, first, last) = (start / 80, (start + 79) / 80, end / 80)
+  history_lists_blocks(whole)
+  history_of_prefix(whole, edge)
+  prove every block in first..last { history[block] == command } by {
+    a_clear_block_counts(samples[80 * block..80 * block + 80], command)
+  }
+
+  prove every block in 0..history.size {
+    if edge - 4 <= block < edge or block > last { history[block] is none }
+  } by {
+    quiet_block(samples, block)
+  }
+
+  // A block that's partly filled may or may not count.
+  from = if history[edge] == command { edge } else { first }
+  nothing_else_is_due(history, command, edge, from, last)
+  prove before == due_in(history[..edge]), after == due_in(history)
+}
+
 // Any sound at all is ignored if it lasts 40 ms or less, and the wire is quiet for 10 ms before it
 // and from then on.
 pub proof fn a_short_sound_is_ignored(samples: [i16], start: Int, end: Int) {
@@ -126,6 +170,39 @@ proof fn history_of_prefix(samples: [i16], count: Int) {
 
   history_lists_blocks(samples)
   history_lists_blocks(samples[..80 * count])
+}
+
+// A run of blocks from `first` to `last` is all that's due, if only its two neighbors hold
+// anything.
+proof fn nothing_else_is_due(
+  history: [Command?],
+  command: Command,
+  edge: Int,
+  first: Int,
+  last: Int,
+) {
+  require 0 <= edge <= first <= edge + 1, first + 5 <= last <= history.size
+  require first == edge or history[edge] != command
+  require every block in first..last { history[block] == command }
+  require every block in 0..history.size {
+    if edge - 4 <= block < edge or block > last { history[block] is none }
+  }
+
+  claim due_in(history) == due_in(history[..edge]) + [Due { command, start: 80 * first }]
+
+  if first > edge > 0 { prove history[..first][edge - 1] is none }
+  prove due_in(history[..first]) == due_in(history[..edge])
+  run_is_due_once(history, command, first, last)
+  nothing_follows(history, command, last, history.size)
+}
+
+proof fn nothing_follows(history: [Command?], command: Command, last: Int, end: Int) {
+  require 0 < last <= end <= history.size
+  require history[last - 1] == command, is_held(history[..last], command)
+  require every block in last + 1..history.size { history[block] is none }
+  claim due_in(history[..end]) == due_in(history[..last])
+
+  if end > last { nothing_follows(history, command, last, end - 1) }
 }
 
 // Nothing is due if only the four blocks from `first` hold anything.

@@ -49,6 +49,33 @@ proof fn sum_is_no_longer(x: Int, y: Int, dx: Int, dy: Int) {
   root_is_at_most((x + dx) * (x + dx) + (y + dy) * (y + dy), a + b)
 }
 
+// Scaling a vector's two parts scales its length by something between the two factors.
+pub proof fn stretch(x: Int, y: Int, a: Int, b: Int, least: Int, most: Int) {
+  require -most <= least, least <= a <= most, least <= b <= most
+  claim length(x * a, y * b) <= most * length(x, y)
+  claim if least >= 0 { length(x * a, y * b) >= least * (length(x, y) - 1) }
+
+  size = length(x, y)
+  square = (x * a) * (x * a) + (y * b) * (y * b)
+  square_is_positive(x)
+  square_is_positive(y)
+  smaller_square(a, most)
+  smaller_square(b, most)
+  mul_monotonic(a * a, most * most, x * x)
+  mul_monotonic(b * b, most * most, y * y)
+  mul_monotonic(x * x + y * y, size * size, most * most)
+  mul_nonnegative(most, size)
+  root_is_at_most(square, most * size)
+  if least >= 0 and size > 0 {
+    smaller_square(least, a)
+    smaller_square(least, b)
+    mul_monotonic(least * least, a * a, x * x)
+    mul_monotonic(least * least, b * b, y * y)
+    mul_monotonic((size - 1) * (size - 1), x * x + y * y, least * least)
+    root_is_at_least(square, least * (size - 1))
+  }
+}
+
 pub proof fn square_is_positive(n: Int) { claim n * n >= 0 }
 
 pub proof fn smaller_square(n: Int, limit: Int) {
