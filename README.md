@@ -93,6 +93,9 @@ For every input:
   the weaker tone in each block. The proof takes each tone's pitch to be a whole number of hertz.
 - Any sound at all that lasts 40 ms or less is ignored, if the wire is quiet for 10 ms before it and
   from then on. **Quiet** means that no sample is over 10 steps from zero.
+- Two such senders are never reported as one's sluice with the other's action, whatever their levels
+  and whenever each starts and stops, if they don't clip and their pitches are whole numbers of hertz
+  within **0.1%**. Noise has to be 30 dB below both tones of one of them, or quiet between commands.
 - The reports are the same however the samples are divided between calls.
 - A detector's whole state fits in 256 bytes, whatever it has been fed, and the work that `feed` does
   is at most proportional to its samples. These two go by Stet's models of memory and of steps.
@@ -102,6 +105,8 @@ For every input:
 - The proofs' table of sines and cosines is right, and the energies agree with a Fourier calculation
   in floating point to within 0.7 of a step, which is closer than the proof's bound.
 - A clear command is also reported once if its pitches aren't whole numbers of hertz.
+- Two clear senders who are up to 0.5% off pitch aren't crossed either, but with little room. The worst
+  pair that a search found is crossed if each one's tones are 6.3 dB apart and not 6. See NOTES.md.
 - A dropout of 20 ms doesn't repeat a command, and one that's sent at four times full volume, and so
   clipped, is still heard.
 - The noise figures. test/noise_figures.stet measures them again, and fails if this page differs. It

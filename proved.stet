@@ -8,6 +8,7 @@ import ./model { Due, due_after, due_in, history_of }
 import ./pairs
 import ./proofs/clear { a_clear_block_counts, is_clear }
 import ./proofs/quiet { half_quiet_holds_nothing, is_quiet }
+import ./proofs/senders { a_mix_is_not_crossed, crossed, is_mix }
 import ./sluicetone { Command, Detector, Report, as_due }
 import ./tracker { is_gone, is_held }
 
@@ -151,6 +152,46 @@ pub proof fn a_short_sound_is_ignored(samples: [i16], start: Int, end: Int) {
   }
 
   nothing_lasts(history, first, start / 80, history.size)
+}
+
+// Two senders never make one's sluice carry out the other's action, whenever each starts and stops.
+// Those four moments fall in the blocks that `edges` lists, which may hold anything.
+pub proof fn two_senders_are_never_crossed(
+  samples: [i16],
+  first: Command,
+  second: Command,
+  edges: [Int; 4],
+  index: Int,
+) {
+  require first.sluice != second.sluice, first.action != second.action
+  require every block in 0..samples.size / 80 {
+    edges.has(block)
+      or is_quiet(samples, 80 * block, 80 * block + 80)
+      or is_mix(samples[80 * block..80 * block + 80], first, second)
+  }
+
+  require 0 <= index < detect(samples).size
+  claim detect(samples)[index].command != crossed(first, second)
+
+  // One of a report's five blocks isn't an edge.
+  short_bursts_are_ignored(samples, index)
+  block = first_without_edge(edges, detect(samples)[index].start / 80)
+  quiet_block(samples, block)
+  if is_mix(samples[80 * block..80 * block + 80], first, second) {
+    a_mix_is_not_crossed(samples[80 * block..80 * block + 80], first, second)
+  }
+}
+
+spec fn first_without_edge(edges: [Int; 4], from: Int) -> Int {
+  opaque
+
+  claim from <= result < from + 5 and not edges.has(result)
+
+  for block in from..from + 4 {
+    if not edges.has(block) { return block }
+  }
+
+  from + 4
 }
 
 proof fn quiet_block(samples: [i16], block: Int) {

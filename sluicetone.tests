@@ -163,6 +163,61 @@ test "two senders at once never make up a command that neither sent" {
   }
 }
 
+type Start = Int where 0 <= it <= 600
+
+test "nor do two that start and stop at any times" (
+  first: Command,
+  second: Command,
+  starts: [Start; 2],
+  lengths: [Start; 2],
+  seed: u32,
+) {
+  var wire = Wire.new(1680), rng = random.new(seed)
+  add_clear(edit wire, first, starts[0], 480 + lengths[0], edit rng)
+  add_clear(edit wire, second, starts[1], 480 + lengths[1], edit rng)
+  expect heard_on(wire).all(command => command == first or command == second)
+}
+
+// Each tone is its pitch, amplitude and phase. The tests below have senders at the limits
+// of their pitch and balance, with the phases that a numerical search found to be worst.
+fn wire_with(tones: [(F64, F64, F64)]) -> Wire {
+  var wire = Wire.new(1600)
+  for (hertz, amplitude, phase) in tones { wire.add_tone(hertz, amplitude, 0, 1600, phase) }
+  wire
+}
+
+test "senders who are off pitch can be crossed for one block, which isn't reported" {
+  west_hold = [(1909.5, 4000.0, 5.140), (2885.5, 2000.0, 3.162)]
+  south_flush = [(1708.5, 1990.0, 1.966), (3084.5, 3980.0, 3.271)]
+  wire = wire_with(west_hold[..] + south_flush)
+  first_block = goertzel.measure(wire.samples()[..80])
+  expect pairs.command_in(first_block) == Command { sluice: :west, action: :flush }
+  expect heard_on(wire) == []
+}
+
+test "the senders who come closest to being crossed for five blocks aren't" {
+  south_open = [(1691.5, 4000.0, 4.890), (2288.5, 2000.0, 2.351)]
+  west_close = [(1890.5, 2038.0, 1.930), (2487.5, 4076.0, 2.562)]
+  wire = wire_with(south_open[..] + west_close)
+  expect heard_on(wire) == []
+
+  // Each of the crossed tones leads by over 5.7 in all five blocks, where it would need 6.
+  samples = wire.samples()
+  for block in samples[..400].chunks(80) {
+    goertzel.Energies { sluices, actions, .. } = goertzel.measure(block)
+    expect 10 * sluices[Int(Sluice.south)] > 57 * sluices[Int(Sluice.west)]
+    expect 10 * actions[Int(Action.close)] > 57 * actions[Int(Action.open)]
+  }
+}
+
+// This is the open question in NOTES.md, and not a wish. It shows how little room there is.
+test "the same senders are crossed if their tones are 6.3 dB apart" {
+  south_open = [(1691.5, 4000.0, 4.890), (2288.5, 1940.0, 2.351)]
+  west_close = [(1890.5, 1977.0, 1.930), (2487.5, 4076.0, 2.562)]
+  wire = wire_with(south_open[..] + west_close)
+  expect heard_on(wire) == [Command { sluice: :south, action: :close }]
+}
+
 type Piece = Int where 0 <= it <= 250
 
 test "the reports are the same however the samples are divided" (pieces: List<Piece>, seed: u32) {
