@@ -262,3 +262,11 @@ test "twenty seconds of loud noise isn't taken for a command" {
   wire.add_noise(each(Noise.all), 8000.0, seed: 1)
   expect heard_on(wire) == []
 }
+
+// The pair holds 60% of the energy until the offset is 82% of each tone's amplitude.
+test "a steady offset hides a command only if it's large" {
+  (offset, count) = each((4000, 1), (-4000, 1), (4200, 0), (-4200, 0))
+  var wire = Wire.new(800)
+  wire.add_command(east_open, 5000.0, start: 0)
+  expect detect(wire.samples().map(sample => i16(sample + offset))).size == count
+}

@@ -1,3 +1,6 @@
+import sim
+import tasks
+
 import ./goertzel
 
 test "a tone is added only where it's asked for" {
@@ -45,4 +48,21 @@ test "a seed repeats its noise, and another seed doesn't" {
 test "noise can be added to a very short wire" {
   length = each(0, 1, 2)
   expect noise_samples(each(Noise.all), length, 1).size == length
+}
+
+test "a signal that would run past the wire's end panics, and one that just fits doesn't" {
+  sim.allow_panics(1)
+  expect tasks.isolated(() => beep(start: 4, amplitude: 100.0)) succeeds
+  expect tasks.isolated(() => beep(start: 5, amplitude: 100.0)) fails tasks.StopReport { .. }
+}
+
+test "a signal that isn't a number panics" {
+  sim.allow_panics(1)
+  expect tasks.isolated(() => beep(start: 0, amplitude: 0.0 / 0.0)) fails tasks.StopReport { .. }
+}
+
+fn beep(start: Size, amplitude: F64) -> List<i16> {
+  var wire = Wire.new(8)
+  wire.add_tone(2000.0, amplitude, start, length: 4)
+  wire.samples()
 }
