@@ -62,7 +62,6 @@ pub simd fn measure(block: [i16]) -> Energies {
   for at in 0..half_block { folded[at] = Int(block[at]) - Int(block[at + half_block]) }
 
   var last = [0; tone_count], before = [0; tone_count]
-  proof sums_start_empty(block)
   for at in 0..half_block {
     invariant every k in 0..tone_count { is_within(at, coefficients[k], last[k], before[k]) }
     invariant every k in 0..tone_count { holds_sums(block, k, at, last[k], before[k]) }

@@ -128,7 +128,6 @@ pub proof fn a_clear_command_is_reported_once(
   // A block that's partly filled may or may not count.
   from = if history[edge] == command { edge } else { first }
   nothing_else_is_due(history, command, edge, from, last)
-  prove before == due_in(history[..edge]), after == due_in(history)
 }
 
 // Any sound at all is ignored if it lasts 40 ms or less, and the wire is quiet for 10 ms before it
@@ -208,9 +207,6 @@ proof fn quiet_block(samples: [i16], block: Int) {
 proof fn history_of_prefix(samples: [i16], count: Int) {
   require samples.size % 80 == 0, 0 <= count <= samples.size / 80
   claim history_of(samples[..80 * count]) == history_of(samples)[..count]
-
-  history_lists_blocks(samples)
-  history_lists_blocks(samples[..80 * count])
 }
 
 // A run of blocks from `first` to `last` is all that's due, if only its two neighbors hold
@@ -231,19 +227,7 @@ proof fn nothing_else_is_due(
 
   claim due_in(history) == due_in(history[..edge]) + [Due { command, start: 80 * first }]
 
-  if first > edge > 0 { prove history[..first][edge - 1] is none }
-  prove due_in(history[..first]) == due_in(history[..edge])
   run_is_due_once(history, command, first, last)
-  nothing_follows(history, command, last, history.size)
-}
-
-proof fn nothing_follows(history: [Command?], command: Command, last: Int, end: Int) {
-  require 0 < last <= end <= history.size
-  require history[last - 1] == command, is_held(history[..last], command)
-  require every block in last + 1..history.size { history[block] is none }
-  claim due_in(history[..end]) == due_in(history[..last])
-
-  if end > last { nothing_follows(history, command, last, end - 1) }
 }
 
 // Nothing is due if only the four blocks from `first` hold anything.
@@ -255,10 +239,7 @@ proof fn nothing_lasts(history: [Command?], first: Int, from: Int, end: Int) {
 
   claim due_in(history[..end]) == due_in(history[..from])
 
-  if end > from {
-    nothing_lasts(history, first, from, end - 1)
-    if 0 < first <= end <= first + 4 { prove history[..end][first - 1] is none }
-  }
+  if end > from { nothing_lasts(history, first, from, end - 1) }
 }
 
 proof fn history_lists_blocks(samples: [i16]) {

@@ -116,10 +116,6 @@ spec fn holds_sums(block: [i16], lane: Lane, steps: Int, last: Int, before: Int)
     and holds_sum(block, wave(pitch_of(lane), :sine), steps, last, before)
 }
 
-proof fn sums_start_empty(block: [i16]) {
-  claim every lane in 0..tone_count { holds_sums(block, lane, 0, 0, 0) }
-}
-
 spec fn next_of(block: [i16], lane: Lane, at: Int, last: Int, before: Int) -> Int {
   require block.size == block_size, 0 <= at < half_block
 
@@ -164,12 +160,13 @@ proof fn step_keeps_sum(
   input = x[at] - x[at + half_block]
   rounding = one * (next + before - input) - coefficient * last
   slip = one * (w[previous(at)] + w[at + 1]) - coefficient * w[at]
-  product_is_within(rounding, w[at], one / 2, unit)
-  product_is_within(last, slip, max_accumulator, unit)
-  prove x[at] * w[at] + x[at + half_block] * w[at + half_block] == input * w[at]
+
+  // The sum telescopes, apart from the step's rounding and the slip in the table.
   prove one * (
     next * w[at] - last * w[at + 1] - (last * w[previous(at)] - before * w[at]) - input * w[at]
   ) == rounding * w[at] - last * slip
+  product_is_within(rounding, w[at], one / 2, unit)
+  product_is_within(last, slip, max_accumulator, unit)
 }
 
 spec fn power_of(coefficient: Int, last: Int, before: Int) -> Int {
@@ -211,7 +208,7 @@ proof fn energy_agrees(block: [i16], lane: Lane, last: Int, before: Int) {
   // The filter's rounding accounts for 32 of the 40 that are allowed, and `energy_of` for 8.
   prove 2 * real_error.abs() <= 45 * unit, 2 * imaginary_error.abs() <= 45 * unit
   smaller_square(real_error, 45 * unit / 2)
-  smaller_square(imaginary_error, 45 * unit / 2)
+  smaller_square(imaginary_error, 45 * unit / 2)  // As for the real part.
   root_is_at_most(real_error * real_error + imaginary_error * imaginary_error, 32 * unit)
   triangle(real, imaginary, real_error, imaginary_error)
   power_is_close(coefficients[lane], cosine[39], sine[39], last, before)
@@ -235,18 +232,12 @@ proof fn power_is_close(coefficient: Int, cosine: Int, sine: Int, last: Int, bef
 
   minus = (last - before) * (last - before)
   plus = (last + before) * (last + before)
-  square = minus * (cosine * cosine) + plus * (sine * sine)
   size = length((last - before) * cosine, (last + before) * sine)
-  prove size == lengths.root(square)
 
   // Neither accumulator is much larger than the size.
   square_is_positive(last - before)
-  square_is_positive(last + before)
   mul_monotonic(unit * unit, 9 * (cosine * cosine), minus)
   mul_monotonic(unit * unit, 9 * (sine * sine), plus)
-  prove 2 * unit * unit * (last * last + before * before) <= 9 * (size * size)
-  square_is_positive(last)
-  square_is_positive(before)
   smaller_square(4 * unit * last, 9 * size)
   smaller_square(4 * unit * before, 9 * size)
 
@@ -254,15 +245,17 @@ proof fn power_is_close(coefficient: Int, cosine: Int, sine: Int, last: Int, bef
   rounding = one * nearest(coefficient * last) - coefficient * last
   cosine_slip = 4 * one * (cosine * cosine) - unit * unit * (2 * one + coefficient)
   sine_slip = 4 * one * (sine * sine) - unit * unit * (2 * one - coefficient)
-  prove 4 * one * (square - unit * unit * power_of(coefficient, last, before))
-    == minus * cosine_slip + plus * sine_slip + 4 * unit * unit * (rounding * before)
+
+  // Here the square is that of `size`, before it was rounded up.
+  prove 4 * one * (
+    minus * (cosine * cosine) + plus * (sine * sine)
+      - unit * unit * power_of(coefficient, last, before)
+  ) == minus * cosine_slip + plus * sine_slip + 4 * unit * unit * (rounding * before)
   product_is_within(minus, cosine_slip, minus, unit * unit)
   product_is_within(plus, sine_slip, plus, unit * unit)
   product_is_within(rounding, before, one / 2, before.abs())
   product_is_within(last, last, max_accumulator, last.abs())
   product_is_within(before, before, max_accumulator, before.abs())
-  prove 3 * (square - unit * unit * power_of(coefficient, last, before)).abs() <= 4 * unit * size
-  prove 0 <= size * size - square <= 2 * size
 }
 
 // Dividing by 40 drops up to 39, whose square root is over 6.
@@ -270,7 +263,6 @@ proof fn energy_is_close(power: Int, size: Int) {
   require size >= 0, is_close(power, size)
   claim (size_of_energy(power / half_block) - size).abs() <= 8 * unit
 
-  square_is_positive(size)
   root_is_at_most(40 * unit * unit * (power / half_block), size + 8 * unit)
   root_is_at_least(40 * unit * unit * (power / half_block), size - 8 * unit)
 }

@@ -54,8 +54,6 @@ pub proof fn rounding_leaves_a_block_clear(block: [i16], command: Command, sound
   claim is_clear(block, command)
 
   small_samples_have_little_energy(noise_in(block, sound.signal()), 80)
-  smaller_square(150 * unit, sound.weaker())
-  prove is_clear_sound(block, command, sound)
 }
 
 proof fn small_samples_have_little_energy(noise: [Int], count: Int) {
@@ -124,9 +122,7 @@ proof fn tone_is_kept(block: [i16], command: Command, sound: Sound, own: Lane, a
 
   size = size_of_energy(energy_in(measure(block), own))
   filter_hears(block, command, sound, own)
-  prove 2 * (size - 1) >= 67 * amplitude
   smaller_square(67 * amplitude, 2 * (size - 1))
-  square_is_positive(amplitude)
 }
 
 // The block has at most 115% of the tones' energy.
@@ -139,12 +135,9 @@ proof fn total_is_little_more(block: [i16], command: Command, sound: Sound) {
 
   (x, signal) = (signal_of(block), sound.signal())
   energy_is_total(block, 80)
-  prove energy(x) == measure(block).total
   energy_of_pair(sound.low, sound.high, low_lane(command), high_lane(command), :clear)
   energy_of_blend(unit * unit, x, -1, signal)
   energy_of_blend(32 * unit * unit, x, -33, signal)
-  smaller_square(sound.weaker(), low)
-  smaller_square(sound.weaker(), high)
 }
 
 // What a filter measures, in thousandths of a tone's amplitude.

@@ -40,13 +40,12 @@ proof fn sum_is_no_longer(x: Int, y: Int, dx: Int, dy: Int) {
   b = length(dx, dy)
   along = x * dx + y * dy
   across = x * dy - y * dx
+
+  // By Lagrange's identity, `along` is at most the product of the lengths.
   prove along * along + across * across == (x * x + y * y) * (dx * dx + dy * dy)
   product_grows(x * x + y * y, dx * dx + dy * dy, a * a, b * b)
-  prove (a * a) * (b * b) == (a * b) * (a * b)
-  mul_nonnegative(a, b)
   square_is_positive(across)
   smaller_square(along, a * b)
-  root_is_at_most((x + dx) * (x + dx) + (y + dy) * (y + dy), a + b)
 }
 
 // Scaling a vector's two parts scales its length by something between the two factors.
@@ -59,12 +58,13 @@ pub proof fn stretch(x: Int, y: Int, a: Int, b: Int, least: Int, most: Int) {
   square = (x * a) * (x * a) + (y * b) * (y * b)
   square_is_positive(x)
   square_is_positive(y)
+
+  // Each part's square grows by at most `most` squared, and at least `least` squared.
   smaller_square(a, most)
   smaller_square(b, most)
   mul_monotonic(a * a, most * most, x * x)
   mul_monotonic(b * b, most * most, y * y)
   mul_monotonic(x * x + y * y, size * size, most * most)
-  mul_nonnegative(most, size)
   root_is_at_most(square, most * size)
   if least >= 0 and size > 0 {
     smaller_square(least, a)
@@ -86,6 +86,4 @@ pub proof fn smaller_square(n: Int, limit: Int) {
 pub proof fn product_is_within(a: Int, b: Int, most_a: Int, most_b: Int) {
   require -most_a <= a <= most_a, -most_b <= b <= most_b
   claim -(most_a * most_b) <= a * b <= most_a * most_b
-
-  product_grows(a.abs(), b.abs(), most_a, most_b)
 }

@@ -90,7 +90,6 @@ pub proof fn limits_hold(hertz: Int, lane: Lane, other: Lane, tuning: Tuning) {
   claim has_limits(hertz, lane, other, tuning)
 
   read_evidence(checked_lanes[lane], other, tuning)
-  prove all_have_limits(lane, other, tuning)
 }
 
 pub proof fn waves_flip(lane: Lane) {
@@ -156,8 +155,6 @@ fn check_pairs(tone: Waves, seconds: [Waves], from: Hertz, most: u16) -> Bool {
   }
 
   for at, second in seconds {
-    invariant every done in from..from + at { overlap_is(tone.hertz, done, -Int(most), most) }
-
     if second.hertz != from + at or not check_overlap(tone, second, -Int(most), most) {
       return false
     }
@@ -187,11 +184,7 @@ fn overlap(a: [Level; 80], b: [Level; 80]) -> i128 {
   claim result == dot(a, b)
 
   var sum: i128 = 0
-  for at in 0..80 {
-    invariant sum == dot_to(a, b, at)
-
-    sum += i128(a[at]) * b[at]
-  }
+  for at in 0..80 { sum += i128(a[at]) * b[at] }
 
   sum
 }

@@ -26,7 +26,6 @@ pub proof fn half_quiet_holds_nothing(block: [i16]) {
     x = signal_of(block)
     (low, high) = (Int(command.sluice), Int(command.action) + 4)
     energy_is_total(block, 80)
-    prove energy(x) == energies.total
     half_quiet_is_half_tone(x, low, high)
     loud_energy_is_close(energies.sluices[low], block, low)
     loud_energy_is_close(energies.actions[high - 4], block, high)
@@ -70,7 +69,6 @@ proof fn half_quiet_is_half_tone(x: [Int], low: Lane, high: Lane) {
   folding_doubles_tone(x, low)
   folding_doubles_tone(x, high)
   folding_keeps_energy(x, 40)
-  signals.energy_is_positive(x, 80)
   pair_finds_no_more(folded(x), low, high)
 }
 
@@ -81,20 +79,13 @@ proof fn folding_doubles_tone(x: [Int], lane: Lane) {
   waves_flip(lane)
   folding_doubles_sum(x, wave(pitch_of(lane), :cosine), 40)
   folding_doubles_sum(x, wave(pitch_of(lane), :sine), 40)
-  prove found_in(folded(x), lane).cosine == 2 * found_in(x, lane).cosine
-  prove found_in(folded(x), lane).sine == 2 * found_in(x, lane).sine
 }
 
 proof fn folding_doubles_sum(x: [Int], w: [Int], count: Int) {
   require x.size == 80, flips(w), 0 <= count <= 40
   claim dot_of_halves(folded(x), w, count) == 2 * dot_of_halves(x, w, count)
 
-  if count > 0 {
-    folding_doubles_sum(x, w, count - 1)
-    at = count - 1
-    prove folded(x)[at] * w[at] + folded(x)[at + 40] * w[at + 40]
-      == 2 * (x[at] * w[at] + x[at + 40] * w[at + 40])
-  }
+  if count > 0 { folding_doubles_sum(x, w, count - 1) }
 }
 
 proof fn folding_keeps_energy(x: [Int], count: Int) {
@@ -105,7 +96,6 @@ proof fn folding_keeps_energy(x: [Int], count: Int) {
   if count > 0 {
     folding_keeps_energy(x, count - 1)
     (a, b) = (x[count - 1], x[count + 39])
-    prove folded(x)[count - 1] == a - b, folded(x)[count + 39] == b - a
     if b.abs() <= 10 { difference_is_small(a, b) } else { difference_is_small(b, a) }
   }
 }
@@ -113,7 +103,4 @@ proof fn folding_keeps_energy(x: [Int], count: Int) {
 proof fn difference_is_small(loud: Int, quiet: Int) {
   require quiet.abs() <= 10
   claim 10 * ((loud - quiet) * (loud - quiet)) <= 11 * (loud * loud + quiet * quiet) + 10_000
-
-  square_is_positive(loud + 10 * quiet)
-  product_is_within(quiet, quiet, 10, 10)
 }

@@ -61,8 +61,6 @@ proof fn sounds_are_not_crossed(block: [i16], first: Command, a: Sound, second: 
   (sluice, rival_sluice) = (low_lane(first), low_lane(second))
   (action, rival_action) = (high_lane(second), high_lane(first))
   if command_in(energies) == crossed(first, second) {
-    prove energy_in(energies, sluice) > 6 * energy_in(energies, rival_sluice)
-    prove energy_in(energies, action) > 6 * energy_in(energies, rival_action)
     root_is_at_least(40 * unit * unit * energy_in(energies, sluice), 4000 * unit)
     compare_energies(energy_in(energies, sluice), energy_in(energies, rival_sluice))
     compare_energies(energy_in(energies, action), energy_in(energies, rival_action))

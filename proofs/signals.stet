@@ -28,8 +28,6 @@ pub proof fn dot_of_blend(p: Int, a: [Int], q: Int, b: [Int], c: [Int]) {
 
   dot_is_linear(blend(p, a, q, b), p, a, q, b, c, 80)
   dot_commutes(c, blend(p, a, q, b), 80)
-  dot_commutes(c, a, 80)
-  dot_commutes(c, b, 80)
 }
 
 proof fn dot_is_linear(sum: [Int], p: Int, a: [Int], q: Int, b: [Int], c: [Int], count: Int) {
@@ -37,11 +35,7 @@ proof fn dot_is_linear(sum: [Int], p: Int, a: [Int], q: Int, b: [Int], c: [Int],
   require every at in 0..80 { sum[at] == p * a[at] + q * b[at] }
   claim dot_to(sum, c, count) == p * dot_to(a, c, count) + q * dot_to(b, c, count)
 
-  if count > 0 {
-    dot_is_linear(sum, p, a, q, b, c, count - 1)
-    at = count - 1
-    prove sum[at] * c[at] == p * (a[at] * c[at]) + q * (b[at] * c[at])
-  }
+  if count > 0 { dot_is_linear(sum, p, a, q, b, c, count - 1) }
 }
 
 pub proof fn dot_commutes(a: [Int], b: [Int], count: Int) {
@@ -53,10 +47,7 @@ pub proof fn dot_commutes(a: [Int], b: [Int], count: Int) {
 pub proof fn energy_is_positive(signal: [Int], count: Int) {
   claim dot_to(signal, signal, count) >= 0
 
-  if 0 < count <= signal.size {
-    energy_is_positive(signal, count - 1)
-    square_is_positive(signal[count - 1])
-  }
+  if 0 < count <= signal.size { energy_is_positive(signal, count - 1) }
 }
 
 // That a blend's energy can't be negative is what limits how much two signals can overlap.

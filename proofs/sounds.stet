@@ -54,9 +54,7 @@ pub proof fn filter_measures(block: [i16], signal: [Int], amplitude: Int, lane: 
   x = signal_of(block)
   noise = noise_in(block, signal)
   (cosine, sine) = (wave(pitch_of(lane), :cosine), wave(pitch_of(lane), :sine))
-  prove agrees_with_fourier(energy_in(measure(block), lane), block, pitch_of(lane)) by {
-    cases lane
-  }
+  prove agrees_with_fourier(energy_in(measure(block), lane), block, pitch_of(lane))
 
   noise_is_faint(noise, amplitude, lane)
   dot_of_blend(unit * unit, x, -1, signal, cosine)
@@ -72,9 +70,6 @@ proof fn noise_is_faint(noise: [Int], amplitude: Int, lane: Lane) {
 
   other = if lane < 4 { 4 } else { 0 }
   pair_finds_no_more(noise, min(lane, other), max(lane, other))
-  square_is_positive(found_in(noise, other).cosine)
-  square_is_positive(found_in(noise, other).sine)
-  square_is_positive(amplitude)
   root_is_at_most(found_in(noise, lane).square(), 32 * thousandth() * amplitude)
 }
 
@@ -127,9 +122,5 @@ pub proof fn compare_energies(a: Int, b: Int) {
   (first, second) = (size_of_energy(a), size_of_energy(b))
   if 1000 * first <= 2449 * (second - 1) {
     lengths.smaller_square(1000 * first, 2449 * (second - 1))
-  }
-
-  if 1000 * (first - 1) >= 2450 * second {
-    lengths.smaller_square(2450 * second, 1000 * (first - 1))
   }
 }

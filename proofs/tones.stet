@@ -46,11 +46,6 @@ proof fn dot_of_tones(a: Tone, b: Tone, least: Int, most: Int) {
 proof fn product_is_under_squares(a: Int, b: Int, factor: Int, most: Int) {
   require -most <= factor <= most
   claim 2 * (b * (a * factor)) <= most * (a * a + b * b)
-
-  square_is_positive(a - b)
-  square_is_positive(a + b)
-  mul_nonnegative(most + factor, (a - b) * (a - b))
-  mul_nonnegative(most - factor, (a + b) * (a + b))
 }
 
 // A sluice's tone and an action's have little more energy together than apart.
