@@ -55,9 +55,10 @@ It's **reported** when it has counted in five blocks in a row, and not again unt
 missing from four in a row. So pause for 50 ms before you repeat a command. A different one needs no
 pause.
 
-A command is **clear** if it lasts at least 60 ms on a quiet wire, and its tones are within 0.5% of
-their pitch and 6 dB of each other, with amplitudes of 150 or more and no clipping. A burst of 40 ms
-or less is **too short**. One in between may go either way.
+A command is **clear** if it lasts at least 60 ms, and its tones are within 0.5% of their pitch and
+6 dB of each other, with amplitudes of 150 or more and no clipping. Any noise has to be 30 dB below
+the weaker tone in each block. A burst of 40 ms or less is **too short**. One in between may go
+either way.
 
 ## Noise
 The survey sends 2,000 commands of 100 ms through each kind of noise, at each margin between their
@@ -77,36 +78,45 @@ In the survey, 5 hours of each noise alone **imitated** no command. The voices a
 so real speech, singing or music may do worse.
 
 ## What's proved
-For every input:
+**Of any samples:**
 - No accumulator overflows, even at full volume, and nothing else in measuring a block does. `feed`
   can panic only after 285,000 years of audio, or if memory for its reports runs out.
-- Each tone's energy agrees with a direct Fourier calculation at that tone's pitch, to within one step
-  of a sample in amplitude. That calculation's sines and cosines are rounded to eleven places.
+- Each tone's energy agrees with a direct Fourier calculation at that tone's pitch, to within one
+  step of a sample in amplitude.
 - Given a block's measured energies, a command counts exactly when the four rules above say so.
 - If those energies come from two senders, with different sluices and actions, and each one's tones
-  are within 6 dB, then one's sluice never counts with the other's action.
+  measure within 6 dB, then one's sluice never counts with the other's action.
 - A command that counts in five or more blocks in a row, and didn't in the four before, is reported
   exactly once during them, with the first one's start.
 - Nothing is reported unless it counted in five blocks in a row from the report's start.
-- A clear command is reported exactly once, with its start right to within 10 ms, if the wire is quiet
-  for 50 ms before it and from then on. That's for any phases, and with any noise that's 30 dB below
-  the weaker tone in each block. The proof takes each tone's pitch to be a whole number of hertz.
-- Any sound at all that lasts 40 ms or less is ignored, if the wire is quiet for 10 ms before it and
-  from then on. **Quiet** means that no sample is over 10 steps from zero.
-- Two such senders are never reported as one's sluice with the other's action, whatever their levels
-  and whenever each starts and stops, if they don't clip and their pitches are whole numbers of hertz
-  within **0.1%**. Noise has to be 30 dB below both tones of one of them, or quiet between commands.
 - The reports are the same however the samples are divided between calls.
-- A detector's whole state fits in 256 bytes, whatever it has been fed, and the work that `feed` does
-  is at most proportional to its samples. These two go by Stet's models of memory and of steps.
+- A detector's whole state fits in 256 bytes, and the work that `feed` does is at most proportional
+  to its samples, plus one block's. These two go by Stet's models of memory and of steps.
 - `start_time` is exactly 125 µs for each sample before the `start`, for the first 36,000 years.
+
+**Of sounds,** at any phase and any alignment with the blocks. Here the wire is **quiet** while no
+sample is over 10 steps from zero.
+- A clear command is reported exactly once, with its start right to within 10 ms, if the wire is
+  quiet for 50 ms before it and for as long as you listen after it.
+- Any sound at all that lasts 40 ms or less is ignored, if the wire is quiet for 10 ms before it and
+  for as long as you listen after it.
+- If two senders with different sluices and actions each send a command, at any times and levels,
+  then one's sluice is never reported with the other's action. Each one's tones have to be within
+  6 dB of each other and **0.1%** of their pitch, and not clip. Any noise has to be 30 dB below both
+  tones of one sender, and the wire has to be quiet when neither is sending.
+
+These proofs stop at tones whose pitch is a whole number of hertz. They and the Fourier calculation
+use a table of sines and cosines, rounded to eleven places, and the build works out the sums that
+they need of it. The laws are in proved.stet, and the reasoning about sound is in proofs/.
 
 ## What's only tested
 - The proofs' table of sines and cosines is right, and the energies agree with a Fourier calculation
   in floating point to within 0.7 of a step, which is closer than the proof's bound.
-- A clear command is also reported once if its pitches aren't whole numbers of hertz.
-- Two clear senders who are up to 0.5% off pitch aren't crossed either, but with little room. The worst
-  pair that a search found is crossed if each one's tones are 6.3 dB apart and not 6. See NOTES.md.
+- A clear command is also reported once if its pitches aren't whole numbers of hertz, or if a
+  different command comes straight before or after it.
+- Two senders who are up to 0.5% off pitch make up no command that neither sent. There's little
+  room, though. The worst pair that a search found is crossed if each one's tones are 6.3 dB apart
+  and not 6, or rarely in noise. NOTES.md has the question that this raises.
 - A dropout of 20 ms doesn't repeat a command, and one that's sent at four times full volume, and so
   clipped, is still heard.
 - The noise figures. test/noise_figures.stet measures them again, and fails if this page differs. It
