@@ -90,8 +90,7 @@ so real speech, singing or music may do worse.
   exactly once during them, with the first one's start.
 - Nothing is reported unless it counted in five blocks in a row from the report's start.
 - The reports are the same however the samples are divided between calls.
-- A detector's whole state fits in 256 bytes, and the work that `feed` does is at most proportional
-  to its samples, plus one block's. These two go by Stet's models of memory and of steps.
+- `feed` always returns, unless it panics as above.
 - `start_time` is exactly 125 µs for each sample before the `start`, for the first 36,000 years.
 
 **Of sounds,** at any phase and any alignment with the blocks. Here the wire is **quiet** while no
@@ -121,6 +120,8 @@ they need of it. The laws are in proved.stet, and the reasoning about sound is i
   clipped, is still heard.
 - The noise figures. test/noise_figures.stet measures them again, and fails if this page differs. It
   listens to only ten minutes of the pump alone, and slow/pump.stet listens to all five hours.
+- A detector's whole state fits in 256 bytes. The compiler checks that it can't own any other memory,
+  so that size can't grow.
 - Detection uses integers alone: test/integers.sh finds no floating-point arithmetic in its x86-64
   machine code. It needs objdump, and is skipped without it.
 - The speed and the simulated wire.

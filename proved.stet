@@ -1,8 +1,6 @@
 // Laws about whole runs of a detector. This file is only here for its proofs, and the package's
 // users can't import it.
 
-import cost
-
 import ./goertzel
 import ./model { Due, due_after, due_in, history_of }
 import ./pairs
@@ -38,16 +36,6 @@ pub fn detect_in_pieces(samples: [i16], sizes: [Size]) -> List<Report> {
   prove as_due(reports) == due_after(samples)
   reports
 }
-
-// Any detector fits in 256 bytes, whatever it has been fed. That's all of its state, since a Plain
-// value can't own or borrow any other memory.
-pub fn store_detector(detector: Detector) -> Box<Detector> {
-  claim cost.memory() <= 256
-
-  store_plain(detector)
-}
-
-fn store_plain<T: Plain>(value: T) -> Box<T> { Box.of(value) }
 
 // The command that counts in a block, where the first block is number 0.
 spec fn heard_in(samples: [i16], block: Int) -> Command? {

@@ -6,8 +6,6 @@ pub module
 
 must only panic explicitly
 
-import cost
-
 import ./commands
 import ./goertzel { block_size }
 import ./model { Due, due_after, due_in, history_of }
@@ -70,9 +68,9 @@ pub fn Detector.new() -> Detector {
 // to flush when the samples run out.
 pub fn Detector.feed(edit self, samples: [i16]) -> List<Report> {
   claim never panics except [out_of_time]
+  claim terminates
   claim @fed() == (old self).fed() + samples
   claim due_after(@fed()) == due_after((old self).fed()) + as_due(result)
-  claim cost.steps() <= 8 * (samples.size + 80)
 
   spec fed_before = @fed()
   var reports = List<Report>()

@@ -1,5 +1,7 @@
 import math { tau }
 import random
+import sim
+import tasks
 
 import ./wire { Noise, Wire }
 
@@ -269,4 +271,29 @@ test "a steady offset hides a command only if it's large" {
   var wire = Wire.new(800)
   wire.add_command(east_open, 5000.0, start: 0)
   expect detect(wire.samples().map(sample => i16(sample + offset))).size == count
+}
+
+// This compiles only for a value that can't own or borrow any other memory, so its size is fixed.
+fn copies<T: Plain>(value: T, count: Size) -> List<T> { List.filled(count, value) }
+
+// Whether there's room for many detectors, with this many bytes for each.
+fn detectors_fit(bytes_each: Int) -> Bool {
+  limits = tasks.Limits { memory: 100_000 * bytes_each }
+  heard = tasks.isolated(limits, f: () => {
+    var detectors = copies(Detector.new(), 100_000), count = 0
+    for edit detector in detectors { count += detector.feed([1, 2, 3]).size }
+    count
+  }) catch _ {
+    return false
+  }
+
+  heard == 0
+}
+
+test "a detector's whole state fits in 256 bytes" {
+  expect detectors_fit(bytes_each: 256)
+
+  // Its 80 samples alone take 160, so this shows that the limit is enforced.
+  sim.allow_panics(1)
+  expect not detectors_fit(bytes_each: 160)
 }
