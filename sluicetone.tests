@@ -220,6 +220,33 @@ test "the same senders are crossed if their tones are 6.3 dB apart" {
   expect heard_on(wire) == [Command { sluice: :south, action: :close }]
 }
 
+test "two senders aren't crossed when the wire clips their sum" {
+  north_open = [(1100.0, 21_000.0, 5.417), (2300.0, 11_000.0, 4.476)]
+  south_hold = [(1700.0, 11_000.0, 1.807), (2900.0, 21_000.0, 0.861)]
+  expect heard_on(wire_with(north_open)) == [Command { sluice: :north, action: :open }]
+  expect heard_on(wire_with(south_hold)) == [Command { sluice: :south, action: :hold }]
+  expect heard_on(wire_with(north_open[..] + south_hold)) == []
+}
+
+test "two senders aren't crossed by noise that leaves each of them clear" {
+  south_open = [(1691.5, 4000.0, 4.890), (2288.5, 2000.0, 2.351)]
+  west_close = [(1890.5, 2038.0, 1.930), (2487.5, 4076.0, 2.562)]
+
+  // These faint whistles add to the strong tones, and take from the weak ones.
+  whistles = [
+    (1691.5, 19.0, 4.890),
+    (2288.5, -38.0, 2.351),
+    (1890.5, -38.0, 1.930),
+    (2487.5, 19.0, 2.562),
+  ]
+
+  for block in wire_with(whistles).samples().chunks(80) {
+    expect 1000 * goertzel.measure(block).total <= 40 * 2000 * 2000
+  }
+
+  expect heard_on(wire_with(south_open[..] + west_close + whistles)) == []
+}
+
 type Piece = Int where 0 <= it <= 250
 
 test "the reports are the same however the samples are divided" (pieces: List<Piece>, seed: u32) {
