@@ -180,6 +180,35 @@ test "nor do two that start and stop at any times" (
   expect heard_on(wire).all(command => command == first or command == second)
 }
 
+// Two senders are likeliest to be crossed when one's strong tone is its sluice's and the other's is
+// its action's. At the higher levels their sum clips, and no proof covers that.
+test "nor do two that are 6 dB out of balance in opposite ways, up to full volume" {
+  weak = each(150.0, 5000.0, 8000.0, 10_900.0)
+  var rng = random.new(3)
+  for first in Command.all() {
+    for second in Command.all() {
+      for _ in 0..20 {
+        tones = [
+          (first.sluice.hertz, 2.0 * weak),
+          (first.action.hertz, weak),
+          (second.sluice.hertz, weak),
+          (second.action.hertz, 2.0 * weak),
+        ]
+
+        // Tones that are on pitch keep their phases from block to block, and so does any crossing.
+        tolerance = pick(0.0, 0.005, edit rng)
+        var wire = Wire.new(400)
+        for (hertz, amplitude) in tones {
+          pitch = F64(hertz) * pick(1.0 - tolerance, 1.0 + tolerance, edit rng)
+          wire.add_tone(pitch, amplitude, 0, 400, phase: tau * rng.float())
+        }
+
+        expect heard_on(wire).all(command => command == first or command == second)
+      }
+    }
+  }
+}
+
 // Each tone is its pitch, amplitude and phase. The tests below have senders at the limits
 // of their pitch and balance, with the phases that a numerical search found to be worst.
 fn wire_with(tones: [(F64, F64, F64)]) -> Wire {

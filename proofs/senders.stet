@@ -1,8 +1,4 @@
 // Two senders who talk at once can't make one's sluice count with the other's action.
-//
-// This needs their tones to be within 0.1% of their pitch. At the 0.5% that's allowed of a clear
-// command it's false, since enough of each tone then leaks into the next filter. sluicetone.tests
-// has such a block.
 
 import ../commands { Command }
 import ../goertzel { measure }
@@ -17,7 +13,7 @@ import ./sounds {
 }
 
 // Whether a block holds two commands at any levels, so either may be silent. Each one's tones are
-// within 0.1% of their pitch and 6 dB of each other, and all else is 30 dB below both tones of one.
+// within 0.5% of their pitch and 6 dB of each other, and all else is 30 dB below both tones of one.
 pub spec fn is_mix(block: [i16], first: Command, second: Command) -> Bool {
   opaque
 
@@ -27,8 +23,8 @@ pub spec fn is_mix(block: [i16], first: Command, second: Command) -> Bool {
 }
 
 spec fn is_mix_of(block: [i16], first: Command, a: Sound, second: Command, b: Sound) -> Bool {
-  a.sends(first, :close)
-    and b.sends(second, :close)
+  a.sends(first, :clear)
+    and b.sends(second, :clear)
     and is_nearly(block, plus(a.signal(), b.signal()), max(a.weaker(), b.weaker()))
 }
 
@@ -76,11 +72,11 @@ proof fn sounds_are_not_crossed(block: [i16], first: Command, a: Sound, second: 
 spec fn is_heard(size: Int, own: Sound, other: Sound, is_low: Bool) -> Bool {
   (tone, partner) = if is_low { (own.low, own.high) } else { (own.high, own.low) }
   (beside, across) = if is_low { (other.low, other.high) } else { (other.high, other.low) }
-  slack = 17 * beside.amplitude()
-    + 6 * (partner.amplitude() + across.amplitude())
+  slack = 87 * beside.amplitude()
+    + 33 * (partner.amplitude() + across.amplitude())
     + 32 * max(own.weaker(), other.weaker())
     + 1001 * unit
-  996 * tone.amplitude() - slack <= 25 * size <= 1001 * tone.amplitude() + slack
+  954 * tone.amplitude() - slack <= 25 * size <= 1001 * tone.amplitude() + slack
 }
 
 proof fn filter_hears(
@@ -101,7 +97,7 @@ proof fn filter_hears(
   claim if lane == high_lane(second) { is_heard(size, b, a, is_low: false) }
 
   filter_measures(block, plus(a.signal(), b.signal()), max(a.weaker(), b.weaker()), lane)
-  filter_picks_up(a, first, :close, lane)
-  filter_picks_up(b, second, :close, lane)
+  filter_picks_up(a, first, :clear, lane)
+  filter_picks_up(b, second, :clear, lane)
   size_of_sum(a.signal(), b.signal(), pitch_of(lane))
 }
