@@ -4,12 +4,10 @@
 - SPEC.md doesn't say what should happen when two senders talk at once. Here a block with two
   strong tones in one group counts for nothing, since a lost command can be sent again and a sluice
   that moves by mistake floods a field. Is that the right way to lean?
-- Should a tone need a bigger lead over the others in its group than six times? Two senders who are
-  both 0.5% off pitch, with the worst levels and phases, reach 5.8, and then a little more crosses
-  them: "south open" and "west close" are heard as "south close". It takes tones that are 6.3 dB
-  apart, or for 1 try in 20,000, hiss that's 16 dB below the weak ones. A lead of 8 hides more
-  commands (0.8% and not 0.35%, at 12 dB above chatter), and 10 also loses some that are clipped at
-  four times full volume. So it's still six.
+- Should a block that clips count for nothing? Two senders who each overload the wire can still be
+  crossed, so that one's sluice carries out the other's action. With each one's tones 6 dB apart,
+  that's about 1 pair in 700 at twice full volume, and 1 in 250 at four times. Refusing clipped
+  blocks would stop it, but would also lose every command that clips, so they still count.
 
 ## Rules that must always hold
 1. A clear command is reported exactly once, with the time it began.
@@ -20,6 +18,7 @@
 6. The measured energies agree with a direct Fourier calculation, within rounding.
 7. Detection uses integers alone and a small, constant amount of state, and gets through an hour of
    audio in a few seconds.
+8. Two senders who would each be clear alone never make one's sluice carry out the other's action.
 
 ## Other rules
 - A command that's missing from four blocks in a row, whether by a pause or under a burst of noise,

@@ -48,7 +48,8 @@ A command is a sluice's tone and an action's tone together, usually for 100 ms.
 Eight Goertzel filters measure each block of 10 ms. A command **counts** in a block when:
 - its two tones hold at least 60% of the block's energy,
 - neither has over six times the other's energy,
-- each has over six times the energy of any other tone in its column, and
+- each has over six times the energy of any other tone in its column,
+- together they have over 13 times the energy of the two columns' runners-up together, and
 - each has an energy of 400,000, which is an amplitude of 100 out of 32,767, or more.
 
 It's **reported** when it has counted in five blocks in a row, and not again until it has been
@@ -66,12 +67,12 @@ RMS levels. These are the shares that were **hidden**.
 
 | Command above noise by | 18 dB | 12 dB | 9 dB | 6 dB | 3 dB | 0 dB |
 |-|-:|-:|-:|-:|-:|-:|
-| Hiss | 0 | 0 | 0 | 0 | 9.3% | 100% |
+| Hiss | 0 | 0 | 0 | 0 | 22.3% | 100% |
 | Pump | 0 | 0 | 0 | 0 | 18.6% | 100% |
-| Chatter | 0 | 0.35% | 2.4% | 11.2% | 28.5% | 49.4% |
+| Chatter | 0 | 0.4% | 2.7% | 11.9% | 29.1% | 49.8% |
 
 None was repeated or taken for another. Noise that covers a command's beginning makes its start
-late by 10 ms or more. That happened to 6% of commands at 6 dB above chatter, and to 21% at worst,
+late by 10 ms or more. That happened to 6% of commands at 6 dB above chatter, and to 28% at worst,
 at 3 dB above hiss.
 
 In the survey, 5 hours of each noise alone **imitated** no command. The voices are synthetic vowels,
@@ -83,7 +84,7 @@ so real speech, singing or music may do worse.
   can panic only after 285,000 years of audio, or if memory for its reports runs out.
 - Each tone's energy agrees with a direct Fourier calculation at that tone's pitch, to within one
   step of a sample in amplitude.
-- Given a block's measured energies, a command counts exactly when the four rules above say so.
+- Given a block's measured energies, a command counts exactly when the five rules above say so.
 - If those energies come from two senders, with different sluices and actions, and each one's tones
   measure within 6 dB, then one's sluice never counts with the other's action.
 - A command that counts in five or more blocks in a row, and didn't in the four before, is reported
@@ -101,8 +102,8 @@ sample is over 10 steps from zero.
   for as long as you listen after it.
 - If two senders with different sluices and actions each send a command, at any times and levels,
   then one's sluice is never reported with the other's action. Each one's tones have to be within
-  6 dB of each other and **0.1%** of their pitch, and not clip. Any noise has to be 30 dB below both
-  tones of one sender, and the wire has to be quiet when neither is sending.
+  6 dB of each other and 0.5% of their pitch, and **their sum mustn't clip**. Any noise has to be
+  30 dB below both tones of one who's sending, and the wire has to be quiet when neither is.
 
 These proofs stop at tones whose pitch is a whole number of hertz. They and the Fourier calculation
 use a table of sines and cosines, rounded to eleven places, and the build works out the sums that
@@ -113,11 +114,11 @@ they need of it. The laws are in proved.stet, and the reasoning about sound is i
   in floating point to within 0.7 of a step, which is closer than the proof's bound.
 - A clear command is also reported once if its pitches aren't whole numbers of hertz, or if a
   different command comes straight before or after it.
-- Two senders who are up to 0.5% off pitch make up no command that neither sent. There's little
-  room, though. The worst pair that a search found is crossed if each one's tones are 6.3 dB apart
-  and not 6, or rarely in noise. NOTES.md has the question that this raises.
-- A dropout of 20 ms doesn't repeat a command, and one that's sent at four times full volume, and so
-  clipped, is still heard.
+- Two senders make up no command that neither sent, even if their sum clips, so long as each would
+  be clear alone. Senders who each clip the wire by themselves can be crossed (see NOTES.md).
+- A dropout of 20 ms doesn't repeat a command.
+- A command whose tones are equally loud is still heard at twice full volume, and so clipped. At four
+  times, some are lost.
 - The noise figures. test/noise_figures.stet measures them again, and fails if this page differs. It
   listens to only ten minutes of the pump alone, and slow/pump.stet listens to all five hours.
 - A detector's whole state fits in 256 bytes. The compiler checks that it can't own any other memory,

@@ -11,10 +11,13 @@ const min_share_percent = 60
 // One tone may have up to six times the other's energy, which is 7.8 dB.
 const max_imbalance = 6
 
-// Each tone has to have over six times the energy of any other in its group. With a lead that's at
-// least `max_imbalance`, two senders who talk at once can't be heard as one's sluice with the
-// other's action.
+// Each tone has to have over six times the energy of any other in its group.
 const min_lead = 6
+
+// The pair has to have over 13 times the energy of the two groups' runners-up together. If it's
+// really one sender's sluice and another's action, then their other tones hold it to 4 times. Being
+// off pitch, faint noise and clipping can raise that to over 12.
+const min_pair_lead = 13
 
 // Each tone has to have an amplitude of 100, which is 50 dB below full volume, so that faint
 // crosstalk on an idle wire moves nothing.
@@ -26,32 +29,38 @@ pub fn command_in(energies: Energies) -> Command? {
   claim terminates
   claim every command: Command { (result == command) == counts(command, energies) }
 
-  sluice = try leader(energies.sluices)
-  action = try leader(energies.actions)
+  (sluice, low_rival) = try leader(energies.sluices)
+  (action, high_rival) = try leader(energies.actions)
   low = energies.sluices[sluice]
   high = energies.actions[action]
 
   is_loud = min(low, high) >= min_tone_energy
   is_balanced = max(low, high) <= max_imbalance * min(low, high)
   holds_most = 100 * (low + high) >= min_share_percent * energies.total
-  if not (is_loud and is_balanced and holds_most) { return none }
+  is_alone = low + high > min_pair_lead * (low_rival + high_rival)
+  if not (is_loud and is_balanced and holds_most and is_alone) { return none }
 
   Command { sluice: Sluice.all[sluice], action: Action.all[action] }
 }
 
 type Position = Int where 0 <= it < 4
 
-// Returns the position of the tone that stands clear of the rest of its group, if one does.
-fn leader(group: [Energy; 4]) -> Position? {
-  claim every k in 0..4 { (result == k) == stands_clear(group, k) }
+// Returns the position of the tone that stands clear of the rest of its group, if one does, and the
+// runner-up's energy.
+fn leader(group: [Energy; 4]) -> (Position, Energy)? {
+  claim every k in 0..4 {
+    if stands_clear(group, k) { result == (k, strongest_other(group, k)) }
+  }
 
-  var best: Position = 0, runner_up = 0
+  claim if result is some((k, _)) { stands_clear(group, k) }
+
+  var best: Position = 0, runner_up: Energy = 0
   for k in 1..4 {
     runner_up = max(runner_up, min(group[k], group[best]))
     if group[k] > group[best] { best = k }
   }
 
-  if group[best] > min_lead * runner_up { best } else { none }
+  if group[best] > min_lead * runner_up { (best, runner_up) } else { none }
 }
 
 // The rule, as README.md words it. It has its own copy of each number, so that a slip in the
@@ -59,6 +68,8 @@ fn leader(group: [Energy; 4]) -> Position? {
 spec fn counts(command: Command, energies: Energies) -> Bool {
   low = energies.sluices[Int(command.sluice)]
   high = energies.actions[Int(command.action)]
+  rivals = strongest_other(energies.sluices, Int(command.sluice))
+    + strongest_other(energies.actions, Int(command.action))
   5 * (low + high) >= 3 * energies.total
     and low <= 6 * high
     and high <= 6 * low
@@ -66,6 +77,13 @@ spec fn counts(command: Command, energies: Energies) -> Bool {
     and high >= 400_000
     and stands_clear(energies.sluices, Int(command.sluice))
     and stands_clear(energies.actions, Int(command.action))
+    and low + high > 13 * rivals
+}
+
+spec fn strongest_other(group: [Energy; 4], position: Int) -> Int {
+  require 0 <= position < 4
+
+  max(group[(position + 1) % 4], max(group[(position + 2) % 4], group[(position + 3) % 4]))
 }
 
 spec fn stands_clear(group: [Energy; 4], position: Int) -> Bool {

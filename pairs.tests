@@ -39,13 +39,23 @@ test "each tone has to be loud enough" {
 }
 
 test "each tone has to stand clear of the others in its group" {
-  var energies = pair(6_000_000, 6_000_000, 13_000_000)
+  var energies = pair(12_000_000, 12_000_000, 19_000_000)
   (rival, expected) = each((999_999, some(east_hold)), (1_000_000, none), (6_000_000, none))
   if each(true, false) {
+    energies.sluices[1] = 6_000_000
     energies.sluices[each(0, 2, 3)] = rival
   } else {
+    energies.actions[2] = 6_000_000
     energies.actions[each(0, 1, 3)] = rival
   }
 
+  expect command_in(energies) == expected
+}
+
+test "a pair has to have over 13 times the energy of the two runners-up together" {
+  var energies = pair(6_000_000, 7_000_000, 15_000_000)
+  (rival, expected) = each((599_999, some(east_hold)), (600_000, none))
+  energies.sluices[each(0, 2, 3)] = 400_000
+  energies.actions[each(0, 1, 3)] = rival
   expect command_in(energies) == expected
 }

@@ -115,7 +115,7 @@ test "a command that's held for ten seconds is reported once" {
 }
 
 test "a command that's loud enough to clip is still heard" {
-  amplitude = each(16_384.0, 32_767.0, 65_536.0)
+  amplitude = each(16_384.0, 32_767.0)
   for command in Command.all() {
     var wire = Wire.new(800)
     wire.add_command(command, amplitude, start: 0)
@@ -123,15 +123,26 @@ test "a command that's loud enough to clip is still heard" {
   }
 }
 
-// For four commands, clipping this hard makes a third tone that has over a sixth of the energy of
-// the real one in its group, so the detector is right not to choose between them.
-test "at sixty times full volume, four commands are lost and none is mistaken" {
+// Clipping this hard makes other tones that are as strong as a second sender's would be, so the
+// detector can't safely choose between them.
+test "at four or sixty times full volume, some commands are lost and none is mistaken" {
+  (amplitude, lost) = each(
+    (65_536.0, "south open, west close"),
+    (
+      1_000_000.0,
+      "east close, east hold, south open, south close, south hold, west close, west flush",
+    ),
+  )
+
+  var unheard = List<Text>()
   for command in Command.all() {
     var wire = Wire.new(800)
-    wire.add_command(command, 1_000_000.0, start: 0)
-    is_lost = "{command}" is "east close" | "south close" | "south hold" | "west close"
-    expect heard_on(wire) == List.filled(if is_lost { 0 } else { 1 }, command)
+    wire.add_command(command, amplitude, start: 0)
+    heard = heard_on(wire)
+    if heard.is_empty() { unheard.push("{command}") } else { expect heard == [command] }
   }
+
+  expect unheard.join(", ") == lost
 }
 
 test "a dropout of 20 ms doesn't repeat a command, and a pause of 50 ms does" {
@@ -217,16 +228,16 @@ fn wire_with(tones: [(F64, F64, F64)]) -> Wire {
   wire
 }
 
-test "senders who are off pitch can be crossed for one block, which isn't reported" {
+test "senders who are off pitch aren't crossed, even for one block" {
   west_hold = [(1909.5, 4000.0, 5.140), (2885.5, 2000.0, 3.162)]
   south_flush = [(1708.5, 1990.0, 1.966), (3084.5, 3980.0, 3.271)]
   wire = wire_with(west_hold[..] + south_flush)
   first_block = goertzel.measure(wire.samples()[..80])
-  expect pairs.command_in(first_block) == Command { sluice: :west, action: :flush }
+  expect pairs.command_in(first_block) is none
   expect heard_on(wire) == []
 }
 
-test "the senders who come closest to being crossed for five blocks aren't" {
+test "nor are the senders whose crossed tones lead their groups by the most" {
   south_open = [(1691.5, 4000.0, 4.890), (2288.5, 2000.0, 2.351)]
   west_close = [(1890.5, 2038.0, 1.930), (2487.5, 4076.0, 2.562)]
   wire = wire_with(south_open[..] + west_close)
@@ -241,12 +252,11 @@ test "the senders who come closest to being crossed for five blocks aren't" {
   }
 }
 
-// This is the open question in NOTES.md, and not a wish. It shows how little room there is.
-test "the same senders are crossed if their tones are 6.3 dB apart" {
+test "the same senders aren't crossed if their tones are 6.3 dB apart" {
   south_open = [(1691.5, 4000.0, 4.890), (2288.5, 1940.0, 2.351)]
   west_close = [(1890.5, 1977.0, 1.930), (2487.5, 4076.0, 2.562)]
   wire = wire_with(south_open[..] + west_close)
-  expect heard_on(wire) == [Command { sluice: :south, action: :close }]
+  expect heard_on(wire) == []
 }
 
 test "two senders aren't crossed when the wire clips their sum" {
@@ -274,6 +284,14 @@ test "two senders aren't crossed by noise that leaves each of them clear" {
   }
 
   expect heard_on(wire_with(south_open[..] + west_close + whistles)) == []
+}
+
+// This is an open question in NOTES.md, and not a wish.
+test "two senders who each overload the wire can be crossed" {
+  south_open = [(1700.0, 77_000.0, 5.117), (2300.0, 39_000.0, 1.337)]
+  north_hold = [(1100.0, 31_000.0, 1.690), (2900.0, 58_000.0, 4.689)]
+  wire = wire_with(south_open[..] + north_hold)
+  expect heard_on(wire) == [Command { sluice: :south, action: :hold }]
 }
 
 type Piece = Int where 0 <= it <= 250

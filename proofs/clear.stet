@@ -74,7 +74,7 @@ proof fn clear_sound_counts(block: [i16], command: Command, sound: Sound) {
   (low, high) = (low_lane(command), high_lane(command))
   prove every lane in 0..8 {
     if lane != low and lane != high {
-      energy_in(energies, if lane < 4 { low } else { high }) > 6 * energy_in(energies, lane)
+      energy_in(energies, if lane < 4 { low } else { high }) > 13 * energy_in(energies, lane)
     }
   } by {
     tone_leads(block, command, sound, if lane < 4 { low } else { high }, lane)
@@ -93,10 +93,11 @@ spec fn is_own(command: Command, lane: Lane) -> Bool {
   lane == low_lane(command) or lane == high_lane(command)
 }
 
+// A lead of 13 for each tone is enough for the pair as well.
 proof fn tone_leads(block: [i16], command: Command, sound: Sound, own: Lane, rival: Lane) {
   require is_clear_sound(block, command, sound)
   require is_own(command, own), rival != own, (rival < 4) == (own < 4)
-  claim energy_in(measure(block), own) > 6 * energy_in(measure(block), rival)
+  claim energy_in(measure(block), own) > 13 * energy_in(measure(block), rival)
 
   filter_hears(block, command, sound, own)
   filter_hears(block, command, sound, rival)

@@ -60,11 +60,49 @@ proof fn sounds_are_not_crossed(block: [i16], first: Command, a: Sound, second: 
     root_is_at_least(40 * unit * unit * energy_in(energies, sluice), 4000 * unit)
     compare_energies(energy_in(energies, sluice), energy_in(energies, rival_sluice))
     compare_energies(energy_in(energies, action), energy_in(energies, rival_action))
+    root_is_at_least(40 * unit * unit * energy_in(energies, action), 4000 * unit)
     filter_hears(block, first, a, second, b, sluice)
     filter_hears(block, first, a, second, b, rival_sluice)
     filter_hears(block, first, a, second, b, action)
     filter_hears(block, first, a, second, b, rival_action)
+    pair_leads_by_little(
+      energy_in(energies, sluice),
+      energy_in(energies, action),
+      energy_in(energies, rival_sluice),
+      energy_in(energies, rival_action),
+    )
   }
+}
+
+// Whether two rivals are at least 27.8% of a pair's size, both together and larger against larger.
+spec fn are_rivals(low: Int, high: Int, first: Int, second: Int) -> Bool {
+  1000 * (first + second) >= 278 * (low + high)
+    and 1000 * max(first, second) >= 278 * max(low, high)
+}
+
+// Such rivals have at least a thirteenth of the pair's energy.
+proof fn pair_leads_by_little(low: Int, high: Int, first: Int, second: Int) {
+  require low >= 0, high >= 0, first >= 0, second >= 0
+
+  spec first_size = max(size_of_energy(first) - 1, 0)
+  spec second_size = max(size_of_energy(second) - 1, 0)
+
+  require are_rivals(size_of_energy(low), size_of_energy(high), first_size, second_size)
+
+  claim low + high <= 13 * (first + second)
+
+  (x, y) = (size_of_energy(low), size_of_energy(high))
+  squares_add_to_more(
+    278 * max(x, y),
+    278 * min(x, y),
+    1000 * max(first_size, second_size),
+    1000 * min(first_size, second_size),
+  )
+}
+
+proof fn squares_add_to_more(large: Int, small: Int, larger: Int, other: Int) {
+  require 0 <= small <= large <= larger, other >= 0, larger + other >= large + small
+  claim larger * larger + other * other >= large * large + small * small
 }
 
 // Whether a filter heard its own sender's tone, give or take leaks, noise and rounding. These are

@@ -113,11 +113,13 @@ proof fn filter_picks_up_tone(tone: Tone, lane: Lane, tuning: Tuning, filter: La
   stretch(tone.cosine, tone.sine, cosines, sines, least * thousandth(), most * thousandth())
 }
 
-// The rules' factor of 6 in energy is one of between 2.449 and 2.45 in size.
+// The rules' factor of 6 in energy is one of between 2.449 and 2.45 in size, and 13 is a little
+// under 3.606.
 pub proof fn compare_energies(a: Int, b: Int) {
   require a >= 0, b >= 0
   claim if 1000 * size_of_energy(a) <= 2449 * (size_of_energy(b) - 1) { a <= 6 * b }
   claim if 1000 * (size_of_energy(a) - 1) >= 2450 * size_of_energy(b) { a > 6 * b }
+  claim if 1000 * (size_of_energy(a) - 1) >= 3606 * size_of_energy(b) { a > 13 * b }
 
   (first, second) = (size_of_energy(a), size_of_energy(b))
   if 1000 * first <= 2449 * (second - 1) {
