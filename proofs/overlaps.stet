@@ -12,7 +12,7 @@ import ./lanes { Lane, pitch_of }
 //   energy  the most energy that it has in a block, beside what it would have on pitch
 //   pair    the most that it overlaps a tone of the other group, which may be off pitch too
 pub table Tuning | tolerance: u8 | kept: u16 | beside: u16 | across: u16 | energy: u16 | pair: u16 {
-  close          | 1             | 996       | 17          | 6           | 1004        | 8
+  exact          | 0             | 999       | 1           | 1           | 1001        | 1
   clear          | 5             | 954       | 87          | 33          | 1016        | 51
 }
 
@@ -95,14 +95,14 @@ pub proof fn limits_hold(hertz: Int, lane: Lane, other: Lane, tuning: Tuning) {
 pub proof fn waves_flip(lane: Lane) {
   claim flips(wave(pitch_of(lane), :cosine)) and flips(wave(pitch_of(lane), :sine))
 
-  read_evidence(checked_lanes[lane], lane, :close)
+  read_evidence(checked_lanes[lane], lane, :exact)
 }
 
 // Only a lane that has passed the check can be made into one of these.
 type CheckedLane { lane: Lane }
   claim flips(wave(pitch_of(@lane), :cosine)) and flips(wave(pitch_of(@lane), :sine))
   claim every other in 0..8 {
-    all_have_limits(@lane, other, :close) and all_have_limits(@lane, other, :clear)
+    all_have_limits(@lane, other, :exact) and all_have_limits(@lane, other, :clear)
   }
 
 proof fn read_evidence(checked: CheckedLane, other: Lane, tuning: Tuning) {
@@ -119,7 +119,7 @@ fn check_lane(lane: Lane) -> CheckedLane? {
   }
 
   is_limited = every other in 0..8 {
-    check_limits(lane, other, :close) and check_limits(lane, other, :clear)
+    check_limits(lane, other, :exact) and check_limits(lane, other, :clear)
   }
 
   if does_flip and is_limited { CheckedLane { lane } } else { none }

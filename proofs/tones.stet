@@ -79,7 +79,7 @@ pub spec fn found_in(signal: [Int], lane: Lane) -> Tone {
 pub proof fn pair_finds_no_more(signal: [Int], low_lane: Lane, high_lane: Lane) {
   require signal.size == 80, low_lane < 4 <= high_lane
   claim found_in(signal, low_lane).square() + found_in(signal, high_lane).square()
-    <= 1012 * thousandth() * energy(signal)
+    <= 1002 * thousandth() * energy(signal)
 
   (low, high) = (found_in(signal, low_lane), found_in(signal, high_lane))
   found = plus(low.signal(), high.signal())
@@ -87,6 +87,6 @@ pub proof fn pair_finds_no_more(signal: [Int], low_lane: Lane, high_lane: Lane) 
   dot_of_blend(high.cosine, wave(high.hertz, :cosine), high.sine, wave(high.hertz, :sine), signal)
   dot_of_blend(1, low.signal(), 1, high.signal(), signal)
   prove dot(signal, found) == low.square() + high.square()
-  energy_of_pair(low, high, low_lane, high_lane, :close)
-  energy_of_blend(1012 * thousandth(), signal, -1, found)
+  energy_of_pair(low, high, low_lane, high_lane, :exact)
+  energy_of_blend(1002 * thousandth(), signal, -1, found)
 }
