@@ -8,6 +8,13 @@
   crossed, so that one's sluice carries out the other's action. With each one's tones 6 dB apart,
   that's about 1 pair in 700 at twice full volume, and 1 in 250 at four times. Refusing clipped
   blocks would stop it, but would also lose every command that clips, so they still count.
+- Should a command be released only when its tones have gone, and not when noise covers them? Today
+  one that lasts a second is reported more than once 5% of the time at 12 dB above chatter, and 57%
+  at 6 dB. That matters if "flush" mustn't happen twice. Holding on through noise would instead lose
+  a real repeat that's sent during chatter.
+- Should a burst of 40 ms be ignored even between commands that share one of its tones? It can be
+  reported there, since it half fills two more blocks. Confirming after six blocks would stop that,
+  but a clear command would then need 70 ms and not 60, and noise would hide more.
 
 ## Rules that must always hold
 1. A clear command is reported exactly once, with the time it began.

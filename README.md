@@ -58,8 +58,9 @@ pause.
 
 A command is **clear** if it lasts at least 60 ms, and its tones are within 0.5% of their pitch and
 6 dB of each other, with amplitudes of 150 or more and no clipping. Any noise has to be 30 dB below
-the weaker tone in each block. A burst of 40 ms or less is **too short**. One in between may go
-either way.
+the weaker tone in each block. A burst of 40 ms or less on a quiet wire is **too short**, and one in
+between may go either way. Next to other sounds that share one of its tones, a burst has to be 30 ms
+or less to be sure of being ignored.
 
 ## Noise
 The survey sends 2,000 commands of 100 ms through each kind of noise, at each margin between their
@@ -74,6 +75,9 @@ RMS levels. These are the shares that were **hidden**.
 None was repeated or taken for another. Noise that covers a command's beginning makes its start
 late by 10 ms or more. That happened to 6% of commands at 6 dB above chatter, and to 28% at worst,
 at 3 dB above hiss.
+
+A command of 100 ms is too brief to be repeated, but **a longer one can be**, if noise spoils four
+blocks in its middle. So keep commands short, unless it's safe to carry one out twice.
 
 In the survey, 5 hours of each noise alone **imitated** no command. The voices are synthetic vowels,
 so real speech, singing or music may do worse.

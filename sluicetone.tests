@@ -108,6 +108,18 @@ test "for every command and alignment, 60 ms is enough and 40 ms isn't" {
   }
 }
 
+// This is an open question in NOTES.md, and not a wish. The burst half fills two blocks, and the
+// tone that it shares with its neighbors gives it enough of their energy.
+test "between commands that share one of its tones, a burst of 40 ms can be heard, but not of 30" {
+  (length, count) = each((240, 0), (320, 1))
+  var wire = Wire.new(1000 + length)
+  wire.add_tone(1300.0, 2000.0, start: 0, length: 1000 + length)
+  wire.add_tone(2300.0, 1000.0, start: 0, length: 520)
+  wire.add_tone(2900.0, 4000.0, start: 520, length)
+  wire.add_tone(2300.0, 1000.0, start: 520 + length, length: 480)
+  expect heard_on(wire).count(command => command.action == :hold) == count
+}
+
 test "a command that's held for ten seconds is reported once" {
   var wire = Wire.new(80_000)
   wire.add_command(east_open, 5000.0, start: 0, length: 80_000)
@@ -331,6 +343,15 @@ test "commands are heard through noise that's 12 dB below them" {
   wire.add_noise(each(Noise.all), 1000.0, seed: 1)
   for index, command in Command.all() { wire.add_command(command, 4000.0, start: index * 2003) }
   expect heard_on(wire) == Command.all()
+}
+
+// This is an open question in NOTES.md, and not a wish.
+test "chatter that's 6 dB below a long command can repeat it" {
+  var wire = Wire.new(80_000)
+  wire.add_noise(:chatter, 1000.0, seed: 1)
+  wire.add_command(east_open, 2000.0, start: 0, length: 80_000)
+  heard = heard_on(wire)
+  expect heard.size > 1 and heard.all(command => command == east_open)
 }
 
 test "twenty seconds of loud noise isn't taken for a command" {
