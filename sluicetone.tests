@@ -176,6 +176,18 @@ test "different commands need no pause between them" (offset: Offset) {
   expect heard_on(wire) == Command.all()
 }
 
+test "nor do they at any clear pitch, level and balance" (offset: Offset, seed: u32) {
+  var wire = Wire.new(16 * 480 + 80), rng = random.new(seed), sent = Command.all()
+  rng.shuffle(edit sent)
+  for index, command in sent {
+    add_clear(edit wire, command, offset + index * 480, 480, edit rng)
+  }
+
+  reports = detect(wire.samples())
+  expect reports.map(report => report.command) == sent
+  for index, report in reports { expect (report.start - (offset + index * 480)).abs() < 80 }
+}
+
 test "two senders at once never make up a command that neither sent" {
   var rng = random.new(2)
   for first in Command.all() {
