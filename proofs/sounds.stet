@@ -120,9 +120,4 @@ pub proof fn compare_energies(a: Int, b: Int) {
   claim if 1000 * size_of_energy(a) <= 2449 * (size_of_energy(b) - 1) { a <= 6 * b }
   claim if 1000 * (size_of_energy(a) - 1) >= 2450 * size_of_energy(b) { a > 6 * b }
   claim if 1000 * (size_of_energy(a) - 1) >= 3606 * size_of_energy(b) { a > 13 * b }
-
-  (first, second) = (size_of_energy(a), size_of_energy(b))
-  if 1000 * first <= 2449 * (second - 1) {
-    lengths.smaller_square(1000 * first, 2449 * (second - 1))
-  }
 }
