@@ -6,6 +6,7 @@ import tasks
 import ./wire { Noise, Wire }
 
 const east_open = Command { sluice: :east, action: :open }
+const north_flush = Command { sluice: :north, action: :flush }
 
 fn detect(samples: [i16]) -> List<Report> {
   var detector = Detector.new()
@@ -357,13 +358,18 @@ test "commands are heard through noise that's 12 dB below them" {
   expect heard_on(wire) == Command.all()
 }
 
-// This is an open question in NOTES.md, and not a wish.
-test "chatter that's 6 dB below a long command can repeat it" {
+test "a long command is reported once, though chatter that's 6 dB below it covers it at times" {
   var wire = Wire.new(80_000)
   wire.add_noise(:chatter, 1000.0, seed: 1)
   wire.add_command(east_open, 2000.0, start: 0, length: 80_000)
-  heard = heard_on(wire)
-  expect heard.size > 1 and heard.all(command => command == east_open)
+  expect detect(wire.samples()) == [Report { command: east_open, start: 0 }]
+}
+
+test "a long command is reported once, though a louder whistle covers it for 60 ms" {
+  var wire = Wire.new(16_000)
+  wire.add_command(north_flush, 3000.0, start: 0, length: 16_000)
+  wire.add_tone(500.0, 5000.0, start: 8000, length: 480)
+  expect detect(wire.samples()) == [Report { command: north_flush, start: 0 }]
 }
 
 test "twenty seconds of loud noise isn't taken for a command" {
