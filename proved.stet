@@ -37,11 +37,38 @@ pub fn detect_in_pieces(samples: [i16], sizes: [Size]) -> List<Report> {
   reports
 }
 
-// The command that counts in a block, where the first block is number 0.
+// What's measured of a block, where the first block is number 0.
+spec fn energies_in(samples: [i16], block: Int) -> goertzel.Energies {
+  require 0 <= block < samples.size / 80
+
+  goertzel.measure(samples[80 * block..80 * block + 80])
+}
+
+// The command that counts in a block.
 spec fn heard_in(samples: [i16], block: Int) -> Command? {
   require 0 <= block < samples.size / 80
 
-  pairs.command_in(goertzel.measure(samples[80 * block..80 * block + 80]))
+  pairs.command_in(energies_in(samples, block))
+}
+
+// Whether a reported command counts in a block, or each of its tones has an eighth of the energy
+// that it had in the last of the report's five blocks.
+spec fn sounds_in(samples: [i16], report: Report, block: Int) -> Bool {
+  require 0 <= report.start <= samples.size - 400, 0 <= block < samples.size / 80
+
+  (then, now) = (energies_in(samples, report.start / 80 + 4), energies_in(samples, block))
+  (low, high) = (Int(report.command.sluice), Int(report.command.action))
+  heard_in(samples, block) == report.command
+    or (8 * now.sluices[low] >= then.sluices[low] and 8 * now.actions[high] >= then.actions[high])
+}
+
+// Whether it sounds in at least one of any four blocks in a row, from its start up to block `end`.
+spec fn keeps_sounding(samples: [i16], report: Report, end: Int) -> Bool {
+  require 0 <= report.start <= samples.size - 400, end <= samples.size / 80
+
+  every last in report.start / 80 + 4..end {
+    any block in last - 3..last + 1 { sounds_in(samples, report, block) }
+  }
 }
 
 // Nothing is reported unless it counted in five blocks in a row, from the report's start.
@@ -74,6 +101,19 @@ pub proof fn a_command_is_reported_once(samples: [i16], command: Command, first:
   history = history_of(samples[..80 * end])
   prove history_of(samples[..80 * first]) == history[..first]
   run_is_due_once(history, command, first, end)
+}
+
+// While a reported command keeps sounding, the next report is never of the same command, whatever
+// else is on the wire.
+pub proof fn a_held_command_is_not_repeated(samples: [i16], index: Int) {
+  require 0 <= index, index + 1 < detect(samples).size
+
+  spec report = detect(samples)[index]
+  spec next = detect(samples)[index + 1]
+  claim if keeps_sounding(samples, report, next.start / 80) { next.command != report.command }
+
+  short_bursts_are_ignored(samples, index)
+  short_bursts_are_ignored(samples, index + 1)
 }
 
 // A command that lasts 60 ms or more, and is clear in each block that it fills, is reported exactly

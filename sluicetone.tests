@@ -372,6 +372,30 @@ test "a long command is reported once, though a louder whistle covers it for 60 
   expect detect(wire.samples()) == [Report { command: north_flush, start: 0 }]
 }
 
+type Hundreds = Int where 1 <= it <= 39
+
+// A whistle may make up a different command, and then the long one is rightly reported again.
+test "no whistle makes a command whose tones go on be reported twice in a row" (
+  command: Command,
+  hundreds: Hundreds,
+  start: Start,
+  length: ClearLength,
+  seed: u32,
+) {
+  var wire = Wire.new(4000), rng = random.new(seed)
+  wire.add_command(command, pick(150.0, 5000.0, edit rng), start: 0, length: 4000)
+
+  // At one of the command's own pitches it could cancel that tone.
+  hertz = 100 * hundreds
+  if hertz != command.sluice.hertz and hertz != command.action.hertz {
+    wire.add_tone(F64(hertz), pick(1000.0, 20_000.0, edit rng), 400 + start, length)
+  }
+
+  reports = detect(wire.samples())
+  expect reports.first() == Report { command, start: 0 }
+  for index in 1..reports.size { expect reports[index].command != reports[index - 1].command }
+}
+
 test "twenty seconds of loud noise isn't taken for a command" {
   var wire = Wire.new(160_000)
   wire.add_noise(each(Noise.all), 8000.0, seed: 1)
