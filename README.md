@@ -52,9 +52,20 @@ Eight Goertzel filters measure each block of 10 ms. A command **counts** in a bl
 - together they have over 13 times the energy of the two columns' runners-up together, and
 - each has an energy of 400,000, which is an amplitude of 100 out of 32,767, or more.
 
-It's **reported** when it has counted in five blocks in a row, and not again until it has been
-missing from four in a row. So pause for 50 ms before you repeat a command. A different one needs no
-pause.
+It's **reported** when it has counted in five blocks in a row. It's then **held**, and isn't reported
+again while it's held. It's **still sounding** in a block if:
+- it counts there, or
+- each of its two tones has at least an eighth of the energy that it had in the last of those five
+  blocks, whatever else is on the wire.
+
+It's released when it hasn't been sounding for four blocks in a row, or when a different command is
+reported. So leave 50 ms of quiet before you repeat a command. A different one needs no pause.
+
+Holding has two limits:
+- If a command is sent twice, and some noise carries both its tones through the pause, it's reported
+  once, even if it was clear both times.
+- If a louder sender's command is reported in the middle of a long one, the long one is reported
+  again afterwards.
 
 A command is **clear** if it lasts at least 60 ms, and its tones are within 0.5% of their pitch and
 6 dB of each other, with amplitudes of 150 or more and no clipping. Any noise has to be 30 dB below
@@ -76,9 +87,6 @@ None was repeated or taken for another. Noise that covers a command's beginning 
 late by 10 ms or more. That happened to 6% of commands at 6 dB above chatter, and to 28% at worst,
 at 3 dB above hiss.
 
-A command of 100 ms is too brief to be repeated, but **a longer one can be**, if noise spoils four
-blocks in its middle. So keep commands short, unless it's safe to carry one out twice.
-
 In the survey, 5 hours of each noise alone **imitated** no command. The voices are synthetic vowels,
 so real speech, singing or music may do worse.
 
@@ -91,8 +99,10 @@ so real speech, singing or music may do worse.
 - Given a block's measured energies, a command counts exactly when the five rules above say so.
 - If those energies come from two senders, with different sluices and actions, and each one's tones
   measure within 6 dB, then one's sluice never counts with the other's action.
-- A command that counts in five or more blocks in a row, and didn't in the four before, is reported
-  exactly once during them, with the first one's start.
+- A command that counts in five or more blocks in a row is reported exactly once during them, with
+  the first one's start, unless it's still held when they begin. Then it isn't reported during them.
+- While a reported command keeps sounding, with no break of four blocks, and no other is reported,
+  it's never reported a second time.
 - Nothing is reported unless it counted in five blocks in a row from the report's start.
 - The reports are the same however the samples are divided between calls.
 - `feed` always returns, unless it panics as above.
@@ -101,7 +111,8 @@ so real speech, singing or music may do worse.
 **Of sounds,** at any phase and any alignment with the blocks. Here the wire is **quiet** while no
 sample is over 10 steps from zero.
 - A clear command is reported exactly once, with its start right to within 10 ms, if the wire is
-  quiet for 50 ms before it and for as long as you listen after it.
+  quiet for 50 ms before it and for as long as you listen after it. Anything may have come earlier,
+  so a command that's sent again after 50 ms of quiet is reported again.
 - Any sound at all that lasts 40 ms or less is ignored, if the wire is quiet for 10 ms before it and
   for as long as you listen after it.
 - If two senders with different sluices and actions each send a command, at any times and levels,

@@ -2,8 +2,7 @@
 // use this, and nothing in it knows how the samples were divided between calls.
 
 import ./commands { Command }
-import ./goertzel
-import ./pairs
+import ./goertzel { Energies }
 import ./tracker { confirmed_by }
 
 // A report, with no limit on its start.
@@ -14,17 +13,17 @@ pub spec fn due_after(samples: [i16]) -> [Due] {
   due_in(history_of(samples[..samples.size - samples.size % 80]))
 }
 
-// The command, if any, that each of some whole blocks holds.
-pub spec fn history_of(samples: [i16]) -> [Command?] {
+// What's measured of each of some whole blocks.
+pub spec fn history_of(samples: [i16]) -> [Energies] {
   claim result.size == samples.size / 80
 
   if samples.size < 80 { return [] }
   last = samples.size - 80
-  history_of(samples[..last]) + [pairs.command_in(goertzel.measure(samples[last..]))]
+  history_of(samples[..last]) + [goertzel.measure(samples[last..])]
 }
 
 // Each block that confirms a command makes a report, which starts five blocks before that one ends.
-pub spec fn due_in(history: [Command?]) -> [Due] {
+pub spec fn due_in(history: [Energies]) -> [Due] {
   if history.size == 0 { return [] }
   earlier = due_in(history[..history.size - 1])
   command = confirmed_by(history) else return earlier

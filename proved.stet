@@ -1,14 +1,14 @@
 // Laws about whole runs of a detector. This file is only here for its proofs, and the package's
 // users can't import it.
 
-import ./goertzel
+import ./goertzel { Energies }
 import ./model { Due, due_after, due_in, history_of }
-import ./pairs
+import ./pairs { command_in }
 import ./proofs/clear { a_clear_block_counts, is_clear }
-import ./proofs/quiet { half_quiet_holds_nothing, is_quiet }
+import ./proofs/quiet { half_quiet_holds_nothing, is_faint, is_quiet, quiet_tones_are_faint }
 import ./proofs/senders { a_mix_is_not_crossed, crossed, is_mix }
 import ./sluicetone { Command, Detector, Report, as_due }
-import ./tracker { is_gone, is_held }
+import ./tracker { Held, as_held, held_after, is_gone, lasted_in }
 
 // What a new detector reports when it's fed everything in one call.
 pub fn detect(samples: [i16]) -> List<Report> {
@@ -38,7 +38,7 @@ pub fn detect_in_pieces(samples: [i16], sizes: [Size]) -> List<Report> {
 }
 
 // What's measured of a block, where the first block is number 0.
-spec fn energies_in(samples: [i16], block: Int) -> goertzel.Energies {
+spec fn energies_in(samples: [i16], block: Int) -> Energies {
   require 0 <= block < samples.size / 80
 
   goertzel.measure(samples[80 * block..80 * block + 80])
@@ -48,7 +48,7 @@ spec fn energies_in(samples: [i16], block: Int) -> goertzel.Energies {
 spec fn heard_in(samples: [i16], block: Int) -> Command? {
   require 0 <= block < samples.size / 80
 
-  pairs.command_in(energies_in(samples, block))
+  command_in(energies_in(samples, block))
 }
 
 // Whether a reported command counts in a block, or each of its tones has an eighth of the energy
@@ -87,19 +87,30 @@ pub proof fn short_bursts_are_ignored(samples: [i16], index: Int) {
   prove as_due(detect(samples))[index] == Due { command: report.command, start: report.start }
 }
 
-// A command that counts in five or more blocks in a row, and didn't in the four before them, is
-// reported with the start of the first. Nothing else is reported until it ends, however long it is.
+// A command that counts in five or more blocks in a row is reported with the start of the first,
+// unless it's still held: it was the last to be reported, and has kept sounding. Nothing else is
+// reported until it ends, however long it is.
 pub proof fn a_command_is_reported_once(samples: [i16], command: Command, first: Int, end: Int) {
   require 0 <= first, first + 5 <= end, end <= samples.size / 80
-  require every block in max(first - 4, 0)..first { heard_in(samples, block) != command }
+  require first == 0 or heard_in(samples, first - 1) != command
   require every block in first..end { heard_in(samples, block) == command }
+
+  spec before = detect(samples[..80 * first])
+  spec is_held =
+    before.last() is some(last) and last.command == command and keeps_sounding(samples, last, first)
   claim as_due(detect(samples[..80 * end]))
-    == as_due(detect(samples[..80 * first])) + [Due { command, start: 80 * first }]
+    == as_due(before) + if is_held { [] } else { [Due { command, start: 80 * first }] }
 
   history_lists_blocks(samples[..80 * end])
   history_lists_blocks(samples[..80 * first])
   history = history_of(samples[..80 * end])
   prove history_of(samples[..80 * first]) == history[..first]
+  last_due_is_held(history[..first])
+  if before.size > 0 {
+    short_bursts_are_ignored(samples[..80 * first], before.size - 1)
+    sounding_is_never_gone(samples, history[..first], before[before.size - 1])
+  }
+
   run_is_due_once(history, command, first, end)
 }
 
@@ -114,6 +125,13 @@ pub proof fn a_held_command_is_not_repeated(samples: [i16], index: Int) {
 
   short_bursts_are_ignored(samples, index)
   short_bursts_are_ignored(samples, index + 1)
+  whole = samples[..samples.size - samples.size % 80]
+  history = history_of(whole)
+  history_lists_blocks(whole)
+  prove due_in(history)[index] == Due { command: report.command, start: report.start }
+  prove due_in(history)[index + 1] == Due { command: next.command, start: next.start }
+  repeats_follow_a_stop(history, index)
+  sounding_is_never_gone(samples, history[..next.start / 80], report)
 }
 
 // A command that lasts 60 ms or more, and is clear in each block that it fills, is reported exactly
@@ -143,18 +161,24 @@ pub proof fn a_clear_command_is_reported_once(
   (edge, first, last) = (start / 80, (start + 79) / 80, end / 80)
   history_lists_blocks(whole)
   history_of_prefix(whole, edge)
-  prove every block in first..last { history[block] == command } by {
+  prove every block in first..last { command_in(history[block]) == command } by {
     a_clear_block_counts(samples[80 * block..80 * block + 80], command)
   }
 
   prove every block in 0..history.size {
-    if edge - 4 <= block < edge or block > last { history[block] is none }
+    if edge - 4 <= block < edge or block > last { command_in(history[block]) is none }
   } by {
     quiet_block(samples, block)
   }
 
+  prove every block in max(edge - 4, 0)..edge { is_faint(history[block]) } by {
+    quiet_tones_are_faint(samples[80 * block..80 * block + 80])
+  }
+
+  faint_blocks_release(history[..edge])
+
   // A block that's partly filled may or may not count.
-  from = if history[edge] == command { edge } else { first }
+  from = if command_in(history[edge]) == command { edge } else { first }
   nothing_else_is_due(history, command, edge, from, last)
 }
 
@@ -173,7 +197,7 @@ pub proof fn a_short_sound_is_ignored(samples: [i16], start: Int, end: Int) {
   // A block can only count if its middle is inside the sound, and at most four blocks' middles are.
   first = (start + 40) / 80
   prove every block in 0..history.size {
-    if block == first - 1 or block >= first + 4 { history[block] is none }
+    if block == first - 1 or block >= first + 4 { command_in(history[block]) is none }
   } by {
     quiet_block(samples, block)
   }
@@ -237,20 +261,21 @@ proof fn history_of_prefix(samples: [i16], count: Int) {
   claim history_of(samples[..80 * count]) == history_of(samples)[..count]
 }
 
-// A run of blocks from `first` to `last` is all that's due, if only its two neighbors hold
-// anything.
+// A run of blocks from `first` to `last` is all that's due, if nothing was held before it and only
+// its two neighbors hold anything.
 proof fn nothing_else_is_due(
-  history: [Command?],
+  history: [Energies],
   command: Command,
   edge: Int,
   first: Int,
   last: Int,
 ) {
   require 0 <= edge <= first <= edge + 1, first + 5 <= last <= history.size
-  require first == edge or history[edge] != command
-  require every block in first..last { history[block] == command }
+  require held_after(history[..edge]) is none
+  require first == edge or command_in(history[edge]) != command
+  require every block in first..last { command_in(history[block]) == command }
   require every block in 0..history.size {
-    if edge - 4 <= block < edge or block > last { history[block] is none }
+    if edge - 4 <= block < edge or block > last { command_in(history[block]) is none }
   }
 
   claim due_in(history) == due_in(history[..edge]) + [Due { command, start: 80 * first }]
@@ -259,44 +284,123 @@ proof fn nothing_else_is_due(
 }
 
 // Nothing is due if only the four blocks from `first` hold anything.
-proof fn nothing_lasts(history: [Command?], first: Int, from: Int, end: Int) {
+proof fn nothing_lasts(history: [Energies], first: Int, from: Int, end: Int) {
   require 0 <= from <= end <= history.size, from <= first <= from + 1
   require every block in 0..history.size {
-    if block == first - 1 or block >= first + 4 { history[block] is none }
+    if block == first - 1 or block >= first + 4 { command_in(history[block]) is none }
   }
 
   claim due_in(history[..end]) == due_in(history[..from])
 
-  if end > from { nothing_lasts(history, first, from, end - 1) }
+  if end > from {
+    nothing_lasts(history, first, from, end - 1)
+
+    // Any five blocks that end here have one that holds nothing.
+    prove lasted_in(history[..end]) is none
+  }
 }
 
 proof fn history_lists_blocks(samples: [i16]) {
   require samples.size % 80 == 0
   claim every block in 0..samples.size / 80 {
-    history_of(samples)[block] == heard_in(samples, block)
+    history_of(samples)[block] == energies_in(samples, block)
   }
 
   if samples.size > 0 { history_lists_blocks(samples[..samples.size - 80]) }
 }
 
-proof fn due_has_lasted(history: [Command?]) {
+proof fn due_has_lasted(history: [Energies]) {
   claim every due in due_in(history) {
     due.start % 80 == 0
       and 0 <= due.start / 80 <= history.size - 5
-      and every block in due.start / 80..due.start / 80 + 5 { history[block] == due.command }
+      and every block in due.start / 80..due.start / 80 + 5 {
+        command_in(history[block]) == due.command
+      }
   }
 
   if history.size > 0 { due_has_lasted(history[..history.size - 1]) }
 }
 
-proof fn run_is_due_once(history: [Command?], command: Command, first: Int, end: Int) {
+proof fn run_is_due_once(history: [Energies], command: Command, first: Int, end: Int) {
   require 0 <= first <= end <= history.size
-  require is_gone(history[..first], command)
-  require every block in first..end { history[block] == command }
-  claim is_held(history[..end], command) == (end - first >= 5)
+  require first == 0 or command_in(history[first - 1]) != command
+  require every block in first..end { command_in(history[block]) == command }
+
+  spec was_held = held_after(history[..first])?.command == command
+  claim (held_after(history[..end])?.command == command) == (was_held or end - first >= 5)
   claim due_in(history[..end])
     == due_in(history[..first])
-      + if end - first >= 5 { [Due { command, start: 80 * first }] } else { [] }
+      + if end - first >= 5 and not was_held { [Due { command, start: 80 * first }] } else { [] }
 
   if end > first { run_is_due_once(history, command, first, end - 1) }
+}
+
+// The block that confirmed a report.
+spec fn fifth_block(due: Due) -> Int { due.start / 80 + 4 }
+
+spec fn held_for(history: [Energies], due: Due) -> Held {
+  require 0 <= fifth_block(due) < history.size
+
+  as_held(due.command, history[fifth_block(due)])
+}
+
+// Whether a report's command was never gone, from the block that confirmed it to a history's end.
+spec fn is_never_gone(history: [Energies], due: Due) -> Bool {
+  require 0 <= fifth_block(due) < history.size
+
+  held = held_for(history, due)
+  every end in fifth_block(due)..history.size { not is_gone(history[..end + 1], held) }
+}
+
+// Only the latest report's command can be held, and it is until it's first gone.
+proof fn last_due_is_held(history: [Energies]) {
+  claim if due_in(history).size == 0 { held_after(history) is none }
+  claim if due_in(history).last() is some(due) {
+    4 <= fifth_block(due) < history.size
+      and held_after(history)
+        == if is_never_gone(history, due) { held_for(history, due) } else { none }
+  }
+
+  if history.size > 0 { last_due_is_held(history[..history.size - 1]) }
+}
+
+proof fn repeats_follow_a_stop(history: [Energies], index: Int) {
+  require 0 <= index, index + 1 < due_in(history).size
+
+  spec due = due_in(history)[index]
+  spec next = due_in(history)[index + 1]
+  claim 0 <= next.start / 80 <= history.size
+  claim if next.command == due.command {
+    0 <= fifth_block(due) < next.start / 80 and not is_never_gone(history[..next.start / 80], due)
+  }
+
+  earlier = history[..history.size - 1]
+  if index + 1 < due_in(earlier).size {
+    repeats_follow_a_stop(earlier, index)
+  } else {
+    last_due_is_held(earlier)
+  }
+}
+
+// The laws' words for samples say the same as the tracker's do for a history.
+proof fn sounding_is_never_gone(samples: [i16], history: [Energies], report: Report) {
+  require 0 <= report.start <= samples.size - 400, history.size <= samples.size / 80
+  require every block in 0..history.size { history[block] == energies_in(samples, block) }
+  claim if report.start / 80 + 4 < history.size {
+    keeps_sounding(samples, report, history.size)
+      == is_never_gone(history, Due { command: report.command, start: report.start })
+  }
+}
+
+proof fn faint_blocks_release(history: [Energies]) {
+  require every block in max(history.size - 4, 0)..history.size { is_faint(history[block]) }
+  claim held_after(history) is none
+
+  held_tones_were_loud(history)
+}
+
+proof fn held_tones_were_loud(history: [Energies]) {
+  claim if held_after(history) is some(held) { held.low >= 400_000 and not is_gone(history, held) }
+
+  if history.size > 0 { held_tones_were_loud(history[..history.size - 1]) }
 }

@@ -9,7 +9,6 @@ must only panic explicitly
 import ./commands
 import ./goertzel { block_size }
 import ./model { Due, due_after, due_in, history_of }
-import ./pairs
 import ./tracker { Tracker, blocks_to_confirm }
 
 pub type Sluice = commands.Sluice
@@ -108,7 +107,7 @@ fn Blocks.add(edit self, block: [i16]) -> Report? {
 
   @sample_count = Size.of(@sample_count + block_size) else out_of_time()
   @samples = proof_only(@samples + block)
-  command = try @tracker.advance(pairs.command_in(goertzel.measure(block)))
+  command = try @tracker.advance(goertzel.measure(block))
   Report { command, start: @sample_count - blocks_to_confirm * block_size }
 }
 

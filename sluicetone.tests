@@ -3,6 +3,7 @@ import random
 import sim
 import tasks
 
+import ./pairs
 import ./wire { Noise, Wire }
 
 const east_open = Command { sluice: :east, action: :open }
@@ -372,10 +373,55 @@ test "a long command is reported once, though a louder whistle covers it for 60 
   expect detect(wire.samples()) == [Report { command: north_flush, start: 0 }]
 }
 
+// Sends "north flush" at 4000 twice, for 100 ms each time, and returns where its reports start. The
+// pause has these tones, each a pitch and an amplitude.
+fn starts_around(pause: Size, tones: [(F64, F64)]) -> List<Int> {
+  var wire = Wire.new(1600 + pause)
+  wire.add_command(north_flush, 4000.0, start: 0)
+  wire.add_command(north_flush, 4000.0, start: 800 + pause)
+  for (hertz, amplitude) in tones { wire.add_tone(hertz, amplitude, start: 800, length: pause) }
+  reports = detect(wire.samples())
+  expect reports.all(report => report.command == north_flush)
+  reports.map(report => report.start)
+}
+
+test "a command that's sent twice is reported twice after four silent blocks, but not three" {
+  expect starts_around(240, []) == [0]
+  expect starts_around(320, []) == [0, 1120]
+}
+
+// An eighth of the energy is an amplitude of 1414.
+test "noise in the pause holds a command only if it carries both its tones" {
+  whistle = (500.0, 5000.0)
+  expect starts_around(400, [whistle]) == [0, 1200]
+  expect starts_around(400, [whistle, (1100.0, 1500.0), (3100.0, 1500.0)]) == [0]
+  expect starts_around(400, [whistle, (1100.0, 1350.0), (3100.0, 1350.0)]) == [0, 1200]
+  expect starts_around(400, [whistle, (1100.0, 4000.0), (3100.0, 1350.0)]) == [0, 1200]
+  expect starts_around(400, [whistle, (1100.0, 1350.0), (3100.0, 4000.0)]) == [0, 1200]
+}
+
+test "a command that fades is held for as long as it still counts" {
+  expect starts_around(400, [(1100.0, 1000.0), (3100.0, 1000.0)]) == [0]
+}
+
+test "a long command is reported again after another sender's, but only if that's reported" {
+  south_close = Command { sluice: :south, action: :close }
+  first = Report { command: north_flush, start: 0 }
+  var wire = Wire.new(8000)
+  wire.add_command(north_flush, 1000.0, start: 0, length: 8000)
+
+  var as_loud = copy wire
+  as_loud.add_command(south_close, 1000.0, start: 2400)
+  expect detect(as_loud.samples()) == [first]
+
+  wire.add_command(south_close, 8000.0, start: 2400)
+  expect detect(wire.samples())
+    == [first, Report { command: south_close, start: 2400 }, Report { ..first, start: 3200 }]
+}
+
 type Hundreds = Int where 1 <= it <= 39
 
-// A whistle may make up a different command, and then the long one is rightly reported again.
-test "no whistle makes a command whose tones go on be reported twice in a row" (
+test "a command whose tones go on is reported once, whatever whistle covers it" (
   command: Command,
   hundreds: Hundreds,
   start: Start,
@@ -391,9 +437,7 @@ test "no whistle makes a command whose tones go on be reported twice in a row" (
     wire.add_tone(F64(hertz), pick(1000.0, 20_000.0, edit rng), 400 + start, length)
   }
 
-  reports = detect(wire.samples())
-  expect reports.first() == Report { command, start: 0 }
-  for index in 1..reports.size { expect reports[index].command != reports[index - 1].command }
+  expect detect(wire.samples()) == [Report { command, start: 0 }]
 }
 
 test "twenty seconds of loud noise isn't taken for a command" {

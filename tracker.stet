@@ -3,30 +3,43 @@
 must not panic
 
 import ./commands { Command }
+import ./goertzel { Energies, Energy }
+import ./pairs { command_in }
 
-// A command is confirmed once it has been heard in this many blocks in a row.
+// A command is confirmed once it has counted in this many blocks in a row.
 pub const blocks_to_confirm = 5
 
-// It can be confirmed again only after it has been missing from this many blocks in a row, so a
-// click or a syllable in the middle of a command doesn't turn it into two. This has to be no more
-// than `blocks_to_confirm`, or confirming another command could cut the wait short.
+// It's then held, and can't be confirmed again, until it hasn't been sounding for this many blocks
+// in a row or another is confirmed. So a click in the middle of a command doesn't turn it into two.
 const blocks_to_release = 4
+
+// Noise that covers a command stops it counting, but leaves its tones on the wire. So it's still
+// sounding unless one of them has lost more than this factor of its energy, which is 9 dB.
+const max_fade = 8
 
 type Run = Int where 0 <= it <= blocks_to_confirm
 type Gap = Int where 0 <= it < blocks_to_release
 
-pub type Tracker {
-  latest: Command? = none,  // what the latest block held
-  run: Run = 0,  // how many blocks in a row have held that, counted only as far as it matters
-  held: Command? = none,  // the command that was confirmed and hasn't yet been released
-  gap: Gap = 0,  // how many blocks in a row have lacked `held`
+// A command, and the energies that its two tones had in the block that confirmed it.
+pub data Held { command: Command, low: Energy, high: Energy }
 
-  // What each block so far has held. Only proofs have this, so it takes no memory.
-  pub readonly history: ProofOnly<List<Command?>> = proof_only([]),
+fn Held.has_tones_in(self, energies: Energies) -> Bool {
+  max_fade * energies.sluices[Int(@command.sluice)] >= @low
+    and max_fade * energies.actions[Int(@command.action)] >= @high
+}
+
+pub type Tracker {
+  latest: Command? = none,  // what counted in the latest block
+  run: Run = 0,  // how many blocks in a row that has counted in, only as far as it matters
+  held: Held? = none,  // the command that was confirmed and hasn't yet been released
+  gap: Gap = 0,  // for how many blocks in a row `held` hasn't been sounding
+
+  // What was measured of each block so far. Only proofs have this, so it takes no memory.
+  pub readonly history: ProofOnly<List<Energies>> = proof_only([]),
 }
   claim is_latest_run(@history, @latest, @run)
-  claim every command: Command { (@held == command) == is_held(@history, command) }
-  claim if @held is some(command) { is_latest_gap(@history, command, @gap) }
+  claim @held == held_after(@history)
+  claim if @held is some(held) { is_latest_gap(@history, held, @gap) }
 
 pub fn Tracker.new() -> Tracker {
   claim result.history.size == 0
@@ -34,16 +47,17 @@ pub fn Tracker.new() -> Tracker {
   Tracker {}
 }
 
-// Takes what the next block holds, and returns the command that it confirms, if any.
-pub fn Tracker.advance(edit self, heard: Command?) -> Command? {
-  claim @history == old @history + [heard]
+// Takes what was measured of the next block, and returns the command that it confirms, if any.
+pub fn Tracker.advance(edit self, energies: Energies) -> Command? {
+  claim @history == old @history + [energies]
   claim result == confirmed_by(@history)
 
-  @history = proof_only(@history + [heard])
+  @history = proof_only(@history + [energies])
+  heard = command_in(energies)
   @run = if heard == @latest { min(@run + 1, blocks_to_confirm) } else { 1 }
   @latest = heard
 
-  if heard == @held {
+  if @held is some(held) and (heard == held.command or held.has_tones_in(energies)) {
     @gap = 0
   } else if @gap + 1 < blocks_to_release {
     @gap += 1
@@ -51,47 +65,69 @@ pub fn Tracker.advance(edit self, heard: Command?) -> Command? {
     (@held, @gap) = (none, 0)
   }
 
-  if @run < blocks_to_confirm or heard == @held { return none }
-  (@held, @gap) = (heard, 0)
-  heard
+  command = try heard
+  if @run < blocks_to_confirm or @held?.command == command { return none }
+  low = energies.sluices[Int(command.sluice)]
+  high = energies.actions[Int(command.action)]
+  (@held, @gap) = (Held { command, low, high }, 0)
+  command
 }
 
 // The rule, as README.md words it: what the last block of a history confirms. This and its helpers
 // have their own copy of each number, so that a slip in the constants above is caught.
-pub spec fn confirmed_by(history: [Command?]) -> Command? {
-  if history.size == 0 { return none }
-  command = history[history.size - 1] else return none
-  is_new = not is_held(history[..history.size - 1], command)
-  if has_lasted(history, command) and is_new { command } else { none }
+pub spec fn confirmed_by(history: [Energies]) -> Command? {
+  command = lasted_in(history) else return none
+  if held_after(history[..history.size - 1])?.command == command { none } else { command }
 }
 
-// Whether the last five blocks all held the command.
-pub spec fn has_lasted(history: [Command?], command: Command) -> Bool {
-  history.size >= 5 and every at in history.size - 5..history.size { history[at] == command }
+// The command that counted in all of the last five blocks, if one did.
+pub spec fn lasted_in(history: [Energies]) -> Command? {
+  if history.size < 5 { return none }
+  heard = command_in(history[history.size - 1])
+  has_lasted = every at in history.size - 5..history.size { command_in(history[at]) == heard }
+  if has_lasted { heard } else { none }
 }
 
-// Whether the command is missing from the last four blocks, or from all of them if there are fewer.
-pub spec fn is_gone(history: [Command?], command: Command) -> Bool {
-  every at in max(history.size - 4, 0)..history.size { history[at] != command }
+// The command that was confirmed last, unless it has been gone since.
+pub spec fn held_after(history: [Energies]) -> Held? {
+  last = history.last() else return none
+  earlier = held_after(history[..history.size - 1])
+  if lasted_in(history) is some(command) and earlier?.command != command {
+    return as_held(command, last)
+  }
+
+  if earlier is some(held) and not is_gone(history, held) { held } else { none }
 }
 
-// Whether the command has lasted at some point, and hasn't been gone since.
-pub spec fn is_held(history: [Command?], command: Command) -> Bool {
-  if history.size == 0 or is_gone(history, command) { return false }
-  has_lasted(history, command) or is_held(history[..history.size - 1], command)
+pub spec fn as_held(command: Command, confirming: Energies) -> Held {
+  Held {
+    command,
+    low: confirming.sluices[Int(command.sluice)],
+    high: confirming.actions[Int(command.action)],
+  }
 }
 
-spec fn is_latest_run(history: [Command?], latest: Command?, run: Int) -> Bool {
+// Whether the command isn't sounding in the last four blocks, or in any if there are fewer.
+pub spec fn is_gone(history: [Energies], held: Held) -> Bool {
+  every at in max(history.size - 4, 0)..history.size { not is_sounding(held, history[at]) }
+}
+
+spec fn is_sounding(held: Held, energies: Energies) -> Bool {
+  now = as_held(held.command, energies)
+  command_in(energies) == held.command or (8 * now.low >= held.low and 8 * now.high >= held.high)
+}
+
+spec fn is_latest_run(history: [Energies], latest: Command?, run: Int) -> Bool {
   start = history.size - run
   start >= 0
     and (run > 0 or start == 0)
-    and (every at in start..history.size { history[at] == latest })
-    and (run == blocks_to_confirm or start == 0 or history[start - 1] != latest)
+    and (every at in start..history.size { command_in(history[at]) == latest })
+    and (run == blocks_to_confirm or start == 0 or command_in(history[start - 1]) != latest)
 }
 
-spec fn is_latest_gap(history: [Command?], command: Command, gap: Int) -> Bool {
+spec fn is_latest_gap(history: [Energies], held: Held, gap: Int) -> Bool {
   start = history.size - gap
   0 < start <= history.size
-    and history[start - 1] == command
-    and every at in start..history.size { history[at] != command }
+    and is_sounding(held, history[start - 1])
+    and every at in start..history.size { not is_sounding(held, history[at]) }
 }

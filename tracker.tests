@@ -1,21 +1,37 @@
 const a = Command { sluice: :north, action: :open }
 const b = Command { sluice: :north, action: :close }
 
-// Each character stands for a block, in the input and in the result. A dot means no command.
+// A block by the energies of its three tones and of all else, in thousands.
+fn block_with(north: u32, open: u32, close: u32, noise: u32) -> Energies {
+  Energies {
+    total: 1000 * (Int(north) + open + close + noise),
+    sluices: [1000 * Int(north), 0, 0, 0],
+    actions: [1000 * Int(open), 1000 * Int(close), 0, 0],
+  }
+}
+
+// Each character stands for a kind of block.
+table energies_of(block: u8) -> Energies {
+  'a'  => block_with(6400, 12_800, 0, noise: 0)
+  'b'  => block_with(6400, 0, 12_800, noise: 0)
+  'f'  => block_with(400, 400, 0, noise: 0)           // `a` counts, but faintly
+  'B'  => block_with(64_000, 1600, 64_000, noise: 0)  // `b` counts, over an eighth of `a`
+  '#'  => block_with(6400, 12_800, 0, noise: 90_000)  // `a` is covered
+  '~'  => block_with(800, 1600, 0, noise: 90_000)     // an eighth of `a` is covered
+  'l'  => block_with(799, 12_800, 0, noise: 90_000)   // its low tone is under an eighth
+  'h'  => block_with(6400, 1599, 0, noise: 90_000)    // its high tone is
+  else => block_with(0, 0, 0, noise: 0)
+}
+
+// The result has a character for each block too. A dot means that it confirms no command.
 fn confirmations(blocks: Str) -> Text {
   var tracker = Tracker.new(), marks = ""
-  for block in blocks.bytes {
-    heard: Command? = match block {
-      'a' => a
-      'b' => b
-      else => none
-    }
-
-    confirmed = tracker.advance(heard)
-    marks.add(if confirmed == a { "a" } else if confirmed == b { "b" } else { "." })
-  }
-
+  for block in blocks.bytes { marks.add(mark_of(tracker.advance(energies_of(block)))) }
   marks
+}
+
+fn mark_of(confirmed: Command?) -> Str {
+  if confirmed == a { "a" } else if confirmed == b { "b" } else { "." }
 }
 
 test confirmations {
@@ -32,37 +48,70 @@ test confirmations {
   "aaaaabbbbaaaaa"     => "....a........a"
 }
 
-// The plain version looks back over all that was heard. A command is confirmed when it has just
-// filled five blocks, unless it was confirmed before and hasn't since been missing from four.
-fn plain_confirmations(blocks: Str) -> Text {
-  var marks = ""
-  for at, block in blocks.bytes {
-    has_lasted = block != '.' and at >= 4 and blocks.bytes[at - 4..at].all(other => other == block)
-    is_new = match marks.bytes.find_last(block) {
-      some(before) => blocks.bytes[before..at].split(block).any(gap => gap.size >= 4)
-      none => true
-    }
+test "a command is held while it counts, or both its tones keep an eighth of their energy" {
+  expect confirmations("aaaaa######aaaaa") == "....a..........."
+  expect confirmations("aaaaa~~~~~~aaaaa") == "....a..........."
+  expect confirmations("aaaaaffffffaaaaa") == "....a..........."
+  expect confirmations("aaaaa...~...aaaaa") == "....a............"
+  expect confirmations("aaaaallllaaaaa") == "....a........a"
+  expect confirmations("aaaaahhhhaaaaa") == "....a........a"
+  expect confirmations("aaaaalhlhaaaaa") == "....a........a"
+}
 
-    marks.add(if has_lasted and is_new { blocks[at..at + 1] } else { "." })
+test "the eighth is of the block that confirmed it, and not of an earlier or a later one" {
+  expect confirmations("ffffallllaaaaa") == "....a........a"
+  expect confirmations("aaaafllllaaaaa") == "....a........."
+  expect confirmations("aaaaafllllaaaaa") == "....a.........a"
+  expect confirmations("fffffallllaaaaa") == "....a.........."
+}
+
+test "a different command releases it only by being confirmed" {
+  expect confirmations("aaaaaBBBBaaaaa") == "....a........."
+  expect confirmations("aaaaaBBBBBaaaaa") == "....a....b....a"
+}
+
+test "still sounding never helps to confirm a command, or to hold one that was released" {
+  expect confirmations("aaaa#aaaa#") == ".........."
+  expect confirmations("aaaaa....##aaaaa") == "....a..........a"
+}
+
+// The plain version looks back over all the blocks. A command is confirmed when it has just counted
+// in five, unless it was the last to be confirmed and hasn't since stopped sounding for four.
+fn plain_confirmations(blocks: Str) -> Text {
+  measured = blocks.bytes.map(block => energies_of(block))
+  var marks = ""
+  for at, energies in measured {
+    heard = command_in(energies)
+    has_lasted = at >= 4 and measured[at - 4..at].all(other => command_in(other) == heard)
+    is_held = marks.bytes.find_last_where(mark => mark != '.') is some(last)
+      and command_in(measured[last]) == heard
+      and longest_stop(measured[last..at]) < 4
+    marks.add(mark_of(if has_lasted and not is_held { heard } else { none }))
   }
 
   marks
 }
 
-type Sound = first | second | neither
+// The most blocks in a row in which the command that the first one confirmed isn't sounding.
+fn longest_stop(blocks: [Energies]) -> Int {
+  command = command_in(blocks[0]) else panic("a block that confirms a command holds it")
+  (low, high) = (Int(command.sluice), Int(command.action))
+  stops = blocks.split_where(block => {
+    command_in(block) == command
+      or (8 * block.sluices[low] >= blocks[0].sluices[low]
+        and 8 * block.actions[high] >= blocks[0].actions[high])
+  })
+
+  stops.map(stop => stop.size).max() else 0
+}
+
+const kinds = "abfB#~lh."
+
+type Kind = Int where 0 <= it < kinds.size
 type Length = Int where 1 <= it <= 7
 
-test "the tracker agrees with a plain version" (runs: List<(Sound, Length)>) {
+test "the tracker agrees with a plain version" (runs: List<(Kind, Length)>) {
   var blocks = ""
-  for (sound, length) in runs {
-    block = match sound {
-      :first => "a"
-      :second => "b"
-      :neither => "."
-    }
-
-    blocks.add(block.repeat(length))
-  }
-
+  for (kind, length) in runs { blocks.add(kinds[kind..kind + 1].repeat(length)) }
   expect confirmations(blocks) == plain_confirmations(blocks)
 }

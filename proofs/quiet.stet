@@ -4,10 +4,13 @@
 import ../goertzel { Energies, measure }
 import ../pairs { command_in }
 import ./fourier {
-  agrees_with_fourier, dot, dot_of_halves, fourier_size, signal_of, size_of_energy, unit, wave,
+  agrees_with_fourier, dot, dot_of_halves, dot_to, fourier_size, signal_of, size_of_energy, unit,
+  wave,
 }
 import ./lanes { Lane, pitch_of }
-import ./lengths { product_is_within, root_is_at_least, square_is_positive }
+import ./lengths {
+  product_is_within, root_is_at_least, root_is_at_most, smaller_square, square_is_positive,
+}
 import ./overlaps { flips, waves_flip }
 import ./signals { energy, energy_is_total }
 import ./tones { found_in, pair_finds_no_more }
@@ -15,6 +18,37 @@ import ./tones { found_in, pair_finds_no_more }
 // Whether no sample from one position up to another is over 10 steps from zero.
 pub spec fn is_quiet(samples: [i16], from: Int, to: Int) -> Bool {
   every at in max(from, 0)..min(to, samples.size) { -10 <= samples[at] <= 10 }
+}
+
+// Whether every sluice's tone has under an eighth of the least energy that can count.
+pub spec fn is_faint(energies: Energies) -> Bool {
+  every low in 0..4 { energies.sluices[low] < 50_000 }
+}
+
+// So a quiet block can't keep a command held.
+pub proof fn quiet_tones_are_faint(block: [i16]) {
+  require block.size == 80, is_quiet(block, 0, 80)
+  claim is_faint(measure(block))
+
+  x = signal_of(block)
+  quiet_energy_is_small(x, 80)
+  prove every low in 0..4 { measure(block).sluices[low] < 50_000 } by {
+    pair_finds_no_more(x, low, 4)
+    root_is_at_most(found_in(x, low).square(), 600 * unit)
+    prove agrees_with_fourier(measure(block).sluices[low], block, pitch_of(low))
+    prove size_of_energy(measure(block).sluices[low]) <= 640 * unit
+    smaller_square(size_of_energy(measure(block).sluices[low]), 640 * unit)
+  }
+}
+
+proof fn quiet_energy_is_small(x: [Int], count: Int) {
+  require 0 <= count <= x.size, every level in x { level.abs() <= 10 }
+  claim dot_to(x, x, count) <= 100 * count
+
+  if count > 0 {
+    quiet_energy_is_small(x, count - 1)
+    smaller_square(x[count - 1], 10)
+  }
 }
 
 pub proof fn half_quiet_holds_nothing(block: [i16]) {
