@@ -87,6 +87,16 @@ None was repeated or taken for another. Noise that covers a command's beginning 
 late by 10 ms or more. That happened to 6% of commands at 6 dB above chatter, and to 28% at worst,
 at 3 dB above hiss.
 
+It also sends 2,000 commands through chatter in each of two ways, to see how well they're held.
+
+| Command above chatter by | 12 dB | 6 dB | 0 dB |
+|-|-:|-:|-:|
+| One of a second is repeated | 0 | 0 | 0.1% |
+| One of 100 ms that's sent twice, 50 ms apart, is reported twice | 98.6% | 79.05% | 28.7% |
+
+Chatter can repeat a command by weakening one of its tones for four blocks. One that's sent twice
+isn't reported twice if either time is hidden, or if chatter carries both its tones in the pause.
+
 In the survey, 5 hours of each noise alone **imitated** no command. The voices are synthetic vowels,
 so real speech, singing or music may do worse.
 

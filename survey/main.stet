@@ -1,10 +1,13 @@
-// Measures how often each kind of noise hides a command, and how often it imitates one. It prints
-// the figures that are in README.md.
+// Measures how often each kind of noise hides a command or imitates one, and how well a command is
+// held through chatter. It prints the figures that are in README.md.
 
 import sluicetone { Command }
 import sluicetone/wire { Noise }
 
-import ./trials { full_minutes, full_trials, imitations, margins, send_through, slots }
+import ./trials {
+  Sending, full_minutes, full_trials, holding_margins, imitations, margins, reported_again,
+  send_through, slots,
+}
 
 fn print_row(cells: [Text]) { Console.print(cells.map(cell => cell.pad_start(9)).join("")) }
 
@@ -16,6 +19,13 @@ fn print_survey(trial_count: Int, minutes: Int) {
       counts = [tally.on_time, tally.late, tally.hidden, tally.extra].map(count => "{count}")
       print_row(["{kind.name}", "{margins[index]} dB"] + counts)
     }
+  }
+
+  Console.print("\nOf as many that were sent through chatter, those reported more than once:")
+  print_row(["sent"] + holding_margins.map(margin => "{margin} dB"))
+  for sending in Sending.all {
+    counts = holding_margins.map(margin => "{reported_again(sending, margin, trial_count)}")
+    print_row(["{sending.name}"] + counts)
   }
 
   Console.print("\nCommands that were imitated in {minutes} minutes of each noise alone:")

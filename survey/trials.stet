@@ -47,22 +47,30 @@ fn detect(wire: Wire) -> List<Report> {
   detector.feed(wire.samples())
 }
 
+// Draws a command for each slot, and a start in its first quarter of a second.
+fn plan_of(slot_size: Int, edit rng: random.Rng) -> List<Report> {
+  commands = Command.all()
+  List.filled_by(slots, slot => Report {
+    command: commands[rng.below(commands.size)],
+    start: slot * slot_size + 80 + rng.below(slot_length / 2),
+  })
+}
+
+fn amplitude_at(margin: Int) -> F64 { noise_level * F64(10).pow(F64(margin) / 20.0) }
+
 // Sends commands through noise, and tallies the outcomes for each of `margins`.
 pub fn send_through(kind: Noise, trials: Int) -> List<Tally> {
   var tallies = List.filled(margins.size, Tally {}), rng = random.new(1)
-  commands = Command.all()
   for trial in 0..trials {
     var noisy = Wire.new(slots * slot_length)
     noisy.add_noise(kind, noise_level, seed: trial)
-    plan = List.filled_by(slots, slot => Report {
-      command: commands[rng.below(commands.size)],
-      start: slot * slot_length + 80 + rng.below(slot_length / 2),
-    })
-
+    plan = plan_of(slot_length, edit rng)
     for index, margin in margins {
       var wire = copy noisy
-      amplitude = noise_level * F64(10).pow(F64(margin) / 20.0)
-      for sent in plan { wire.add_command(sent.command, amplitude, sent.start) }
+      for sent in plan {
+        wire.add_command(sent.command, amplitude_at(margin), sent.start)
+      }
+
       reports = detect(wire)
       for slot, sent in plan {
         tallies[index].add(sent, reports.filter(report => report.start / slot_length == slot))
@@ -71,6 +79,47 @@ pub fn send_through(kind: Noise, trials: Int) -> List<Tally> {
   }
 
   tallies
+}
+
+// The margins at which commands are held through chatter, in decibels.
+pub const holding_margins = [12, 6, 0]
+
+// How a command is sent: how many times, and for how many samples each time.
+pub table Sending | count: Int | length: Size {
+  long            | 1          | 8000
+  twice           | 2          | 800
+}
+
+// There are 50 ms between one time and the next.
+const pause = 400
+
+// Sends commands through chatter, each in a slot with room to spare, and returns how many of them
+// were reported more than once.
+pub fn reported_again(sending: Sending, margin: Int, trials: Int) -> Int {
+  stride = sending.length + pause
+  room = sending.count * stride + slot_length
+  counts = parallel.filled_by(trials, trial => {
+    var wire = Wire.new(slots * room), rng = random.new(trial)
+    wire.add_noise(:chatter, noise_level, seed: trial)
+    plan = plan_of(room, edit rng)
+    for sent in plan {
+      for time in 0..sending.count {
+        wire.add_command(
+          sent.command,
+          amplitude_at(margin),
+          sent.start + time * stride,
+          sending.length,
+        )
+      }
+    }
+
+    reports = detect(wire)
+    plan.count(sent => {
+      reports.count(r => r.command == sent.command and r.start / room == sent.start / room) > 1
+    })
+  })
+
+  counts.sum()
 }
 
 // Listens to noise alone, and returns the commands that it imitates. It's as loud as a command

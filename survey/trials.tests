@@ -21,3 +21,8 @@ test "hiss that's far below the commands hides none, and hiss as loud as they ar
   expect tallies.first() == Tally { on_time: 20 }
   expect tallies.last() == Tally { hidden: 20 }
 }
+
+test "far above chatter, no long command is reported again, and each that's sent twice is" {
+  expect reported_again(:long, margin: 24, trials: 1) == 0
+  expect reported_again(:twice, margin: 24, trials: 1) == 20
+}

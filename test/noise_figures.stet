@@ -5,7 +5,8 @@ import io
 import sluicetone/wire { Noise }
 
 import ../survey/trials {
-  Tally, full_minutes, full_trials, imitations, margins, send_through, slots,
+  Sending, Tally, full_minutes, full_trials, holding_margins, imitations, margins, reported_again,
+  send_through, slots,
 }
 
 const commands_sent = full_trials * slots
@@ -56,6 +57,21 @@ fn hiding_figures() -> List<Text> {
   ]
 }
 
+table caption(sending: Sending) -> Str {
+  :long  => "One of a second is repeated"
+  :twice => "One of 100 ms that's sent twice, 50 ms apart, is reported twice"
+}
+
+// What it has to say about the commands that were held through chatter.
+fn holding_figures() -> List<Text> {
+  rows = Sending.all.map(sending => {
+    counts = holding_margins.map(margin => reported_again(sending, margin, full_trials))
+    table_row(caption(sending), counts.map(count => percent(count, places: 2)))
+  })
+
+  [table_row("Command above chatter by", holding_margins.map(margin => "{margin} dB"))] + rows
+}
+
 // What it has to say about noise alone.
 fn imitation_figure() -> Text {
   count = Noise.all.sum(kind => {
@@ -69,8 +85,8 @@ fn imitation_figure() -> Text {
 fn main() -> u8 {
   // A sentence may be wrapped at any space.
   readme = io.read("README.md").utf8_lossy().replace("\n", " ")
-  missing =
-    (hiding_figures() + [imitation_figure()]).filter(figure => not readme.contains(" {figure}"))
+  figures = hiding_figures() + holding_figures() + [imitation_figure()]
+  missing = figures.filter(figure => not readme.contains(" {figure}"))
   for figure in missing {
     Log.line("README.md doesn't say what the survey found: {figure}")
   }
