@@ -169,6 +169,23 @@ test "a dropout of 20 ms doesn't repeat a command, and a pause of 50 ms does" {
   }
 }
 
+// The pause isn't silent. It has the command's own tones, as loud as a quiet wire allows.
+test "a clear command that's sent again after 50 ms of quiet is reported again" (
+  command: Command,
+  offset: Offset,
+  length: ClearLength,
+  seed: u32,
+) {
+  again = offset + length + 400
+  var wire = Wire.new(again + 560), rng = random.new(seed)
+  add_clear(edit wire, command, offset, length, edit rng)
+  wire.add_command(command, 5.0, start: offset + length, length: 400)
+  add_clear(edit wire, command, again, 480, edit rng)
+  reports = detect(wire.samples())
+  expect reports.map(report => report.command) == [command, command]
+  expect (reports[1].start - again).abs() < 80
+}
+
 test "different commands need no pause between them" (offset: Offset) {
   var wire = Wire.new(16 * 480 + 80)
   for index, command in Command.all() {
