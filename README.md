@@ -73,6 +73,9 @@ the weaker tone in each block. A burst of 40 ms or less on a quiet wire is **too
 between may go either way. Next to other sounds that share one of its tones, a burst has to be 30 ms
 or less to be sure of being ignored.
 
+**Senders mustn't overload the wire.** A block that clips still counts, and two senders who each
+overload the wire can be crossed, so that one's sluice carries out the other's action.
+
 ## Noise
 The survey sends 2,000 commands of 100 ms through each kind of noise, at each margin between their
 RMS levels. These are the shares that were **hidden**.
@@ -140,7 +143,7 @@ they need of it. The laws are in proved.stet, and the reasoning about sound is i
 - A clear command is also reported once if its pitches aren't whole numbers of hertz, or if a
   different command comes straight before or after it.
 - Two senders make up no command that neither sent, even if their sum clips, so long as each would
-  be clear alone. Senders who each clip the wire by themselves can be crossed (see NOTES.md).
+  be clear alone. Senders who each clip the wire by themselves can be crossed.
 - A dropout of 20 ms doesn't repeat a command.
 - A command whose tones are equally loud is still heard at twice full volume, and so clipped. At four
   times, some are lost.

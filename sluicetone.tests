@@ -110,7 +110,7 @@ test "for every command and alignment, 60 ms is enough and 40 ms isn't" {
   }
 }
 
-// This is an open question in NOTES.md, and not a wish. The burst half fills two blocks, and the
+// This is a limit that README.md gives, and not a wish. The burst half fills two blocks, and the
 // tone that it shares with its neighbors gives it enough of their energy.
 test "between commands that share one of its tones, a burst of 40 ms can be heard, but not of 30" {
   (length, count) = each((240, 0), (320, 1))
@@ -329,7 +329,7 @@ test "two senders aren't crossed by noise that leaves each of them clear" {
   expect heard_on(wire_with(south_open[..] + west_close + whistles)) == []
 }
 
-// This is an open question in NOTES.md, and not a wish.
+// This is a limit that README.md gives, and not a wish.
 test "two senders who each overload the wire can be crossed" {
   south_open = [(1700.0, 77_000.0, 5.117), (2300.0, 39_000.0, 1.337)]
   north_hold = [(1100.0, 31_000.0, 1.690), (2900.0, 58_000.0, 4.689)]
