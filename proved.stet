@@ -124,12 +124,9 @@ pub proof fn a_held_command_is_not_repeated(samples: [i16], index: Int) {
   claim if keeps_sounding(samples, report, next.start / 80) { next.command != report.command }
 
   short_bursts_are_ignored(samples, index)
-  short_bursts_are_ignored(samples, index + 1)
   whole = samples[..samples.size - samples.size % 80]
   history = history_of(whole)
   history_lists_blocks(whole)
-  prove due_in(history)[index] == Due { command: report.command, start: report.start }
-  prove due_in(history)[index + 1] == Due { command: next.command, start: next.start }
   repeats_follow_a_stop(history, index)
   sounding_is_never_gone(samples, history[..next.start / 80], report)
 }

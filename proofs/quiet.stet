@@ -36,7 +36,6 @@ pub proof fn quiet_tones_are_faint(block: [i16]) {
     pair_finds_no_more(x, low, 4)
     root_is_at_most(found_in(x, low).square(), 600 * unit)
     prove agrees_with_fourier(measure(block).sluices[low], block, pitch_of(low))
-    prove size_of_energy(measure(block).sluices[low]) <= 640 * unit
     smaller_square(size_of_energy(measure(block).sluices[low]), 640 * unit)
   }
 }
@@ -45,10 +44,7 @@ proof fn quiet_energy_is_small(x: [Int], count: Int) {
   require 0 <= count <= x.size, every level in x { level.abs() <= 10 }
   claim dot_to(x, x, count) <= 100 * count
 
-  if count > 0 {
-    quiet_energy_is_small(x, count - 1)
-    smaller_square(x[count - 1], 10)
-  }
+  if count > 0 { quiet_energy_is_small(x, count - 1) }
 }
 
 pub proof fn half_quiet_holds_nothing(block: [i16]) {
