@@ -112,8 +112,9 @@ so real speech, singing or music may do worse.
 - Given a block's measured energies, a command counts exactly when the five rules above say so.
 - If those energies come from two senders, with different sluices and actions, and each one's tones
   measure within 6 dB, then one's sluice never counts with the other's action.
-- A command that counts in five or more blocks in a row is reported exactly once during them, with
-  the first one's start, unless it's still held when they begin. Then it isn't reported during them.
+- A command that counts in five or more blocks in a row, and didn't in the one before, is reported
+  exactly once during them, with the first one's start. But if it's still held when they begin, it
+  isn't reported during them.
 - While a reported command keeps sounding, with no break of four blocks, and no other is reported,
   it's never reported a second time.
 - Nothing is reported unless it counted in five blocks in a row from the report's start.
@@ -140,8 +141,8 @@ they need of it. The laws are in proved.stet, and the reasoning about sound is i
 ## What's only tested
 - The proofs' table of sines and cosines is right, and the energies agree with a Fourier calculation
   in floating point to within 0.7 of a step, which is closer than the proof's bound.
-- A clear command is also reported once if its pitches aren't whole numbers of hertz, or if a
-  different command comes straight before or after it.
+- A clear command is also reported once if its pitches aren't whole numbers of hertz, even when it's
+  sent again after 50 ms of quiet, or if a different command comes straight before or after it.
 - Two senders make up no command that neither sent, even if their sum clips, so long as each would
   be clear alone. Senders who each clip the wire by themselves can be crossed.
 - A dropout of 20 ms doesn't repeat a command.
