@@ -52,8 +52,8 @@ Eight Goertzel filters measure each block of 10 ms. A command **counts** in a bl
 - together they have over 13 times the energy of the two columns' runners-up together, and
 - each has an energy of 400,000, which is an amplitude of 100 out of 32,767, or more.
 
-It's **reported** when it has counted in five blocks in a row. It's then **held**, and isn't reported
-again while it's held. It's **still sounding** in a block if:
+It's **reported** when it has counted in five blocks in a row. It's then **held**, and isn't
+reported again while it's held. It's **still sounding** in a block if:
 - it counts there, or
 - each of its two tones has at least an eighth of the energy that it had in the last of those five
   blocks, whatever else is on the wire.
