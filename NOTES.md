@@ -1,24 +1,38 @@
 # Notes
 
 ## Rules that must always hold
-1. A clear command is reported exactly once, with the time it began. The one exception is that if I
-   send it twice, and noise carries both its tones through the pause, the two are reported as one.
+1. A clear command is reported exactly once, with the time it began. For a pumpside detector, so is
+   one that's clear under drone. The one exception is that if I send it twice, and noise carries
+   both its tones through the pause, the two are reported as one.
 2. A burst that's too short is ignored. That's 40 ms or less on a quiet wire, and 30 ms elsewhere.
-3. Two tones count only when they hold most of a block's energy and are reasonably balanced.
+3. Two tones count only when they hold most of a block's energy and are reasonably balanced. For a
+   pumpside detector, that may be most of what's left once low sounds are set aside.
 4. I get the same reports however I divide the samples between calls.
 5. The accumulators never overflow, even at full volume.
-6. The measured energies agree with a direct Fourier calculation, within rounding.
-7. Detection uses integers alone and a small, constant amount of state, and gets through an hour of
-   audio in a few seconds.
+6. The measured energies agree with a direct Fourier calculation, within rounding. For a pumpside
+   detector, it may be what's left that agrees.
+7. Detection uses integers alone and a constant amount of state, at most 512 bytes, and gets through
+   an hour of audio in a few seconds.
 8. Two senders who would each be clear alone never make one's sluice carry out the other's action.
+   For a pumpside detector, nor do two who would each be clear under drone.
 9. While a reported command keeps sounding, and no other is reported, it's never reported a second
    time, whatever else is on the wire.
 10. A clear command that I send again after 50 ms of quiet is reported again.
 11. Nothing is reported that hasn't counted in five blocks in a row from its start.
+12. For a pumpside detector, a wire that's quiet apart from drone is as good as quiet, if the
+    command in question would be clear under that drone.
+13. A pumpside detector never reports drone alone, however loud, so long as it doesn't clip.
+14. A report arrives at most 60 ms after its start, and its start is never negative.
+15. A plain detector reports exactly what it did before there were pumpside ones, on any samples.
+16. In the survey, a pumpside detector hides at most 1% of commands down to 9 dB below the pump, and
+    at most 2 in 100 more than a plain one in hiss and in chatter. It reports nothing in five hours
+    each of hiss, the pump, chatter, and chatter with an equally loud pump.
 
 ## Other rules
 - When two senders talk at once, losing a command is better than carrying out a wrong one. That's
   worth what the lead of 13 costs in hiss and at four times full volume.
-- A steady offset in the samples is energy like any other noise, so a large one hides commands.
+- I won't accept a false command in return for better hearing beside a pump.
+- To a plain detector, a steady offset in the samples is energy like any other noise, so a large one
+  hides commands.
 - The simulated wire panics if a signal would run past its end, or isn't a number.
 - `start_time` stops at the longest Duration, after about 36,000 years. `start` goes on counting.
