@@ -1,8 +1,8 @@
 // Works out how a block's low sounds are set aside. This uses floating point, and only runs while
 // the package is being built. lows.stet keeps the answer as a table of integers.
 //
-// A block is fitted, by least squares, with waves at the low pitches and at the eight tones. The low
-// waves of that fit are set aside. The tones are in the fit so that no part of a command is.
+// A block is fitted, by least squares, with waves at the low pitches and at the eight tones. The
+// low waves of that fit are set aside. The tones are in the fit so that no part of a command is.
 
 import math { tau }
 

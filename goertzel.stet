@@ -14,11 +14,19 @@ const half_block = block_size / 2
 const tone_count = 8
 
 // A sum of squared samples. A block can't hold more than 2^37, so this range has room to spare.
-pub type Energy = Int where 0 <= it <= 1 << 50
+pub type Energy = Int where 0 <= it <= 1 << 54
+
+// What was measured: a whole block, or what's left of one once its low sounds are set aside.
+pub type Source = whole | left
 
 // A tone that fills the block alone has all of `total`, within rounding. The arrays are in the
 // order of `Sluice.all` and `Action.all`.
-pub data Energies { total: Energy, sluices: [Energy; 4], actions: [Energy; 4] }
+pub data Energies {
+  total: Energy,
+  sluices: [Energy; 4],
+  actions: [Energy; 4],
+  source: Source = :whole,
+}
 
 const fraction_bits = 30
 const one = 1 << fraction_bits
@@ -44,6 +52,8 @@ pub simd fn measure(block: [i16]) -> Energies {
   require block.size == block_size
   claim never panics
   claim terminates
+  claim result.source == :whole
+  claim every k in 0..4 { max(result.sluices[k], result.actions[k]) <= 1 << 50 }
   claim result.total == block.sum(sample => Int(sample) * Int(sample))
   claim every sluice: Sluice {
     agrees_with_fourier(result.sluices[Int(sluice)], block, sluice.hertz)

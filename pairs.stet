@@ -3,10 +3,15 @@
 must not panic
 
 import ./commands { Action, Command, Sluice }
-import ./goertzel { Energies, Energy, block_size }
+import ./goertzel { Energies, Energy, Source, block_size }
 
-// The two tones together have to hold this much of the block's energy.
-const min_share_percent = 60
+// The two tones together have to hold this many fortieths of the energy. A voice is much more like
+// a pair of tones without its low sounds, so it's 87.5% of what's left, and 60% of a whole block.
+// At 85%, chatter imitates a command about every 40 hours. At 90%, the pump hides too many.
+table min_share(source: Source) -> u8 {
+  :whole => 24
+  :left  => 35
+}
 
 // One tone may have up to six times the other's energy, which is 7.8 dB.
 const max_imbalance = 6
@@ -36,7 +41,7 @@ pub fn command_in(energies: Energies) -> Command? {
 
   is_loud = min(low, high) >= min_tone_energy
   is_balanced = max(low, high) <= max_imbalance * min(low, high)
-  holds_most = 100 * (low + high) >= min_share_percent * energies.total
+  holds_most = 40 * (low + high) >= Int(min_share(energies.source)) * energies.total
   is_alone = low + high > min_pair_lead * (low_rival + high_rival)
   if not (is_loud and is_balanced and holds_most and is_alone) { return none }
 
@@ -70,7 +75,12 @@ spec fn counts(command: Command, energies: Energies) -> Bool {
   high = energies.actions[Int(command.action)]
   rivals = strongest_other(energies.sluices, Int(command.sluice))
     + strongest_other(energies.actions, Int(command.action))
-  5 * (low + high) >= 3 * energies.total
+  holds_most = match energies.source {
+    :whole => 5 * (low + high) >= 3 * energies.total
+    :left => 8 * (low + high) >= 7 * energies.total
+  }
+
+  holds_most
     and low <= 6 * high
     and high <= 6 * low
     and low >= 400_000

@@ -25,6 +25,11 @@ test "a pair has to hold 60% of the energy" {
   expect command_in(pair(3_000_000, 3_000_000, 10_000_001)) is none
 }
 
+test "it has to hold 87.5% of what's left once low sounds are set aside" {
+  (total, expected) = each((8_000_000, some(east_hold)), (8_000_001, none))
+  expect command_in(Energies { ..pair(3_500_000, 3_500_000, total), source: :left }) == expected
+}
+
 test "neither tone may have over six times the other's energy" {
   expect command_in(pair(6_000_000, 1_000_000, 7_000_000)) == east_hold
   expect command_in(pair(6_000_001, 1_000_000, 7_000_001)) is none

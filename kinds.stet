@@ -1,0 +1,45 @@
+// The two kinds of detector. They differ only in what they measure of a block.
+
+must not panic
+
+import arrays
+
+import ./goertzel { Energies, block_size }
+import ./lows { Left }
+import ./pairs { command_in }
+
+pub type Kind =
+  | plain     // goes by the whole of each block
+  | pumpside  // can set a block's low sounds aside, and so hears through drone
+
+// The energies that a detector of this kind goes by in a block.
+pub fn Kind.measure(self, block: [i16]) -> Energies {
+  require block.size == block_size
+  claim never panics
+  claim terminates
+
+  match self {
+    :plain => goertzel.measure(block)
+    :pumpside => choose(goertzel.measure(block), measure_left(lows.left_of(block)))
+  }
+}
+
+// Setting low sounds aside blurs the others a little, so the whole block is the better guide in
+// hiss, or under a loud whistle. But if it shows more energy in one tone than is left in all, its
+// filters are picking up the low sounds, and those mustn't keep a command held.
+fn choose(whole: Energies, left: Energies) -> Energies {
+  is_misled = any k in 0..4 { max(whole.sluices[k], whole.actions[k]) > left.total }
+  if is_misled or command_in(left) is not none { left } else { whole }
+}
+
+// The energies of what's left, in the same units as a whole block's.
+pub fn measure_left(left: Left) -> Energies {
+  measured = goertzel.measure(left.samples)
+  factor = left.scale * left.scale
+  Energies {
+    total: factor * measured.total,
+    sluices: arrays.map(measured.sluices, energy => factor * energy),
+    actions: arrays.map(measured.actions, energy => factor * energy),
+    source: :left,
+  }
+}

@@ -1,0 +1,65 @@
+import math { tau }
+
+import ./commands { Command }
+import ./wire { Wire }
+
+const north_open = Command { sluice: :north, action: :open }
+
+// A block of these tones, each a pitch and an amplitude.
+fn block_of(tones: [(F64, F64)]) -> List<i16> {
+  var wire = Wire.new(80)
+  for (hertz, amplitude) in tones { wire.add_tone(hertz, amplitude, start: 0, length: 80) }
+  wire.samples()
+}
+
+const pair = [(1100.0, 1000.0), (2300.0, 1000.0)]
+const drone = [(350.0, 10_000.0)]
+
+test "a plain detector goes by the whole of any block" (block: [i16; 80]) {
+  expect Kind.plain.measure(block) == goertzel.measure(block)
+}
+
+test "a pair under drone counts only for a pumpside detector" {
+  block = block_of(pair[..] + drone)
+  expect command_in(Kind.plain.measure(block)) is none
+  expect command_in(Kind.pumpside.measure(block)) == north_open
+}
+
+// The whistle leaves the pair 67% of the energy.
+test "a pair that's too little of what's left can still count in the whole block" {
+  block = block_of(pair[..] + [(1500.0, 1000.0)])
+  expect command_in(measure_left(lows.left_of(block))) is none
+  expect Kind.pumpside.measure(block) == goertzel.measure(block)
+  expect command_in(Kind.pumpside.measure(block)) == north_open
+}
+
+test "what the filters pick up of drone isn't taken for tones" {
+  block = block_of(drone)
+  expect goertzel.measure(block).sluices[0] > 400_000
+  expect Kind.pumpside.measure(block).sluices[0] < 100
+}
+
+fn fourier_amplitude(left: Left, hertz: Int) -> F64 {
+  var real = 0.0, imaginary = 0.0
+  for at, sample in left.samples {
+    angle = tau * F64(hertz * at) / 8000.0
+    real += F64(left.scale * sample) * angle.cos()
+    imaginary += F64(left.scale * sample) * angle.sin()
+  }
+
+  (real * real + imaginary * imaginary).sqrt() / 40.0
+}
+
+test "what's left agrees with a direct Fourier calculation, at either scale" (samples: [i16; 80]) {
+  left = Left { samples, scale: each(1, 4) }
+  energies = measure_left(left)
+  expect energies.total == samples.sum(sample => (left.scale * sample).pow(2))
+  for command in Command.all() {
+    low = (energies.sluices[Int(command.sluice)], command.sluice.hertz)
+    high = (energies.actions[Int(command.action)], command.action.hertz)
+    for (energy, hertz) in [low, high] {
+      error = (F64(energy) / 40.0).sqrt() - fourier_amplitude(left, hertz)
+      expect error.abs() <= 0.7 * F64(left.scale)
+    }
+  }
+}
