@@ -13,12 +13,12 @@ pub type Kind =
   | pumpside  // can set a block's low sounds aside, and so hears through drone
 
 // The energies that a detector of this kind goes by in a block.
-pub fn Kind.measure(self, block: [i16]) -> Energies {
+pub fn measure(kind: Kind, block: [i16]) -> Energies {
   require block.size == block_size
   claim never panics
   claim terminates
 
-  match self {
+  match kind {
     :plain => goertzel.measure(block)
     :pumpside => choose(goertzel.measure(block), measure_left(lows.left_of(block)))
   }

@@ -16,27 +16,27 @@ const pair = [(1100.0, 1000.0), (2300.0, 1000.0)]
 const drone = [(350.0, 10_000.0)]
 
 test "a plain detector goes by the whole of any block" (block: [i16; 80]) {
-  expect Kind.plain.measure(block) == goertzel.measure(block)
+  expect measure(:plain, block) == goertzel.measure(block)
 }
 
 test "a pair under drone counts only for a pumpside detector" {
   block = block_of(pair[..] + drone)
-  expect command_in(Kind.plain.measure(block)) is none
-  expect command_in(Kind.pumpside.measure(block)) == north_open
+  expect command_in(measure(:plain, block)) is none
+  expect command_in(measure(:pumpside, block)) == north_open
 }
 
 // The whistle leaves the pair 67% of the energy.
 test "a pair that's too little of what's left can still count in the whole block" {
   block = block_of(pair[..] + [(1500.0, 1000.0)])
   expect command_in(measure_left(lows.left_of(block))) is none
-  expect Kind.pumpside.measure(block) == goertzel.measure(block)
-  expect command_in(Kind.pumpside.measure(block)) == north_open
+  expect measure(:pumpside, block) == goertzel.measure(block)
+  expect command_in(measure(:pumpside, block)) == north_open
 }
 
 test "what the filters pick up of drone isn't taken for tones" {
   block = block_of(drone)
   expect goertzel.measure(block).sluices[0] > 400_000
-  expect Kind.pumpside.measure(block).sluices[0] < 100
+  expect measure(:pumpside, block).sluices[0] < 100
 }
 
 fn fourier_amplitude(left: Left, hertz: Int) -> F64 {

@@ -3,23 +3,24 @@
 
 import ./commands { Command }
 import ./goertzel { Energies }
+import ./kinds { Kind }
 import ./tracker { confirmed_by }
 
 // A report, with no limit on its start.
 pub spec data Due { command: Command, start: Int }
 
 // The reports that are due after these samples. A block that isn't complete counts for nothing.
-pub spec fn due_after(samples: [i16]) -> [Due] {
-  due_in(history_of(samples[..samples.size - samples.size % 80]))
+pub spec fn due_after(kind: Kind, samples: [i16]) -> [Due] {
+  due_in(history_of(kind, samples[..samples.size - samples.size % 80]))
 }
 
 // What's measured of each of some whole blocks.
-pub spec fn history_of(samples: [i16]) -> [Energies] {
+pub spec fn history_of(kind: Kind, samples: [i16]) -> [Energies] {
   claim result.size == samples.size / 80
 
   if samples.size < 80 { return [] }
   last = samples.size - 80
-  history_of(samples[..last]) + [goertzel.measure(samples[last..])]
+  history_of(kind, samples[..last]) + [kinds.measure(kind, samples[last..])]
 }
 
 // Each block that confirms a command makes a report, which starts five blocks before that one ends.

@@ -2,30 +2,32 @@
 // users can't import it.
 
 import ./goertzel { Energies }
+import ./kinds
 import ./model { Due, due_after, due_in, history_of }
 import ./pairs { command_in }
 import ./proofs/clear { a_clear_block_counts, is_clear }
 import ./proofs/quiet { half_quiet_holds_nothing, is_faint, is_quiet, quiet_tones_are_faint }
 import ./proofs/senders { a_mix_is_not_crossed, crossed, is_mix }
-import ./sluicetone { Command, Detector, Report, as_due }
+import ./sluicetone { Command, Detector, Kind, Report, as_due }
 import ./tracker { Held, as_held, held_after, is_gone, lasted_in }
 
 // What a new detector reports when it's fed everything in one call.
-pub fn detect(samples: [i16]) -> List<Report> {
-  claim as_due(result) == due_after(samples)
+pub fn detect(kind: Kind, samples: [i16]) -> List<Report> {
+  claim as_due(result) == due_after(kind, samples)
 
-  var detector = Detector.new()
+  var detector = Detector.new(kind)
   detector.feed(samples)
 }
 
 // It reports the same when it's fed pieces of any sizes, and then the rest.
-pub fn detect_in_pieces(samples: [i16], sizes: [Size]) -> List<Report> {
-  claim result == detect(samples)
+pub fn detect_in_pieces(kind: Kind, samples: [i16], sizes: [Size]) -> List<Report> {
+  claim result == detect(kind, samples)
 
-  var detector = Detector.new(), reports = List<Report>(), at = 0
+  var detector = Detector.new(kind), reports = List<Report>(), at = 0
   for size in sizes {
     invariant 0 <= at <= samples.size and detector.fed() == samples[..at]
-    invariant as_due(reports) == due_after(samples[..at])
+    invariant detector.kind() == kind
+    invariant as_due(reports) == due_after(kind, samples[..at])
 
     end = min(at + size, samples.size)
     reports.append(detector.feed(samples[at..end]))
@@ -33,82 +35,90 @@ pub fn detect_in_pieces(samples: [i16], sizes: [Size]) -> List<Report> {
   }
 
   reports.append(detector.feed(samples[at..]))
-  prove as_due(reports) == due_after(samples)
+  prove as_due(reports) == due_after(kind, samples)
   reports
 }
 
 // What's measured of a block, where the first block is number 0.
-spec fn energies_in(samples: [i16], block: Int) -> Energies {
+spec fn energies_in(kind: Kind, samples: [i16], block: Int) -> Energies {
   require 0 <= block < samples.size / 80
 
-  goertzel.measure(samples[80 * block..80 * block + 80])
+  kinds.measure(kind, samples[80 * block..80 * block + 80])
 }
 
 // The command that counts in a block.
-spec fn heard_in(samples: [i16], block: Int) -> Command? {
+spec fn heard_in(kind: Kind, samples: [i16], block: Int) -> Command? {
   require 0 <= block < samples.size / 80
 
-  command_in(energies_in(samples, block))
+  command_in(energies_in(kind, samples, block))
 }
 
 // Whether a reported command counts in a block, or each of its tones has an eighth of the energy
 // that it had in the last of the report's five blocks.
-spec fn sounds_in(samples: [i16], report: Report, block: Int) -> Bool {
+spec fn sounds_in(kind: Kind, samples: [i16], report: Report, block: Int) -> Bool {
   require 0 <= report.start <= samples.size - 400, 0 <= block < samples.size / 80
 
-  (then, now) = (energies_in(samples, report.start / 80 + 4), energies_in(samples, block))
+  (then, now) =
+    (energies_in(kind, samples, report.start / 80 + 4), energies_in(kind, samples, block))
   (low, high) = (Int(report.command.sluice), Int(report.command.action))
-  heard_in(samples, block) == report.command
+  heard_in(kind, samples, block) == report.command
     or (8 * now.sluices[low] >= then.sluices[low] and 8 * now.actions[high] >= then.actions[high])
 }
 
 // Whether it sounds in at least one of any four blocks in a row, from its start up to block `end`.
-spec fn keeps_sounding(samples: [i16], report: Report, end: Int) -> Bool {
+spec fn keeps_sounding(kind: Kind, samples: [i16], report: Report, end: Int) -> Bool {
   require 0 <= report.start <= samples.size - 400, end <= samples.size / 80
 
   every last in report.start / 80 + 4..end {
-    any block in last - 3..last + 1 { sounds_in(samples, report, block) }
+    any block in last - 3..last + 1 { sounds_in(kind, samples, report, block) }
   }
 }
 
 // Nothing is reported unless it counted in five blocks in a row, from the report's start.
-pub proof fn short_bursts_are_ignored(samples: [i16], index: Int) {
-  require 0 <= index < detect(samples).size
+pub proof fn short_bursts_are_ignored(kind: Kind, samples: [i16], index: Int) {
+  require 0 <= index < detect(kind, samples).size
 
-  spec report = detect(samples)[index]
+  spec report = detect(kind, samples)[index]
   claim report.start % 80 == 0 and 0 <= report.start <= samples.size - 400
   claim every block in report.start / 80..report.start / 80 + 5 {
-    heard_in(samples, block) == report.command
+    heard_in(kind, samples, block) == report.command
   }
 
   whole = samples[..samples.size - samples.size % 80]
-  history_lists_blocks(whole)
-  due_has_lasted(history_of(whole))
-  prove as_due(detect(samples))[index] == Due { command: report.command, start: report.start }
+  history_lists_blocks(kind, whole)
+  due_has_lasted(history_of(kind, whole))
+  prove as_due(detect(kind, samples))[index] == Due { command: report.command, start: report.start }
 }
 
 // A command that counts in five or more blocks in a row is reported with the start of the first,
 // unless it's still held: it was the last to be reported, and has kept sounding. Nothing else is
 // reported until it ends, however long it is.
-pub proof fn a_command_is_reported_once(samples: [i16], command: Command, first: Int, end: Int) {
+pub proof fn a_command_is_reported_once(
+  kind: Kind,
+  samples: [i16],
+  command: Command,
+  first: Int,
+  end: Int,
+) {
   require 0 <= first, first + 5 <= end, end <= samples.size / 80
-  require first == 0 or heard_in(samples, first - 1) != command
-  require every block in first..end { heard_in(samples, block) == command }
+  require first == 0 or heard_in(kind, samples, first - 1) != command
+  require every block in first..end { heard_in(kind, samples, block) == command }
 
-  spec before = detect(samples[..80 * first])
-  spec is_held =
-    before.last() is some(last) and last.command == command and keeps_sounding(samples, last, first)
-  claim as_due(detect(samples[..80 * end]))
+  spec before = detect(kind, samples[..80 * first])
+  spec is_held = before.last() is some(last)
+    and last.command == command
+    and keeps_sounding(kind, samples, last, first)
+  claim as_due(detect(kind, samples[..80 * end]))
     == as_due(before) + if is_held { [] } else { [Due { command, start: 80 * first }] }
 
-  history_lists_blocks(samples[..80 * end])
-  history_lists_blocks(samples[..80 * first])
-  history = history_of(samples[..80 * end])
-  prove history_of(samples[..80 * first]) == history[..first]
+  history_lists_blocks(kind, samples[..80 * end])
+  history_lists_blocks(kind, samples[..80 * first])
+  history = history_of(kind, samples[..80 * end])
+  prove history_of(kind, samples[..80 * first]) == history[..first]
   last_due_is_held(history[..first])
   if before.size > 0 {
-    short_bursts_are_ignored(samples[..80 * first], before.size - 1)
-    sounding_is_never_gone(samples, history[..first], before[before.size - 1])
+    short_bursts_are_ignored(kind, samples[..80 * first], before.size - 1)
+    sounding_is_never_gone(kind, samples, history[..first], before[before.size - 1])
   }
 
   run_is_due_once(history, command, first, end)
@@ -116,20 +126,22 @@ pub proof fn a_command_is_reported_once(samples: [i16], command: Command, first:
 
 // While a reported command keeps sounding, the next report is never of the same command, whatever
 // else is on the wire.
-pub proof fn a_held_command_is_not_repeated(samples: [i16], index: Int) {
-  require 0 <= index, index + 1 < detect(samples).size
+pub proof fn a_held_command_is_not_repeated(kind: Kind, samples: [i16], index: Int) {
+  require 0 <= index, index + 1 < detect(kind, samples).size
 
-  spec report = detect(samples)[index]
-  spec next = detect(samples)[index + 1]
-  claim if keeps_sounding(samples, report, next.start / 80) { next.command != report.command }
+  spec report = detect(kind, samples)[index]
+  spec next = detect(kind, samples)[index + 1]
+  claim if keeps_sounding(kind, samples, report, next.start / 80) { next.command != report.command }
 
-  short_bursts_are_ignored(samples, index)
+  short_bursts_are_ignored(kind, samples, index)
   whole = samples[..samples.size - samples.size % 80]
-  history = history_of(whole)
-  history_lists_blocks(whole)
+  history = history_of(kind, whole)
+  history_lists_blocks(kind, whole)
   repeats_follow_a_stop(history, index)
-  sounding_is_never_gone(samples, history[..next.start / 80], report)
+  sounding_is_never_gone(kind, samples, history[..next.start / 80], report)
 }
+
+// The laws about sound, from here on, are a plain detector's.
 
 // A command that lasts 60 ms or more, and is clear in each block that it fills, is reported exactly
 // once, with a start that's right to within 10 ms. The wire has to be quiet for 50 ms before it and
@@ -148,16 +160,16 @@ pub proof fn a_clear_command_is_reported_once(
     }
   }
 
-  spec before = as_due(detect(samples[..start]))
-  spec after = as_due(detect(samples))
+  spec before = as_due(detect(:plain, samples[..start]))
+  spec after = as_due(detect(:plain, samples))
   claim after.size == before.size + 1 and after[..before.size] == before
   claim after[before.size].command == command and (after[before.size].start - start).abs() < 80
 
   whole = samples[..samples.size - samples.size % 80]
-  history = history_of(whole)
+  history = history_of(:plain, whole)
   (edge, first, last) = (start / 80, (start + 79) / 80, end / 80)
-  history_lists_blocks(whole)
-  history_of_prefix(whole, edge)
+  history_lists_blocks(:plain, whole)
+  history_of_prefix(:plain, whole, edge)
   prove every block in first..last { command_in(history[block]) == command } by {
     a_clear_block_counts(samples[80 * block..80 * block + 80], command)
   }
@@ -184,12 +196,12 @@ pub proof fn a_clear_command_is_reported_once(
 pub proof fn a_short_sound_is_ignored(samples: [i16], start: Int, end: Int) {
   require 0 <= start <= end <= samples.size, end - start <= 320
   require is_quiet(samples, start - 80, start), is_quiet(samples, end, samples.size)
-  claim as_due(detect(samples)) == as_due(detect(samples[..start]))
+  claim as_due(detect(:plain, samples)) == as_due(detect(:plain, samples[..start]))
 
   whole = samples[..samples.size - samples.size % 80]
-  history = history_of(whole)
-  history_lists_blocks(whole)
-  history_of_prefix(whole, start / 80)
+  history = history_of(:plain, whole)
+  history_lists_blocks(:plain, whole)
+  history_of_prefix(:plain, whole, start / 80)
 
   // A block can only count if its middle is inside the sound, and at most four blocks' middles are.
   first = (start + 40) / 80
@@ -218,12 +230,12 @@ pub proof fn two_senders_are_never_crossed(
       or is_mix(samples[80 * block..80 * block + 80], first, second)
   }
 
-  require 0 <= index < detect(samples).size
-  claim detect(samples)[index].command != crossed(first, second)
+  require 0 <= index < detect(:plain, samples).size
+  claim detect(:plain, samples)[index].command != crossed(first, second)
 
   // One of a report's five blocks isn't an edge.
-  short_bursts_are_ignored(samples, index)
-  block = first_without_edge(edges, detect(samples)[index].start / 80)
+  short_bursts_are_ignored(:plain, samples, index)
+  block = first_without_edge(edges, detect(:plain, samples)[index].start / 80)
   quiet_block(samples, block)
   if is_mix(samples[80 * block..80 * block + 80], first, second) {
     a_mix_is_not_crossed(samples[80 * block..80 * block + 80], first, second)
@@ -247,15 +259,15 @@ proof fn quiet_block(samples: [i16], block: Int) {
 
   spec at = 80 * block
   claim if is_quiet(samples, at, at + 40) or is_quiet(samples, at + 40, at + 80) {
-    heard_in(samples, block) is none
+    heard_in(:plain, samples, block) is none
   } by {
     half_quiet_holds_nothing(samples[at..at + 80])
   }
 }
 
-proof fn history_of_prefix(samples: [i16], count: Int) {
+proof fn history_of_prefix(kind: Kind, samples: [i16], count: Int) {
   require samples.size % 80 == 0, 0 <= count <= samples.size / 80
-  claim history_of(samples[..80 * count]) == history_of(samples)[..count]
+  claim history_of(kind, samples[..80 * count]) == history_of(kind, samples)[..count]
 }
 
 // A run of blocks from `first` to `last` is all that's due, if nothing was held before it and only
@@ -297,13 +309,13 @@ proof fn nothing_lasts(history: [Energies], first: Int, from: Int, end: Int) {
   }
 }
 
-proof fn history_lists_blocks(samples: [i16]) {
+proof fn history_lists_blocks(kind: Kind, samples: [i16]) {
   require samples.size % 80 == 0
   claim every block in 0..samples.size / 80 {
-    history_of(samples)[block] == energies_in(samples, block)
+    history_of(kind, samples)[block] == energies_in(kind, samples, block)
   }
 
-  if samples.size > 0 { history_lists_blocks(samples[..samples.size - 80]) }
+  if samples.size > 0 { history_lists_blocks(kind, samples[..samples.size - 80]) }
 }
 
 proof fn due_has_lasted(history: [Energies]) {
@@ -380,11 +392,11 @@ proof fn repeats_follow_a_stop(history: [Energies], index: Int) {
 }
 
 // The laws' words for samples say the same as the tracker's do for a history.
-proof fn sounding_is_never_gone(samples: [i16], history: [Energies], report: Report) {
+proof fn sounding_is_never_gone(kind: Kind, samples: [i16], history: [Energies], report: Report) {
   require 0 <= report.start <= samples.size - 400, history.size <= samples.size / 80
-  require every block in 0..history.size { history[block] == energies_in(samples, block) }
+  require every block in 0..history.size { history[block] == energies_in(kind, samples, block) }
   claim if report.start / 80 + 4 < history.size {
-    keeps_sounding(samples, report, history.size)
+    keeps_sounding(kind, samples, report, history.size)
       == is_never_gone(history, Due { command: report.command, start: report.start })
   }
 }

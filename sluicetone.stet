@@ -8,12 +8,14 @@ must only panic explicitly
 
 import ./commands
 import ./goertzel { block_size }
+import ./kinds
 import ./model { Due, due_after, due_in, history_of }
 import ./tracker { Tracker, blocks_to_confirm }
 
 pub type Sluice = commands.Sluice
 pub type Action = commands.Action
 pub type Command = commands.Command
+pub type Kind = kinds.Kind
 
 // Samples in a second.
 pub const sample_rate = commands.sample_rate
@@ -40,12 +42,15 @@ pub type Detector {
 
 // What's remembered of the blocks that are complete.
 type Blocks {
+  kind: Kind,
   sample_count: Size,
   tracker: Tracker,
   samples: ProofOnly<List<i16>>,  // Only proofs have these, so they take no memory.
 }
   claim @sample_count == @samples.size and @sample_count % block_size == 0
-  claim @tracker.history == history_of(@samples)
+  claim @tracker.history == history_of(@kind, @samples)
+
+internal spec fn Detector.kind(self) -> Kind { @blocks.kind }
 
 // All the samples that the detector has been fed.
 internal spec fn Detector.fed(self) -> [i16] { @blocks.samples + @pending[..@filled] }
@@ -54,11 +59,12 @@ internal spec fn as_due(reports: [Report]) -> [Due] {
   reports.map(report => Due { command: report.command, start: report.start })
 }
 
-pub fn Detector.new() -> Detector {
+// Ask for a `:pumpside` detector where there's a pump, mains hum or a steady offset on the wire.
+pub fn Detector.new(kind: Kind = :plain) -> Detector {
   claim never allocates
-  claim result.fed().size == 0
+  claim result.kind() == kind and result.fed().size == 0
 
-  blocks = Blocks { sample_count: 0, tracker: Tracker.new(), samples: proof_only([]) }
+  blocks = Blocks { kind, sample_count: 0, tracker: Tracker.new(), samples: proof_only([]) }
   Detector { pending: [0; block_size], filled: 0, blocks }
 }
 
@@ -68,8 +74,8 @@ pub fn Detector.new() -> Detector {
 pub fn Detector.feed(edit self, samples: [i16]) -> List<Report> {
   claim never panics except [out_of_time]
   claim terminates
-  claim @fed() == (old self).fed() + samples
-  claim due_after(@fed()) == due_after((old self).fed()) + as_due(result)
+  claim @kind() == (old self).kind() and @fed() == (old self).fed() + samples
+  claim due_after(@kind(), @fed()) == due_after(@kind(), (old self).fed()) + as_due(result)
 
   spec fed_before = @fed()
   var reports = List<Report>()
@@ -86,8 +92,8 @@ pub fn Detector.feed(edit self, samples: [i16]) -> List<Report> {
   // Whole blocks are measured where they lie.
   var at = missing
   while samples.size - at >= block_size {
-    invariant @blocks.samples == fed_before + samples[..at]
-    invariant due_in(@blocks.tracker.history) == due_after(fed_before) + as_due(reports)
+    invariant @kind() == (old self).kind() and @blocks.samples == fed_before + samples[..at]
+    invariant due_in(@blocks.tracker.history) == due_after(@kind(), fed_before) + as_due(reports)
 
     if @blocks.add(samples[at..at + block_size]) is some(report) { reports.push(report) }
     at += block_size
@@ -101,13 +107,13 @@ pub fn Detector.feed(edit self, samples: [i16]) -> List<Report> {
 fn Blocks.add(edit self, block: [i16]) -> Report? {
   require block.size == block_size
   claim never allocates
-  claim @samples == old @samples + block
+  claim @kind == old @kind and @samples == old @samples + block
   claim due_in(@tracker.history)
     == due_in(old @tracker.history) + if result is some(report) { as_due([report]) } else { [] }
 
   @sample_count = Size.of(@sample_count + block_size) else out_of_time()
   @samples = proof_only(@samples + block)
-  command = try @tracker.advance(goertzel.measure(block))
+  command = try @tracker.advance(kinds.measure(@kind, block))
   Report { command, start: @sample_count - blocks_to_confirm * block_size }
 }
 

@@ -1,6 +1,7 @@
-// Times the detector on an hour of audio, in pieces of several sizes, and checks every report.
+// Times each kind of detector on an hour of audio, in pieces of several sizes, and checks every
+// report.
 
-import sluicetone { Command, Detector, Report, sample_rate }
+import sluicetone { Command, Detector, Kind, Report, sample_rate }
 import sluicetone/wire { Wire }
 
 const minute = 60 * sample_rate
@@ -44,23 +45,28 @@ fn agree(reports: [Report], all_sent: [Report]) -> Bool {
   true
 }
 
+// Whether a detector reports just what was sent, and in time.
+fn keeps_up(kind: Kind, samples: [i16], all_sent: [Report], piece_size: Int) -> Bool {
+  started = Clock.monotonic()
+  var detector = Detector.new(kind), reports = List<Report>()
+  for piece in samples.chunks(piece_size) { reports.append(detector.feed(piece)) }
+  elapsed = Clock.monotonic() - started
+
+  Console.print("{kind.name}, in pieces of {piece_size}: {reports.size} commands in {elapsed}")
+  if not agree(reports, all_sent) {
+    Log.line("those aren't the {all_sent.size} commands that were sent")
+    return false
+  }
+
+  if elapsed > time_limit { Log.line("that took over {time_limit}") }
+  elapsed <= time_limit
+}
+
 fn main() -> u8 {
   (samples, all_sent) = busy_hour()
-  for piece_size in [samples.size, 4096, 160, 1] {
-    started = Clock.monotonic()
-    var detector = Detector.new(), reports = List<Report>()
-    for piece in samples.chunks(piece_size) { reports.append(detector.feed(piece)) }
-    elapsed = Clock.monotonic() - started
-
-    Console.print("pieces of {piece_size}: {reports.size} commands in {elapsed}")
-    if not agree(reports, all_sent) {
-      Log.line("those aren't the {all_sent.size} commands that were sent")
-      return 1
-    }
-
-    if elapsed > time_limit {
-      Log.line("that took over {time_limit}")
-      return 1
+  for kind in Kind.all {
+    for piece_size in [samples.size, 4096, 160, 1] {
+      if not keeps_up(kind, samples, all_sent, piece_size) { return 1 }
     }
   }
 

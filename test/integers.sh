@@ -32,8 +32,8 @@ float_instructions() {
 disassemble detection <<'STET'
 import sluicetone { Detector }
 
-export fn listen(samples: [i16], cut: Size) -> Int {
-  var detector = Detector.new()
+export fn listen(samples: [i16], cut: Size, is_pumpside: Bool) -> Int {
+  var detector = Detector.new(if is_pumpside { :pumpside } else { :plain })
   reports = detector.feed(samples[..cut]) + detector.feed(samples[cut..])
   reports.sum(report => {
     report.start_time().micros() + Int(report.command.sluice) * Int(report.command.action)
