@@ -9,12 +9,14 @@ import ./wire { Noise, Wire }
 const east_open = Command { sluice: :east, action: :open }
 const north_flush = Command { sluice: :north, action: :flush }
 
-fn detect(samples: [i16]) -> List<Report> {
-  var detector = Detector.new()
+fn detect(samples: [i16], kind: Kind = :plain) -> List<Report> {
+  var detector = Detector.new(kind)
   detector.feed(samples)
 }
 
-fn heard_on(wire: Wire) -> List<Command> { detect(wire.samples()).map(report => report.command) }
+fn heard_on(wire: Wire, kind: Kind = :plain) -> List<Command> {
+  detect(wire.samples(), kind).map(report => report.command)
+}
 
 // Adds a command from anywhere in the range that README.md calls clear, and favors its edges. The
 // tones are up to 0.5% off pitch and up to 6 dB apart, with amplitudes of at least 150.
@@ -60,7 +62,8 @@ test "a time that's too long for a Duration stops at the longest one" {
 }
 
 test "a command is reported as soon as it has lasted 50 ms" {
-  var wire = Wire.new(800), detector = Detector.new()
+  kind = each(Kind.all)
+  var wire = Wire.new(800), detector = Detector.new(kind)
   wire.add_command(east_open, 5000.0, start: 0)
   samples = wire.samples()
   expect detector.feed(samples[..399]) == []
@@ -78,9 +81,10 @@ test "a clear command is reported exactly once" (
   length: ClearLength,
   seed: u32,
 ) {
+  kind = each(Kind.all)
   var wire = Wire.new(length + 800), rng = random.new(seed)
   add_clear(edit wire, command, 160 + offset, length, edit rng)
-  reports = detect(wire.samples())
+  reports = detect(wire.samples(), kind)
   expect reports.map(report => report.command) == [command]
   expect (reports[0].start - (160 + offset)).abs() < 80
 }
@@ -91,19 +95,21 @@ test "a burst of up to 40 ms is ignored" (
   length: ShortLength,
   seed: u32,
 ) {
+  kind = each(Kind.all)
   var wire = Wire.new(800), rng = random.new(seed)
   add_clear(edit wire, command, 160 + offset, length, edit rng)
-  expect heard_on(wire) == []
+  expect heard_on(wire, kind) == []
 }
 
 test "for every command and alignment, 60 ms is enough and 40 ms isn't" {
+  kind = each(Kind.all)
   var rng = random.new(1)
   for command in Command.all() {
     for offset in 0..80 {
       var wire = Wire.new(1280)
       add_clear(edit wire, command, offset, 320, edit rng)
       add_clear(edit wire, command, 720 + offset, 480, edit rng)
-      reports = detect(wire.samples())
+      reports = detect(wire.samples(), kind)
       expect reports.map(report => report.command) == [command]
       expect (reports[0].start - (720 + offset)).abs() < 80
     }
@@ -160,12 +166,13 @@ test "at four or sixty times full volume, some commands are lost and none is mis
 }
 
 test "a dropout of 20 ms doesn't repeat a command, and a pause of 50 ms does" {
+  kind = each(Kind.all)
   (gap, count) = each((160, 1), (400, 2))
   for offset in 0..80 {
     var wire = Wire.new(1600)
     wire.add_command(east_open, 5000.0, start: offset, length: 480)
     wire.add_command(east_open, 5000.0, start: offset + 480 + gap, length: 480)
-    expect heard_on(wire) == List.filled(count, east_open)
+    expect heard_on(wire, kind) == List.filled(count, east_open)
   }
 }
 
@@ -176,12 +183,13 @@ test "a clear command that's sent again after 50 ms of quiet is reported again" 
   length: ClearLength,
   seed: u32,
 ) {
+  kind = each(Kind.all)
   again = offset + length + 400
   var wire = Wire.new(again + 560), rng = random.new(seed)
   add_clear(edit wire, command, offset, length, edit rng)
   wire.add_command(command, 5.0, start: offset + length, length: 400)
   add_clear(edit wire, command, again, 480, edit rng)
-  reports = detect(wire.samples())
+  reports = detect(wire.samples(), kind)
   expect reports.map(report => report.command) == [command, command]
   expect (reports[1].start - again).abs() < 80
 }
@@ -196,25 +204,27 @@ test "different commands need no pause between them" (offset: Offset) {
 }
 
 test "nor do they at any clear pitch, level and balance" (offset: Offset, seed: u32) {
+  kind = each(Kind.all)
   var wire = Wire.new(16 * 480 + 80), rng = random.new(seed), sent = Command.all()
   rng.shuffle(edit sent)
   for index, command in sent {
     add_clear(edit wire, command, offset + index * 480, 480, edit rng)
   }
 
-  reports = detect(wire.samples())
+  reports = detect(wire.samples(), kind)
   expect reports.map(report => report.command) == sent
   for index, report in reports { expect (report.start - (offset + index * 480)).abs() < 80 }
 }
 
 test "two senders at once never make up a command that neither sent" {
+  kind = each(Kind.all)
   var rng = random.new(2)
   for first in Command.all() {
     for second in Command.all() {
       var wire = Wire.new(800)
       add_clear(edit wire, first, 0, 800, edit rng)
       add_clear(edit wire, second, 0, 800, edit rng)
-      expect heard_on(wire).all(command => command == first or command == second)
+      expect heard_on(wire, kind).all(command => command == first or command == second)
     }
   }
 }
@@ -228,15 +238,17 @@ test "nor do two that start and stop at any times" (
   lengths: [Start; 2],
   seed: u32,
 ) {
+  kind = each(Kind.all)
   var wire = Wire.new(1680), rng = random.new(seed)
   add_clear(edit wire, first, starts[0], 480 + lengths[0], edit rng)
   add_clear(edit wire, second, starts[1], 480 + lengths[1], edit rng)
-  expect heard_on(wire).all(command => command == first or command == second)
+  expect heard_on(wire, kind).all(command => command == first or command == second)
 }
 
 // Two senders are likeliest to be crossed when one's strong tone is its sluice's and the other's is
 // its action's. At the higher levels their sum clips, and no proof covers that.
 test "nor do two that are 6 dB out of balance in opposite ways, up to full volume" {
+  kind = each(Kind.all)
   weak = each(150.0, 5000.0, 8000.0, 10_900.0)
   var rng = random.new(3)
   for first in Command.all() {
@@ -257,7 +269,7 @@ test "nor do two that are 6 dB out of balance in opposite ways, up to full volum
           wire.add_tone(pitch, amplitude, 0, 400, phase: tau * rng.float())
         }
 
-        expect heard_on(wire).all(command => command == first or command == second)
+        expect heard_on(wire, kind).all(command => command == first or command == second)
       }
     }
   }
@@ -296,21 +308,24 @@ test "nor are the senders whose crossed tones lead their groups by the most" {
 }
 
 test "the same senders aren't crossed if their tones are 6.3 dB apart" {
+  kind = each(Kind.all)
   south_open = [(1691.5, 4000.0, 4.890), (2288.5, 1940.0, 2.351)]
   west_close = [(1890.5, 1977.0, 1.930), (2487.5, 4076.0, 2.562)]
   wire = wire_with(south_open[..] + west_close)
-  expect heard_on(wire) == []
+  expect heard_on(wire, kind) == []
 }
 
 test "two senders aren't crossed when the wire clips their sum" {
+  kind = each(Kind.all)
   north_open = [(1100.0, 21_000.0, 5.417), (2300.0, 11_000.0, 4.476)]
   south_hold = [(1700.0, 11_000.0, 1.807), (2900.0, 21_000.0, 0.861)]
-  expect heard_on(wire_with(north_open)) == [Command { sluice: :north, action: :open }]
-  expect heard_on(wire_with(south_hold)) == [Command { sluice: :south, action: :hold }]
-  expect heard_on(wire_with(north_open[..] + south_hold)) == []
+  expect heard_on(wire_with(north_open), kind) == [Command { sluice: :north, action: :open }]
+  expect heard_on(wire_with(south_hold), kind) == [Command { sluice: :south, action: :hold }]
+  expect heard_on(wire_with(north_open[..] + south_hold), kind) == []
 }
 
 test "two senders aren't crossed by noise that leaves each of them clear" {
+  kind = each(Kind.all)
   south_open = [(1691.5, 4000.0, 4.890), (2288.5, 2000.0, 2.351)]
   west_close = [(1890.5, 2038.0, 1.930), (2487.5, 4076.0, 2.562)]
 
@@ -326,7 +341,7 @@ test "two senders aren't crossed by noise that leaves each of them clear" {
     expect 1000 * goertzel.measure(block).total <= 40 * 2000 * 2000
   }
 
-  expect heard_on(wire_with(south_open[..] + west_close + whistles)) == []
+  expect heard_on(wire_with(south_open[..] + west_close + whistles), kind) == []
 }
 
 // This is a limit that README.md gives, and not a wish.
@@ -340,6 +355,7 @@ test "two senders who each overload the wire can be crossed" {
 type Piece = Int where 0 <= it <= 250
 
 test "the reports are the same however the samples are divided" (pieces: List<Piece>, seed: u32) {
+  kind = each(Kind.all)
   var wire = Wire.new(4000), rng = random.new(seed)
 
   // At about 44 ms, whether a burst is heard turns on a few samples at its ends.
@@ -356,7 +372,7 @@ test "the reports are the same however the samples are divided" (pieces: List<Pi
 
   samples = wire.samples()
   sizes = pieces + [1]
-  var detector = Detector.new(), reports = List<Report>(), at = 0
+  var detector = Detector.new(kind), reports = List<Report>(), at = 0
   while at < samples.size {
     for size in sizes {
       end = min(at + size, samples.size)
@@ -366,7 +382,7 @@ test "the reports are the same however the samples are divided" (pieces: List<Pi
   }
 
   expect reports.size > 0
-  expect reports == detect(samples)
+  expect reports == detect(samples, kind)
 }
 
 test "commands are heard through noise that's 12 dB below them" {
@@ -377,10 +393,11 @@ test "commands are heard through noise that's 12 dB below them" {
 }
 
 test "a long command is reported once, though chatter that's 6 dB below it covers it at times" {
+  kind = each(Kind.all)
   var wire = Wire.new(80_000)
   wire.add_noise(:chatter, 1000.0, seed: 1)
   wire.add_command(east_open, 2000.0, start: 0, length: 80_000)
-  expect detect(wire.samples()) == [Report { command: east_open, start: 0 }]
+  expect detect(wire.samples(), kind) == [Report { command: east_open, start: 0 }]
 }
 
 test "a long command is reported once, though a louder whistle covers it for 60 ms" {
@@ -445,6 +462,7 @@ test "a command whose tones go on is reported once, whatever whistle covers it" 
   length: ClearLength,
   seed: u32,
 ) {
+  kind = each(Kind.all)
   var wire = Wire.new(4000), rng = random.new(seed)
   wire.add_command(command, pick(150.0, 5000.0, edit rng), start: 0, length: 4000)
 
@@ -454,13 +472,14 @@ test "a command whose tones go on is reported once, whatever whistle covers it" 
     wire.add_tone(F64(hertz), pick(1000.0, 20_000.0, edit rng), 400 + start, length)
   }
 
-  expect detect(wire.samples()) == [Report { command, start: 0 }]
+  expect detect(wire.samples(), kind) == [Report { command, start: 0 }]
 }
 
 test "twenty seconds of loud noise isn't taken for a command" {
+  kind = each(Kind.all)
   var wire = Wire.new(160_000)
   wire.add_noise(each(Noise.all), 8000.0, seed: 1)
-  expect heard_on(wire) == []
+  expect heard_on(wire, kind) == []
 }
 
 // The pair holds 60% of the energy until the offset is 82% of each tone's amplitude.
