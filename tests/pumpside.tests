@@ -1,6 +1,7 @@
 // What a pumpside detector hears, as a user of the package sees it.
 
 import math { tau }
+import random { Rng }
 
 import sluicetone { Command, Detector, Kind, Report }
 import sluicetone/wire { Wire }
@@ -110,4 +111,244 @@ test "a detector is plain unless it's asked to be pumpside" {
   var wire = hum(), detector = Detector.new()
   wire.add_command(north_open, 1000.0, start: 1000)
   expect detector.feed(wire.samples()) == []
+}
+
+data Tone { hertz: F64, amplitude: F64, phase: F64 }
+
+fn add_tones(edit wire: Wire, tones: [Tone], start: Size, length: Size) {
+  for tone in tones {
+    wire.add_tone(tone.hertz, tone.amplitude, start, length, tone.phase)
+  }
+}
+
+// Draws from a range, and favors its ends.
+fn pick(low: F64, high: F64, edit rng: Rng) -> F64 {
+  match rng.below(3) {
+    0 => low
+    1 => high
+    else => low + (high - low) * rng.float()
+  }
+}
+
+// A clear command's tones. The weaker one has this amplitude.
+fn clear_tones(command: Command, weak: F64, edit rng: Rng) -> List<Tone> {
+  strong = weak * pick(1.0, 2.0, edit rng)
+  (low, high) = if rng.chance(0.5) { (weak, strong) } else { (strong, weak) }
+  [(command.sluice.hertz, low), (command.action.hertz, high)].map(((hertz, amplitude)) => {
+    Tone { hertz: F64(hertz) * pick(0.995, 1.005, edit rng), amplitude, phase: tau * rng.float() }
+  })
+}
+
+// Above 2,500, a command doesn't leave room on the wire for ten times as much drone.
+fn pick_weak(edit rng: Rng) -> F64 {
+  pick(150.0, if rng.chance(0.7) { 2500.0 } else { 10_900.0 }, edit rng)
+}
+
+// Tones of up to 400 Hz, whose amplitudes add up to `total`.
+fn drone_tones(count: Int, total: F64, edit rng: Rng) -> List<Tone> {
+  shares = List.filled_by(count, _ => 0.01 + rng.float())
+  shares.map(share => Tone {
+    hertz: if rng.chance(0.1) { 400.0 } else { 400.0 * rng.float().sqrt() },
+    amplitude: total * share / shares.sum(),
+    phase: tau * rng.float(),
+  })
+}
+
+// Adds as much drone as a command with this weaker tone can be clear under, and any offset that
+// there's then room for.
+fn add_drone(edit wire: Wire, weak: F64, start: Size, length: Size, edit rng: Rng) {
+  room = 32_767.0 - 3.0 * weak
+  total = min(10.0 * weak, room)
+  offset = Tone {
+    hertz: 0.0,
+    amplitude: pick(total - room, room - total, edit rng),
+    phase: tau / 4.0,
+  }
+
+  add_tones(edit wire, drone_tones(rng.between(1, 4), total, edit rng) + [offset], start, length)
+}
+
+fn heard_on(wire: Wire) -> List<Report> { detect(:pumpside, wire.samples(), wire.length()) }
+
+type Start = Int where 0 <= it <= 600
+type ClearLength = Int where 480 <= it <= 2000
+type ShortLength = Int where 0 <= it <= 320
+
+test "a command that's clear under drone is reported exactly once, within 60 ms of its start" (
+  command: Command,
+  start: Start,
+  length: ClearLength,
+  seed: u32,
+) {
+  var wire = Wire.new(start + length + 800), rng = random.new(seed)
+  weak = pick_weak(edit rng)
+  tones = clear_tones(command, weak, edit rng)
+  add_tones(edit wire, tones, start, length)
+
+  // The drone may change 50 ms before it, and 10 ms after.
+  (from, to) = (max(start - 400, 0), start + length + 80)
+  add_drone(edit wire, weak, 0, from, edit rng)
+  add_drone(edit wire, weak, from, to - from, edit rng)
+  add_drone(edit wire, weak, to, wire.length() - to, edit rng)
+
+  // This noise is 30 dB below the weaker tone, and takes from it or adds to the other.
+  noisy = tones[rng.below(2)]
+  amplitude = if noisy.amplitude == weak { -weak / 32.0 } else { weak / 32.0 }
+  add_tones(edit wire, [Tone { ..noisy, amplitude }], start, length)
+
+  expect_reports(heard_on(wire), command, [start])
+  expect detect(:pumpside, wire.samples()[..start + 480], 80) == heard_on(wire)
+}
+
+test "a burst of up to 40 ms under drone is ignored" (
+  command: Command,
+  start: Start,
+  length: ShortLength,
+  seed: u32,
+) {
+  var wire = Wire.new(1200), rng = random.new(seed)
+  weak = pick_weak(edit rng)
+  add_drone(edit wire, weak, 0, 1200, edit rng)
+  add_tones(edit wire, clear_tones(command, weak, edit rng), start, length)
+  expect heard_on(wire) == []
+}
+
+test "under drone, for every command and alignment, 60 ms is enough and 40 ms isn't" {
+  var rng = random.new(1)
+  for command in Command.all() {
+    for start in 0..80 {
+      var wire = Wire.new(1280)
+      weak = pick_weak(edit rng)
+      add_drone(edit wire, weak, 0, 1280, edit rng)
+      add_tones(edit wire, clear_tones(command, weak, edit rng), start, 320)
+      add_tones(edit wire, clear_tones(command, weak, edit rng), 720 + start, 480)
+      expect_reports(heard_on(wire), command, [720 + start])
+    }
+  }
+}
+
+// Apart from the drone, the pause has the command's own tones, as loud as a quiet wire allows.
+test "a command that's sent again after 50 ms of drone is reported again" (
+  command: Command,
+  start: Start,
+  length: ClearLength,
+  seed: u32,
+) {
+  again = start + length + 400
+  var wire = Wire.new(again + 560), rng = random.new(seed)
+  weak = pick_weak(edit rng)
+  add_drone(edit wire, weak, 0, wire.length(), edit rng)
+  add_tones(edit wire, clear_tones(command, weak, edit rng), start, length)
+  wire.add_command(command, 5.0, start: start + length, length: 400)
+  add_tones(edit wire, clear_tones(command, weak, edit rng), again, 480)
+  expect_reports(heard_on(wire), command, [start, again])
+}
+
+test "different commands need no pause between them under drone" (start: Start, seed: u32) {
+  var wire = Wire.new(start + 16 * 480), rng = random.new(seed), sent = Command.all()
+  rng.shuffle(edit sent)
+  weak = pick_weak(edit rng)
+  add_drone(edit wire, weak, 0, wire.length(), edit rng)
+  for index, command in sent {
+    add_tones(edit wire, clear_tones(command, weak, edit rng), start + index * 480, 480)
+  }
+
+  reports = heard_on(wire)
+  expect reports.map(report => report.command) == sent
+  for index, report in reports { expect (report.start - (start + index * 480)).abs() < 80 }
+}
+
+// One's strong tone is its sluice's and the other's is its action's, which is when they're
+// likeliest to be crossed. Neither clips with the drone alone, but their sum often does.
+test "two senders who would each be clear under drone make up no command that neither sent" {
+  weak = each(150.0, 2500.0, 8000.0, 10_900.0)
+  var rng = random.new(2)
+  for first in Command.all() {
+    for second in Command.all() {
+      for _ in 0..10 {
+        var wire = Wire.new(400)
+        add_drone(edit wire, weak, 0, 400, edit rng)
+        tolerance = pick(0.0, 0.005, edit rng)
+        pitches = [first.sluice.hertz, first.action.hertz, second.sluice.hertz, second.action.hertz]
+        for index, amplitude in [2.0 * weak, weak, weak, 2.0 * weak] {
+          hertz = F64(pitches[index]) * pick(1.0 - tolerance, 1.0 + tolerance, edit rng)
+          wire.add_tone(hertz, amplitude, 0, 400, phase: tau * rng.float())
+        }
+
+        expect heard_on(wire).all(report => report.command == first or report.command == second)
+      }
+    }
+  }
+}
+
+test "nor do two that start and stop at any times" (
+  senders: [(Command, Start, Start); 2],
+  seed: u32,
+) {
+  var wire = Wire.new(1680), rng = random.new(seed)
+  weak = pick_weak(edit rng)
+  add_drone(edit wire, weak, 0, 1680, edit rng)
+  for (command, start, extra) in senders {
+    add_tones(edit wire, clear_tones(command, weak, edit rng), start, 480 + extra)
+  }
+
+  expect heard_on(wire).all(report => senders.any(sender => sender.0 == report.command))
+}
+
+type ToneCount = Int where 1 <= it <= 100
+
+// With many tones, their amplitudes add up to several times full volume.
+test "drone alone is never reported, however loud" (count: ToneCount, seed: u32) {
+  var rng = random.new(seed), trial = Wire.new(800), wire = Wire.new(800)
+  tones = drone_tones(count, 32_767.0, edit rng)
+  add_tones(edit trial, tones, 0, 800)
+  peak = trial.samples().map(sample => Int(sample).abs()).max() else panic("there are samples")
+  gain = 32_767.0 / F64(peak + 1)
+  add_tones(edit wire, tones.map(tone => Tone { ..tone, amplitude: gain * tone.amplitude }), 0, 800)
+  expect heard_on(wire) == []
+}
+
+type Hundreds = Int where 1 <= it <= 39
+
+test "a command whose tones go on under drone is reported once, whatever whistle covers it" (
+  command: Command,
+  hundreds: Hundreds,
+  start: Start,
+  length: ClearLength,
+  seed: u32,
+) {
+  var wire = Wire.new(4000), rng = random.new(seed)
+  weak = pick(150.0, 1000.0, edit rng)
+  wire.add_command(command, weak, start: 0, length: 4000)
+  add_tones(edit wire, drone_tones(rng.between(1, 4), 10.0 * weak, edit rng), 0, 4000)
+
+  // At one of the command's own pitches it could cancel that tone.
+  hertz = 100 * hundreds
+  if hertz != command.sluice.hertz and hertz != command.action.hertz {
+    wire.add_tone(
+      F64(hertz),
+      weak * pick(1.0, 20.0, edit rng),
+      400 + start,
+      length,
+      tau * rng.float(),
+    )
+  }
+
+  expect heard_on(wire) == [Report { command, start: 0 }]
+}
+
+// These two are limits that README.md gives, and not wishes.
+test "drone that starts or stops during a command can hide it" {
+  (start, length) = each((1240, 6760), (0, 1240))
+  var wire = Wire.new(8000)
+  wire.add_tone(50.0, 10_000.0, start, length, phase: tau / 8.0)
+  wire.add_command(north_open, 1000.0, start: 1000, length: 480)
+  expect_neither_hears(wire)
+}
+
+test "so can drone that makes the wire clip" {
+  var wire = hum()
+  add_offset(edit wire, 30_000.0)
+  wire.add_command(north_open, 1000.0, start: 1000)
+  expect_neither_hears(wire)
 }
