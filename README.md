@@ -82,26 +82,40 @@ RMS levels. These are the shares that were **hidden**.
 
 | Command above noise by | 18 dB | 12 dB | 9 dB | 6 dB | 3 dB | 0 dB |
 |-|-:|-:|-:|-:|-:|-:|
-| Hiss | 0 | 0 | 0 | 0 | 22.3% | 100% |
-| Pump | 0 | 0 | 0 | 0 | 18.6% | 100% |
-| Chatter | 0 | 0.4% | 2.7% | 11.9% | 29.1% | 49.8% |
+| Hiss, plain | 0 | 0 | 0 | 0 | 22.3% | 100% |
+| Hiss, pumpside | 0 | 0 | 0 | 0 | 22.3% | 100% |
+| Pump, plain | 0 | 0 | 0 | 0 | 18.6% | 100% |
+| Pump, pumpside | 0 | 0 | 0 | 0 | 0 | 0 |
+| Chatter, plain | 0 | 0.4% | 2.7% | 11.9% | 29.1% | 49.8% |
+| Chatter, pumpside | 0 | 0.35% | 2.15% | 9.25% | 24.15% | 42.9% |
+
+A pumpside detector goes on hearing under the pump, until the pump's harmonics above 700 Hz drown
+the commands.
+
+| Command below noise by | 3 dB | 6 dB | 9 dB | 12 dB | 15 dB | 18 dB |
+|-|-:|-:|-:|-:|-:|-:|
+| Pump, plain | 100% | 100% | 100% | 100% | 100% | 100% |
+| Pump, pumpside | 0 | 0 | 0.2% | 51.85% | 97.05% | 99.9% |
 
 None was repeated or taken for another. Noise that covers a command's beginning makes its start
-late by 10 ms or more. That happened to 6% of commands at 6 dB above chatter, and to 28% at worst,
-at 3 dB above hiss.
+late by 10 ms or more. At 6 dB above chatter, that happened to 6% of a plain detector's commands and
+5% of a pumpside detector's. It happened to 28% at worst, at 3 dB above hiss.
 
 It also sends 2,000 commands through chatter in each of two ways, to see how well they're held.
 
 | Command above chatter by | 12 dB | 6 dB | 0 dB |
 |-|-:|-:|-:|
-| One of a second is repeated | 0 | 0 | 0.1% |
-| One of 100 ms that's sent twice, 50 ms apart, is reported twice | 98.6% | 79.05% | 28.7% |
+| One of a second is repeated, plain | 0 | 0 | 0.1% |
+| One of a second is repeated, pumpside | 0 | 0 | 0.05% |
+| One of 100 ms that's sent twice, 50 ms apart, is reported twice, plain | 98.6% | 79.05% | 28.7% |
+| One of 100 ms that's sent twice, 50 ms apart, is reported twice, pumpside | 98.85% | 83% | 36.65% |
 
 Chatter can repeat a command by weakening one of its tones for four blocks. One that's sent twice
 isn't reported twice if either time is hidden, or if chatter carries both its tones in the pause.
 
-In the survey, 5 hours of each noise alone **imitated** no command. The voices are synthetic vowels,
-so real speech, singing or music may do worse.
+In the survey, 5 hours of each noise alone **imitated** no command, for either kind of detector, and
+nor did 5 hours of chatter with an equally loud pump. The voices are synthetic vowels, so real
+speech, singing or music may do worse.
 
 ## What's proved
 **Of any samples:**
@@ -148,8 +162,9 @@ they need of it. The laws are in proved.stet, and the reasoning about sound is i
 - A dropout of 20 ms doesn't repeat a command.
 - A command whose tones are equally loud is still heard at twice full volume, and so clipped. At four
   times, some are lost.
-- The noise figures. test/noise_figures.stet measures them again, and fails if this page differs. It
-  listens to only ten minutes of the pump alone, and slow/pump.stet listens to all five hours.
+- The noise figures. test/noise_figures.sh measures them again, and fails if this page differs. It
+  listens to only ten minutes of the pump, alone and with chatter, and slow/pump.stet listens to all
+  five hours of both.
 - A detector's whole state fits in 256 bytes. The compiler checks that it can't own any other memory,
   so that size can't grow.
 - Detection uses integers alone: test/integers.sh finds no floating-point arithmetic in its x86-64

@@ -4,13 +4,20 @@
 import parallel
 import random
 
-import sluicetone { Command, Detector, Report, sample_rate }
+import sluicetone { Command, Detector, Kind, Report, sample_rate }
 import sluicetone/wire { Noise, Wire }
 
 const noise_level = 1000.0
 
 // How far the commands are above the noise, in decibels.
 pub const margins = [18, 12, 9, 6, 3, 0]
+
+// The pump is followed further, until it's well above them.
+pub const margins_below_pump = [-3, -6, -9, -12, -15, -18]
+
+pub fn margins_in(noise: Noise) -> List<Int> {
+  if noise == :pump { margins[..] + margins_below_pump } else { copy margins[..] }
+}
 
 // How much of each noise README.md's figures come from.
 pub const full_trials = 100
@@ -42,9 +49,9 @@ fn Tally.add(edit self, sent: Report, reports: [Report]) {
   }
 }
 
-fn detect(wire: Wire) -> List<Report> {
-  var detector = Detector.new()
-  detector.feed(wire.samples())
+fn detect(kind: Kind, samples: [i16]) -> List<Report> {
+  var detector = Detector.new(kind)
+  detector.feed(samples)
 }
 
 // Draws a command for each slot, and a start in its first quarter of a second.
@@ -58,20 +65,20 @@ fn plan_of(slot_size: Int, edit rng: random.Rng) -> List<Report> {
 
 fn amplitude_at(margin: Int) -> F64 { noise_level * F64(10).pow(F64(margin) / 20.0) }
 
-// Sends commands through noise, and tallies the outcomes for each of `margins`.
-pub fn send_through(kind: Noise, trials: Int) -> List<Tally> {
-  var tallies = List.filled(margins.size, Tally {}), rng = random.new(1)
+// Sends commands through noise, and tallies the outcomes for each margin.
+pub fn send_through(kind: Kind, noise: Noise, decibels: [Int], trials: Int) -> List<Tally> {
+  var tallies = List.filled(decibels.size, Tally {}), rng = random.new(1)
   for trial in 0..trials {
     var noisy = Wire.new(slots * slot_length)
-    noisy.add_noise(kind, noise_level, seed: trial)
+    noisy.add_noise(noise, noise_level, seed: trial)
     plan = plan_of(slot_length, edit rng)
-    for index, margin in margins {
+    for index, margin in decibels {
       var wire = copy noisy
       for sent in plan {
         wire.add_command(sent.command, amplitude_at(margin), sent.start)
       }
 
-      reports = detect(wire)
+      reports = detect(kind, wire.samples())
       for slot, sent in plan {
         tallies[index].add(sent, reports.filter(report => report.start / slot_length == slot))
       }
@@ -95,7 +102,7 @@ const pause = 400
 
 // Sends commands through chatter, each in a slot with room to spare, and returns how many of them
 // were reported more than once.
-pub fn reported_again(sending: Sending, margin: Int, trials: Int) -> Int {
+pub fn reported_again(kind: Kind, sending: Sending, margin: Int, trials: Int) -> Int {
   stride = sending.length + pause
   room = sending.count * stride + slot_length
   counts = parallel.filled_by(trials, trial => {
@@ -113,7 +120,7 @@ pub fn reported_again(sending: Sending, margin: Int, trials: Int) -> Int {
       }
     }
 
-    reports = detect(wire)
+    reports = detect(kind, wire.samples())
     plan.count(sent => {
       reports.count(r => r.command == sent.command and r.start / room == sent.start / room) > 1
     })
@@ -122,14 +129,26 @@ pub fn reported_again(sending: Sending, margin: Int, trials: Int) -> Int {
   counts.sum()
 }
 
-// Listens to noise alone, and returns the commands that it imitates. It's as loud as a command
-// would be, so that the least level for a tone doesn't help.
-pub fn imitations(kind: Noise, minutes: Int) -> List<Command> {
+// What's listened to with no command on the wire: each noise alone, and chatter with the pump.
+pub const backgrounds: List<List<Noise>> = [[:hiss], [:pump], [:chatter], [:chatter, :pump]]
+
+pub data Imitation { kind: Kind, command: Command }
+
+// Has both kinds of detector listen to noise alone, and returns the commands that it imitates. Each
+// noise is as loud as a command would be, so that the least level for a tone doesn't help.
+pub fn imitations(background: [Noise], minutes: Int) -> List<Imitation> {
   heard = parallel.filled_by(minutes, minute => {
     var wire = Wire.new(60 * sample_rate)
-    wire.add_noise(kind, 4.0 * noise_level, seed: minute)
-    detect(wire).map(report => report.command)
+    for noise in background { wire.add_noise(noise, 4.0 * noise_level, seed: minute) }
+    samples = wire.samples()
+    Kind.all.flat_map(kind => {
+      detect(kind, samples).map(report => Imitation { kind, command: report.command })
+    })
   })
 
-  heard.flat_map(commands => commands)
+  heard.flat_map(found => found)
+}
+
+pub fn name_of(background: [Noise]) -> Text {
+  background.map(noise => "{noise.name}").join(" and ")
 }

@@ -17,12 +17,18 @@ test "each outcome is tallied as what it is" {
 }
 
 test "hiss that's far below the commands hides none, and hiss as loud as they are hides all" {
-  tallies = send_through(:hiss, trials: 1)
+  tallies = send_through(each(Kind.all), :hiss, margins, trials: 1)
   expect tallies.first() == Tally { on_time: 20 }
   expect tallies.last() == Tally { hidden: 20 }
 }
 
+test "a pump that's 6 dB above the commands hides them all, but not from a pumpside detector" {
+  expect send_through(:plain, :pump, [-6], trials: 1) == [Tally { hidden: 20 }]
+  expect send_through(:pumpside, :pump, [-6], trials: 1) == [Tally { on_time: 20 }]
+}
+
 test "far above chatter, no long command is reported again, and each that's sent twice is" {
-  expect reported_again(:long, margin: 24, trials: 1) == 0
-  expect reported_again(:twice, margin: 24, trials: 1) == 20
+  kind = each(Kind.all)
+  expect reported_again(kind, :long, margin: 24, trials: 1) == 0
+  expect reported_again(kind, :twice, margin: 24, trials: 1) == 20
 }
