@@ -1,5 +1,5 @@
-// Times each kind of detector on an hour of audio, in pieces of several sizes, and checks every
-// report.
+// Times a detector on an hour of audio, in pieces of several sizes, and checks every report. It's a
+// plain one, unless this is run as `hour pumpside`.
 
 import sluicetone { Command, Detector, Kind, Report, sample_rate }
 import sluicetone/wire { Wire }
@@ -63,11 +63,10 @@ fn keeps_up(kind: Kind, samples: [i16], all_sent: [Report], piece_size: Int) -> 
 }
 
 fn main() -> u8 {
+  kind = if Env.args() is ["pumpside"] { Kind.pumpside } else { Kind.plain }
   (samples, all_sent) = busy_hour()
-  for kind in Kind.all {
-    for piece_size in [samples.size, 4096, 160, 1] {
-      if not keeps_up(kind, samples, all_sent, piece_size) { return 1 }
-    }
+  for piece_size in [samples.size, 4096, 160, 1] {
+    if not keeps_up(kind, samples, all_sent, piece_size) { return 1 }
   }
 
   0
