@@ -3,6 +3,7 @@ A Stet package that lets simulated irrigation sluices recognise two-tone command
 with chatter and pump noise. Feed it 16-bit samples, taken 8,000 times a second, and it reports each
 command with the time it began. It uses integers alone, keeps under one block of 80 samples and a
 few counters, and gets through an hour of audio in about 0.08 s (0.2 s if fed a sample at a time).
+A pumpside detector, which also hears beside a running pump, takes about 0.5 s (0.7 s).
 
 ## Using it
 Add it to your program with `stet add PATH/TO/THIS/FOLDER farm/sluicetone`.
@@ -30,6 +31,12 @@ fn main() {
 A report has a `command`, with its `sluice` and `action`, and a `start`, in samples since the first
 that was fed. It arrives 50 ms after that start, so there's nothing to flush at the end. The `wire`
 module is only for simulation, and uses floating point.
+
+There are two kinds of detector, which take the same samples and give the same kind of reports.
+- `Detector.new()` makes a **plain** one. Choose it if the wire has little low noise. It's seven
+  times as fast, and has more room to spare in telling voices from commands.
+- `Detector.new(:pumpside)` makes a **pumpside** one. Choose it if a pump, mains hum or a steady
+  offset can be nearly as loud as the commands, or louder. That makes a plain one deaf.
 
 Three programs come with it. Build one with `stet build demo/main.stet -o tmp/demo`, and so on.
 demo/main.stet is a longer example, survey/main.stet prints the noise figures below in about a
@@ -75,6 +82,42 @@ or less to be sure of being ignored.
 
 **Senders mustn't overload the wire.** A block that clips still counts, and two senders who each
 overload the wire can be crossed, so that one's sluice carries out the other's action.
+
+## Beside a pump
+A pumpside detector can **set aside** a block's low sounds. It finds the best fit to the block's 80
+samples, by least squares, from these, each at any amplitude and phase:
+- an offset, and waves at 100, 200, 250, 300, 350, 400, 500, 600 and 700 Hz, which it subtracts, and
+- the eight tones, which it leaves.
+
+**What's left** has none of an offset, under 0.04% of the amplitude of any steady tone up to 400 Hz,
+little of one up to 700 Hz, and all of a command that's on pitch. It's rounded to whole steps of a
+sample, or to steps of 4 if it's louder than 16 bits can hold. No block affects another.
+
+The filters measure both what's left and the whole block, and the detector goes by one of the two:
+1. A command counts if it meets the five rules above in what's left, but with **87.5%** of that
+   energy in place of 60%. A voice without its low sounds can pass 80%.
+2. Otherwise, if any one tone has more energy in the whole block than is left in all, the filters
+   are only picking up low sounds. Nothing counts, and holding goes by the tones in what's left.
+3. Otherwise it goes by the whole block, both for counting and for holding, as a plain one does.
+
+Confirming and holding are the same for both kinds.
+
+**Drone** is a steady offset, and any steady tones of 400 Hz or less. A command is **clear under
+drone** if:
+- it would be clear without the drone,
+- the amplitudes of the drone's tones add up to at most ten times its weaker tone's, whatever the
+  offset is,
+- the drone is unchanged from 50 ms before it to 10 ms after,
+- no other sound within 10 ms of it is louder than it is, and
+- nothing clips.
+
+A pumpside detector reports such a command exactly once, as it does a clear one, at most 60 ms after
+it began. A wire that's quiet apart from such drone is as good as quiet, and two senders who would
+each be clear under drone aren't crossed. Drone alone is never reported, so long as it doesn't clip.
+
+It has two limits:
+- A pump that starts or stops during a command may hide it.
+- So may drone that makes the wire clip.
 
 ## Noise
 The survey sends 2,000 commands of 100 ms through each kind of noise, at each margin between their
@@ -165,7 +208,7 @@ they need of it. The laws are in proved.stet, and the reasoning about sound is i
 - The noise figures. test/noise_figures.sh measures them again, and fails if this page differs. It
   listens to only ten minutes of the pump, alone and with chatter, and slow/pump.stet listens to all
   five hours of both.
-- A detector's whole state fits in 256 bytes. The compiler checks that it can't own any other memory,
+- A detector's whole state fits in 512 bytes. The compiler checks that it can't own any other memory,
   so that size can't grow.
 - Detection uses integers alone: test/integers.sh finds no floating-point arithmetic in its x86-64
   machine code. It needs objdump, and is skipped without it.
