@@ -7,6 +7,7 @@ must not panic
 
 import ./fit
 import ./goertzel { block_size }
+import ./proofs/fourier { dot, dot_to, signal_of }
 
 const fraction_bits = 30
 
@@ -54,9 +55,16 @@ pub simd fn left_of(block: [i16]) -> Left {
   require block.size == block_size
   claim never panics
   claim terminates
+  claim every at in 0..block_size {
+    2 * (result.scale * one * result.samples[at] - exact_sum(block, at)).abs() <= result.scale * one
+  }
+
+  claim result.scale == 1 or not fits(block, block_size)
 
   var sums: [Sum; block_size] = [0; block_size], peak = 0
   for at in 0..block_size {
+    invariant if fits(block, at) { peak <= 32_767 * one }
+
     sums[at] = weighted_sum(weights.rows[at], block)
     peak = max(peak, sums[at].abs())
   }
@@ -80,13 +88,31 @@ type Sum = Int where -max_sum <= it <= max_sum
 inline fn weighted_sum(row: Row, block: [i16]) -> Sum {
   require block.size == block_size
   proved require gain_of(row) <= max_gain
+  claim result == dot(widened(row), signal_of(block))
 
   var sum = 0
   for at in 0..block_size {
     invariant sum.abs() <= 32_768 * row[..at].sum(weight => Int(weight).abs())
+    invariant sum == dot_to(widened(row), signal_of(block), at)
 
     sum += Int(row[at]) * Int(block[at])
   }
 
   sum
+}
+
+pub spec fn widened(row: Row) -> [Int] { row.map(weight => Int(weight)) }
+
+// A sample of what's left, before it's rounded, times `one`.
+spec fn exact_sum(block: [i16], at: Int) -> Int {
+  require 0 <= at < block_size
+
+  dot(widened(weights.rows[at]), signal_of(block))
+}
+
+// Whether this many samples of what's left fit in 16 bits.
+spec fn fits(block: [i16], count: Int) -> Bool {
+  require count <= block_size
+
+  every at in 0..count { exact_sum(block, at).abs() <= 32_767 * one }
 }

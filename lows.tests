@@ -11,7 +11,7 @@ fn sampled(signal: [F64]) -> List<i16> {
   signal.map(level => i16(level.round().to_int() else panic("a signal is finite")))
 }
 
-fn dot(a: [F64], b: [F64]) -> F64 {
+fn overlap(a: [F64], b: [F64]) -> F64 {
   var sum = 0.0
   for at in 0..80 { sum += a[at] * b[at] }
   sum
@@ -26,7 +26,8 @@ fn plain_left(block: [i16]) -> List<F64> {
   }
 
   var left = block.map(sample => F64(sample))
-  var equations = waves.map(wave => waves.map(other => dot(wave, other)) + [dot(wave, left)])
+  var equations =
+    waves.map(wave => waves.map(other => overlap(wave, other)) + [overlap(wave, left)])
   for pivot in 0..waves.size {
     scaled = equations[pivot].map(term => term / equations[pivot][pivot])
     for edit equation in equations {

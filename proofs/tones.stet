@@ -43,7 +43,7 @@ proof fn dot_of_tones(a: Tone, b: Tone, least: Int, most: Int) {
   product_is_under_squares(a.sine, b.sine, sines, most * thousandth())
 }
 
-proof fn product_is_under_squares(a: Int, b: Int, factor: Int, most: Int) {
+pub proof fn product_is_under_squares(a: Int, b: Int, factor: Int, most: Int) {
   require -most <= factor <= most
   claim 2 * (b * (a * factor)) <= most * (a * a + b * b)
 }
