@@ -46,6 +46,28 @@ proof fn overlap_is_limited(a: [Int], most_a: Int, b: [Int], most_b: Int) {
   }
 }
 
+// Dividing each sample by a number, or by more, divides the limit by it.
+pub proof fn fraction_is_under(small: [Int], large: [Int], divisor: Int, before: Int, after: Int) {
+  require is_under(large, before), divisor > 0, before <= divisor * after
+  require small.size == 80, every at in 0..80 { (divisor * small[at]).abs() <= large[at].abs() }
+  claim is_under(small, after)
+
+  fractions_add_up(small, large, divisor, 80)
+  smaller_square(before, divisor * after)
+  prove divisor * divisor * (40 * unit * unit * (after * after) - energy(small)) >= 0
+}
+
+proof fn fractions_add_up(small: [Int], large: [Int], divisor: Int, count: Int) {
+  require small.size == 80, large.size == 80, 0 <= count <= 80
+  require every at in 0..80 { (divisor * small[at]).abs() <= large[at].abs() }
+  claim divisor * divisor * dot_to(small, small, count) <= dot_to(large, large, count)
+
+  if count > 0 {
+    fractions_add_up(small, large, divisor, count - 1)
+    smaller_square(divisor * small[count - 1], large[count - 1].abs())
+  }
+}
+
 // A signal whose samples are all within a level is under 1.415 times that level.
 pub proof fn small_samples_are_under(signal: [Int], level: Int, amplitude: Int) {
   require signal.size == 80, every at in 0..80 { signal[at].abs() <= unit * level }
