@@ -6,6 +6,7 @@ import ./kinds
 import ./model { Due, due_after, due_in, history_of }
 import ./pairs { command_in }
 import ./proofs/clear { a_clear_block_counts, is_clear }
+import ./proofs/drone { drone_holds_nothing, full_volume, is_only_drone }
 import ./proofs/quiet { half_quiet_holds_nothing, is_faint, is_quiet, quiet_tones_are_faint }
 import ./proofs/senders { a_mix_is_not_crossed, crossed, is_mix }
 import ./sluicetone { Command, Detector, Kind, Report, as_due }
@@ -39,11 +40,18 @@ pub fn detect_in_pieces(kind: Kind, samples: [i16], sizes: [Size]) -> List<Repor
   reports
 }
 
-// What's measured of a block, where the first block is number 0.
+// A block's samples, where the first block is number 0.
+spec fn block_of(samples: [i16], block: Int) -> [i16] {
+  require 0 <= block < samples.size / 80
+
+  samples[80 * block..80 * block + 80]
+}
+
+// What's measured of a block.
 spec fn energies_in(kind: Kind, samples: [i16], block: Int) -> Energies {
   require 0 <= block < samples.size / 80
 
-  kinds.measure(kind, samples[80 * block..80 * block + 80])
+  kinds.measure(kind, block_of(samples, block))
 }
 
 // The command that counts in a block.
@@ -239,6 +247,25 @@ pub proof fn two_senders_are_never_crossed(
   quiet_block(samples, block)
   if is_mix(samples[80 * block..80 * block + 80], first, second) {
     a_mix_is_not_crossed(samples[80 * block..80 * block + 80], first, second)
+  }
+}
+
+// These laws are a pumpside detector's.
+
+// Drone alone is never reported. It may be different in each block.
+pub proof fn drone_is_never_reported(samples: [i16]) {
+  require every block in 0..samples.size / 80 {
+    is_only_drone(block_of(samples, block), 5 * full_volume)
+  }
+
+  claim detect(:pumpside, samples).size == 0
+
+  if detect(:pumpside, samples).size > 0 {
+    short_bursts_are_ignored(:pumpside, samples, 0)
+    drone_holds_nothing(
+      block_of(samples, detect(:pumpside, samples)[0].start / 80),
+      5 * full_volume,
+    )
   }
 }
 
