@@ -6,9 +6,12 @@ import ./kinds
 import ./model { Due, due_after, due_in, history_of }
 import ./pairs { command_in }
 import ./proofs/clear { a_clear_block_counts, is_clear }
-import ./proofs/drone { drone_holds_nothing, full_volume, is_only_drone }
+import ./proofs/drone { drone_holds_nothing, full_volume, is_only_drone, quiet_needs_no_drone }
 import ./proofs/quiet { half_quiet_holds_nothing, is_faint, is_quiet, quiet_tones_are_faint }
 import ./proofs/senders { a_mix_is_not_crossed, crossed, is_mix }
+import ./proofs/under_drone {
+  a_block_under_drone_counts, clear_needs_no_drone, is_clear_under_drone,
+}
 import ./sluicetone { Command, Detector, Kind, Report, as_due }
 import ./tracker { Held, as_held, held_after, is_gone, lasted_in }
 
@@ -149,12 +152,11 @@ pub proof fn a_held_command_is_not_repeated(kind: Kind, samples: [i16], index: I
   sounding_is_never_gone(kind, samples, history[..next.start / 80], report)
 }
 
-// The laws about sound, from here on, are a plain detector's.
-
 // A command that lasts 60 ms or more, and is clear in each block that it fills, is reported exactly
 // once, with a start that's right to within 10 ms. The wire has to be quiet for 50 ms before it and
 // from then on. Anything may have happened earlier, or in the two blocks that it only partly fills.
 pub proof fn a_clear_command_is_reported_once(
+  kind: Kind,
   samples: [i16],
   command: Command,
   start: Int,
@@ -163,44 +165,86 @@ pub proof fn a_clear_command_is_reported_once(
   require 0 <= start, start + 480 <= end, end <= samples.size
   require is_quiet(samples, start - 400, start), is_quiet(samples, end, samples.size)
   require every block in 0..samples.size / 80 {
-    if start <= 80 * block and 80 * block + 80 <= end {
-      is_clear(samples[80 * block..80 * block + 80], command)
-    }
+    if is_inside(block, start, end) { is_clear(block_of(samples, block), command) }
   }
 
-  spec before = as_due(detect(:plain, samples[..start]))
-  spec after = as_due(detect(:plain, samples))
+  spec before = as_due(detect(kind, samples[..start]))
+  spec after = as_due(detect(kind, samples))
   claim after.size == before.size + 1 and after[..before.size] == before
   claim after[before.size].command == command and (after[before.size].start - start).abs() < 80
 
-  whole = samples[..samples.size - samples.size % 80]
-  history = history_of(:plain, whole)
-  (edge, first, last) = (start / 80, (start + 79) / 80, end / 80)
-  history_lists_blocks(:plain, whole)
-  history_of_prefix(:plain, whole, edge)
-  prove every block in first..last { command_in(history[block]) == command } by {
-    a_clear_block_counts(samples[80 * block..80 * block + 80], command)
+  prove every block in 0..samples.size / 80 {
+    if is_inside(block, start, end) { heard_in(kind, samples, block) == command }
+  } by {
+    a_clear_block_counts(block_of(samples, block), command)
+    clear_needs_no_drone(block_of(samples, block), command)
+    a_block_under_drone_counts(block_of(samples, block), command)
   }
 
-  prove every block in 0..history.size {
-    if edge - 4 <= block < edge or block > last { command_in(history[block]) is none }
+  prove every block in 0..samples.size / 80 {
+    if is_around(block, start, end) { is_empty(energies_in(kind, samples, block)) }
   } by {
     quiet_block(samples, block)
+    quiet_tones_are_faint(block_of(samples, block))
+    quiet_needs_no_drone(block_of(samples, block))
+    drone_holds_nothing(block_of(samples, block), full_volume)
   }
 
-  prove every block in max(edge - 4, 0)..edge { is_faint(history[block]) } by {
-    quiet_tones_are_faint(samples[80 * block..80 * block + 80])
-  }
-
-  faint_blocks_release(history[..edge])
-
-  // A block that's partly filled may or may not count.
-  from = if command_in(history[edge]) == command { edge } else { first }
-  nothing_else_is_due(history, command, edge, from, last)
+  run_is_reported_once(kind, samples, command, start, end)
 }
 
-// Any sound at all is ignored if it lasts 40 ms or less, and the wire is quiet for 10 ms before it
-// and from then on.
+// A pumpside detector does the same for a command that's clear under drone, if the wire is quiet
+// apart from drone before and after it. The drone may be different in each block.
+pub proof fn a_command_under_drone_is_reported_once(
+  samples: [i16],
+  command: Command,
+  start: Int,
+  end: Int,
+) {
+  require 0 <= start, start + 480 <= end, end <= samples.size
+  require every block in 0..samples.size / 80 {
+    if is_inside(block, start, end) { is_clear_under_drone(block_of(samples, block), command) }
+  }
+
+  require every block in 0..samples.size / 80 {
+    if is_around(block, start, end) { is_only_drone(block_of(samples, block), full_volume) }
+  }
+
+  spec before = as_due(detect(:pumpside, samples[..start]))
+  spec after = as_due(detect(:pumpside, samples))
+  claim after.size == before.size + 1 and after[..before.size] == before
+  claim after[before.size].command == command and (after[before.size].start - start).abs() < 80
+
+  prove every block in 0..samples.size / 80 {
+    if is_inside(block, start, end) { heard_in(:pumpside, samples, block) == command }
+  } by {
+    a_block_under_drone_counts(block_of(samples, block), command)
+  }
+
+  prove every block in 0..samples.size / 80 {
+    if is_around(block, start, end) { is_empty(energies_in(:pumpside, samples, block)) }
+  } by {
+    drone_holds_nothing(block_of(samples, block), full_volume)
+  }
+
+  run_is_reported_once(:pumpside, samples, command, start, end)
+}
+
+// Whether a command fills a block.
+spec fn is_inside(block: Int, start: Int, end: Int) -> Bool {
+  start <= 80 * block and 80 * block + 80 <= end
+}
+
+// Whether all of a block is in the 50 ms before a command, or after it.
+spec fn is_around(block: Int, start: Int, end: Int) -> Bool {
+  (start - 400 <= 80 * block and 80 * block + 80 <= start) or end <= 80 * block
+}
+
+// Whether nothing counts in a block, and nothing can be held by its tones.
+spec fn is_empty(energies: Energies) -> Bool { command_in(energies) is none and is_faint(energies) }
+
+// A plain detector ignores any sound at all that lasts 40 ms or less, if the wire is quiet for 10
+// ms before it and from then on.
 pub proof fn a_short_sound_is_ignored(samples: [i16], start: Int, end: Int) {
   require 0 <= start <= end <= samples.size, end - start <= 320
   require is_quiet(samples, start - 80, start), is_quiet(samples, end, samples.size)
@@ -222,8 +266,9 @@ pub proof fn a_short_sound_is_ignored(samples: [i16], start: Int, end: Int) {
   nothing_lasts(history, first, start / 80, history.size)
 }
 
-// Two senders never make one's sluice carry out the other's action, whenever each starts and stops.
-// Those four moments fall in the blocks that `edges` lists, which may hold anything.
+// With a plain detector, two senders never make one's sluice carry out the other's action, whenever
+// each starts and stops. Those four moments fall in the blocks that `edges` lists, which may hold
+// anything.
 pub proof fn two_senders_are_never_crossed(
   samples: [i16],
   first: Command,
@@ -250,9 +295,7 @@ pub proof fn two_senders_are_never_crossed(
   }
 }
 
-// These laws are a pumpside detector's.
-
-// Drone alone is never reported. It may be different in each block.
+// A pumpside detector never reports drone alone. It may be different in each block.
 pub proof fn drone_is_never_reported(samples: [i16]) {
   require every block in 0..samples.size / 80 {
     is_only_drone(block_of(samples, block), 5 * full_volume)
@@ -260,12 +303,13 @@ pub proof fn drone_is_never_reported(samples: [i16]) {
 
   claim detect(:pumpside, samples).size == 0
 
+  prove every block in 0..samples.size / 80 { heard_in(:pumpside, samples, block) is none } by {
+    drone_holds_nothing(block_of(samples, block), 5 * full_volume)
+  }
+
   if detect(:pumpside, samples).size > 0 {
     short_bursts_are_ignored(:pumpside, samples, 0)
-    drone_holds_nothing(
-      block_of(samples, detect(:pumpside, samples)[0].start / 80),
-      5 * full_volume,
-    )
+    prove heard_in(:pumpside, samples, detect(:pumpside, samples)[0].start / 80) is not none
   }
 }
 
@@ -295,6 +339,38 @@ proof fn quiet_block(samples: [i16], block: Int) {
 proof fn history_of_prefix(kind: Kind, samples: [i16], count: Int) {
   require samples.size % 80 == 0, 0 <= count <= samples.size / 80
   claim history_of(kind, samples[..80 * count]) == history_of(kind, samples)[..count]
+}
+
+proof fn run_is_reported_once(kind: Kind, samples: [i16], command: Command, start: Int, end: Int) {
+  require 0 <= start, start + 480 <= end, end <= samples.size
+  require every block in 0..samples.size / 80 {
+    if is_inside(block, start, end) { heard_in(kind, samples, block) == command }
+  }
+
+  require every block in 0..samples.size / 80 {
+    if is_around(block, start, end) { is_empty(energies_in(kind, samples, block)) }
+  }
+
+  spec before = as_due(detect(kind, samples[..start]))
+  spec after = as_due(detect(kind, samples))
+  claim after.size == before.size + 1 and after[..before.size] == before
+  claim after[before.size].command == command and (after[before.size].start - start).abs() < 80
+
+  whole = samples[..samples.size - samples.size % 80]
+  history = history_of(kind, whole)
+  (edge, first, last) = (start / 80, (start + 79) / 80, end / 80)
+  history_lists_blocks(kind, whole)
+  history_of_prefix(kind, whole, edge)
+  prove every block in first..last { command_in(history[block]) == command }
+  prove every block in 0..history.size {
+    if edge - 4 <= block < edge or block > last { is_empty(history[block]) }
+  }
+
+  faint_blocks_release(history[..edge])
+
+  // A block that's partly filled may or may not count.
+  from = if command_in(history[edge]) == command { edge } else { first }
+  nothing_else_is_due(history, command, edge, from, last)
 }
 
 // A run of blocks from `first` to `last` is all that's due, if nothing was held before it and only

@@ -22,7 +22,7 @@ pub spec fn is_clear(block: [i16], command: Command) -> Bool {
   any sound: Sound { is_clear_sound(block, command, sound) }
 }
 
-spec fn is_clear_sound(block: [i16], command: Command, sound: Sound) -> Bool {
+pub spec fn is_clear_sound(block: [i16], command: Command, sound: Sound) -> Bool {
   sound.sends(command, :clear)
     and sound.weaker() >= 150 * unit
     and is_nearly(block, sound.signal(), sound.weaker())

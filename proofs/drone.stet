@@ -14,7 +14,7 @@ import ./lengths { smaller_square }
 import ./loudness {
   filter_finds_no_more, fraction_is_under, is_under, small_samples_are_under, sum_is_under,
 }
-import ./quiet { is_faint }
+import ./quiet { is_faint, is_quiet }
 import ./shapes { drone_is_set_aside, left_shape }
 import ./signals { blend, energy, energy_of_blend, plus }
 import ./sounds { energy_in, noise_in }
@@ -135,6 +135,15 @@ pub spec fn is_only(block: [i16], drone: Drone, most: Int) -> Bool {
 }
 
 pub const full_volume = 32_768
+
+pub spec fn no_drone() -> Drone { Drone { offset: 0, tones: [] } }
+
+pub proof fn quiet_needs_no_drone(block: [i16]) {
+  require block.size == 80, is_quiet(block, 0, 80)
+  claim is_only_drone(block, full_volume)
+
+  prove is_only(block, no_drone(), full_volume)
+}
 
 // Tones of different pitches seldom peak together, so drone that doesn't clip can add up to more
 // than full volume.

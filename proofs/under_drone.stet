@@ -4,8 +4,8 @@ import ../commands { Command }
 import ../kinds { measure_left }
 import ../lows { Left, left_of }
 import ../pairs { command_in }
-import ./clear { is_clear }
-import ./drone { Drone, drone_is_left }
+import ./clear { is_clear, is_clear_sound }
+import ./drone { Drone, drone_is_left, no_drone }
 import ./fourier { dot, fourier_size, size_of_energy, unit, wave }
 import ./lanes { Lane, pitch_of }
 import ./leftovers {
@@ -41,6 +41,18 @@ pub spec fn is_clear_under(block: [i16], command: Command, sound: Sound, drone: 
     and drone.is_low()
     and drone.amplitudes() <= 10 * sound.weaker()
     and is_nearly(block, plus(sound.signal(), drone.signal()), sound.weaker())
+}
+
+pub proof fn clear_needs_no_drone(block: [i16], command: Command) {
+  require is_clear(block, command)
+  claim is_clear_under_drone(block, command)
+
+  prove every sound: Sound {
+    if is_clear_sound(block, command, sound) { is_clear_under_drone(block, command) }
+  } by {
+    prove plus(sound.signal(), no_drone().signal()) == sound.signal()
+    prove is_clear_under(block, command, sound, no_drone())
+  }
 }
 
 pub proof fn a_block_under_drone_counts(block: [i16], command: Command) {
