@@ -34,7 +34,7 @@ module is only for simulation, and uses floating point.
 
 There are two kinds of detector, which take the same samples and give the same kind of reports.
 - `Detector.new()` makes a **plain** one. Choose it if the wire has little low noise. It's seven
-  times as fast, and has more room to spare in telling voices from commands.
+  times as fast, and more of what it does is proved.
 - `Detector.new(:pumpside)` makes a **pumpside** one. Choose it if a pump, mains hum or a steady
   offset can be nearly as loud as the commands, or louder. That makes a plain one deaf.
 
@@ -90,7 +90,7 @@ samples, by least squares, from these, each at any amplitude and phase:
 - the eight tones, which it leaves.
 
 **What's left** has none of an offset, under 0.04% of the amplitude of any steady tone up to 400 Hz,
-little of one up to 700 Hz, and all of a command that's on pitch. It's rounded to whole steps of a
+under 4% of one up to 700 Hz, and all of a command that's on pitch. It's rounded to whole steps of a
 sample, or to steps of 4 if it's louder than 16 bits can hold. No block affects another.
 
 The filters measure both what's left and the whole block, and the detector goes by one of the two:
@@ -100,7 +100,8 @@ The filters measure both what's left and the whole block, and the detector goes 
    are only picking up low sounds. Nothing counts, and holding goes by the tones in what's left.
 3. Otherwise it goes by the whole block, both for counting and for holding, as a plain one does.
 
-Confirming and holding are the same for both kinds.
+The rules for confirming and holding are the same for both kinds, and use the energies that the
+detector went by in each block.
 
 **Drone** is a steady offset, and any steady tones of 400 Hz or less. A command is **clear under
 drone** if:
@@ -161,12 +162,14 @@ nor did 5 hours of chatter with an equally loud pump. The voices are synthetic v
 speech, singing or music may do worse.
 
 ## What's proved
-**Of any samples:**
+**Of any samples,** for both kinds of detector:
 - No accumulator overflows, even at full volume, and nothing else in measuring a block does. `feed`
   can panic only after 285,000 years of audio, or if memory for its reports runs out.
 - Each tone's energy agrees with a direct Fourier calculation at that tone's pitch, to within one
-  step of a sample in amplitude.
-- Given a block's measured energies, a command counts exactly when the five rules above say so.
+  step of a sample in amplitude. For what's left, that's one of the steps that it's rounded to.
+- A plain detector goes by each whole block, and sets nothing aside.
+- Given the energies that a detector goes by, a command counts exactly when the five rules above say
+  so, with 87.5% for what's left.
 - If those energies come from two senders, with different sluices and actions, and each one's tones
   measure within 6 dB, then one's sluice never counts with the other's action.
 - A command that counts in five or more blocks in a row, and didn't in the one before, is reported
@@ -183,17 +186,23 @@ speech, singing or music may do worse.
 sample is over 10 steps from zero.
 - A clear command is reported exactly once, with its start right to within 10 ms, if the wire is
   quiet for 50 ms before it and for as long as you listen after it. Anything may have come earlier,
-  so a command that's sent again after 50 ms of quiet is reported again.
-- Any sound at all that lasts 40 ms or less is ignored, if the wire is quiet for 10 ms before it and
-  for as long as you listen after it.
+  so a command that's sent again after 50 ms of quiet is reported again. This is of both kinds.
+- A pumpside detector does the same for a command that's clear under drone, if before and after it
+  the wire is quiet apart from drone. The amplitudes of that drone's tones may add up to full volume
+  at most, and its offset may be anything.
+- A pumpside detector never reports drone on an otherwise quiet wire, if it doesn't clip and its
+  tones' amplitudes add up to five times full volume at most.
+- A plain detector ignores any sound at all that lasts 40 ms or less, if the wire is quiet for 10 ms
+  before it and for as long as you listen after it.
 - If two senders with different sluices and actions each send a command, at any times and levels,
-  then one's sluice is never reported with the other's action. Each one's tones have to be within
-  6 dB of each other and 0.5% of their pitch, and **their sum mustn't clip**. Any noise has to be
-  30 dB below both tones of one who's sending, and the wire has to be quiet when neither is.
+  then a plain detector never reports one's sluice with the other's action. Each one's tones have to
+  be within 6 dB of each other and 0.5% of their pitch, and **their sum mustn't clip**. Any noise
+  has to be 30 dB below both tones of one who's sending, and the wire has to be quiet when neither
+  is.
 
-These proofs stop at tones whose pitch is a whole number of hertz. They and the Fourier calculation
-use a table of sines and cosines, rounded to eleven places, and the build works out the sums that
-they need of it. The laws are in proved.stet, and the reasoning about sound is in proofs/.
+These proofs stop at tones whose pitch is a whole number of hertz, in drone too. They and the Fourier
+calculation use a table of sines and cosines, rounded to eleven places, and the build works out the
+sums that they need of it. The laws are in proved.stet, and the reasoning about sound is in proofs/.
 
 ## What's only tested
 - The proofs' table of sines and cosines is right, and the energies agree with a Fourier calculation
@@ -202,14 +211,23 @@ they need of it. The laws are in proved.stet, and the reasoning about sound is i
   sent again after 50 ms of quiet, or if a different command comes straight before or after it.
 - Two senders make up no command that neither sent, even if their sum clips, so long as each would
   be clear alone. Senders who each clip the wire by themselves can be crossed.
+- A pumpside detector ignores a command of 40 ms or less, and doesn't cross two senders, with or
+  without drone.
+- What's left is what the fit above leaves, and a pumpside detector chooses between that and the
+  whole block as the three steps above say.
+- What's proved of drone also holds at pitches that aren't whole numbers of hertz, when the drone
+  changes 10 ms after a command, and when different commands follow each other with no pause. Drone
+  of up to 100 tones that just doesn't clip isn't reported, whatever their amplitudes add up to.
+- A report of a clear command, or of one that's clear under drone, arrives within 60 ms of its start.
 - A dropout of 20 ms doesn't repeat a command.
-- A command whose tones are equally loud is still heard at twice full volume, and so clipped. At four
-  times, some are lost.
+- A plain detector still hears a command whose tones are equally loud at twice full volume, and so
+  clipped. At four times, some are lost.
 - The noise figures. test/noise_figures.sh measures them again, and fails if this page differs. It
   listens to only ten minutes of the pump, alone and with chatter, and slow/pump.stet listens to all
   five hours of both.
 - A detector's whole state fits in 512 bytes. The compiler checks that it can't own any other memory,
   so that size can't grow.
 - Detection uses integers alone: test/integers.sh finds no floating-point arithmetic in its x86-64
-  machine code. It needs objdump, and is skipped without it.
+  machine code. It needs objdump, and is skipped without it. The fit uses floating point, but only
+  while the package is built, to make a table of 25 KB that all pumpside detectors share.
 - The speed and the simulated wire.

@@ -17,6 +17,9 @@ pub fn measure(kind: Kind, block: [i16]) -> Energies {
   require block.size == block_size
   claim never panics
   claim terminates
+  claim if kind == :plain {
+    result == goertzel.measure(block) and result.source == :whole
+  }
 
   match kind {
     :plain => goertzel.measure(block)

@@ -86,6 +86,15 @@ test "a tone of up to 400 Hz at full volume leaves under 0.04% of itself, apart 
   }
 }
 
+test "one of up to 700 Hz leaves under 4%" {
+  for hertz in 400..=700 {
+    for phase in 0..8 {
+      left = left_of(sampled(tone(F64(hertz), 10_000.0, tau * F64(phase) / 16.0)))
+      expect left.samples.sum(sample => Int(sample) * Int(sample)) < 40 * 400 * 400
+    }
+  }
+}
+
 test "each of the eight tones is left as it was, apart from rounding" {
   for hertz in tones {
     for phase in 0..16 {
