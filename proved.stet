@@ -30,7 +30,6 @@ pub fn detect_in_pieces(kind: Kind, samples: [i16], sizes: [Size]) -> List<Repor
   var detector = Detector.new(kind), reports = List<Report>(), at = 0
   for size in sizes {
     invariant 0 <= at <= samples.size and detector.fed() == samples[..at]
-    invariant detector.kind() == kind
     invariant as_due(reports) == due_after(kind, samples[..at])
 
     end = min(at + size, samples.size)
@@ -184,7 +183,6 @@ pub proof fn a_clear_command_is_reported_once(
   prove every block in 0..samples.size / 80 {
     if is_around(block, start, end) { is_empty(energies_in(kind, samples, block)) }
   } by {
-    quiet_block(samples, block)
     quiet_tones_are_faint(block_of(samples, block))
     quiet_needs_no_drone(block_of(samples, block))
     drone_holds_nothing(block_of(samples, block), full_volume)
@@ -307,10 +305,7 @@ pub proof fn drone_is_never_reported(samples: [i16]) {
     drone_holds_nothing(block_of(samples, block), 5 * full_volume)
   }
 
-  if detect(:pumpside, samples).size > 0 {
-    short_bursts_are_ignored(:pumpside, samples, 0)
-    prove heard_in(:pumpside, samples, detect(:pumpside, samples)[0].start / 80) is not none
-  }
+  if detect(:pumpside, samples).size > 0 { short_bursts_are_ignored(:pumpside, samples, 0) }
 }
 
 spec fn first_without_edge(edges: [Int; 4], from: Int) -> Int {

@@ -3,9 +3,8 @@
 import ../kinds { measure_left }
 import ../lows { left_of }
 import ../pairs { command_in }
-import ./fourier { dot, dot_to, size_of_energy, unit, wave }
-import ./gain { exactly_left, left_of_blend }
-import ./lanes { Lane }
+import ./fourier { size_of_energy, unit, wave }
+import ./gain { left_of_blend }
 import ./leftovers {
   block_is_left, dot_of_shaped, faint_is_exact, heard, is_left_of, left_agrees_with_fourier,
   left_of_tone, sum_is_left, tone_is_left, total_is_heard,
@@ -16,7 +15,7 @@ import ./loudness {
 }
 import ./quiet { is_faint, is_quiet }
 import ./shapes { drone_is_set_aside, left_shape }
-import ./signals { blend, energy, energy_of_blend, plus }
+import ./signals { blend, energy_of_blend, plus }
 import ./sounds { energy_in, noise_in }
 import ./tones { Tone }
 
@@ -87,7 +86,6 @@ proof fn tones_add_up(drone: Drone) {
     tones_add_up(rest)
     tone_is_left(last)
     tone_is_set_aside(last)
-    prove drone.amplitudes() == rest.amplitudes() + last.amplitude()
     sum_is_left(
       rest.left(),
       rest.signal(),
@@ -107,7 +105,6 @@ proof fn tones_add_up(drone: Drone) {
   } else {
     drone_is_set_aside(0)
     left_of_blend(drone.offset, wave(0, :cosine), 0, wave(0, :cosine))
-    small_samples_are_under(magnified(drone.left()), 0, 0)
   }
 }
 
@@ -141,8 +138,6 @@ pub spec fn no_drone() -> Drone { Drone { offset: 0, tones: [] } }
 pub proof fn quiet_needs_no_drone(block: [i16]) {
   require block.size == 80, is_quiet(block, 0, 80)
   claim is_only_drone(block, full_volume)
-
-  prove is_only(block, no_drone(), full_volume)
 }
 
 // Tones of different pitches seldom peak together, so drone that doesn't clip can add up to more

@@ -6,7 +6,7 @@
 import ../lows { Row, one, widened }
 import ./fourier { dot, dot_to }
 
-import ./signals { blend, dot_commutes, dot_of_blend, energy, energy_is_positive }
+import ./signals { blend, dot_of_blend, energy, energy_is_positive }
 import ./tones { product_is_under_squares }
 
 type Table = [Row; 80]
@@ -43,7 +43,6 @@ pub proof fn gain_is_limited(x: [Int]) {
   claim 16 * energy(exactly_left(x)) <= 25 * one * one * energy(x)
 
   use_complement(complement, x)
-  prove exactly_left(x) == apply(lows.weights.rows, x)
 }
 
 const whole = 1_787_000_000_000_000_000  // 1.55 times `one` squared
@@ -121,11 +120,7 @@ fn overlap_of(table: Table, j: Position, k: Position) -> i128 {
   claim result == dot(column(table, j), column(table, k))
 
   var sum: i128 = 0
-  for row in 0..80 {
-    invariant sum == dot_to(column(table, j), column(table, k), row)
-
-    sum += i128(table[row][j]) * table[row][k]
-  }
+  for row in 0..80 { sum += i128(table[row][j]) * table[row][k] }
 
   sum
 }
@@ -144,20 +139,11 @@ proof fn sums_swap(table: Table, factors: [Int], x: [Int], count: Int) {
   require factors.size == 80, x.size == 80, 0 <= count <= 80
   claim dot(combine(table, factors, count), x) == dot_to(factors, apply(table, x), count)
 
-  if count == 0 {
-    zeros_add_nothing(combine(table, factors, 0), x, 80)
-  } else {
+  if count > 0 {
     sums_swap(table, factors, x, count - 1)
     before = combine(table, factors, count - 1)
     dot_of_blend(1, before, factors[count - 1], widened(table[count - 1]), x)
   }
-}
-
-proof fn zeros_add_nothing(zeros: [Int], x: [Int], count: Int) {
-  require every zero in zeros { zero == 0 }
-  claim dot_to(zeros, x, count) == 0
-
-  if count > 0 { zeros_add_nothing(zeros, x, count - 1) }
 }
 
 proof fn combine_by_columns(table: Table, factors: [Int], at: Int, count: Int) {
@@ -176,7 +162,7 @@ proof fn echo_is_input(first: Table, second: Table, x: [Int], j: Int) {
     <= (2 * whole + 80 * slip) * (x[j] * x[j]) + slip * energy(x)
 
   (a, b) = (combine(first, column(first, j), 80), combine(second, column(second, j), 80))
-  echo_by_columns(first, x, j)
+  echo_by_columns(first, x, j)  // Each table's echo is a sum over x.
   echo_by_columns(second, x, j)
   dot_of_blend(1, a, 1, b, x)
   overlaps = blend(1, a, 1, b)
@@ -185,7 +171,7 @@ proof fn echo_is_input(first: Table, second: Table, x: [Int], j: Int) {
   } by {
     prove makes_up(first, second, j, k)
     combine_by_columns(first, column(first, j), k, 80)
-    combine_by_columns(second, column(second, j), k, 80)
+    combine_by_columns(second, column(second, j), k, 80)  // As for the first table.
   }
 
   slips_add_little(overlaps, x, j, 80)
@@ -196,7 +182,6 @@ proof fn echo_by_columns(table: Table, x: [Int], j: Int) {
   claim echo(table, x)[j] == dot(combine(table, column(table, j), 80), x)
 
   combine_by_columns(table, apply(table, x), j, 80)
-  dot_commutes(apply(table, x), column(table, j), 80)
   sums_swap(table, column(table, j), x, 80)
 }
 
@@ -237,5 +222,4 @@ proof fn use_complement(tables: Complement, x: [Int]) {
   sums_swap(first, apply(first, x), x, 80)
   sums_swap(second, apply(second, x), x, 80)
   energy_is_positive(apply(second, x), 80)
-  energy_is_positive(x, 80)
 }

@@ -2,20 +2,16 @@
 
 import ../goertzel { measure }
 import ../kinds { measure_left }
-import ../lows { Left, left_of, one, widened }
+import ../lows { Left, left_of, one }
 import ./fourier { agrees_with_fourier, dot, fourier_size, signal_of, size_of_energy, unit, wave }
 import ./gain { exactly_left, gain_is_limited, left_of_blend }
 import ./lanes { Lane, pitch_of }
-import ./lengths { root_is_at_least, root_is_at_most, smaller_square, square_is_positive, stretch }
+import ./lengths { root_is_at_least, root_is_at_most, smaller_square, stretch }
 import ./loudness {
-  filter_finds_no_more, fraction_is_under, is_under, one_sample_is_under_energy,
-  small_samples_are_under, sum_is_under,
+  fraction_is_under, is_under, one_sample_is_under_energy, small_samples_are_under, sum_is_under,
 }
-import ./overlaps { thousandth }
 import ./shapes { Shape, left_shape, overlap_by, speck }
-import ./signals {
-  blend, dot_of_blend, energy, energy_is_total, energy_of_blend, plus, size_of_sum,
-}
+import ./signals { blend, dot_of_blend, energy, energy_is_total, energy_of_blend, plus }
 import ./sounds { energy_in, noise_in }
 import ./tones { Tone, product_is_under_squares }
 
@@ -68,7 +64,7 @@ pub proof fn tone_is_left(tone: Tone) {
   (cosine, sine) = (wave(tone.hertz, :cosine), wave(tone.hertz, :sine))
   left_of_blend(tone.cosine, cosine, tone.sine, sine)
   smaller_square(tone.cosine, tone.amplitude())
-  smaller_square(tone.sine, tone.amplitude())
+  smaller_square(tone.sine, tone.amplitude())  // As for the cosine.
   prove every at in 0..80 {
     (exactly_left(tone.signal())[at] - one * left_of_tone(tone)[at]).abs()
       <= 2 * one * tone.amplitude()
@@ -81,8 +77,6 @@ pub proof fn tone_is_left(tone: Tone) {
 proof fn rounding_is_small(factor: Int, exact: Int, most: Int) {
   require factor.abs() <= most
   claim (factor * exact - one * (factor * (exact / one))).abs() <= one * most
-
-  lengths.product_is_within(factor, exact - one * (exact / one), most, one)
 }
 
 pub proof fn sum_is_left(left_a: [Int], a: [Int], in_a: Int, left_b: [Int], b: [Int], in_b: Int) {
@@ -120,7 +114,7 @@ pub proof fn block_is_left(block: [i16], signal: [Int], left: [Int], amplitudes:
   level = left_of(block).scale * (unit / 2) + 2 * amplitudes / unit + 2
   left_of_blend(unit * unit, signal_of(block), -1, signal)
   prove amplitudes >= 0 by { prove (exactly_left(signal)[0] - one * left[0]).abs() >= 0 }
-  prove every at in 0..80 { rest[at].abs() <= unit * level } by { cases left_of(block).scale == 1 }
+  prove every at in 0..80 { rest[at].abs() <= unit * level }
   small_samples_are_under(rest, level, rounding)
   sum_is_under(error, left_noise, 5 * noise / 4 + 1, rest, rounding, 5 * noise / 4 + 1 + rounding)
 }
@@ -142,9 +136,6 @@ pub proof fn total_is_heard(left: Left) {
   x = signal_of(left.samples)
   energy_is_total(left.samples, 80)
   energy_of_blend(left.scale * unit * unit, x, 0, x)
-  prove energy(heard(left)) == unit * unit * unit * unit * measure_left(left).total by {
-    cases left.scale == 1
-  }
 }
 
 // Each tone's energy agrees with a direct Fourier calculation on what's left, to within one of its
@@ -162,7 +153,6 @@ pub proof fn left_agrees_with_fourier(left: Left, lane: Lane) {
   dot_of_blend(step, x, 0, x, cosine)
   dot_of_blend(step, x, 0, x, sine)
   if left.scale == 1 {
-    prove energy_in(measure_left(left), lane) == unscaled
     stretch(dot(x, cosine), dot(x, sine), unit * unit, unit * unit, unit * unit, unit * unit)
   } else {
     prove energy_in(measure_left(left), lane) == 16 * unscaled

@@ -33,7 +33,7 @@ proof fn overlap_is_limited(a: [Int], most_a: Int, b: [Int], most_b: Int) {
   claim dot(a, b) <= 40 * unit * unit * (most_a * most_b)
 
   energy_is_positive(a, 80)
-  energy_is_positive(b, 80)
+  energy_is_positive(b, 80)  // As for a.
   if most_a == 0 {
     energy_of_blend(-energy(b) - 1, a, 1, b)
   } else if most_b == 0 {
@@ -42,7 +42,6 @@ proof fn overlap_is_limited(a: [Int], most_a: Int, b: [Int], most_b: Int) {
     energy_of_blend(most_b, a, -most_a, b)
     mul_monotonic(energy(a), 40 * unit * unit * (most_a * most_a), most_b * most_b)
     mul_monotonic(energy(b), 40 * unit * unit * (most_b * most_b), most_a * most_a)
-    prove most_a * most_b * (40 * unit * unit * (most_a * most_b) - dot(a, b)) >= 0
   }
 }
 
@@ -75,24 +74,19 @@ pub proof fn small_samples_are_under(signal: [Int], level: Int, amplitude: Int) 
   claim is_under(signal, amplitude)
 
   small_samples_add_up(signal, unit * level, 80)
-  smaller_square(1415 * level, 1000 * amplitude)
 }
 
 proof fn small_samples_add_up(signal: [Int], most: Int, count: Int) {
   require 0 <= count <= signal.size, every level in signal { level.abs() <= most }
   claim dot_to(signal, signal, count) <= most * most * count
 
-  if count > 0 {
-    small_samples_add_up(signal, most, count - 1)
-    smaller_square(signal[count - 1], most)
-  }
+  if count > 0 { small_samples_add_up(signal, most, count - 1) }
 }
 
 pub proof fn one_sample_is_under_energy(signal: [Int], at: Int, count: Int) {
   require 0 <= at < count <= signal.size
   claim signal[at] * signal[at] <= dot_to(signal, signal, count)
 
-  energy_is_positive(signal, count - 1)
   if at < count - 1 { one_sample_is_under_energy(signal, at, count - 1) }
 }
 

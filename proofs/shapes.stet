@@ -2,7 +2,7 @@
 // As in overlaps.stet, the build works these out for every whole number of hertz.
 
 import ../lows { Row, one, widened }
-import ./fourier { Hertz, Level, dot, dot_to, sample_wave, unit, wave }
+import ./fourier { Hertz, Level, dot, dot_to, sample_wave, wave }
 import ./gain { exactly_left }
 import ./lanes { Lane, pitch_of }
 import ./overlaps { highest, is_near, lowest }
@@ -197,9 +197,6 @@ proof fn read_lane(kept: KeptLane, hertz: Hertz) {
 proof fn read_pair(apart: ApartLane, low: Hertz, low_lane: Lane, high: Hertz) {
   require low_lane < 4, is_near(low, low_lane, :clear), is_near(high, apart.high, :clear)
   claim stray_apart(low, low_lane, high, apart.high)
-
-  prove are_apart(low_lane, apart.high)
-  prove is_apart_from_lane(low, low_lane, apart.high)
 }
 
 proof fn read_band(band: Band, hertz: Hertz) {
@@ -265,8 +262,6 @@ fn check_apart(low: Hertz, low_lane: Lane, high_lane: Lane, strays: [Shape]) -> 
   stray = stray_shape(low, low_lane)
   from = lowest(high_lane, :clear)
   for high in from..from + strays.size {
-    invariant every done in from..high { stray_apart(low, low_lane, done, high_lane) }
-
     if not check_overlap(stray, strays[high - from], -6 * mil, 6 * mil) { return false }
   }
 

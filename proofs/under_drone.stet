@@ -12,18 +12,16 @@ import ./leftovers {
   block_is_left, dot_of_shaped, dot_with_shape, faint_is_exact, heard, is_close,
   left_agrees_with_fourier, left_of_tone, shaped, sum_is_left, tone_is_left, total_is_heard,
 }
-import ./lengths {
-  root, root_is_at_least, root_is_at_most, smaller_square, square_is_positive, stretch,
-}
+import ./lengths { root, smaller_square, square_is_positive, stretch }
 import ./loudness { filter_finds_no_more, is_under, sum_is_under }
 import ./overlaps { is_near, limits_hold, overlap_is, thousandth }
 import ./shapes {
-  least_left, left_shape, mil, most_left, overlap_by, stray_apart, stray_shape, tones_are_kept,
-  tones_stray_apart, whole_shape,
+  least_left, left_shape, mil, most_left, stray_shape, tones_are_kept, tones_stray_apart,
+  whole_shape,
 }
 import ./signals { blend, dot_of_blend, energy, energy_of_blend, plus, size_of_sum }
-import ./sounds { Sound, compare_energies, energy_in, high_lane, is_nearly, low_lane, noise_in }
-import ./tones { Tone, dot_with_waves, energy_of_pair, found_in }
+import ./sounds { Sound, compare_energies, energy_in, high_lane, is_nearly, low_lane }
+import ./tones { Tone, energy_of_pair, found_in }
 
 // Whether a block would be clear without some drone, whose tones' amplitudes add up to at most ten
 // times the weaker tone's.
@@ -93,7 +91,7 @@ proof fn drone_leaves_sound(block: [i16], command: Command, sound: Sound, drone:
   (low, high, left) = (sound.low, sound.high, left_of(block))
   in_sound = low.amplitude() + high.amplitude()
   tone_is_left(low)
-  tone_is_left(high)
+  tone_is_left(high)  // As for the low tone.
   drone_is_left(drone)
   sum_is_left(
     left_of_tone(low),
@@ -194,7 +192,6 @@ proof fn sound_is_under(sound: Sound, command: Command) {
 
   (low, high, weaker) = (low_lane(command), high_lane(command), sound.weaker())
   smaller_square(max(sound.low.amplitude(), sound.high.amplitude()), 2 * weaker)
-  prove square_of(sound) <= 5 * (weaker * weaker)
   sound_strays_little(sound, command)
   energy_of_pair(in_tune(sound.low, low), in_tune(sound.high, high), low, high, :exact)
   sum_is_under(
@@ -284,8 +281,6 @@ proof fn pair_holds_most(left: Left, command: Command, sound: Sound) {
   dot_of_blend(1, low.signal(), 1, high.signal(), x)
   filter_finds_tone(x, low, low_lane(command))
   filter_finds_tone(x, high, high_lane(command))
-  square_is_positive(sound.weaker())
-  prove square_of(sound) >= 0
   prove 894 * thousandth() * energy(x)
     <= found_in(x, low_lane(command)).square() + found_in(x, high_lane(command)).square()
   tone_is_loud(left, command, sound, low_lane(command))
@@ -302,7 +297,6 @@ proof fn left_is_near_ideal(left: Left, command: Command, sound: Sound) {
   smaller_square(sound.weaker() - 1, sound.low.amplitude() - 1)
   smaller_square(sound.weaker() - 1, sound.high.amplitude() - 1)
   smaller_square(1414 * (sound.weaker() - 1), 1000 * size)
-  prove 1414 * (sound.weaker() - 1) <= 1000 * size
 
   stray = 285 * size / 1000 + 1
   most = 32 * size / 100
@@ -328,7 +322,6 @@ proof fn ideal_has_its_energy(low: Tone, high: Tone, first: Lane, second: Lane) 
   tone_has_its_energy(low, first)
   tone_has_its_energy(high, second)
   limits_hold(low.hertz, first, second, :exact)
-  prove overlap_is(low.hertz, high.hertz, -1, 1)
   dot_of_shaped(low, whole_shape(low.hertz), high, whole_shape(high.hertz), -mil, mil)
   energy_of_blend(1, low.signal(), 1, high.signal())
 }
