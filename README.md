@@ -152,7 +152,8 @@ It also sends 2,000 commands through chatter in each of two ways, to see how wel
 | One of a second is repeated, plain | 0 | 0 | 0.1% |
 | One of a second is repeated, pumpside | 0 | 0 | 0.05% |
 | One of 100 ms that's sent twice, 50 ms apart, is reported twice, plain | 98.6% | 79.05% | 28.7% |
-| One of 100 ms that's sent twice, 50 ms apart, is reported twice, pumpside | 98.85% | 83% | 36.65% |
+| One of 100 ms that's sent twice, 50 ms apart, is reported twice, pumpside | 98.85% | 83% | 36.65%
+|
 
 Chatter can repeat a command by weakening one of its tones for four blocks. One that's sent twice
 isn't reported twice if either time is hidden, or if chatter carries both its tones in the pause.
@@ -200,9 +201,10 @@ sample is over 10 steps from zero.
   has to be 30 dB below both tones of one who's sending, and the wire has to be quiet when neither
   is.
 
-These proofs stop at tones whose pitch is a whole number of hertz, in drone too. They and the Fourier
-calculation use a table of sines and cosines, rounded to eleven places, and the build works out the
-sums that they need of it. The laws are in proved.stet, and the reasoning about sound is in proofs/.
+These proofs stop at tones whose pitch is a whole number of hertz, in drone too. They and the
+Fourier calculation use a table of sines and cosines, rounded to eleven places, and the build works
+out the sums that they need of it. The laws are in proved.stet, and the reasoning about sound is in
+proofs/.
 
 ## What's only tested
 - The proofs' table of sines and cosines is right, and the energies agree with a Fourier calculation
@@ -218,15 +220,16 @@ sums that they need of it. The laws are in proved.stet, and the reasoning about 
 - What's proved of drone also holds at pitches that aren't whole numbers of hertz, when the drone
   changes 10 ms after a command, and when different commands follow each other with no pause. Drone
   of up to 100 tones that just doesn't clip isn't reported, whatever their amplitudes add up to.
-- A report of a clear command, or of one that's clear under drone, arrives within 60 ms of its start.
+- A report of a clear command, or of one that's clear under drone, arrives within 60 ms of its
+  start.
 - A dropout of 20 ms doesn't repeat a command.
 - A plain detector still hears a command whose tones are equally loud at twice full volume, and so
   clipped. At four times, some are lost.
 - The noise figures. test/noise_figures.sh measures them again, and fails if this page differs. It
   listens to only ten minutes of the pump, alone and with chatter, and slow/pump.stet listens to all
   five hours of both.
-- A detector's whole state fits in 512 bytes. The compiler checks that it can't own any other memory,
-  so that size can't grow.
+- A detector's whole state fits in 512 bytes. The compiler checks that it can't own any other
+  memory, so that size can't grow.
 - Detection uses integers alone: test/integers.sh finds no floating-point arithmetic in its x86-64
   machine code. It needs objdump, and is skipped without it. The fit uses floating point, but only
   while the package is built, to make a table of 25 KB that all pumpside detectors share.

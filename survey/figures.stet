@@ -78,9 +78,10 @@ fn hiding_figures(outcomes: [Outcome]) -> List<Text> {
 
   extra = outcomes.sum(outcome => outcome.tally.extra)
   worst = outcomes.max_by(outcome => outcome.tally.late) else panic("the survey isn't empty")
+  most_late = percent(worst.tally.late, places: 0)
   figures + [
     "{if extra == 0 { "None" } else { "{extra}" }} was repeated or taken for another",
-    "{percent(worst.tally.late, places: 0)} at worst, at {worst.margin} dB above {worst.noise.name}",
+    "{most_late} at worst, at {worst.margin} dB above {worst.noise.name}",
   ]
 }
 
