@@ -187,7 +187,7 @@ speech, singing or music may do worse.
 sample is over 10 steps from zero.
 - A clear command is reported exactly once, with its start right to within 10 ms, if the wire is
   quiet for 50 ms before it and for as long as you listen after it. Anything may have come earlier,
-  so a command that's sent again after 50 ms of quiet is reported again. This is of both kinds.
+  so a command that's sent again after 50 ms of quiet is reported again. That holds for both kinds.
 - A pumpside detector does the same for a command that's clear under drone, if before and after it
   the wire is quiet apart from drone. The amplitudes of that drone's tones may add up to full volume
   at most, and its offset may be anything.

@@ -2,8 +2,6 @@
 
 must not panic
 
-import arrays
-
 import ./goertzel { Energies, block_size }
 import ./lows { Left }
 import ./pairs { command_in }
@@ -39,10 +37,12 @@ fn choose(whole: Energies, left: Energies) -> Energies {
 pub fn measure_left(left: Left) -> Energies {
   measured = goertzel.measure(left.samples)
   factor = left.scale * left.scale
-  Energies {
-    total: factor * measured.total,
-    sluices: arrays.map(measured.sluices, energy => factor * energy),
-    actions: arrays.map(measured.actions, energy => factor * energy),
-    source: :left,
+  total = factor * measured.total
+  var energies = Energies { total, sluices: [0; 4], actions: [0; 4], source: :left }
+  for k in 0..4 {
+    energies.sluices[k] = factor * measured.sluices[k]
+    energies.actions[k] = factor * measured.actions[k]
   }
+
+  energies
 }

@@ -153,6 +153,7 @@ pub proof fn left_agrees_with_fourier(left: Left, lane: Lane) {
   dot_of_blend(step, x, 0, x, cosine)
   dot_of_blend(step, x, 0, x, sine)
   if left.scale == 1 {
+    prove energy_in(measure_left(left), lane) == unscaled  // Nothing is scaled up.
     stretch(dot(x, cosine), dot(x, sine), unit * unit, unit * unit, unit * unit, unit * unit)
   } else {
     prove energy_in(measure_left(left), lane) == 16 * unscaled
