@@ -1,9 +1,20 @@
 # Notes
 
+## Open questions
+- Should another sluice's command release the one that a detector for one sluice is holding? For
+  now it doesn't, since that detector doesn't report it, and rule 9 would be broken. The price is in
+  rule 1's exception. If I send a command twice with only another sluice's between, and that one is
+  loud and off pitch enough to carry both its tones, a detector for the sluice reports it once,
+  where one with no sluice reports it twice. 50 ms of quiet before the second always avoids that.
+
 ## Rules that must always hold
+Where a rule promises that a command is reported, for a detector for one sluice that means a command
+for its sluice. Where it speaks of what's been reported, that means by the same detector.
+
 1. A clear command is reported exactly once, with the time it began. For a pumpside detector, so is
    one that's clear under drone. The one exception is that if I send it twice, and noise carries
-   both its tones through the pause, the two are reported as one.
+   both its tones through the pause, the two are reported as one. To a detector for one sluice,
+   other sluices' commands are such noise.
 2. A burst that's too short is ignored. That's 40 ms or less on a quiet wire, and 30 ms elsewhere.
 3. Two tones count only when they hold most of a block's energy and are reasonably balanced. For a
    pumpside detector, that may be most of what's left once low sounds are set aside.
@@ -23,10 +34,17 @@
     command in question would be clear under that drone.
 13. A pumpside detector never reports drone alone, however loud, so long as it doesn't clip.
 14. A report arrives at most 60 ms after its start, and its start is never negative.
-15. A plain detector reports exactly what it did before there were pumpside ones, on any samples.
+15. A plain detector that's made with no sluice reports exactly what it did before there were
+    pumpside ones, on any samples.
 16. In the survey, a pumpside detector hides at most 1% of commands down to 9 dB below the pump, and
     at most 2 in 100 more than a plain one in hiss and in chatter. It reports nothing in five hours
     each of hiss, the pump, chatter, and chatter with an equally loud pump.
+17. A detector for one sluice never reports another sluice's command, on any samples. Its sluice
+    never changes.
+18. A detector for one sluice counts and confirms a command by the rules for its kind, and counts a
+    start from the first sample that it was fed. It's no slower than one with no sluice.
+19. A detector of either kind that's made with no sluice reports exactly what it did before one
+    could be named.
 
 ## Other rules
 - When two senders talk at once, losing a command is better than carrying out a wrong one. That's
