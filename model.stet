@@ -1,7 +1,7 @@
 // What a detector should report, as a function of all the samples that it has been fed. Only proofs
 // use this, and nothing in it knows how the samples were divided between calls.
 
-import ./commands { Command }
+import ./commands { Command, Sluice }
 import ./goertzel { Energies }
 import ./kinds { Kind }
 import ./tracker { confirmed_by }
@@ -10,8 +10,8 @@ import ./tracker { confirmed_by }
 pub spec data Due { command: Command, start: Int }
 
 // The reports that are due after these samples. A block that isn't complete counts for nothing.
-pub spec fn due_after(kind: Kind, samples: [i16]) -> [Due] {
-  due_in(history_of(kind, samples[..samples.size - samples.size % 80]))
+pub spec fn due_after(kind: Kind, sluice: Sluice?, samples: [i16]) -> [Due] {
+  due_in(sluice, history_of(kind, samples[..samples.size - samples.size % 80]))
 }
 
 // What's measured of each of some whole blocks.
@@ -24,9 +24,9 @@ pub spec fn history_of(kind: Kind, samples: [i16]) -> [Energies] {
 }
 
 // Each block that confirms a command makes a report, which starts five blocks before that one ends.
-pub spec fn due_in(history: [Energies]) -> [Due] {
+pub spec fn due_in(sluice: Sluice?, history: [Energies]) -> [Due] {
   if history.size == 0 { return [] }
-  earlier = due_in(history[..history.size - 1])
-  command = confirmed_by(history) else return earlier
+  earlier = due_in(sluice, history[..history.size - 1])
+  command = confirmed_by(sluice, history) else return earlier
   earlier + [Due { command, start: 80 * (history.size - 5) }]
 }

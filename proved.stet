@@ -1,5 +1,7 @@
 // Laws about whole runs of a detector. This file is only here for its proofs, and the package's
 // users can't import it.
+//
+// Each law is about a detector for any one `sluice`, or for all four if that's none.
 
 import ./goertzel { Energies }
 import ./kinds
@@ -12,25 +14,30 @@ import ./proofs/senders { a_mix_is_not_crossed, crossed, is_mix }
 import ./proofs/under_drone {
   a_block_under_drone_counts, clear_needs_no_drone, is_clear_under_drone,
 }
-import ./sluicetone { Command, Detector, Kind, Report, as_due }
-import ./tracker { Held, as_held, held_after, is_gone, lasted_in }
+import ./sluicetone { Command, Detector, Kind, Report, Sluice, as_due }
+import ./tracker { Held, as_held, held_after, is_gone, is_wanted, lasted_in }
 
 // What a new detector reports when it's fed everything in one call.
-pub fn detect(kind: Kind, samples: [i16]) -> List<Report> {
-  claim as_due(result) == due_after(kind, samples)
+pub fn detect(kind: Kind, sluice: Sluice?, samples: [i16]) -> List<Report> {
+  claim as_due(result) == due_after(kind, sluice, samples)
 
-  var detector = Detector.new(kind)
+  var detector = Detector.new(kind, sluice)
   detector.feed(samples)
 }
 
 // It reports the same when it's fed pieces of any sizes, and then the rest.
-pub fn detect_in_pieces(kind: Kind, samples: [i16], sizes: [Size]) -> List<Report> {
-  claim result == detect(kind, samples)
+pub fn detect_in_pieces(
+  kind: Kind,
+  sluice: Sluice?,
+  samples: [i16],
+  sizes: [Size],
+) -> List<Report> {
+  claim result == detect(kind, sluice, samples)
 
-  var detector = Detector.new(kind), reports = List<Report>(), at = 0
+  var detector = Detector.new(kind, sluice), reports = List<Report>(), at = 0
   for size in sizes {
     invariant 0 <= at <= samples.size and detector.fed() == samples[..at]
-    invariant as_due(reports) == due_after(kind, samples[..at])
+    invariant as_due(reports) == due_after(kind, sluice, samples[..at])
 
     end = min(at + size, samples.size)
     reports.append(detector.feed(samples[at..end]))
@@ -38,7 +45,7 @@ pub fn detect_in_pieces(kind: Kind, samples: [i16], sizes: [Size]) -> List<Repor
   }
 
   reports.append(detector.feed(samples[at..]))
-  prove as_due(reports) == due_after(kind, samples)
+  prove as_due(reports) == due_after(kind, sluice, samples)
   reports
 }
 
@@ -85,10 +92,10 @@ spec fn keeps_sounding(kind: Kind, samples: [i16], report: Report, end: Int) -> 
 }
 
 // Nothing is reported unless it counted in five blocks in a row, from the report's start.
-pub proof fn short_bursts_are_ignored(kind: Kind, samples: [i16], index: Int) {
-  require 0 <= index < detect(kind, samples).size
+pub proof fn short_bursts_are_ignored(kind: Kind, sluice: Sluice?, samples: [i16], index: Int) {
+  require 0 <= index < detect(kind, sluice, samples).size
 
-  spec report = detect(kind, samples)[index]
+  spec report = detect(kind, sluice, samples)[index]
   claim report.start % 80 == 0 and 0 <= report.start <= samples.size - 400
   claim every block in report.start / 80..report.start / 80 + 5 {
     heard_in(kind, samples, block) == report.command
@@ -96,8 +103,9 @@ pub proof fn short_bursts_are_ignored(kind: Kind, samples: [i16], index: Int) {
 
   whole = samples[..samples.size - samples.size % 80]
   history_lists_blocks(kind, whole)
-  due_has_lasted(history_of(kind, whole))
-  prove as_due(detect(kind, samples))[index] == Due { command: report.command, start: report.start }
+  due_has_lasted(sluice, history_of(kind, whole))
+  prove as_due(detect(kind, sluice, samples))[index]
+    == Due { command: report.command, start: report.start }
 }
 
 // A command that counts in five or more blocks in a row is reported with the start of the first,
@@ -105,49 +113,56 @@ pub proof fn short_bursts_are_ignored(kind: Kind, samples: [i16], index: Int) {
 // reported until it ends, however long it is.
 pub proof fn a_command_is_reported_once(
   kind: Kind,
+  sluice: Sluice?,
   samples: [i16],
   command: Command,
   first: Int,
   end: Int,
 ) {
+  require is_wanted(sluice, command)
   require 0 <= first, first + 5 <= end, end <= samples.size / 80
   require first == 0 or heard_in(kind, samples, first - 1) != command
   require every block in first..end { heard_in(kind, samples, block) == command }
 
-  spec before = detect(kind, samples[..80 * first])
+  spec before = detect(kind, sluice, samples[..80 * first])
   spec is_held = before.last() is some(last)
     and last.command == command
     and keeps_sounding(kind, samples, last, first)
-  claim as_due(detect(kind, samples[..80 * end]))
+  claim as_due(detect(kind, sluice, samples[..80 * end]))
     == as_due(before) + if is_held { [] } else { [Due { command, start: 80 * first }] }
 
   history_lists_blocks(kind, samples[..80 * end])
   history_lists_blocks(kind, samples[..80 * first])
   history = history_of(kind, samples[..80 * end])
   prove history_of(kind, samples[..80 * first]) == history[..first]
-  last_due_is_held(history[..first])
+  last_due_is_held(sluice, history[..first])
   if before.size > 0 {
-    short_bursts_are_ignored(kind, samples[..80 * first], before.size - 1)
+    short_bursts_are_ignored(kind, sluice, samples[..80 * first], before.size - 1)
     sounding_is_never_gone(kind, samples, history[..first], before[before.size - 1])
   }
 
-  run_is_due_once(history, command, first, end)
+  run_is_due_once(sluice, history, command, first, end)
 }
 
 // While a reported command keeps sounding, the next report is never of the same command, whatever
 // else is on the wire.
-pub proof fn a_held_command_is_not_repeated(kind: Kind, samples: [i16], index: Int) {
-  require 0 <= index, index + 1 < detect(kind, samples).size
+pub proof fn a_held_command_is_not_repeated(
+  kind: Kind,
+  sluice: Sluice?,
+  samples: [i16],
+  index: Int,
+) {
+  require 0 <= index, index + 1 < detect(kind, sluice, samples).size
 
-  spec report = detect(kind, samples)[index]
-  spec next = detect(kind, samples)[index + 1]
+  spec report = detect(kind, sluice, samples)[index]
+  spec next = detect(kind, sluice, samples)[index + 1]
   claim if keeps_sounding(kind, samples, report, next.start / 80) { next.command != report.command }
 
-  short_bursts_are_ignored(kind, samples, index)
+  short_bursts_are_ignored(kind, sluice, samples, index)
   whole = samples[..samples.size - samples.size % 80]
   history = history_of(kind, whole)
   history_lists_blocks(kind, whole)
-  repeats_follow_a_stop(history, index)
+  repeats_follow_a_stop(sluice, history, index)
   sounding_is_never_gone(kind, samples, history[..next.start / 80], report)
 }
 
@@ -156,19 +171,21 @@ pub proof fn a_held_command_is_not_repeated(kind: Kind, samples: [i16], index: I
 // from then on. Anything may have happened earlier, or in the two blocks that it only partly fills.
 pub proof fn a_clear_command_is_reported_once(
   kind: Kind,
+  sluice: Sluice?,
   samples: [i16],
   command: Command,
   start: Int,
   end: Int,
 ) {
+  require is_wanted(sluice, command)
   require 0 <= start, start + 480 <= end, end <= samples.size
   require is_quiet(samples, start - 400, start), is_quiet(samples, end, samples.size)
   require every block in 0..samples.size / 80 {
     if is_inside(block, start, end) { is_clear(block_of(samples, block), command) }
   }
 
-  spec before = as_due(detect(kind, samples[..start]))
-  spec after = as_due(detect(kind, samples))
+  spec before = as_due(detect(kind, sluice, samples[..start]))
+  spec after = as_due(detect(kind, sluice, samples))
   claim after.size == before.size + 1 and after[..before.size] == before
   claim after[before.size].command == command and (after[before.size].start - start).abs() < 80
 
@@ -188,17 +205,19 @@ pub proof fn a_clear_command_is_reported_once(
     drone_holds_nothing(block_of(samples, block), full_volume)
   }
 
-  run_is_reported_once(kind, samples, command, start, end)
+  run_is_reported_once(kind, sluice, samples, command, start, end)
 }
 
 // A pumpside detector does the same for a command that's clear under drone, if the wire is quiet
 // apart from drone before and after it. The drone may be different in each block.
 pub proof fn a_command_under_drone_is_reported_once(
+  sluice: Sluice?,
   samples: [i16],
   command: Command,
   start: Int,
   end: Int,
 ) {
+  require is_wanted(sluice, command)
   require 0 <= start, start + 480 <= end, end <= samples.size
   require every block in 0..samples.size / 80 {
     if is_inside(block, start, end) { is_clear_under_drone(block_of(samples, block), command) }
@@ -208,8 +227,8 @@ pub proof fn a_command_under_drone_is_reported_once(
     if is_around(block, start, end) { is_only_drone(block_of(samples, block), full_volume) }
   }
 
-  spec before = as_due(detect(:pumpside, samples[..start]))
-  spec after = as_due(detect(:pumpside, samples))
+  spec before = as_due(detect(:pumpside, sluice, samples[..start]))
+  spec after = as_due(detect(:pumpside, sluice, samples))
   claim after.size == before.size + 1 and after[..before.size] == before
   claim after[before.size].command == command and (after[before.size].start - start).abs() < 80
 
@@ -225,7 +244,7 @@ pub proof fn a_command_under_drone_is_reported_once(
     drone_holds_nothing(block_of(samples, block), full_volume)
   }
 
-  run_is_reported_once(:pumpside, samples, command, start, end)
+  run_is_reported_once(:pumpside, sluice, samples, command, start, end)
 }
 
 // Whether a command fills a block.
@@ -243,10 +262,10 @@ spec fn is_empty(energies: Energies) -> Bool { command_in(energies) is none and 
 
 // A plain detector ignores any sound at all that lasts 40 ms or less, if the wire is quiet for 10
 // ms before it and from then on.
-pub proof fn a_short_sound_is_ignored(samples: [i16], start: Int, end: Int) {
+pub proof fn a_short_sound_is_ignored(sluice: Sluice?, samples: [i16], start: Int, end: Int) {
   require 0 <= start <= end <= samples.size, end - start <= 320
   require is_quiet(samples, start - 80, start), is_quiet(samples, end, samples.size)
-  claim as_due(detect(:plain, samples)) == as_due(detect(:plain, samples[..start]))
+  claim as_due(detect(:plain, sluice, samples)) == as_due(detect(:plain, sluice, samples[..start]))
 
   whole = samples[..samples.size - samples.size % 80]
   history = history_of(:plain, whole)
@@ -261,13 +280,14 @@ pub proof fn a_short_sound_is_ignored(samples: [i16], start: Int, end: Int) {
     quiet_block(samples, block)
   }
 
-  nothing_lasts(history, first, start / 80, history.size)
+  nothing_lasts(sluice, history, first, start / 80, history.size)
 }
 
 // With a plain detector, two senders never make one's sluice carry out the other's action, whenever
 // each starts and stops. Those four moments fall in the blocks that `edges` lists, which may hold
 // anything.
 pub proof fn two_senders_are_never_crossed(
+  sluice: Sluice?,
   samples: [i16],
   first: Command,
   second: Command,
@@ -281,12 +301,12 @@ pub proof fn two_senders_are_never_crossed(
       or is_mix(samples[80 * block..80 * block + 80], first, second)
   }
 
-  require 0 <= index < detect(:plain, samples).size
-  claim detect(:plain, samples)[index].command != crossed(first, second)
+  require 0 <= index < detect(:plain, sluice, samples).size
+  claim detect(:plain, sluice, samples)[index].command != crossed(first, second)
 
   // One of a report's five blocks isn't an edge.
-  short_bursts_are_ignored(:plain, samples, index)
-  block = first_without_edge(edges, detect(:plain, samples)[index].start / 80)
+  short_bursts_are_ignored(:plain, sluice, samples, index)
+  block = first_without_edge(edges, detect(:plain, sluice, samples)[index].start / 80)
   quiet_block(samples, block)
   if is_mix(samples[80 * block..80 * block + 80], first, second) {
     a_mix_is_not_crossed(samples[80 * block..80 * block + 80], first, second)
@@ -294,18 +314,20 @@ pub proof fn two_senders_are_never_crossed(
 }
 
 // A pumpside detector never reports drone alone. It may be different in each block.
-pub proof fn drone_is_never_reported(samples: [i16]) {
+pub proof fn drone_is_never_reported(sluice: Sluice?, samples: [i16]) {
   require every block in 0..samples.size / 80 {
     is_only_drone(block_of(samples, block), 5 * full_volume)
   }
 
-  claim detect(:pumpside, samples).size == 0
+  claim detect(:pumpside, sluice, samples).size == 0
 
   prove every block in 0..samples.size / 80 { heard_in(:pumpside, samples, block) is none } by {
     drone_holds_nothing(block_of(samples, block), 5 * full_volume)
   }
 
-  if detect(:pumpside, samples).size > 0 { short_bursts_are_ignored(:pumpside, samples, 0) }
+  if detect(:pumpside, sluice, samples).size > 0 {
+    short_bursts_are_ignored(:pumpside, sluice, samples, 0)
+  }
 }
 
 spec fn first_without_edge(edges: [Int; 4], from: Int) -> Int {
@@ -336,7 +358,15 @@ proof fn history_of_prefix(kind: Kind, samples: [i16], count: Int) {
   claim history_of(kind, samples[..80 * count]) == history_of(kind, samples)[..count]
 }
 
-proof fn run_is_reported_once(kind: Kind, samples: [i16], command: Command, start: Int, end: Int) {
+proof fn run_is_reported_once(
+  kind: Kind,
+  sluice: Sluice?,
+  samples: [i16],
+  command: Command,
+  start: Int,
+  end: Int,
+) {
+  require is_wanted(sluice, command)
   require 0 <= start, start + 480 <= end, end <= samples.size
   require every block in 0..samples.size / 80 {
     if is_inside(block, start, end) { heard_in(kind, samples, block) == command }
@@ -346,8 +376,8 @@ proof fn run_is_reported_once(kind: Kind, samples: [i16], command: Command, star
     if is_around(block, start, end) { is_empty(energies_in(kind, samples, block)) }
   }
 
-  spec before = as_due(detect(kind, samples[..start]))
-  spec after = as_due(detect(kind, samples))
+  spec before = as_due(detect(kind, sluice, samples[..start]))
+  spec after = as_due(detect(kind, sluice, samples))
   claim after.size == before.size + 1 and after[..before.size] == before
   claim after[before.size].command == command and (after[before.size].start - start).abs() < 80
 
@@ -361,49 +391,52 @@ proof fn run_is_reported_once(kind: Kind, samples: [i16], command: Command, star
     if edge - 4 <= block < edge or block > last { is_empty(history[block]) }
   }
 
-  faint_blocks_release(history[..edge])
+  faint_blocks_release(sluice, history[..edge])
 
   // A block that's partly filled may or may not count.
   from = if command_in(history[edge]) == command { edge } else { first }
-  nothing_else_is_due(history, command, edge, from, last)
+  nothing_else_is_due(sluice, history, command, edge, from, last)
 }
 
 // A run of blocks from `first` to `last` is all that's due, if nothing was held before it and only
 // its two neighbors hold anything.
 proof fn nothing_else_is_due(
+  sluice: Sluice?,
   history: [Energies],
   command: Command,
   edge: Int,
   first: Int,
   last: Int,
 ) {
+  require is_wanted(sluice, command)
   require 0 <= edge <= first <= edge + 1, first + 5 <= last <= history.size
-  require held_after(history[..edge]) is none
+  require held_after(sluice, history[..edge]) is none
   require first == edge or command_in(history[edge]) != command
   require every block in first..last { command_in(history[block]) == command }
   require every block in 0..history.size {
     if edge - 4 <= block < edge or block > last { command_in(history[block]) is none }
   }
 
-  claim due_in(history) == due_in(history[..edge]) + [Due { command, start: 80 * first }]
+  claim due_in(sluice, history)
+    == due_in(sluice, history[..edge]) + [Due { command, start: 80 * first }]
 
-  run_is_due_once(history, command, first, last)
+  run_is_due_once(sluice, history, command, first, last)
 }
 
 // Nothing is due if only the four blocks from `first` hold anything.
-proof fn nothing_lasts(history: [Energies], first: Int, from: Int, end: Int) {
+proof fn nothing_lasts(sluice: Sluice?, history: [Energies], first: Int, from: Int, end: Int) {
   require 0 <= from <= end <= history.size, from <= first <= from + 1
   require every block in 0..history.size {
     if block == first - 1 or block >= first + 4 { command_in(history[block]) is none }
   }
 
-  claim due_in(history[..end]) == due_in(history[..from])
+  claim due_in(sluice, history[..end]) == due_in(sluice, history[..from])
 
   if end > from {
-    nothing_lasts(history, first, from, end - 1)
+    nothing_lasts(sluice, history, first, from, end - 1)
 
     // Any five blocks that end here have one that holds nothing.
-    prove lasted_in(history[..end]) is none
+    prove lasted_in(sluice, history[..end]) is none
   }
 }
 
@@ -416,8 +449,8 @@ proof fn history_lists_blocks(kind: Kind, samples: [i16]) {
   if samples.size > 0 { history_lists_blocks(kind, samples[..samples.size - 80]) }
 }
 
-proof fn due_has_lasted(history: [Energies]) {
-  claim every due in due_in(history) {
+proof fn due_has_lasted(sluice: Sluice?, history: [Energies]) {
+  claim every due in due_in(sluice, history) {
     due.start % 80 == 0
       and 0 <= due.start / 80 <= history.size - 5
       and every block in due.start / 80..due.start / 80 + 5 {
@@ -425,21 +458,28 @@ proof fn due_has_lasted(history: [Energies]) {
       }
   }
 
-  if history.size > 0 { due_has_lasted(history[..history.size - 1]) }
+  if history.size > 0 { due_has_lasted(sluice, history[..history.size - 1]) }
 }
 
-proof fn run_is_due_once(history: [Energies], command: Command, first: Int, end: Int) {
+proof fn run_is_due_once(
+  sluice: Sluice?,
+  history: [Energies],
+  command: Command,
+  first: Int,
+  end: Int,
+) {
+  require is_wanted(sluice, command)
   require 0 <= first <= end <= history.size
   require first == 0 or command_in(history[first - 1]) != command
   require every block in first..end { command_in(history[block]) == command }
 
-  spec was_held = held_after(history[..first])?.command == command
-  claim (held_after(history[..end])?.command == command) == (was_held or end - first >= 5)
-  claim due_in(history[..end])
-    == due_in(history[..first])
+  spec was_held = held_after(sluice, history[..first])?.command == command
+  claim (held_after(sluice, history[..end])?.command == command) == (was_held or end - first >= 5)
+  claim due_in(sluice, history[..end])
+    == due_in(sluice, history[..first])
       + if end - first >= 5 and not was_held { [Due { command, start: 80 * first }] } else { [] }
 
-  if end > first { run_is_due_once(history, command, first, end - 1) }
+  if end > first { run_is_due_once(sluice, history, command, first, end - 1) }
 }
 
 // The block that confirmed a report.
@@ -460,32 +500,32 @@ spec fn is_never_gone(history: [Energies], due: Due) -> Bool {
 }
 
 // Only the latest report's command can be held, and it is until it's first gone.
-proof fn last_due_is_held(history: [Energies]) {
-  claim if due_in(history).size == 0 { held_after(history) is none }
-  claim if due_in(history).last() is some(due) {
+proof fn last_due_is_held(sluice: Sluice?, history: [Energies]) {
+  claim if due_in(sluice, history).size == 0 { held_after(sluice, history) is none }
+  claim if due_in(sluice, history).last() is some(due) {
     4 <= fifth_block(due) < history.size
-      and held_after(history)
+      and held_after(sluice, history)
         == if is_never_gone(history, due) { held_for(history, due) } else { none }
   }
 
-  if history.size > 0 { last_due_is_held(history[..history.size - 1]) }
+  if history.size > 0 { last_due_is_held(sluice, history[..history.size - 1]) }
 }
 
-proof fn repeats_follow_a_stop(history: [Energies], index: Int) {
-  require 0 <= index, index + 1 < due_in(history).size
+proof fn repeats_follow_a_stop(sluice: Sluice?, history: [Energies], index: Int) {
+  require 0 <= index, index + 1 < due_in(sluice, history).size
 
-  spec due = due_in(history)[index]
-  spec next = due_in(history)[index + 1]
+  spec due = due_in(sluice, history)[index]
+  spec next = due_in(sluice, history)[index + 1]
   claim 0 <= next.start / 80 <= history.size
   claim if next.command == due.command {
     0 <= fifth_block(due) < next.start / 80 and not is_never_gone(history[..next.start / 80], due)
   }
 
   earlier = history[..history.size - 1]
-  if index + 1 < due_in(earlier).size {
-    repeats_follow_a_stop(earlier, index)
+  if index + 1 < due_in(sluice, earlier).size {
+    repeats_follow_a_stop(sluice, earlier, index)
   } else {
-    last_due_is_held(earlier)
+    last_due_is_held(sluice, earlier)
   }
 }
 
@@ -499,15 +539,17 @@ proof fn sounding_is_never_gone(kind: Kind, samples: [i16], history: [Energies],
   }
 }
 
-proof fn faint_blocks_release(history: [Energies]) {
+proof fn faint_blocks_release(sluice: Sluice?, history: [Energies]) {
   require every block in max(history.size - 4, 0)..history.size { is_faint(history[block]) }
-  claim held_after(history) is none
+  claim held_after(sluice, history) is none
 
-  held_tones_were_loud(history)
+  held_tones_were_loud(sluice, history)
 }
 
-proof fn held_tones_were_loud(history: [Energies]) {
-  claim if held_after(history) is some(held) { held.low >= 400_000 and not is_gone(history, held) }
+proof fn held_tones_were_loud(sluice: Sluice?, history: [Energies]) {
+  claim if held_after(sluice, history) is some(held) {
+    held.low >= 400_000 and not is_gone(history, held)
+  }
 
-  if history.size > 0 { held_tones_were_loud(history[..history.size - 1]) }
+  if history.size > 0 { held_tones_were_loud(sluice, history[..history.size - 1]) }
 }

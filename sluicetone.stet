@@ -1,6 +1,7 @@
 // Recognises two-tone sluice commands on a wire that also carries voices and the drone of pumps.
 //
-// Make one Detector for the wire, and feed it 16-bit samples, taken 8,000 times a second.
+// Make a Detector for the whole wire or for one sluice, and feed it 16-bit samples, taken 8,000
+// times a second.
 
 pub module
 
@@ -52,6 +53,8 @@ type Blocks {
 
 internal spec fn Detector.kind(self) -> Kind { @blocks.kind }
 
+internal spec fn Detector.sluice(self) -> Sluice? { @blocks.tracker.sluice }
+
 // All the samples that the detector has been fed.
 internal spec fn Detector.fed(self) -> [i16] { @blocks.samples + @pending[..@filled] }
 
@@ -60,11 +63,12 @@ internal spec fn as_due(reports: [Report]) -> [Due] {
 }
 
 // Ask for a `:pumpside` detector where there's a pump, mains hum or a steady offset on the wire.
-pub fn Detector.new(kind: Kind = :plain) -> Detector {
+// If you name a `sluice`, it reports only that sluice's commands, and otherwise all sixteen.
+pub fn Detector.new(kind: Kind = :plain, sluice: Sluice? = none) -> Detector {
   claim never allocates
-  claim result.kind() == kind and result.fed().size == 0
+  claim result.kind() == kind and result.sluice() == sluice and result.fed().size == 0
 
-  blocks = Blocks { kind, sample_count: 0, tracker: Tracker.new(), samples: proof_only([]) }
+  blocks = Blocks { kind, sample_count: 0, tracker: Tracker.new(sluice), samples: proof_only([]) }
   Detector { pending: [0; block_size], filled: 0, blocks }
 }
 
@@ -74,8 +78,10 @@ pub fn Detector.new(kind: Kind = :plain) -> Detector {
 pub fn Detector.feed(edit self, samples: [i16]) -> List<Report> {
   claim never panics except [out_of_time]
   claim terminates
-  claim @kind() == (old self).kind() and @fed() == (old self).fed() + samples
-  claim due_after(@kind(), @fed()) == due_after(@kind(), (old self).fed()) + as_due(result)
+  claim @kind() == (old self).kind() and @sluice() == (old self).sluice()
+  claim @fed() == (old self).fed() + samples
+  claim due_after(@kind(), @sluice(), @fed())
+    == due_after(@kind(), @sluice(), (old self).fed()) + as_due(result)
 
   spec fed_before = @fed()
   var reports = List<Report>()
@@ -92,8 +98,10 @@ pub fn Detector.feed(edit self, samples: [i16]) -> List<Report> {
   // Whole blocks are measured where they lie.
   var at = missing
   while samples.size - at >= block_size {
-    invariant @kind() == (old self).kind() and @blocks.samples == fed_before + samples[..at]
-    invariant due_in(@blocks.tracker.history) == due_after(@kind(), fed_before) + as_due(reports)
+    invariant @kind() == (old self).kind() and @sluice() == (old self).sluice()
+    invariant @blocks.samples == fed_before + samples[..at]
+    invariant due_in(@sluice(), @blocks.tracker.history)
+      == due_after(@kind(), @sluice(), fed_before) + as_due(reports)
 
     if @blocks.add(samples[at..at + block_size]) is some(report) { reports.push(report) }
     at += block_size
@@ -107,9 +115,12 @@ pub fn Detector.feed(edit self, samples: [i16]) -> List<Report> {
 fn Blocks.add(edit self, block: [i16]) -> Report? {
   require block.size == block_size
   claim never allocates
-  claim @kind == old @kind and @samples == old @samples + block
-  claim due_in(@tracker.history)
-    == due_in(old @tracker.history) + if result is some(report) { as_due([report]) } else { [] }
+  claim @kind == old @kind
+    and @tracker.sluice == old @tracker.sluice
+    and @samples == old @samples + block
+  claim due_in(@tracker.sluice, @tracker.history)
+    == due_in(@tracker.sluice, old @tracker.history)
+      + if result is some(report) { as_due([report]) } else { [] }
 
   @sample_count = Size.of(@sample_count + block_size) else out_of_time()
   @samples = proof_only(@samples + block)

@@ -2,7 +2,7 @@
 
 must not panic
 
-import ./commands { Command }
+import ./commands { Command, Sluice }
 import ./goertzel { Energies, Energy }
 import ./pairs { command_in }
 
@@ -29,6 +29,7 @@ fn Held.has_tones_in(self, energies: Energies) -> Bool {
 }
 
 pub type Tracker {
+  pub readonly sluice: Sluice?,  // the only one whose commands are confirmed, or none for all four
   latest: Command? = none,  // what counted in the latest block
   run: Run = 0,  // how many blocks in a row that has counted in, only as far as it matters
   held: Held? = none,  // the command that was confirmed and hasn't yet been released
@@ -38,19 +39,19 @@ pub type Tracker {
   pub readonly history: ProofOnly<List<Energies>> = proof_only([]),
 }
   claim is_latest_run(@history, @latest, @run)
-  claim @held == held_after(@history)
+  claim @held == held_after(@sluice, @history)
   claim if @held is some(held) { is_latest_gap(@history, held, @gap) }
 
-pub fn Tracker.new() -> Tracker {
-  claim result.history.size == 0
+pub fn Tracker.new(sluice: Sluice?) -> Tracker {
+  claim result.sluice == sluice and result.history.size == 0
 
-  Tracker {}
+  Tracker { sluice }
 }
 
 // Takes what was measured of the next block, and returns the command that it confirms, if any.
 pub fn Tracker.advance(edit self, energies: Energies) -> Command? {
-  claim @history == old @history + [energies]
-  claim result == confirmed_by(@history)
+  claim @sluice == old @sluice and @history == old @history + [energies]
+  claim result == confirmed_by(@sluice, @history)
 
   @history = proof_only(@history + [energies])
   heard = command_in(energies)
@@ -67,6 +68,11 @@ pub fn Tracker.advance(edit self, energies: Energies) -> Command? {
 
   command = try heard
   if @run < blocks_to_confirm or @held?.command == command { return none }
+
+  // Another sluice's command mustn't take the held one's place. Nobody would be told of it, so a
+  // long command that it covered for a while would seem to have been sent twice.
+  if @sluice is some(own) and command.sluice != own { return none }
+
   low = energies.sluices[Int(command.sluice)]
   high = energies.actions[Int(command.action)]
   (@held, @gap) = (Held { command, low, high }, 0)
@@ -75,24 +81,29 @@ pub fn Tracker.advance(edit self, energies: Energies) -> Command? {
 
 // The rule, as README.md words it: what the last block of a history confirms. This and its helpers
 // have their own copy of each number, so that a slip in the constants above is caught.
-pub spec fn confirmed_by(history: [Energies]) -> Command? {
-  command = lasted_in(history) else return none
-  if held_after(history[..history.size - 1])?.command == command { none } else { command }
+pub spec fn confirmed_by(sluice: Sluice?, history: [Energies]) -> Command? {
+  command = lasted_in(sluice, history) else return none
+  if held_after(sluice, history[..history.size - 1])?.command == command { none } else { command }
 }
 
-// The command that counted in all of the last five blocks, if one did.
-pub spec fn lasted_in(history: [Energies]) -> Command? {
+// The command that counted in all of the last five blocks, if one did and it's wanted.
+pub spec fn lasted_in(sluice: Sluice?, history: [Energies]) -> Command? {
   if history.size < 5 { return none }
   heard = command_in(history[history.size - 1])
   has_lasted = every at in history.size - 5..history.size { command_in(history[at]) == heard }
-  if has_lasted { heard } else { none }
+  if has_lasted and heard is some(command) and is_wanted(sluice, command) { heard } else { none }
+}
+
+// A detector for one sluice wants that sluice's commands, and one with no sluice wants them all.
+pub spec fn is_wanted(sluice: Sluice?, command: Command) -> Bool {
+  sluice is none or sluice == command.sluice
 }
 
 // The command that was confirmed last, unless it has been gone since.
-pub spec fn held_after(history: [Energies]) -> Held? {
+pub spec fn held_after(sluice: Sluice?, history: [Energies]) -> Held? {
   last = history.last() else return none
-  earlier = held_after(history[..history.size - 1])
-  if lasted_in(history) is some(command) and earlier?.command != command {
+  earlier = held_after(sluice, history[..history.size - 1])
+  if lasted_in(sluice, history) is some(command) and earlier?.command != command {
     return as_held(command, last)
   }
 

@@ -25,7 +25,7 @@ table energies_of(block: u8) -> Energies {
 
 // The result has a character for each block too. A dot means that it confirms no command.
 fn confirmations(blocks: Str) -> Text {
-  var tracker = Tracker.new(), marks = ""
+  var tracker = Tracker.new(none), marks = ""
   for block in blocks.bytes { marks.add(mark_of(tracker.advance(energies_of(block)))) }
   marks
 }

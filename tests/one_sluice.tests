@@ -1,0 +1,113 @@
+// What a detector for one sluice reports, as a user of the package sees it.
+
+import sluicetone { Action, Command, Detector, Kind, Report, Sluice }
+import sluicetone/wire { Wire }
+
+const north_open = Command { sluice: :north, action: :open }
+const south_open = Command { sluice: :south, action: :open }
+
+fn detect(kind: Kind, sluice: Sluice?, samples: [i16], piece_size: Size) -> List<Report> {
+  var detector = Detector.new(kind, sluice), reports = List<Report>()
+  for piece in samples.chunks(piece_size) { reports.append(detector.feed(piece)) }
+  reports
+}
+
+// What's reported of a wire, which has to be the same whatever the size of the pieces.
+fn heard_on(wire: Wire, kind: Kind, sluice: Sluice?) -> List<Report> {
+  samples = wire.samples()
+  reports = detect(kind, sluice, samples, samples.size)
+  for piece_size in [1, 79, 81] { expect detect(kind, sluice, samples, piece_size) == reports }
+  reports
+}
+
+fn report_of(sluice: Sluice, action: Action, start: Int) -> Report {
+  Report { command: Command { sluice, action }, start }
+}
+
+fn wire_with(sent: [Report]) -> Wire {
+  var wire = Wire.new(20_000)
+  for report in sent { wire.add_command(report.command, 3000.0, report.start) }
+  wire
+}
+
+test "of all sixteen commands, a detector for one sluice reports its own four" {
+  kind = each(Kind.all)
+  sent = List.filled_by(16, index => Report { command: Command.all()[index], start: 1200 * index })
+  wire = wire_with(sent)
+  expect heard_on(wire, kind, :east) == [
+    report_of(:east, :open, 4800),
+    report_of(:east, :close, 6000),
+    report_of(:east, :hold, 7200),
+    report_of(:east, :flush, 8400),
+  ]
+
+  expect heard_on(wire, kind, :north) == sent[..4]
+  expect heard_on(wire, kind, :south) == sent[8..12]
+  expect heard_on(wire, kind, :west) == sent[12..]
+  expect heard_on(wire, kind, none) == sent
+}
+
+test "a command is reported by its own sluice's detector, and by no other's" {
+  kind = each(Kind.all)
+  sent = report_of(:south, :open, 800)
+  wire = wire_with([sent])
+  expect heard_on(wire, kind, :south) == [sent]
+  expect heard_on(wire, kind, each(:north, :east, :west)) == []
+}
+
+test "a command that's sent again straight after another sluice's is reported again" {
+  kind = each(Kind.all)
+  first = report_of(:north, :open, 0)
+  between = report_of(:south, :open, 800)
+  again = report_of(:north, :open, 1600)
+  wire = wire_with([first, between, again])
+  expect heard_on(wire, kind, :north) == [first, again]
+  expect heard_on(wire, kind, :south) == [between]
+}
+
+test "a detector for one sluice hears a repeat and a change of action, but not a burst" {
+  sent = [
+    report_of(:west, :close, 0),
+    report_of(:west, :close, 1200),
+    report_of(:west, :hold, 2000),
+  ]
+
+  var wire = wire_with(sent)
+  wire.add_command(Command { sluice: :west, action: :flush }, 3000.0, start: 4000, length: 320)
+  expect heard_on(wire, each(Kind.all), :west) == sent
+}
+
+test "beside a loud pump, only a pumpside detector hears its sluice's command" {
+  east_hold = Command { sluice: :east, action: :hold }
+  var wire = Wire.new(20_000)
+  wire.add_noise(:pump, 4000.0, seed: 1)
+  wire.add_command(north_open, 2000.0, start: 4000)
+  wire.add_command(east_hold, 2000.0, start: 8000)
+  reports = heard_on(wire, :pumpside, :east)
+  expect reports.map(report => report.command) == [east_hold]
+  expect (reports[0].start - 8000).abs() <= 79
+  expect heard_on(wire, :plain, :east) == []
+}
+
+test "a report arrives after 50 ms, with a start that's counted from the very first sample" {
+  kind = each(Kind.all)
+  own = report_of(:north, :hold, 1600)
+  wire = wire_with([report_of(:east, :close, 0), own])
+  samples = wire.samples()
+  var detector = Detector.new(kind, sluice: :north)
+  expect detector.feed(samples[..1999]) == []
+  expect detector.feed(samples[1999..2000]) == [own]
+  expect heard_on(wire, kind, :north) == [own]
+}
+
+test "a long command is reported once, though another sluice's louder one covers it" {
+  kind = each(Kind.all)
+  first = Report { command: north_open, start: 0 }
+  louder = Report { command: south_open, start: 2400 }
+  var wire = Wire.new(8000)
+  wire.add_command(north_open, 1000.0, start: 0, length: 8000)
+  wire.add_command(south_open, 8000.0, start: 2400)
+  expect heard_on(wire, kind, :north) == [first]
+  expect heard_on(wire, kind, :south) == [louder]
+  expect heard_on(wire, kind, none) == [first, louder, Report { ..first, start: 3200 }]
+}
