@@ -49,6 +49,13 @@ pub fn detect_in_pieces(
   reports
 }
 
+// A detector for one sluice never reports another sluice's command, on any samples.
+pub proof fn other_sluices_are_never_reported(kind: Kind, sluice: Sluice, samples: [i16]) {
+  claim every report in detect(kind, sluice, samples) { report.command.sluice == sluice }
+
+  due_is_for_sluice(sluice, history_of(kind, samples[..samples.size - samples.size % 80]))
+}
+
 // A block's samples, where the first block is number 0.
 spec fn block_of(samples: [i16], block: Int) -> [i16] {
   require 0 <= block < samples.size / 80
@@ -459,6 +466,12 @@ proof fn due_has_lasted(sluice: Sluice?, history: [Energies]) {
   }
 
   if history.size > 0 { due_has_lasted(sluice, history[..history.size - 1]) }
+}
+
+proof fn due_is_for_sluice(sluice: Sluice, history: [Energies]) {
+  claim every due in due_in(sluice, history) { due.command.sluice == sluice }
+
+  if history.size > 0 { due_is_for_sluice(sluice, history[..history.size - 1]) }
 }
 
 proof fn run_is_due_once(

@@ -1,7 +1,10 @@
 // What a detector for one sluice reports, as a user of the package sees it.
 
+import math { tau }
+import random
+
 import sluicetone { Action, Command, Detector, Kind, Report, Sluice }
-import sluicetone/wire { Wire }
+import sluicetone/wire { Noise, Wire }
 
 const north_open = Command { sluice: :north, action: :open }
 const south_open = Command { sluice: :south, action: :open }
@@ -110,4 +113,22 @@ test "a long command is reported once, though another sluice's louder one covers
   expect heard_on(wire, kind, :north) == [first]
   expect heard_on(wire, kind, :south) == [louder]
   expect heard_on(wire, kind, none) == [first, louder, Report { ..first, start: 3200 }]
+}
+
+type Start = Int where 0 <= it <= 3000
+type Length = Int where 0 <= it <= 1000
+
+test "another sluice's command is never reported, however senders and noise overlap" (
+  senders: [(Command, Start, Length); 6],
+  noise: Noise,
+  seed: u32,
+) {
+  var wire = Wire.new(4000), rng = random.new(seed)
+  wire.add_noise(noise, 1000.0 * rng.float(), seed)
+  for (command, start, length) in senders {
+    wire.add_command(command, 100.0 * 400.0.pow(rng.float()), start, length)
+  }
+
+  sluice = each(Sluice.all)
+  expect heard_on(wire, each(Kind.all), sluice).all(report => report.command.sluice == sluice)
 }
