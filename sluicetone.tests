@@ -216,6 +216,20 @@ test "nor do they at any clear pitch, level and balance" (offset: Offset, seed: 
   for index, report in reports { expect (report.start - (offset + index * 480)).abs() < 80 }
 }
 
+test "with no pauses, a detector for one sluice hears each of its own" (offset: Offset, seed: u32) {
+  (kind, sluice) = (each(Kind.all), each(Sluice.all))
+  var wire = Wire.new(16 * 480 + 80), rng = random.new(seed), sent = Command.all()
+  rng.shuffle(edit sent)
+  for index, command in sent {
+    add_clear(edit wire, command, offset + index * 480, 480, edit rng)
+  }
+
+  var detector = Detector.new(kind, sluice)
+  reports = detector.feed(wire.samples())
+  expect reports.size == 4
+  expect reports == detect(wire.samples(), kind).filter(report => report.command.sluice == sluice)
+}
+
 test "two senders at once never make up a command that neither sent" {
   kind = each(Kind.all)
   var rng = random.new(2)

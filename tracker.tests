@@ -1,11 +1,12 @@
 const a = Command { sluice: :north, action: :open }
 const b = Command { sluice: :north, action: :close }
+const s = Command { sluice: :south, action: :open }
 
-// A block by the energies of its three tones and of all else, in thousands.
-fn block_with(north: u32, open: u32, close: u32, noise: u32) -> Energies {
+// A block by the energies of its four tones and of all else, in thousands.
+fn block_with(north: u32, open: u32, close: u32, noise: u32, south: u32 = 0) -> Energies {
   Energies {
-    total: 1000 * (Int(north) + open + close + noise),
-    sluices: [1000 * Int(north), 0, 0, 0],
+    total: 1000 * (Int(north) + open + close + noise + south),
+    sluices: [1000 * Int(north), 0, 1000 * Int(south), 0],
     actions: [1000 * Int(open), 1000 * Int(close), 0, 0],
   }
 }
@@ -20,18 +21,30 @@ table energies_of(block: u8) -> Energies {
   '~'  => block_with(800, 1600, 0, noise: 90_000)     // an eighth of `a` is covered
   'l'  => block_with(799, 12_800, 0, noise: 90_000)   // its low tone is under an eighth
   'h'  => block_with(6400, 1599, 0, noise: 90_000)    // its high tone is
+  's'  => block_with(0, 12_800, 0, noise: 0, south: 6400)
+  'S'  => block_with(800, 64_000, 0, noise: 0, south: 64_000)  // `s` counts, over an eighth of `a`
   else => block_with(0, 0, 0, noise: 0)
 }
 
 // The result has a character for each block too. A dot means that it confirms no command.
-fn confirmations(blocks: Str) -> Text {
-  var tracker = Tracker.new(none), marks = ""
+fn confirmations(blocks: Str) -> Text { confirmations_for(none, blocks) }
+
+fn confirmations_for(sluice: Sluice?, blocks: Str) -> Text {
+  var tracker = Tracker.new(sluice), marks = ""
   for block in blocks.bytes { marks.add(mark_of(tracker.advance(energies_of(block)))) }
   marks
 }
 
 fn mark_of(confirmed: Command?) -> Str {
-  if confirmed == a { "a" } else if confirmed == b { "b" } else { "." }
+  if confirmed == a {
+    "a"
+  } else if confirmed == b {
+    "b"
+  } else if confirmed == s {
+    "s"
+  } else {
+    "."
+  }
 }
 
 test confirmations {
@@ -70,6 +83,22 @@ test "a different command releases it only by being confirmed" {
   expect confirmations("aaaaaBBBBBaaaaa") == "....a....b....a"
 }
 
+test "another sluice's command isn't confirmed, and releases it only if its tones are gone" {
+  expect confirmations_for(:north, "aaaaaSSSSSaaaaa") == "....a.........."
+  expect confirmations_for(:south, "aaaaaSSSSSaaaaa") == ".........s....."
+  expect confirmations_for(none, "aaaaaSSSSSaaaaa") == "....a....s....a"
+  expect confirmations_for(:north, "aaaaasssaaaaa") == "....a........"
+  expect confirmations_for(:north, "aaaaassssaaaaa") == "....a........a"
+}
+
+test "a different command for the same sluice still releases it" {
+  expect confirmations_for(:north, "aaaaaBBBBBaaaaa") == "....a....b....a"
+}
+
+test "another sluice's command breaks a run" {
+  expect confirmations_for(:north, "aaaasaaaaSaaaa") == ".............."
+}
+
 test "still sounding never helps to confirm a command, or to hold one that was released" {
   expect confirmations("aaaa#aaaa#") == ".........."
   expect confirmations("aaaaa....##aaaaa") == "....a..........a"
@@ -77,7 +106,8 @@ test "still sounding never helps to confirm a command, or to hold one that was r
 
 // The plain version looks back over all the blocks. A command is confirmed when it has just counted
 // in five, unless it was the last to be confirmed and hasn't since stopped sounding for four.
-fn plain_confirmations(blocks: Str) -> Text {
+// If a sluice is named, no other's command is confirmed.
+fn plain_confirmations(sluice: Sluice?, blocks: Str) -> Text {
   measured = blocks.bytes.map(block => energies_of(block))
   var marks = ""
   for at, energies in measured {
@@ -86,7 +116,8 @@ fn plain_confirmations(blocks: Str) -> Text {
     is_held = marks.bytes.find_last_where(mark => mark != '.') is some(last)
       and command_in(measured[last]) == heard
       and longest_stop(measured[last..at]) < 4
-    marks.add(mark_of(if has_lasted and not is_held { heard } else { none }))
+    is_foreign = sluice is not none and heard?.sluice != sluice
+    marks.add(mark_of(if has_lasted and not is_held and not is_foreign { heard } else { none }))
   }
 
   marks
@@ -105,7 +136,7 @@ fn longest_stop(blocks: [Energies]) -> Int {
   stops.map(stop => stop.size).max() else 0
 }
 
-const kinds = "abfB#~lh."
+const kinds = "abfB#~lhsS."
 
 type Kind = Int where 0 <= it < kinds.size
 type Length = Int where 1 <= it <= 7
@@ -113,5 +144,6 @@ type Length = Int where 1 <= it <= 7
 test "the tracker agrees with a plain version" (runs: List<(Kind, Length)>) {
   var blocks = ""
   for (kind, length) in runs { blocks.add(kinds[kind..kind + 1].repeat(length)) }
-  expect confirmations(blocks) == plain_confirmations(blocks)
+  sluice: Sluice? = each(none, :north, :south)
+  expect confirmations_for(sluice, blocks) == plain_confirmations(sluice, blocks)
 }

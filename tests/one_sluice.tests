@@ -1,6 +1,5 @@
 // What a detector for one sluice reports, as a user of the package sees it.
 
-import math { tau }
 import random
 
 import sluicetone { Action, Command, Detector, Kind, Report, Sluice }
@@ -131,4 +130,56 @@ test "another sluice's command is never reported, however senders and noise over
 
   sluice = each(Sluice.all)
   expect heard_on(wire, each(Kind.all), sluice).all(report => report.command.sluice == sluice)
+}
+
+type Offset = Int where 0 <= it < 80
+
+test "a long command is reported once, whatever other sluice's command covers it" (
+  own: Command,
+  other: Command,
+  offset: Offset,
+  length: Length,
+  seed: u32,
+) {
+  var wire = Wire.new(2400), rng = random.new(seed)
+  amplitude = 150.0 + 850.0 * rng.float()
+  wire.add_command(own, amplitude, start: 0, length: 2400)
+
+  // It's over twice as loud, so if the two share an action's tone, they can't cancel it.
+  if other.sluice != own.sluice {
+    wire.add_command(other, amplitude * (2.0 + 13.0 * rng.float()), 400 + offset, length)
+  }
+
+  expect heard_on(wire, each(Kind.all), own.sluice) == [Report { command: own, start: 0 }]
+}
+
+test "a command that's sent again after another sluice's, which is on pitch, is reported again" (
+  own: Command,
+  other: Command,
+  offset: Offset,
+  seed: u32,
+) {
+  var wire = Wire.new(1520), rng = random.new(seed)
+  for index, command in [own, other, own] {
+    if index == 1 and other.sluice == own.sluice { continue }
+    wire.add_command(command, 150.0 * 100.0.pow(rng.float()), offset + 480 * index, length: 480)
+  }
+
+  reports = heard_on(wire, each(Kind.all), own.sluice)
+  expect reports.map(report => report.command) == [own, own]
+  for index, report in reports { expect (report.start - (offset + 960 * index)).abs() < 80 }
+}
+
+// This is a limit that README.md gives, and not a wish. West's tone is 0.5% flat, so a twentieth of
+// its amplitude shows in south's filter, and the two commands have the same action.
+test "another sluice's command can carry both tones through a pause, but not past 50 ms of quiet" {
+  kind = each(Kind.all)
+  (amplitude, quiet, count) = each((5000.0, 0, 2), (10_000.0, 0, 1), (10_000.0, 400, 2))
+  var wire = Wire.new(4000)
+  wire.add_command(south_open, 1000.0, start: 0)
+  for hertz in [1890.5, 2300.0] { wire.add_tone(hertz, amplitude, start: 800, length: 800) }
+  wire.add_command(south_open, 1000.0, start: 1600 + quiet)
+  both = [report_of(:south, :open, 0), report_of(:south, :open, 1600 + quiet)]
+  expect heard_on(wire, kind, :south) == both[..count]
+  expect heard_on(wire, kind, none).filter(report => report.command == south_open) == both
 }
