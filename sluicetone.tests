@@ -508,10 +508,10 @@ test "a steady offset hides a command only if it's large" {
 fn copies<T: Plain>(value: T, count: Size) -> List<T> { List.filled(count, value) }
 
 // Whether there's room for many detectors, with this many bytes for each.
-fn detectors_fit(kind: Kind, bytes_each: Int) -> Bool {
+fn detectors_fit(kind: Kind, sluice: Sluice?, bytes_each: Int) -> Bool {
   limits = tasks.Limits { memory: 100_000 * bytes_each }
   heard = tasks.isolated(limits, f: () => {
-    var detectors = copies(Detector.new(kind), 100_000), count = 0
+    var detectors = copies(Detector.new(kind, sluice), 100_000), count = 0
     for edit detector in detectors { count += detector.feed([1, 2, 3]).size }
     count
   }) catch _ {
@@ -523,9 +523,10 @@ fn detectors_fit(kind: Kind, bytes_each: Int) -> Bool {
 
 test "a detector's whole state fits in 512 bytes" {
   kind = each(Kind.all)
-  expect detectors_fit(kind, bytes_each: 512)
+  sluice: Sluice? = each(none, :east)
+  expect detectors_fit(kind, sluice, bytes_each: 512)
 
   // Its 80 samples alone take 160, so this shows that the limit is enforced.
   sim.allow_panics(1)
-  expect not detectors_fit(kind, bytes_each: 160)
+  expect not detectors_fit(kind, sluice, bytes_each: 160)
 }

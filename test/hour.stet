@@ -1,7 +1,7 @@
 // Times a detector on an hour of audio, in pieces of several sizes, and checks every report. It's a
-// plain one, unless this is run as `hour pumpside`.
+// plain one, unless this is run as `hour pumpside`. It's made with no sluice, and then for one.
 
-import sluicetone { Command, Detector, Kind, Report, sample_rate }
+import sluicetone { Command, Detector, Kind, Report, Sluice, sample_rate }
 import sluicetone/wire { Wire }
 
 const minute = 60 * sample_rate
@@ -45,16 +45,24 @@ fn agree(reports: [Report], all_sent: [Report]) -> Bool {
   true
 }
 
-// Whether a detector reports just what was sent, and in time.
-fn keeps_up(kind: Kind, samples: [i16], all_sent: [Report], piece_size: Int) -> Bool {
+// Whether a detector reports just what was sent to it, and in time.
+fn keeps_up(
+  kind: Kind,
+  sluice: Sluice?,
+  samples: [i16],
+  all_sent: [Report],
+  piece_size: Int,
+) -> Bool {
+  wanted = all_sent.filter(sent => sluice is none or sluice == sent.command.sluice)
   started = Clock.monotonic()
-  var detector = Detector.new(kind), reports = List<Report>()
+  var detector = Detector.new(kind, sluice), reports = List<Report>()
   for piece in samples.chunks(piece_size) { reports.append(detector.feed(piece)) }
   elapsed = Clock.monotonic() - started
 
-  Console.print("{kind.name}, in pieces of {piece_size}: {reports.size} commands in {elapsed}")
-  if not agree(reports, all_sent) {
-    Log.line("those aren't the {all_sent.size} commands that were sent")
+  title = "{kind.name} for {sluice?.name else "all"}"
+  Console.print("{title}, in pieces of {piece_size}: {reports.size} commands in {elapsed}")
+  if not agree(reports, wanted) {
+    Log.line("those aren't the {wanted.size} commands that were sent to it")
     return false
   }
 
@@ -66,7 +74,8 @@ fn main() -> u8 {
   kind = if Env.args() is ["pumpside"] { Kind.pumpside } else { Kind.plain }
   (samples, all_sent) = busy_hour()
   for piece_size in [samples.size, 4096, 160, 1] {
-    if not keeps_up(kind, samples, all_sent, piece_size) { return 1 }
+    if not keeps_up(kind, none, samples, all_sent, piece_size) { return 1 }
+    if not keeps_up(kind, :east, samples, all_sent, piece_size) { return 1 }
   }
 
   0

@@ -30,10 +30,10 @@ float_instructions() {
 }
 
 disassemble detection <<'STET'
-import sluicetone { Detector }
+import sluicetone { Detector, Sluice }
 
-export fn listen(samples: [i16], cut: Size, is_pumpside: Bool) -> Int {
-  var detector = Detector.new(if is_pumpside { :pumpside } else { :plain })
+export fn listen(samples: [i16], cut: Size, is_pumpside: Bool, sluice: Str) -> Int {
+  var detector = Detector.new(if is_pumpside { :pumpside } else { :plain }, Sluice.from_name(sluice))
   reports = detector.feed(samples[..cut]) + detector.feed(samples[cut..])
   reports.sum(report => {
     report.start_time().micros() + Int(report.command.sluice) * Int(report.command.action)
