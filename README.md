@@ -38,6 +38,18 @@ There are two kinds of detector, which take the same samples and give the same k
 - `Detector.new(:pumpside)` makes a **pumpside** one. Choose it if a pump, mains hum or a steady
   offset can be nearly as loud as the commands, or louder. That makes a plain one deaf.
 
+Either kind reports all sixteen commands, unless you name **one sluice** when you make it.
+
+```stet
+var east = Detector.new(sluice: :east)
+var west = Detector.new(:pumpside, sluice: :west)
+```
+
+Then it reports that sluice's four commands, and never another's. The choice can't be changed
+afterwards. It's as fast as the others, and its reports are as prompt, with a `start` that's still
+counted from the first sample that was fed. Wherever this page says that a command is reported, for
+such a detector that means a command for its sluice.
+
 Three programs come with it. Build one with `stet build demo/main.stet -o tmp/demo`, and so on.
 demo/main.stet is a longer example, survey/main.stet prints the noise figures below in about a
 minute, and test/hour.stet times an hour of audio.
@@ -73,6 +85,12 @@ Holding has two limits:
   once, even if it was clear both times.
 - If a louder sender's command is reported in the middle of a long one, the long one is reported
   again afterwards.
+
+A detector for one sluice doesn't report another sluice's command, so to it that's like any noise.
+It reports a long command once, even if a louder one for another sluice comes in the middle. And a
+command that's sent twice, with only another sluice's between, is reported once if that one carries
+both its tones. It can if it has the same action, and is off pitch and much louder: "west open" at
+0.5% flat does that to a "south open" of a tenth its amplitude. Leaving 50 ms of quiet avoids it.
 
 A command is **clear** if it lasts at least 60 ms, and its tones are within 0.5% of their pitch and
 6 dB of each other, with amplitudes of 150 or more and no clipping. Any noise has to be 30 dB below
@@ -122,7 +140,7 @@ It has two limits:
 
 ## Noise
 The survey sends 2,000 commands of 100 ms through each kind of noise, at each margin between their
-RMS levels. These are the shares that were **hidden**.
+RMS levels. Its detectors have no sluice named. These are the shares that were **hidden**.
 
 | Command above noise by | 18 dB | 12 dB | 9 dB | 6 dB | 3 dB | 0 dB |
 |-|-:|-:|-:|-:|-:|-:|
@@ -163,11 +181,14 @@ nor did 5 hours of chatter with an equally loud pump. The voices are synthetic v
 speech, singing or music may do worse.
 
 ## What's proved
+All of this holds with or without a sluice named.
+
 **Of any samples,** for both kinds of detector:
 - No accumulator overflows, even at full volume, and nothing else in measuring a block does. `feed`
   can panic only after 285,000 years of audio, or if memory for its reports runs out.
 - Each tone's energy agrees with a direct Fourier calculation at that tone's pitch, to within one
   step of a sample in amplitude. For what's left, that's one of the steps that it's rounded to.
+- A detector for one sluice never reports another sluice's command, and its sluice never changes.
 - A plain detector goes by each whole block, and sets nothing aside.
 - Given the energies that a detector goes by, a command counts exactly when the five rules above say
   so, with 87.5% for what's left.
@@ -207,6 +228,8 @@ out the sums that they need of it. The laws are in proved.stet, and the reasonin
 proofs/.
 
 ## What's only tested
+The tests of sounds are of detectors with no sluice named, unless they say otherwise.
+
 - The proofs' table of sines and cosines is right, and the energies agree with a Fourier calculation
   in floating point to within 0.7 of a step, which is closer than the proof's bound.
 - A clear command is also reported once if its pitches aren't whole numbers of hertz, even when it's
@@ -222,6 +245,9 @@ proofs/.
   of up to 100 tones that just doesn't clip isn't reported, whatever their amplitudes add up to.
 - A report of a clear command, or of one that's clear under drone, arrives within 60 ms of its
   start.
+- A detector for one sluice reports each of its clear commands when all sixteen follow each other
+  with no pause. It reports a long command once, though another sluice's covers it. It reports one
+  again that's repeated straight after 60 ms of another sluice's, if they're all on pitch.
 - A dropout of 20 ms doesn't repeat a command.
 - A plain detector still hears a command whose tones are equally loud at twice full volume, and so
   clipped. At four times, some are lost.
