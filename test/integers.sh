@@ -33,7 +33,8 @@ disassemble detection <<'STET'
 import sluicetone { Detector, Sluice }
 
 export fn listen(samples: [i16], cut: Size, is_pumpside: Bool, sluice: Str) -> Int {
-  var detector = Detector.new(if is_pumpside { :pumpside } else { :plain }, Sluice.from_name(sluice))
+  own = Sluice.from_name(sluice)
+  var detector = Detector.new(if is_pumpside { :pumpside } else { :plain }, own)
   reports = detector.feed(samples[..cut]) + detector.feed(samples[cut..])
   reports.sum(report => {
     report.start_time().micros() + Int(report.command.sluice) * Int(report.command.action)
