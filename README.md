@@ -89,8 +89,8 @@ Holding has two limits:
 A detector for one sluice doesn't report another sluice's command, so to it that's like any noise.
 It reports a long command once, even if a louder one for another sluice comes in the middle. And a
 command that's sent twice, with only another sluice's between, is reported once if that one carries
-both its tones. It can if it has the same action, and is off pitch and much louder: "west open" at
-0.5% flat does that to a "south open" of a tenth its amplitude. Leaving 50 ms of quiet avoids it.
+both its tones. It can if it's off pitch and much louder, whatever its action: "west close" at 0.5%
+flat does that to a "south open" of a tenth its amplitude. Leaving 50 ms of quiet avoids it.
 
 A command is **clear** if it lasts at least 60 ms, and its tones are within 0.5% of their pitch and
 6 dB of each other, with amplitudes of 150 or more and no clipping. Any noise has to be 30 dB below
@@ -181,22 +181,23 @@ nor did 5 hours of chatter with an equally loud pump. The voices are synthetic v
 speech, singing or music may do worse.
 
 ## What's proved
-All of this holds with or without a sluice named.
+All of this holds with or without a sluice named. For a detector for one sluice, a promise to report
+a command covers only that sluice's commands.
 
 **Of any samples,** for both kinds of detector:
 - No accumulator overflows, even at full volume, and nothing else in measuring a block does. `feed`
   can panic only after 285,000 years of audio, or if memory for its reports runs out.
 - Each tone's energy agrees with a direct Fourier calculation at that tone's pitch, to within one
-  step of a sample in amplitude. For what's left, that's one of the steps that it's rounded to.
+  step of a sample in amplitude. For what's left once low sounds are set aside, that's four steps if
+  it's too loud for 16 bits.
 - A detector for one sluice never reports another sluice's command, and its sluice never changes.
 - A plain detector goes by each whole block, and sets nothing aside.
 - Given the energies that a detector goes by, a command counts exactly when the five rules above say
-  so, with 87.5% for what's left.
+  so. That a pumpside detector asks for 87.5% of what's left, and not 60%, is only tested.
 - If those energies come from two senders, with different sluices and actions, and each one's tones
   measure within 6 dB, then one's sluice never counts with the other's action.
-- A command that counts in five or more blocks in a row, and didn't in the one before, is reported
-  exactly once during them, with the first one's start. But if it's still held when they begin, it
-  isn't reported during them.
+- When a command begins to count, and goes on for five blocks or more, it's reported exactly once in
+  that time, with the first block's start. But it isn't reported if it's still held from earlier.
 - While a reported command keeps sounding, with no break of four blocks, and no other is reported,
   it's never reported a second time.
 - Nothing is reported unless it counted in five blocks in a row from the report's start.
@@ -207,22 +208,26 @@ All of this holds with or without a sluice named.
 **Of sounds,** at any phase and any alignment with the blocks. Here the wire is **quiet** while no
 sample is over 10 steps from zero.
 - A clear command is reported exactly once, with its start right to within 10 ms, if the wire is
-  quiet for 50 ms before it and for as long as you listen after it. Anything may have come earlier,
-  so a command that's sent again after 50 ms of quiet is reported again. That holds for both kinds.
+  quiet for 50 ms before it and stays quiet after it. Anything may have come earlier, so a command
+  that's sent again after 50 ms of quiet is reported again. That holds for both kinds.
 - A pumpside detector does the same for a command that's clear under drone, if before and after it
   the wire is quiet apart from drone. The amplitudes of that drone's tones may add up to full volume
   at most, and its offset may be anything.
 - A pumpside detector never reports drone on an otherwise quiet wire, if it doesn't clip and its
   tones' amplitudes add up to five times full volume at most.
 - A plain detector ignores any sound at all that lasts 40 ms or less, if the wire is quiet for 10 ms
-  before it and for as long as you listen after it.
+  before it and stays quiet after it.
 - If two senders with different sluices and actions each send a command, at any times and levels,
   then a plain detector never reports one's sluice with the other's action. Each one's tones have to
   be within 6 dB of each other and 0.5% of their pitch, and **their sum mustn't clip**. Any noise
   has to be 30 dB below both tones of one who's sending, and the wire has to be quiet when neither
   is.
 
-These proofs stop at tones whose pitch is a whole number of hertz, in drone too. They and the
+Without that 50 ms of quiet, or of drone alone, it isn't proved that a clear command is reported. A
+repeat can be lost to one loud click in the pause. A detector for one sluice can also lose it to
+another sluice's command in the pause.
+
+The proofs of sounds cover only pitches that are whole numbers of hertz, in drone too. They and the
 Fourier calculation use a table of sines and cosines, rounded to eleven places, and the build works
 out the sums that they need of it. The laws are in proved.stet, and the reasoning about sound is in
 proofs/.
@@ -238,8 +243,8 @@ The tests of sounds are of detectors with no sluice named, unless they say other
   be clear alone. Senders who each clip the wire by themselves can be crossed.
 - A pumpside detector ignores a command of 40 ms or less, and doesn't cross two senders, with or
   without drone.
-- What's left is what the fit above leaves, and a pumpside detector chooses between that and the
-  whole block as the three steps above say.
+- What's left is what the fit above leaves, and a pumpside detector asks for 87.5% of it. It chooses
+  between that and the whole block as the three steps above say.
 - What's proved of drone also holds at pitches that aren't whole numbers of hertz, when the drone
   changes 10 ms after a command, and when different commands follow each other with no pause. Drone
   of up to 100 tones that just doesn't clip isn't reported, whatever their amplitudes add up to.
