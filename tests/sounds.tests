@@ -1,9 +1,9 @@
-// Draws the sounds that README.md defines, for the tests beside this file.
+// Draws the sounds that README.md defines, and listens to them, for the tests beside this file.
 
 import math { tau }
 import random { Rng }
 
-import sluicetone { Command, Report }
+import sluicetone { Command, Detector, Kind, Report }
 import sluicetone/wire { Wire }
 
 pub data Tone { hertz: F64, amplitude: F64, phase: F64 }
@@ -66,4 +66,17 @@ pub fn expect_reports(reports: [Report], command: Command, starts: [Int]) {
   for index, report in reports {
     expect report.start >= 0 and (report.start - starts[index]).abs() < 80
   }
+}
+
+// What's reported of a wire, which has to be the same with no sluice and with the command's own.
+pub fn heard_for(command: Command, kind: Kind, wire: Wire) -> List<Report> {
+  samples = wire.samples()
+  var for_all = Detector.new(kind), for_one = Detector.new(kind, command.sluice)
+  reports = for_all.feed(samples)
+  expect for_one.feed(samples) == reports
+  reports
+}
+
+pub fn reports_of(command: Command, starts: [Int]) -> List<Report> {
+  starts.map(start => Report { command, start })
 }
