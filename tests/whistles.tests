@@ -1,11 +1,14 @@
 // How a pumpside detector holds a command while there's a whistle on the wire.
 
 import math { tau }
+import random { Rng }
 
 import sluicetone { Command }
 import sluicetone/wire { Wire }
 
-import ./sounds { heard_for, reports_of }
+import ./sounds {
+  Tone, add_tones, clear_tones, drone_tones, expect_reports, heard_for, pick, reports_of,
+}
 
 const north_open = Command { sluice: :north, action: :open }
 const south_hold = Command { sluice: :south, action: :hold }
@@ -26,4 +29,101 @@ test "a long command is reported once, though a whistle over loud hum covers it"
   wire.add_command(south_hold, 500.0, start: 56, length: 3200)
   wire.add_tone(2650.0, 1000.0, start: 1600, length: 800)
   expect heard_for(south_hold, :pumpside, wire) == reports_of(south_hold, [80])
+}
+
+// A clear command's tones, a mild whistle for it, and drone. Together they don't clip.
+data Scene { tones: List<Tone>, whistle: Tone, drone: List<Tone> }
+
+fn scene_for(command: Command, edit rng: Rng) -> Scene {
+  // Above 930, there's no room on the wire for thirty times as much drone.
+  weak = pick(150.0, if rng.chance(0.9) { 930.0 } else { 6500.0 }, edit rng)
+  room = 32_767.0 - 5.0 * weak
+  most = min(30.0 * weak, room)
+  total = if rng.chance(0.5) { most } else { pick(0.0, most, edit rng) }
+  var tones = clear_tones(command, weak, edit rng)
+  var drone = drone_tones(rng.between(1, 4), total, edit rng)
+
+  // Mains hum keeps step with a command that's on pitch, so it can cancel a tone block after block.
+  if rng.chance(0.5) {
+    (tones[0].hertz, tones[1].hertz) = (F64(command.sluice.hertz), F64(command.action.hertz))
+    hertz = 50.0 * F64(rng.between(1, 8)) - rng.float()
+    drone = [Tone { hertz, amplitude: total, phase: tau * rng.float() }]
+  }
+
+  offset = pick(total - room, room - total, edit rng)
+  Scene {
+    tones,
+    whistle: mild_whistle(command, weak, edit rng),
+    drone: drone + [Tone { hertz: 0.0, amplitude: offset, phase: tau / 4.0 }],
+  }
+}
+
+fn mild_whistle(command: Command, weak: F64, edit rng: Rng) -> Tone {
+  amplitude = weak * if rng.chance(0.7) { 2.0 } else { 2.0 * rng.float() }
+  loop {
+    hertz = 4000.0 * rng.float()
+    if [command.sluice.hertz, command.action.hertz].all(own => (hertz - F64(own)).abs() >= 400.0) {
+      return Tone { hertz, amplitude, phase: tau * rng.float() }
+    }
+  }
+}
+
+test "a mild whistle over drone doesn't keep a command held through a pause of 50 ms or more" {
+  var rng = random.new(1)
+  for command in Command.all() {
+    for start in 0..80 {
+      Scene { tones, whistle, drone } = scene_for(command, edit rng)
+      end = start + 480
+      again = end + if rng.chance(0.7) { 400 } else { rng.between(400, 800) }
+      var wire = Wire.new(again + 480)
+      add_tones(edit wire, drone, 0, wire.length())
+      add_tones(edit wire, tones, start, 480)
+      add_tones(edit wire, tones, again, 480)
+
+      from = if rng.chance(0.7) { end } else { rng.between(end, again) }
+      to = if rng.chance(0.7) { again } else { rng.between(from, again) }
+      add_tones(edit wire, [whistle], from, to - from)
+      expect_reports(heard_for(command, :pumpside, wire), command, [start, again])
+    }
+  }
+}
+
+test "a mild whistle over drone doesn't release a command whose tones go on" {
+  var rng = random.new(2)
+  for command in Command.all() {
+    for start in 0..240 {
+      Scene { tones, whistle, drone } = scene_for(command, edit rng)
+      var wire = Wire.new(start + 2000)
+      add_tones(edit wire, drone, 0, wire.length())
+      add_tones(edit wire, tones, start, 2000)
+      add_tones(edit wire, [whistle], start + rng.between(480, 560), rng.between(320, 960))
+      expect_reports(heard_for(command, :pumpside, wire), command, [start])
+    }
+  }
+}
+
+// The whistle then skews the energies that the command is held by. It may also hide the command.
+test "a mild whistle does neither if it begins in the block that confirms the command" {
+  var rng = random.new(3), heard_count = 0
+  for command in Command.all() {
+    for from in 320..400 {
+      Scene { tones, whistle, drone } = scene_for(command, edit rng)
+      var paused = Wire.new(1280)
+      add_tones(edit paused, drone, 0, 1280)
+      add_tones(edit paused, [whistle], from, 800 - from)
+      var long = copy paused
+      add_tones(edit long, tones, 0, 1280)
+      add_tones(edit paused, tones, 0, 400)
+      add_tones(edit paused, tones, 800, 480)
+
+      reports = heard_for(command, :pumpside, long)
+      expect reports.map(report => report.command) == [command]
+      if reports[0].start == 0 {
+        heard_count += 1
+        expect heard_for(command, :pumpside, paused) == reports_of(command, [0, 800])
+      }
+    }
+  }
+
+  expect heard_count > 320
 }
