@@ -27,7 +27,7 @@ for its sluice. Where it speaks of what's been reported, that means by the same 
 8. Two senders who would each be clear alone never make one's sluice carry out the other's action.
    For a pumpside detector, nor do two who would each be clear under drone.
 9. While a reported command keeps sounding, and no other is reported, it's never reported a second
-   time, whatever else is on the wire.
+   time, whatever else is on the wire. README.md says exactly what keeps it held.
 10. A clear command that I send again after 50 ms of quiet is reported again.
 11. Nothing is reported that hasn't counted in five blocks in a row from its start.
 12. For a pumpside detector, a wire that's quiet apart from drone is as good as quiet, if the
@@ -44,7 +44,11 @@ for its sluice. Where it speaks of what's been reported, that means by the same 
 18. A detector for one sluice counts and confirms a command by the rules for its kind, and counts a
     start from the first sample that it was fed. It's no slower than one with no sluice.
 19. A detector of either kind that's made with no sluice reports exactly what it did before one
-    could be named.
+    could be named, apart from the change to releasing that rule 20 needs.
+20. For a pumpside detector, a mild whistle doesn't keep a clear command held through a pause of 50
+    ms or more, and doesn't release one whose tones go on unchanged. That's so with no drone, and
+    under unchanging drone of up to thirty times the weaker tone, if nothing clips and there's no
+    other sound.
 
 ## Other rules
 - When two senders talk at once, losing a command is better than carrying out a wrong one. That's

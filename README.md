@@ -74,8 +74,10 @@ Eight Goertzel filters measure each block of 10 ms. A command **counts** in a bl
 It's **reported** when it has counted in five blocks in a row. It's then **held**, and isn't
 reported again while it's held. It's **still sounding** in a block if:
 - it counts there, or
-- each of its two tones has at least an eighth of the energy that it had in the last of those five
-  blocks, whatever else is on the wire.
+- each of its two tones has at least an eighth of its **held energy**, which is what it had in the
+  last of those five blocks, and the block isn't idle.
+
+A block is **idle** if its energy is under 50,000, which is an RMS level of 25.
 
 It's released when it hasn't been sounding for four blocks in a row, or when a different command is
 reported. So leave 50 ms of quiet before you repeat a command. A different one needs no pause.
@@ -112,14 +114,20 @@ under 4% of one up to 700 Hz, and all of a command that's on pitch. It's rounded
 sample, or to steps of 4 if it's louder than 16 bits can hold. No block affects another.
 
 The filters measure both what's left and the whole block, and the detector goes by one of the two:
-1. A command counts if it meets the five rules above in what's left, but with **87.5%** of that
+1. It goes by what's left if a command meets the five rules above there, but with **87.5%** of that
    energy in place of 60%. A voice without its low sounds can pass 80%.
 2. Otherwise, if any one tone has more energy in the whole block than is left in all, the filters
-   are only picking up low sounds. Nothing counts, and holding goes by the tones in what's left.
-3. Otherwise it goes by the whole block, both for counting and for holding, as a plain one does.
+   are only picking up low sounds. It goes by what's left, and nothing counts.
+3. Otherwise it goes by the whole block, and a command counts as it would for a plain detector.
 
-The rules for confirming and holding are the same for both kinds, and use the energies that the
-detector went by in each block.
+The rules for confirming and releasing are the same for both kinds, but a pumpside detector takes
+their energies as follows, since drone can imitate or cancel a tone in the whole block.
+- A tone's held energy, and whether a block is idle, are measured in what's left.
+- A block is **calm** if what's left, less the held command's two tones, has at most 16 times the
+  action's held energy. There the action's tone is measured in what's left. The sluice's is measured
+  both in that and in what the detector goes by, and the greater is taken.
+- In any other block, both tones are measured in what the detector goes by. Setting low sounds aside
+  blurs the others into the tones, so what's left is no guide under a loud whistle.
 
 **Drone** is a steady offset, and any steady tones of 400 Hz or less. A command is **clear under
 drone** if:
@@ -134,7 +142,13 @@ A pumpside detector reports such a command exactly once, as it does a clear one,
 it began. A wire that's quiet apart from such drone is as good as quiet, and two senders who would
 each be clear under drone aren't crossed. Drone alone is never reported, so long as it doesn't clip.
 
-It has two limits:
+A **mild whistle** is one steady tone that's at least 400 Hz from both of a clear command's tones,
+with at most twice the amplitude of its weaker one. Once the command is reported, such a whistle
+doesn't keep it held through a pause of 50 ms or more, and doesn't release it while its tones go on
+unchanged. That's so with no drone, and under unchanging drone of up to thirty times the weaker
+tone, if nothing clips and there's no other sound.
+
+A pumpside detector has two more limits:
 - A pump that starts or stops during a command may hide it.
 - So may drone that makes the wire clip.
 
@@ -168,7 +182,7 @@ It also sends 2,000 commands through chatter in each of two ways, to see how wel
 | Command above chatter by | 12 dB | 6 dB | 0 dB |
 |-|-:|-:|-:|
 | One of a second is repeated, plain | 0 | 0 | 0.1% |
-| One of a second is repeated, pumpside | 0 | 0 | 0.05% |
+| One of a second is repeated, pumpside | 0 | 0 | 0 |
 | One of 100 ms that's sent twice, 50 ms apart, is reported twice, plain | 98.6% | 79.05% | 28.7% |
 | One of 100 ms that's sent twice, 50 ms apart, is reported twice, pumpside | 98.85% | 83% | 36.65%
 |
@@ -245,6 +259,8 @@ The tests of sounds are of detectors with no sluice named, unless they say other
   without drone.
 - What's left is what the fit above leaves, and a pumpside detector asks for 87.5% of it. It chooses
   between that and the whole block as the three steps above say.
+- A mild whistle over drone neither keeps a pumpside detector's command held nor releases it, with
+  or without a sluice named.
 - What's proved of drone also holds at pitches that aren't whole numbers of hertz, when the drone
   changes 10 ms after a command, and when different commands follow each other with no pause. Drone
   of up to 100 tones that just doesn't clip isn't reported, whatever their amplitudes add up to.

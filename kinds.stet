@@ -10,18 +10,29 @@ pub type Kind =
   | plain     // goes by the whole of each block
   | pumpside  // can set a block's low sounds aside, and so hears through drone
 
-// The energies that a detector of this kind goes by in a block.
-pub fn measure(kind: Kind, block: [i16]) -> Energies {
+// What's measured of a block. A plain detector sets nothing aside, so both are its whole block.
+pub data Reading {
+  chosen: Energies,  // the whole block or what's left, whichever the detector goes by
+  left: Energies,    // what's left once low sounds are set aside
+}
+
+pub fn measure(kind: Kind, block: [i16]) -> Reading {
   require block.size == block_size
   claim never panics
   claim terminates
   claim if kind == :plain {
-    result == goertzel.measure(block) and result.source == :whole
+    result.chosen == goertzel.measure(block)
+      and result.chosen.source == :whole
+      and result.left == result.chosen
   }
 
+  whole = goertzel.measure(block)
   match kind {
-    :plain => goertzel.measure(block)
-    :pumpside => choose(goertzel.measure(block), measure_left(lows.left_of(block)))
+    :plain => Reading { chosen: whole, left: whole }
+    :pumpside => {
+      left = measure_left(lows.left_of(block))
+      Reading { chosen: choose(whole, left), left }
+    }
   }
 }
 

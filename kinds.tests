@@ -16,27 +16,36 @@ const pair = [(1100.0, 1000.0), (2300.0, 1000.0)]
 const drone = [(350.0, 10_000.0)]
 
 test "a plain detector goes by the whole of any block" (block: [i16; 80]) {
-  expect measure(:plain, block) == goertzel.measure(block)
+  whole = goertzel.measure(block)
+  expect measure(:plain, block) == Reading { chosen: whole, left: whole }
 }
 
 test "a pair under drone counts only for a pumpside detector" {
   block = block_of(pair[..] + drone)
-  expect command_in(measure(:plain, block)) is none
-  expect command_in(measure(:pumpside, block)) == north_open
+  expect command_in(measure(:plain, block).chosen) is none
+  expect command_in(measure(:pumpside, block).chosen) == north_open
 }
 
 // The whistle leaves the pair 67% of the energy.
 test "a pair that's too little of what's left can still count in the whole block" {
   block = block_of(pair[..] + [(1500.0, 1000.0)])
   expect command_in(measure_left(lows.left_of(block))) is none
-  expect measure(:pumpside, block) == goertzel.measure(block)
-  expect command_in(measure(:pumpside, block)) == north_open
+  expect measure(:pumpside, block).chosen == goertzel.measure(block)
+  expect command_in(measure(:pumpside, block).chosen) == north_open
 }
 
 test "what the filters pick up of drone isn't taken for tones" {
   block = block_of(drone)
   expect goertzel.measure(block).sluices[0] > 400_000
-  expect measure(:pumpside, block).sluices[0] < 100
+  expect measure(:pumpside, block).chosen.sluices[0] < 100
+}
+
+test "what's left is free of drone even when a whistle makes the detector go by the whole block" {
+  whistle = [(1500.0, 2000.0)]
+  alone = measure(:pumpside, block_of(whistle))
+  mixed = measure(:pumpside, block_of(drone[..] + whistle))
+  expect mixed.chosen.sluices[0] - alone.chosen.sluices[0] > 400_000
+  expect (mixed.left.sluices[0] - alone.left.sluices[0]).abs() < 4000
 }
 
 fn fourier_amplitude(left: Left, hertz: Int) -> F64 {

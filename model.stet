@@ -2,8 +2,7 @@
 // use this, and nothing in it knows how the samples were divided between calls.
 
 import ./commands { Command, Sluice }
-import ./goertzel { Energies }
-import ./kinds { Kind }
+import ./kinds { Kind, Reading }
 import ./tracker { confirmed_by }
 
 // A report, with no limit on its start.
@@ -15,7 +14,7 @@ pub spec fn due_after(kind: Kind, sluice: Sluice?, samples: [i16]) -> [Due] {
 }
 
 // What's measured of each of some whole blocks.
-pub spec fn history_of(kind: Kind, samples: [i16]) -> [Energies] {
+pub spec fn history_of(kind: Kind, samples: [i16]) -> [Reading] {
   claim result.size == samples.size / 80
 
   if samples.size < 80 { return [] }
@@ -24,7 +23,7 @@ pub spec fn history_of(kind: Kind, samples: [i16]) -> [Energies] {
 }
 
 // Each block that confirms a command makes a report, which starts five blocks before that one ends.
-pub spec fn due_in(sluice: Sluice?, history: [Energies]) -> [Due] {
+pub spec fn due_in(sluice: Sluice?, history: [Reading]) -> [Due] {
   if history.size == 0 { return [] }
   earlier = due_in(sluice, history[..history.size - 1])
   command = confirmed_by(sluice, history) else return earlier

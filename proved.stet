@@ -3,19 +3,18 @@
 //
 // Each law is about a detector for any one `sluice`, or for all four if that's none.
 
-import ./goertzel { Energies }
-import ./kinds
+import ./kinds { Reading }
 import ./model { Due, due_after, due_in, history_of }
 import ./pairs { command_in }
 import ./proofs/clear { a_clear_block_counts, is_clear }
 import ./proofs/drone { drone_holds_nothing, full_volume, is_only_drone, quiet_needs_no_drone }
-import ./proofs/quiet { half_quiet_holds_nothing, is_faint, is_quiet, quiet_tones_are_faint }
+import ./proofs/quiet { half_quiet_holds_nothing, is_quiet, quiet_is_idle }
 import ./proofs/senders { a_mix_is_not_crossed, crossed, is_mix }
 import ./proofs/under_drone {
   a_block_under_drone_counts, clear_needs_no_drone, is_clear_under_drone,
 }
 import ./sluicetone { Command, Detector, Kind, Report, Sluice, as_due }
-import ./tracker { Held, as_held, held_after, is_gone, is_wanted, lasted_in }
+import ./tracker { Held, as_held, held_after, is_gone, is_idle, is_sounding, is_wanted, lasted_in }
 
 // What a new detector reports when it's fed everything in one call.
 pub fn detect(kind: Kind, sluice: Sluice?, samples: [i16]) -> List<Report> {
@@ -64,7 +63,7 @@ spec fn block_of(samples: [i16], block: Int) -> [i16] {
 }
 
 // What's measured of a block.
-spec fn energies_in(kind: Kind, samples: [i16], block: Int) -> Energies {
+spec fn reading_of(kind: Kind, samples: [i16], block: Int) -> Reading {
   require 0 <= block < samples.size / 80
 
   kinds.measure(kind, block_of(samples, block))
@@ -74,19 +73,16 @@ spec fn energies_in(kind: Kind, samples: [i16], block: Int) -> Energies {
 spec fn heard_in(kind: Kind, samples: [i16], block: Int) -> Command? {
   require 0 <= block < samples.size / 80
 
-  command_in(energies_in(kind, samples, block))
+  command_in(reading_of(kind, samples, block).chosen)
 }
 
-// Whether a reported command counts in a block, or each of its tones has an eighth of the energy
-// that it had in the last of the report's five blocks.
+// Whether a reported command is still sounding in a block, going by the energies that its tones had
+// in the last of the report's five blocks.
 spec fn sounds_in(kind: Kind, samples: [i16], report: Report, block: Int) -> Bool {
   require 0 <= report.start <= samples.size - 400, 0 <= block < samples.size / 80
 
-  (then, now) =
-    (energies_in(kind, samples, report.start / 80 + 4), energies_in(kind, samples, block))
-  (low, high) = (Int(report.command.sluice), Int(report.command.action))
-  heard_in(kind, samples, block) == report.command
-    or (8 * now.sluices[low] >= then.sluices[low] and 8 * now.actions[high] >= then.actions[high])
+  held = as_held(report.command, reading_of(kind, samples, report.start / 80 + 4))
+  is_sounding(held, reading_of(kind, samples, block))
 }
 
 // Whether it sounds in at least one of any four blocks in a row, from its start up to block `end`.
@@ -205,9 +201,10 @@ pub proof fn a_clear_command_is_reported_once(
   }
 
   prove every block in 0..samples.size / 80 {
-    if is_around(block, start, end) { is_empty(energies_in(kind, samples, block)) }
+    if is_around(block, start, end) { is_empty(reading_of(kind, samples, block)) }
   } by {
-    quiet_tones_are_faint(block_of(samples, block))
+    quiet_block(samples, block)
+    quiet_is_idle(block_of(samples, block))
     quiet_needs_no_drone(block_of(samples, block))
     drone_holds_nothing(block_of(samples, block), full_volume)
   }
@@ -246,7 +243,7 @@ pub proof fn a_command_under_drone_is_reported_once(
   }
 
   prove every block in 0..samples.size / 80 {
-    if is_around(block, start, end) { is_empty(energies_in(:pumpside, samples, block)) }
+    if is_around(block, start, end) { is_empty(reading_of(:pumpside, samples, block)) }
   } by {
     drone_holds_nothing(block_of(samples, block), full_volume)
   }
@@ -265,7 +262,9 @@ spec fn is_around(block: Int, start: Int, end: Int) -> Bool {
 }
 
 // Whether nothing counts in a block, and nothing can be held by its tones.
-spec fn is_empty(energies: Energies) -> Bool { command_in(energies) is none and is_faint(energies) }
+spec fn is_empty(reading: Reading) -> Bool {
+  command_in(reading.chosen) is none and is_idle(reading)
+}
 
 // A plain detector ignores any sound at all that lasts 40 ms or less, if the wire is quiet for 10
 // ms before it and from then on.
@@ -282,7 +281,7 @@ pub proof fn a_short_sound_is_ignored(sluice: Sluice?, samples: [i16], start: In
   // A block can only count if its middle is inside the sound, and at most four blocks' middles are.
   first = (start + 40) / 80
   prove every block in 0..history.size {
-    if block == first - 1 or block >= first + 4 { command_in(history[block]) is none }
+    if block == first - 1 or block >= first + 4 { command_in(history[block].chosen) is none }
   } by {
     quiet_block(samples, block)
   }
@@ -380,7 +379,7 @@ proof fn run_is_reported_once(
   }
 
   require every block in 0..samples.size / 80 {
-    if is_around(block, start, end) { is_empty(energies_in(kind, samples, block)) }
+    if is_around(block, start, end) { is_empty(reading_of(kind, samples, block)) }
   }
 
   spec before = as_due(detect(kind, sluice, samples[..start]))
@@ -393,15 +392,15 @@ proof fn run_is_reported_once(
   (edge, first, last) = (start / 80, (start + 79) / 80, end / 80)
   history_lists_blocks(kind, whole)
   history_of_prefix(kind, whole, edge)
-  prove every block in first..last { command_in(history[block]) == command }
+  prove every block in first..last { command_in(history[block].chosen) == command }
   prove every block in 0..history.size {
     if edge - 4 <= block < edge or block > last { is_empty(history[block]) }
   }
 
-  faint_blocks_release(sluice, history[..edge])
+  idle_blocks_release(sluice, history[..edge])
 
   // A block that's partly filled may or may not count.
-  from = if command_in(history[edge]) == command { edge } else { first }
+  from = if command_in(history[edge].chosen) == command { edge } else { first }
   nothing_else_is_due(sluice, history, command, edge, from, last)
 }
 
@@ -409,7 +408,7 @@ proof fn run_is_reported_once(
 // its two neighbors hold anything.
 proof fn nothing_else_is_due(
   sluice: Sluice?,
-  history: [Energies],
+  history: [Reading],
   command: Command,
   edge: Int,
   first: Int,
@@ -418,10 +417,10 @@ proof fn nothing_else_is_due(
   require is_wanted(sluice, command)
   require 0 <= edge <= first <= edge + 1, first + 5 <= last <= history.size
   require held_after(sluice, history[..edge]) is none
-  require first == edge or command_in(history[edge]) != command
-  require every block in first..last { command_in(history[block]) == command }
+  require first == edge or command_in(history[edge].chosen) != command
+  require every block in first..last { command_in(history[block].chosen) == command }
   require every block in 0..history.size {
-    if edge - 4 <= block < edge or block > last { command_in(history[block]) is none }
+    if edge - 4 <= block < edge or block > last { command_in(history[block].chosen) is none }
   }
 
   claim due_in(sluice, history)
@@ -431,10 +430,10 @@ proof fn nothing_else_is_due(
 }
 
 // Nothing is due if only the four blocks from `first` hold anything.
-proof fn nothing_lasts(sluice: Sluice?, history: [Energies], first: Int, from: Int, end: Int) {
+proof fn nothing_lasts(sluice: Sluice?, history: [Reading], first: Int, from: Int, end: Int) {
   require 0 <= from <= end <= history.size, from <= first <= from + 1
   require every block in 0..history.size {
-    if block == first - 1 or block >= first + 4 { command_in(history[block]) is none }
+    if block == first - 1 or block >= first + 4 { command_in(history[block].chosen) is none }
   }
 
   claim due_in(sluice, history[..end]) == due_in(sluice, history[..from])
@@ -450,25 +449,25 @@ proof fn nothing_lasts(sluice: Sluice?, history: [Energies], first: Int, from: I
 proof fn history_lists_blocks(kind: Kind, samples: [i16]) {
   require samples.size % 80 == 0
   claim every block in 0..samples.size / 80 {
-    history_of(kind, samples)[block] == energies_in(kind, samples, block)
+    history_of(kind, samples)[block] == reading_of(kind, samples, block)
   }
 
   if samples.size > 0 { history_lists_blocks(kind, samples[..samples.size - 80]) }
 }
 
-proof fn due_has_lasted(sluice: Sluice?, history: [Energies]) {
+proof fn due_has_lasted(sluice: Sluice?, history: [Reading]) {
   claim every due in due_in(sluice, history) {
     due.start % 80 == 0
       and 0 <= due.start / 80 <= history.size - 5
       and every block in due.start / 80..due.start / 80 + 5 {
-        command_in(history[block]) == due.command
+        command_in(history[block].chosen) == due.command
       }
   }
 
   if history.size > 0 { due_has_lasted(sluice, history[..history.size - 1]) }
 }
 
-proof fn due_is_for_sluice(sluice: Sluice, history: [Energies]) {
+proof fn due_is_for_sluice(sluice: Sluice, history: [Reading]) {
   claim every due in due_in(sluice, history) { due.command.sluice == sluice }
 
   if history.size > 0 { due_is_for_sluice(sluice, history[..history.size - 1]) }
@@ -476,15 +475,15 @@ proof fn due_is_for_sluice(sluice: Sluice, history: [Energies]) {
 
 proof fn run_is_due_once(
   sluice: Sluice?,
-  history: [Energies],
+  history: [Reading],
   command: Command,
   first: Int,
   end: Int,
 ) {
   require is_wanted(sluice, command)
   require 0 <= first <= end <= history.size
-  require first == 0 or command_in(history[first - 1]) != command
-  require every block in first..end { command_in(history[block]) == command }
+  require first == 0 or command_in(history[first - 1].chosen) != command
+  require every block in first..end { command_in(history[block].chosen) == command }
 
   spec was_held = held_after(sluice, history[..first])?.command == command
   claim (held_after(sluice, history[..end])?.command == command) == (was_held or end - first >= 5)
@@ -498,14 +497,14 @@ proof fn run_is_due_once(
 // The block that confirmed a report.
 spec fn fifth_block(due: Due) -> Int { due.start / 80 + 4 }
 
-spec fn held_for(history: [Energies], due: Due) -> Held {
+spec fn held_for(history: [Reading], due: Due) -> Held {
   require 0 <= fifth_block(due) < history.size
 
   as_held(due.command, history[fifth_block(due)])
 }
 
 // Whether a report's command was never gone, from the block that confirmed it to a history's end.
-spec fn is_never_gone(history: [Energies], due: Due) -> Bool {
+spec fn is_never_gone(history: [Reading], due: Due) -> Bool {
   require 0 <= fifth_block(due) < history.size
 
   held = held_for(history, due)
@@ -513,7 +512,7 @@ spec fn is_never_gone(history: [Energies], due: Due) -> Bool {
 }
 
 // Only the latest report's command can be held, and it is until it's first gone.
-proof fn last_due_is_held(sluice: Sluice?, history: [Energies]) {
+proof fn last_due_is_held(sluice: Sluice?, history: [Reading]) {
   claim if due_in(sluice, history).size == 0 { held_after(sluice, history) is none }
   claim if due_in(sluice, history).last() is some(due) {
     4 <= fifth_block(due) < history.size
@@ -524,7 +523,7 @@ proof fn last_due_is_held(sluice: Sluice?, history: [Energies]) {
   if history.size > 0 { last_due_is_held(sluice, history[..history.size - 1]) }
 }
 
-proof fn repeats_follow_a_stop(sluice: Sluice?, history: [Energies], index: Int) {
+proof fn repeats_follow_a_stop(sluice: Sluice?, history: [Reading], index: Int) {
   require 0 <= index, index + 1 < due_in(sluice, history).size
 
   spec due = due_in(sluice, history)[index]
@@ -543,26 +542,16 @@ proof fn repeats_follow_a_stop(sluice: Sluice?, history: [Energies], index: Int)
 }
 
 // The laws' words for samples say the same as the tracker's do for a history.
-proof fn sounding_is_never_gone(kind: Kind, samples: [i16], history: [Energies], report: Report) {
+proof fn sounding_is_never_gone(kind: Kind, samples: [i16], history: [Reading], report: Report) {
   require 0 <= report.start <= samples.size - 400, history.size <= samples.size / 80
-  require every block in 0..history.size { history[block] == energies_in(kind, samples, block) }
+  require every block in 0..history.size { history[block] == reading_of(kind, samples, block) }
   claim if report.start / 80 + 4 < history.size {
     keeps_sounding(kind, samples, report, history.size)
       == is_never_gone(history, Due { command: report.command, start: report.start })
   }
 }
 
-proof fn faint_blocks_release(sluice: Sluice?, history: [Energies]) {
-  require every block in max(history.size - 4, 0)..history.size { is_faint(history[block]) }
+proof fn idle_blocks_release(sluice: Sluice?, history: [Reading]) {
+  require every block in max(history.size - 4, 0)..history.size { is_empty(history[block]) }
   claim held_after(sluice, history) is none
-
-  held_tones_were_loud(sluice, history)
-}
-
-proof fn held_tones_were_loud(sluice: Sluice?, history: [Energies]) {
-  claim if held_after(sluice, history) is some(held) {
-    held.low >= 400_000 and not is_gone(history, held)
-  }
-
-  if history.size > 0 { held_tones_were_loud(sluice, history[..history.size - 1]) }
 }

@@ -3,7 +3,8 @@
 must not panic
 
 import ./commands { Command, Sluice }
-import ./goertzel { Energies, Energy }
+import ./goertzel { Energies, Energy, block_size }
+import ./kinds { Reading }
 import ./pairs { command_in }
 
 // A command is confirmed once it has counted in this many blocks in a row.
@@ -17,15 +18,39 @@ const blocks_to_release = 4
 // sounding unless one of them has lost more than this factor of its energy, which is 9 dB.
 const max_fade = 8
 
+// Setting low sounds aside blurs the others into the tones. That's harmless to an action's tone
+// while they have at most this many times its held energy, and such a block is calm. A mild whistle
+// has 4 times, but can measure nearly 16 if it also weakened the tone in the confirming block.
+const max_rest = 16
+
+// A block is idle if less than this is left of it, which is an RMS level of 25. That's an eighth of
+// the faintest tone that counts, and more than is left of a wire that's quiet apart from drone.
+const idle_energy = 25 * 25 * block_size
+
 type Run = Int where 0 <= it <= blocks_to_confirm
 type Gap = Int where 0 <= it < blocks_to_release
 
-// A command, and the energies that its two tones had in the block that confirmed it.
+// A command, and the energies that its two tones had in what's left of the block that confirmed it.
 pub data Held { command: Command, low: Energy, high: Energy }
 
-fn Held.has_tones_in(self, energies: Energies) -> Bool {
-  max_fade * energies.sluices[Int(@command.sluice)] >= @low
-    and max_fade * energies.actions[Int(@command.action)] >= @high
+fn tones_of(command: Command, energies: Energies) -> (Energy, Energy) {
+  (energies.sluices[Int(command.sluice)], energies.actions[Int(command.action)])
+}
+
+fn Held.has_tones_in(self, reading: Reading) -> Bool {
+  if reading.left.total < idle_energy { return false }
+  (low, high) = tones_of(@command, reading.chosen)
+  (low_left, high_left) = tones_of(@command, reading.left)
+  rest = reading.left.total - low_left - high_left
+  if rest > max_rest * @high { return @is_kept_by(low, high) }
+
+  // In the whole block, drone can imitate a tone or cancel it, so what's left has the last word.
+  // But a sluice's tone is blurred three times as much as an action's, so it may show in either.
+  @is_kept_by(max(low, low_left), high_left)
+}
+
+fn Held.is_kept_by(self, low: Energy, high: Energy) -> Bool {
+  max_fade * low >= @low and max_fade * high >= @high
 }
 
 pub type Tracker {
@@ -36,7 +61,7 @@ pub type Tracker {
   gap: Gap = 0,  // for how many blocks in a row `held` hasn't been sounding
 
   // What was measured of each block so far. Only proofs have this, so it takes no memory.
-  pub readonly history: ProofOnly<List<Energies>> = proof_only([]),
+  pub readonly history: ProofOnly<List<Reading>> = proof_only([]),
 }
   claim is_latest_run(@history, @latest, @run)
   claim @held == held_after(@sluice, @history)
@@ -49,16 +74,16 @@ pub fn Tracker.new(sluice: Sluice?) -> Tracker {
 }
 
 // Takes what was measured of the next block, and returns the command that it confirms, if any.
-pub fn Tracker.advance(edit self, energies: Energies) -> Command? {
-  claim @sluice == old @sluice and @history == old @history + [energies]
+pub fn Tracker.advance(edit self, reading: Reading) -> Command? {
+  claim @sluice == old @sluice and @history == old @history + [reading]
   claim result == confirmed_by(@sluice, @history)
 
-  @history = proof_only(@history + [energies])
-  heard = command_in(energies)
+  @history = proof_only(@history + [reading])
+  heard = command_in(reading.chosen)
   @run = if heard == @latest { min(@run + 1, blocks_to_confirm) } else { 1 }
   @latest = heard
 
-  if @held is some(held) and (heard == held.command or held.has_tones_in(energies)) {
+  if @held is some(held) and (heard == held.command or held.has_tones_in(reading)) {
     @gap = 0
   } else if @gap + 1 < blocks_to_release {
     @gap += 1
@@ -73,24 +98,26 @@ pub fn Tracker.advance(edit self, energies: Energies) -> Command? {
   // long command that it covered for a while would seem to have been sent twice.
   if @sluice is some(own) and command.sluice != own { return none }
 
-  low = energies.sluices[Int(command.sluice)]
-  high = energies.actions[Int(command.action)]
+  (low, high) = tones_of(command, reading.left)
   (@held, @gap) = (Held { command, low, high }, 0)
   command
 }
 
 // The rule, as README.md words it: what the last block of a history confirms. This and its helpers
 // have their own copy of each number, so that a slip in the constants above is caught.
-pub spec fn confirmed_by(sluice: Sluice?, history: [Energies]) -> Command? {
+pub spec fn confirmed_by(sluice: Sluice?, history: [Reading]) -> Command? {
   command = lasted_in(sluice, history) else return none
   if held_after(sluice, history[..history.size - 1])?.command == command { none } else { command }
 }
 
 // The command that counted in all of the last five blocks, if one did and it's wanted.
-pub spec fn lasted_in(sluice: Sluice?, history: [Energies]) -> Command? {
+pub spec fn lasted_in(sluice: Sluice?, history: [Reading]) -> Command? {
   if history.size < 5 { return none }
-  heard = command_in(history[history.size - 1])
-  has_lasted = every at in history.size - 5..history.size { command_in(history[at]) == heard }
+  heard = command_in(history[history.size - 1].chosen)
+  has_lasted = every at in history.size - 5..history.size {
+    command_in(history[at].chosen) == heard
+  }
+
   if has_lasted and heard is some(command) and is_wanted(sluice, command) { heard } else { none }
 }
 
@@ -100,7 +127,7 @@ pub spec fn is_wanted(sluice: Sluice?, command: Command) -> Bool {
 }
 
 // The command that was confirmed last, unless it has been gone since.
-pub spec fn held_after(sluice: Sluice?, history: [Energies]) -> Held? {
+pub spec fn held_after(sluice: Sluice?, history: [Reading]) -> Held? {
   last = history.last() else return none
   earlier = held_after(sluice, history[..history.size - 1])
   if lasted_in(sluice, history) is some(command) and earlier?.command != command {
@@ -110,33 +137,40 @@ pub spec fn held_after(sluice: Sluice?, history: [Energies]) -> Held? {
   if earlier is some(held) and not is_gone(history, held) { held } else { none }
 }
 
-pub spec fn as_held(command: Command, confirming: Energies) -> Held {
+pub spec fn as_held(command: Command, confirming: Reading) -> Held {
   Held {
     command,
-    low: confirming.sluices[Int(command.sluice)],
-    high: confirming.actions[Int(command.action)],
+    low: confirming.left.sluices[Int(command.sluice)],
+    high: confirming.left.actions[Int(command.action)],
   }
 }
 
 // Whether the command isn't sounding in the last four blocks, or in any if there are fewer.
-pub spec fn is_gone(history: [Energies], held: Held) -> Bool {
+pub spec fn is_gone(history: [Reading], held: Held) -> Bool {
   every at in max(history.size - 4, 0)..history.size { not is_sounding(held, history[at]) }
 }
 
-spec fn is_sounding(held: Held, energies: Energies) -> Bool {
-  now = as_held(held.command, energies)
-  command_in(energies) == held.command or (8 * now.low >= held.low and 8 * now.high >= held.high)
+pub spec fn is_sounding(held: Held, reading: Reading) -> Bool {
+  Reading { chosen, left } = reading
+  (sluice, action) = (Int(held.command.sluice), Int(held.command.action))
+  is_calm = left.total - left.sluices[sluice] - left.actions[action] <= 16 * held.high
+  has_low =
+    8 * chosen.sluices[sluice] >= held.low or (is_calm and 8 * left.sluices[sluice] >= held.low)
+  has_high = 8 * (if is_calm { left } else { chosen }).actions[action] >= held.high
+  command_in(chosen) == held.command or (has_low and has_high and not is_idle(reading))
 }
 
-spec fn is_latest_run(history: [Energies], latest: Command?, run: Int) -> Bool {
+pub spec fn is_idle(reading: Reading) -> Bool { reading.left.total < 50_000 }
+
+spec fn is_latest_run(history: [Reading], latest: Command?, run: Int) -> Bool {
   start = history.size - run
   start >= 0
     and (run > 0 or start == 0)
-    and (every at in start..history.size { command_in(history[at]) == latest })
-    and (run == blocks_to_confirm or start == 0 or command_in(history[start - 1]) != latest)
+    and (every at in start..history.size { command_in(history[at].chosen) == latest })
+    and (run == blocks_to_confirm or start == 0 or command_in(history[start - 1].chosen) != latest)
 }
 
-spec fn is_latest_gap(history: [Energies], held: Held, gap: Int) -> Bool {
+spec fn is_latest_gap(history: [Reading], held: Held, gap: Int) -> Bool {
   start = history.size - gap
   0 < start <= history.size
     and is_sounding(held, history[start - 1])

@@ -26,12 +26,17 @@ table energies_of(block: u8) -> Energies {
   else => block_with(0, 0, 0, noise: 0)
 }
 
+fn plain(whole: Energies) -> Reading { Reading { chosen: whole, left: whole } }
+
 // The result has a character for each block too. A dot means that it confirms no command.
 fn confirmations(blocks: Str) -> Text { confirmations_for(none, blocks) }
 
 fn confirmations_for(sluice: Sluice?, blocks: Str) -> Text {
   var tracker = Tracker.new(sluice), marks = ""
-  for block in blocks.bytes { marks.add(mark_of(tracker.advance(energies_of(block)))) }
+  for block in blocks.bytes {
+    marks.add(mark_of(tracker.advance(plain(energies_of(block)))))
+  }
+
   marks
 }
 
@@ -104,6 +109,36 @@ test "still sounding never helps to confirm a command, or to hold one that was r
   expect confirmations("aaaaa....##aaaaa") == "....a..........a"
 }
 
+// Whether `a` is still held after four blocks of `between`.
+fn is_held_through(between: Reading, confirming: Reading = plain(energies_of('a'))) -> Bool {
+  var tracker = Tracker.new(none), count = 0
+  for reading in List.filled(5, confirming) + List.filled(4, between) + List.filled(5, confirming) {
+    if tracker.advance(reading) == a { count += 1 }
+  }
+
+  count == 1
+}
+
+test "in a calm block, the action's tone has to be in what's left, and the sluice's in either" {
+  expect is_held_through(Reading { chosen: energies_of('.'), left: energies_of('~') })
+  expect is_held_through(Reading { chosen: energies_of('h'), left: energies_of('l') })
+  expect not is_held_through(Reading { chosen: energies_of('#'), left: energies_of('h') })
+  expect not is_held_through(Reading { chosen: energies_of('l'), left: energies_of('l') })
+}
+
+test "a block is calm until the rest of what's left has 16 times the energy of the action's tone" {
+  (noise, is_calm) = each((u32(16 * 12_800), true), (u32(16 * 12_800 + 1), false))
+  (both, neither) = (block_with(6400, 12_800, 0, noise), block_with(0, 0, 0, noise))
+  expect is_held_through(Reading { chosen: neither, left: both }) == is_calm
+  expect is_held_through(Reading { chosen: both, left: neither }) == not is_calm
+}
+
+test "the eighth is of what was left, but an idle block holds nothing" {
+  confirming = Reading { chosen: energies_of('a'), left: block_with(80, 80, 0, noise: 0) }
+  expect is_held_through(plain(block_with(10, 10, 0, noise: 30)), confirming)
+  expect not is_held_through(plain(block_with(10, 10, 0, noise: 29)), confirming)
+}
+
 // The plain version looks back over all the blocks. A command is confirmed when it has just counted
 // in five, unless it was the last to be confirmed and hasn't since stopped sounding for four.
 // If a sluice is named, no other's command is confirmed.
@@ -136,14 +171,14 @@ fn longest_stop(blocks: [Energies]) -> Int {
   stops.map(stop => stop.size).max() else 0
 }
 
-const kinds = "abfB#~lhsS."
+const block_kinds = "abfB#~lhsS."
 
-type Kind = Int where 0 <= it < kinds.size
+type Kind = Int where 0 <= it < block_kinds.size
 type Length = Int where 1 <= it <= 7
 
 test "the tracker agrees with a plain version" (runs: List<(Kind, Length)>) {
   var blocks = ""
-  for (kind, length) in runs { blocks.add(kinds[kind..kind + 1].repeat(length)) }
+  for (kind, length) in runs { blocks.add(block_kinds[kind..kind + 1].repeat(length)) }
   sluice: Sluice? = each(none, :north, :south)
   expect confirmations_for(sluice, blocks) == plain_confirmations(sluice, blocks)
 }

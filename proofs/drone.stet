@@ -3,6 +3,7 @@
 import ../kinds { measure_left }
 import ../lows { left_of }
 import ../pairs { command_in }
+import ../tracker { is_idle }
 import ./fourier { size_of_energy, unit, wave }
 import ./gain { left_of_blend }
 import ./leftovers {
@@ -13,7 +14,7 @@ import ./lengths { smaller_square }
 import ./loudness {
   filter_finds_no_more, fraction_is_under, is_under, small_samples_are_under, sum_is_under,
 }
-import ./quiet { is_faint, is_quiet }
+import ./quiet { is_quiet }
 import ./shapes { drone_is_set_aside, left_shape }
 import ./signals { blend, energy_of_blend, plus }
 import ./sounds { energy_in, noise_in }
@@ -145,9 +146,9 @@ pub proof fn quiet_needs_no_drone(block: [i16]) {
 pub proof fn drone_holds_nothing(block: [i16], most: Int) {
   require block.size == 80, is_only_drone(block, most), most <= 5 * full_volume
 
-  spec energies = kinds.measure(:pumpside, block)
-  claim command_in(energies) is none
-  claim if most <= full_volume { is_faint(energies) }
+  spec reading = kinds.measure(:pumpside, block)
+  claim command_in(reading.chosen) is none
+  claim if most <= full_volume { is_idle(reading) }
 
   limit = if most <= full_volume { 35 } else { 88 }
   prove every drone: Drone {

@@ -1,16 +1,16 @@
 // No command counts in a block that's quiet for half of its length, whatever is in the other half.
 // A tone fills a whole block, so it can hold little more than half of such a block's energy.
 
-import ../goertzel { Energies, measure }
+import ../goertzel { measure }
+import ../kinds
 import ../pairs { command_in }
+import ../tracker { is_idle }
 import ./fourier {
   agrees_with_fourier, dot, dot_of_halves, dot_to, fourier_size, signal_of, size_of_energy, unit,
   wave,
 }
 import ./lanes { Lane, pitch_of }
-import ./lengths {
-  product_is_within, root_is_at_least, root_is_at_most, smaller_square, square_is_positive,
-}
+import ./lengths { product_is_within, root_is_at_least }
 import ./overlaps { flips, waves_flip }
 import ./signals { energy, energy_is_total }
 import ./tones { found_in, pair_finds_no_more }
@@ -20,24 +20,13 @@ pub spec fn is_quiet(samples: [i16], from: Int, to: Int) -> Bool {
   every at in max(from, 0)..min(to, samples.size) { -10 <= samples[at] <= 10 }
 }
 
-// Whether every sluice's tone has under an eighth of the least energy that can count.
-pub spec fn is_faint(energies: Energies) -> Bool {
-  every low in 0..4 { energies.sluices[low] < 50_000 }
-}
-
 // So a quiet block can't keep a command held.
-pub proof fn quiet_tones_are_faint(block: [i16]) {
+pub proof fn quiet_is_idle(block: [i16]) {
   require block.size == 80, is_quiet(block, 0, 80)
-  claim is_faint(measure(block))
+  claim is_idle(kinds.measure(:plain, block))
 
-  x = signal_of(block)
-  quiet_energy_is_small(x, 80)
-  prove every low in 0..4 { measure(block).sluices[low] < 50_000 } by {
-    pair_finds_no_more(x, low, 4)
-    root_is_at_most(found_in(x, low).square(), 600 * unit)
-    prove agrees_with_fourier(measure(block).sluices[low], block, pitch_of(low))
-    smaller_square(size_of_energy(measure(block).sluices[low]), 640 * unit)
-  }
+  quiet_energy_is_small(signal_of(block), 80)
+  energy_is_total(block, 80)
 }
 
 proof fn quiet_energy_is_small(x: [Int], count: Int) {

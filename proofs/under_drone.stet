@@ -55,7 +55,7 @@ pub proof fn clear_needs_no_drone(block: [i16], command: Command) {
 
 pub proof fn a_block_under_drone_counts(block: [i16], command: Command) {
   require block.size == 80, is_clear_under_drone(block, command)
-  claim command_in(kinds.measure(:pumpside, block)) == command
+  claim command_in(kinds.measure(:pumpside, block).chosen) == command
 
   prove every sound: Sound {
     every drone: Drone {
