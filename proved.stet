@@ -251,6 +251,44 @@ pub proof fn a_command_under_drone_is_reported_once(
   run_is_reported_once(:pumpside, sluice, samples, command, start, end)
 }
 
+// A plain detector also does so if the wire before it is only quiet apart from clicks, from `pause`
+// on. Anything may have happened earlier, so a command that's sent again is reported again.
+pub proof fn a_command_after_clicks_is_reported_once(
+  sluice: Sluice?,
+  samples: [i16],
+  command: Command,
+  clicks: [Int],
+  pause: Int,
+  start: Int,
+  end: Int,
+) {
+  require is_wanted(sluice, command)
+  require 0 <= pause, is_long_enough(start - pause, clicks)
+  require start + 480 <= end, end <= samples.size
+  require is_quiet_apart_from(clicks, samples, pause, start), is_quiet(samples, end, samples.size)
+  require every block in 0..samples.size / 80 {
+    if is_inside(block, start, end) { is_clear(block_of(samples, block), command) }
+  }
+
+  spec before = as_due(detect(:plain, sluice, samples[..start]))
+  spec after = as_due(detect(:plain, sluice, samples))
+  claim after.size == before.size + 1 and after[..before.size] == before
+  claim after[before.size].command == command and (after[before.size].start - start).abs() < 80
+}
+
+// A pause needs 70 ms if it has one click, or 100 ms if its clicks begin at least 40 ms apart. Each
+// click is given by its first sample, and lasts 5 ms.
+spec fn is_long_enough(length: Int, clicks: [Int]) -> Bool {
+  are_apart = every a in clicks { every b in clicks { a == b or (a - b).abs() >= 320 } }
+  (length >= 560 and clicks.size <= 1) or (length >= 800 and are_apart)
+}
+
+spec fn is_quiet_apart_from(clicks: [Int], samples: [i16], from: Int, to: Int) -> Bool {
+  every at in max(from, 0)..min(to, samples.size) {
+    -10 <= samples[at] <= 10 or any click in clicks { click <= at < click + 40 }
+  }
+}
+
 // Whether a command fills a block.
 spec fn is_inside(block: Int, start: Int, end: Int) -> Bool {
   start <= 80 * block and 80 * block + 80 <= end

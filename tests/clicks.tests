@@ -1,12 +1,16 @@
 // A pause with clicks in it releases a command, and a dropout doesn't.
 
 import math { tau }
+import random { Rng }
 
 import sluicetone { Command, Kind }
 import sluicetone/wire { Wire }
 
-import ./sounds { heard_for, reports_of }
+import ./sounds {
+  add_drone, add_tones, clear_tones, expect_reports, heard_for, pick, pick_weak, reports_of,
+}
 
+const north_flush = Command { sluice: :north, action: :flush }
 const south_open = Command { sluice: :south, action: :open }
 
 fn add_sample(edit wire: Wire, at: Size, level: F64) {
@@ -25,4 +29,72 @@ test "so is one that's sent again after half a second with a loud sample every 4
   for start in [0, 4800] { wire.add_command(south_open, 500.0, start) }
   for at in 1000..=4520 by 320 { add_sample(edit wire, at, 8000.0) }
   expect heard_for(south_open, each(Kind.all), wire) == reports_of(south_open, [0, 4800])
+}
+
+// Adds up to 5 ms of noise, or of the command's own tones, at any level.
+fn add_click(edit wire: Wire, command: Command, start: Size, end: Size, edit rng: Rng) {
+  length = min(if rng.chance(0.7) { 40 } else { rng.between(1, 40) }, end - start)
+  level = pick(100.0, 32_767.0, edit rng)
+  if rng.chance(0.5) {
+    add_tones(edit wire, clear_tones(command, level / 3.0, edit rng), start, length)
+  } else {
+    for at in start..start + length { add_sample(edit wire, at, pick(-level, level, edit rng)) }
+  }
+}
+
+// Apart from the clicks and any drone, the pause has the command's tones, as loud as is still
+// quiet.
+test "a clear command is reported again after 70 ms with a click, or 100 ms with one every 40 ms" {
+  (kind, has_drone) = each((Kind.plain, false), (Kind.pumpside, false), (Kind.pumpside, true))
+  (shortest, is_regular) = each((560, false), (800, true))
+  var rng = random.new(1)
+  for command in Command.all() {
+    for start in 0..80 {
+      end = start + 480
+      again = end + shortest + if rng.chance(0.8) { 0 } else { rng.below(800) }
+      var wire = Wire.new(again + 480)
+      weak = pick_weak(edit rng)
+      if has_drone { add_drone(edit wire, weak, 0, wire.length(), edit rng) }
+      add_tones(edit wire, clear_tones(command, weak, edit rng), start, 480)
+      wire.add_command(command, 5.0, start: end, length: again - end)
+      add_tones(edit wire, clear_tones(command, weak, edit rng), again, 480)
+
+      var at = end + rng.below(if is_regular { 320 } else { again - end })
+      while at < again {
+        add_click(edit wire, command, at, again, edit rng)
+        if not is_regular { break }
+        at += if rng.chance(0.7) { 320 } else { rng.between(320, 480) }
+      }
+
+      expect_reports(heard_for(command, kind, wire), command, [start, again])
+    }
+  }
+}
+
+// A long command, with a whistle over its middle. The wire drops out for 20 ms at each of `starts`.
+fn wire_with_dropouts(starts: [Int], whistle: F64) -> Wire {
+  var whole = Wire.new(4000), wire = Wire.new(4000)
+  whole.add_command(north_flush, 3000.0, start: 0, length: 4000)
+  whole.add_tone(1500.0, whistle, start: 800, length: 2400)
+  for at, sample in whole.samples() {
+    if not starts.any(start => start <= at < start + 160) { add_sample(edit wire, at, F64(sample)) }
+  }
+
+  wire
+}
+
+test "two dropouts of 20 ms don't repeat a command that a whistle covers, if 30 ms is between them" {
+  (kind, between) = (each(Kind.all), each(240, 320, 1040))
+  for first in 1200..1280 {
+    wire = wire_with_dropouts([first, first + 160 + between], whistle: 5000.0)
+    expect heard_for(north_flush, kind, wire) == reports_of(north_flush, [0])
+  }
+}
+
+test "nor does any number of them, if it counts between them" {
+  kind = each(Kind.all)
+  for first in 800..880 {
+    wire = wire_with_dropouts(List.filled_by(8, index => first + 320 * index), whistle: 0.0)
+    expect heard_for(north_flush, kind, wire) == reports_of(north_flush, [0])
+  }
 }
