@@ -27,7 +27,8 @@ for its sluice. Where it speaks of what's been reported, that means by the same 
 8. Two senders who would each be clear alone never make one's sluice carry out the other's action.
    For a pumpside detector, nor do two who would each be clear under drone.
 9. While a reported command keeps sounding, and no other is reported, it's never reported a second
-   time, whatever else is on the wire. README.md says exactly what keeps it held.
+   time, whatever else is on the wire. It doesn't keep sounding through a lull, as README.md defines
+   that. A dropout of 20 ms repeats nothing.
 10. A clear command that I send again after 50 ms of quiet is reported again.
 11. Nothing is reported that hasn't counted in five blocks in a row from its start.
 12. For a pumpside detector, a wire that's quiet apart from drone is as good as quiet, if the
@@ -35,7 +36,7 @@ for its sluice. Where it speaks of what's been reported, that means by the same 
 13. A pumpside detector never reports drone alone, however loud, so long as it doesn't clip.
 14. A report arrives at most 60 ms after its start, and its start is never negative.
 15. A plain detector that's made with no sluice reports exactly what it did before there were
-    pumpside ones, on any samples.
+    pumpside ones, on any samples, except that a lull releases a command.
 16. In the survey, a pumpside detector hides at most 1% of commands down to 9 dB below the pump, and
     at most 2 in 100 more than a plain one in hiss and in chatter. It reports nothing in five hours
     each of hiss, the pump, chatter, and chatter with an equally loud pump.
@@ -44,13 +45,17 @@ for its sluice. Where it speaks of what's been reported, that means by the same 
 18. A detector for one sluice counts and confirms a command by the rules for its kind, and counts a
     start from the first sample that it was fed. It's no slower than one with no sluice.
 19. A detector of either kind that's made with no sluice reports exactly what it did before one
-    could be named, apart from the change to releasing that rule 20 needs.
+    could be named, apart from the changes to releasing that rules 20 and 21 need.
 20. For a pumpside detector, a mild whistle doesn't keep a clear command held through a pause of 50
     ms or more, and doesn't release one whose tones go on unchanged. That's so with no drone, and
     under unchanging drone of up to thirty times the weaker tone, if nothing clips and there's no
     other sound.
+21. A clear command that I send again is reported again after a pause of 70 ms or more that's quiet
+    apart from one click, or of 100 ms or more whose clicks begin at least 40 ms apart. Rule 12
+    applies to such a pause.
 
 ## Other rules
+- Carrying a command out twice is worse than losing a repeat.
 - When two senders talk at once, losing a command is better than carrying out a wrong one. That's
   worth what the lead of 13 costs in hiss and at four times full volume.
 - I won't accept a false command in return for better hearing beside a pump.

@@ -77,16 +77,24 @@ reported again while it's held. It's **still sounding** in a block if:
 - each of its two tones has at least an eighth of its **held energy**, which is what it had in the
   last of those five blocks, and the block isn't idle.
 
-A block is **idle** if its energy is under 50,000, which is an RMS level of 25.
+A block is **idle** if no command counts in it and its energy is under 50,000, which is an RMS level
+of 25. A held command is **released** as soon as:
+- it hasn't been sounding for four blocks in a row,
+- there's a **lull**, which is six blocks in a row in which no command counts, and which are all
+  idle, apart from at most one block or two side by side, or
+- a different command is reported.
 
-It's released when it hasn't been sounding for four blocks in a row, or when a different command is
-reported. So leave 50 ms of quiet before you repeat a command. A different one needs no pause.
+So leave 50 ms of quiet before you repeat a command. A different one needs no pause. A **click** is
+any sound of 5 ms or less. If the pause may have one, leave 70 ms. If it may have several, which
+begin at least 40 ms apart, leave 100 ms. A dropout of 20 ms doesn't repeat a command.
 
-Holding has two limits:
+Holding has these limits:
 - If a command is sent twice, and some noise carries both its tones through the pause, it's reported
   once, even if it was clear both times.
 - If a louder sender's command is reported in the middle of a long one, the long one is reported
   again afterwards.
+- Two dropouts that add up to 40 ms or more can look like a pause with a click, and so repeat a
+  command. That's if only about 20 ms or less is between them, and it doesn't count there.
 
 A detector for one sluice doesn't report another sluice's command, so to it that's like any noise.
 It reports a long command once, even if a louder one for another sluice comes in the middle. And a
@@ -212,8 +220,8 @@ a command covers only that sluice's commands.
   measure within 6 dB, then one's sluice never counts with the other's action.
 - When a command begins to count, and goes on for five blocks or more, it's reported exactly once in
   that time, with the first block's start. But it isn't reported if it's still held from earlier.
-- While a reported command keeps sounding, with no break of four blocks, and no other is reported,
-  it's never reported a second time.
+- While a reported command keeps sounding, with no break of four blocks and no lull, and no other is
+  reported, it's never reported a second time.
 - Nothing is reported unless it counted in five blocks in a row from the report's start.
 - The reports are the same however the samples are divided between calls.
 - `feed` always returns, unless it panics as above.
@@ -227,6 +235,8 @@ sample is over 10 steps from zero.
 - A pumpside detector does the same for a command that's clear under drone, if before and after it
   the wire is quiet apart from drone. The amplitudes of that drone's tones may add up to full volume
   at most, and its offset may be anything.
+- For a plain detector, the 50 ms of quiet may instead be 70 ms that's quiet apart from one click,
+  or 100 ms that's quiet apart from clicks that begin at least 40 ms apart.
 - A pumpside detector never reports drone on an otherwise quiet wire, if it doesn't clip and its
   tones' amplitudes add up to five times full volume at most.
 - A plain detector ignores any sound at all that lasts 40 ms or less, if the wire is quiet for 10 ms
@@ -237,9 +247,9 @@ sample is over 10 steps from zero.
   has to be 30 dB below both tones of one who's sending, and the wire has to be quiet when neither
   is.
 
-Without that 50 ms of quiet, or of drone alone, it isn't proved that a clear command is reported. A
-repeat can be lost to one loud click in the pause. A detector for one sluice can also lose it to
-another sluice's command in the pause.
+Without such a pause, it isn't proved that a clear command is reported. A repeat can be lost to one
+loud click in a pause of under 70 ms, or to clicks that are under 40 ms apart. A detector for one
+sluice can also lose it to another sluice's command in the pause.
 
 The proofs of sounds cover only pitches that are whole numbers of hertz, in drone too. They and the
 Fourier calculation use a table of sines and cosines, rounded to eleven places, and the build works
@@ -269,7 +279,10 @@ The tests of sounds are of detectors with no sluice named, unless they say other
 - A detector for one sluice reports each of its clear commands when all sixteen follow each other
   with no pause. It reports a long command once, though another sluice's covers it. It reports one
   again that's repeated straight after 60 ms of another sluice's, if they're all on pitch.
-- A dropout of 20 ms doesn't repeat a command.
+- A pumpside detector reports a command again after a pause with clicks, with or without drone, and
+  with or without a sluice named.
+- A dropout of 20 ms doesn't repeat a command. Nor do several, if it counts between them, and nor do
+  two that have 10, 30, 40 or 130 ms between them while a whistle covers it.
 - A plain detector still hears a command whose tones are equally loud at twice full volume, and so
   clipped. At four times, some are lost.
 - The noise figures. test/noise_figures.sh measures them again, and fails if this page differs. It

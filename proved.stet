@@ -8,13 +8,15 @@ import ./model { Due, due_after, due_in, history_of }
 import ./pairs { command_in }
 import ./proofs/clear { a_clear_block_counts, is_clear }
 import ./proofs/drone { drone_holds_nothing, full_volume, is_only_drone, quiet_needs_no_drone }
-import ./proofs/quiet { half_quiet_holds_nothing, is_quiet, quiet_is_idle }
+import ./proofs/quiet { half_quiet_holds_nothing, is_half_quiet, is_quiet, quiet_is_idle }
 import ./proofs/senders { a_mix_is_not_crossed, crossed, is_mix }
 import ./proofs/under_drone {
   a_block_under_drone_counts, clear_needs_no_drone, is_clear_under_drone,
 }
 import ./sluicetone { Command, Detector, Kind, Report, Sluice, as_due }
-import ./tracker { Held, as_held, held_after, is_gone, is_idle, is_sounding, is_wanted, lasted_in }
+import ./tracker {
+  Held, as_held, held_after, is_gone, is_idle, is_lull_before, is_sounding, is_wanted, lasted_in,
+}
 
 // What a new detector reports when it's fed everything in one call.
 pub fn detect(kind: Kind, sluice: Sluice?, samples: [i16]) -> List<Report> {
@@ -85,12 +87,28 @@ spec fn sounds_in(kind: Kind, samples: [i16], report: Report, block: Int) -> Boo
   is_sounding(held, reading_of(kind, samples, block))
 }
 
-// Whether it sounds in at least one of any four blocks in a row, from its start up to block `end`.
+// Whether nothing counts in the six blocks that end with this one, and any two of them that aren't
+// idle are side by side.
+spec fn ends_a_lull(kind: Kind, samples: [i16], last: Int) -> Bool {
+  require last < samples.size / 80
+
+  last >= 5
+    and (every block in last - 5..last + 1 { heard_in(kind, samples, block) is none })
+    and every a in last - 5..last + 1 {
+      every b in a + 2..last + 1 {
+        is_idle(reading_of(kind, samples, a)) or is_idle(reading_of(kind, samples, b))
+      }
+    }
+}
+
+// Whether it sounds in at least one of any four blocks in a row, and there's no lull, from its
+// start up to block `end`.
 spec fn keeps_sounding(kind: Kind, samples: [i16], report: Report, end: Int) -> Bool {
   require 0 <= report.start <= samples.size - 400, end <= samples.size / 80
 
   every last in report.start / 80 + 4..end {
-    any block in last - 3..last + 1 { sounds_in(kind, samples, report, block) }
+    not ends_a_lull(kind, samples, last)
+      and any block in last - 3..last + 1 { sounds_in(kind, samples, report, block) }
   }
 }
 
@@ -201,9 +219,8 @@ pub proof fn a_clear_command_is_reported_once(
   }
 
   prove every block in 0..samples.size / 80 {
-    if is_around(block, start, end) { is_empty(reading_of(kind, samples, block)) }
+    if is_around(block, start, end) { is_idle(reading_of(kind, samples, block)) }
   } by {
-    quiet_block(samples, block)
     quiet_is_idle(block_of(samples, block))
     quiet_needs_no_drone(block_of(samples, block))
     drone_holds_nothing(block_of(samples, block), full_volume)
@@ -243,7 +260,7 @@ pub proof fn a_command_under_drone_is_reported_once(
   }
 
   prove every block in 0..samples.size / 80 {
-    if is_around(block, start, end) { is_empty(reading_of(:pumpside, samples, block)) }
+    if is_around(block, start, end) { is_idle(reading_of(:pumpside, samples, block)) }
   } by {
     drone_holds_nothing(block_of(samples, block), full_volume)
   }
@@ -274,13 +291,41 @@ pub proof fn a_command_after_clicks_is_reported_once(
   spec after = as_due(detect(:plain, sluice, samples))
   claim after.size == before.size + 1 and after[..before.size] == before
   claim after[before.size].command == command and (after[before.size].start - start).abs() < 80
+
+  whole = samples[..samples.size - samples.size % 80]
+  history = history_of(:plain, whole)
+  history_lists_blocks(:plain, whole)
+  prove every block in 0..samples.size / 80 {
+    if is_inside(block, start, end) { heard_in(:plain, samples, block) == command }
+  } by {
+    a_clear_block_counts(block_of(samples, block), command)
+  }
+
+  prove every block in 0..samples.size / 80 {
+    if end <= 80 * block { heard_in(:plain, samples, block) is none }
+  } by {
+    quiet_block(samples, block)
+  }
+
+  (first, edge) = ((pause + 79) / 80, start / 80)
+  prove every block in first..edge { is_idle_apart_from(clicks, history[block], block) } by {
+    block_with_clicks(clicks, samples, block)
+  }
+
+  clicks_release(sluice, history, clicks, first, edge)
+  released_run_is_reported_once(:plain, sluice, samples, command, start, end)
 }
 
 // A pause needs 70 ms if it has one click, or 100 ms if its clicks begin at least 40 ms apart. Each
 // click is given by its first sample, and lasts 5 ms.
 spec fn is_long_enough(length: Int, clicks: [Int]) -> Bool {
-  are_apart = every a in clicks { every b in clicks { a == b or (a - b).abs() >= 320 } }
-  (length >= 560 and clicks.size <= 1) or (length >= 800 and are_apart)
+  (length >= 560 and clicks.size <= 1) or (length >= 800 and are_apart(clicks))
+}
+
+spec fn are_apart(clicks: [Int]) -> Bool {
+  every a in clicks {
+    every b in clicks { a == b or (a - b).abs() >= 320 }
+  }
 }
 
 spec fn is_quiet_apart_from(clicks: [Int], samples: [i16], from: Int, to: Int) -> Bool {
@@ -297,11 +342,6 @@ spec fn is_inside(block: Int, start: Int, end: Int) -> Bool {
 // Whether all of a block is in the 50 ms before a command, or after it.
 spec fn is_around(block: Int, start: Int, end: Int) -> Bool {
   (start - 400 <= 80 * block and 80 * block + 80 <= start) or end <= 80 * block
-}
-
-// Whether nothing counts in a block, and nothing can be held by its tones.
-spec fn is_empty(reading: Reading) -> Bool {
-  command_in(reading.chosen) is none and is_idle(reading)
 }
 
 // A plain detector ignores any sound at all that lasts 40 ms or less, if the wire is quiet for 10
@@ -397,6 +437,84 @@ proof fn quiet_block(samples: [i16], block: Int) {
   }
 }
 
+spec fn has_click(clicks: [Int], block: Int) -> Bool {
+  any click in clicks { 80 * block - 40 < click < 80 * block + 80 }
+}
+
+spec fn is_idle_apart_from(clicks: [Int], reading: Reading, block: Int) -> Bool {
+  is_idle(reading) or (has_click(clicks, block) and command_in(reading.chosen) is none)
+}
+
+// A click leaves half of a block quiet, so it can't count.
+proof fn block_with_clicks(clicks: [Int], samples: [i16], block: Int) {
+  require 0 <= block < samples.size / 80, are_apart(clicks)
+  require is_quiet_apart_from(clicks, samples, 80 * block, 80 * block + 80)
+  claim is_idle_apart_from(clicks, reading_of(:plain, samples, block), block)
+
+  prove every at in 80 * block..80 * block + 40 {
+    -10 <= samples[at] <= 10 or -10 <= samples[at + 40] <= 10
+  }
+
+  half_quiet_holds_nothing(block_of(samples, block))
+  if not has_click(clicks, block) { quiet_is_idle(block_of(samples, block)) }
+}
+
+// Six blocks with one click are a lull, and nine with regular ones have a lull among them.
+proof fn clicks_release(sluice: Sluice?, history: [Reading], clicks: [Int], first: Int, end: Int) {
+  require 0 <= first, end <= history.size, are_apart(clicks)
+  require end - first >= if clicks.size <= 1 { 6 } else { 9 }
+  require every block in first..end { is_idle_apart_from(clicks, history[block], block) }
+  claim held_after(sluice, history[..end]) is none
+
+  prove every block in first..end { command_in(history[block].chosen) is none }
+
+  if clicks.size <= 1 {
+    prove every a in first..end {
+      every b in a + 2..end { is_idle(history[a]) or is_idle(history[b]) }
+    }
+
+    prove is_lull_before(history, end)
+    lull_releases(sluice, history, end, end)
+  } else {
+    prove every block in first..end - 2 { is_idle(history[block]) or is_idle(history[block + 2]) }
+    prove every block in first..end - 6 {
+      is_idle(history[block]) or is_idle(history[block + 3]) or is_idle(history[block + 6])
+    }
+
+    lull = lull_among(history, end)
+    lull_releases(sluice, history, lull, end)
+  }
+}
+
+// Where a lull ends among nine blocks, if clicks touch no two that are 20 ms apart, and no three
+// that are 30 ms apart.
+spec fn lull_among(history: [Reading], end: Int) -> Int {
+  opaque
+
+  require 9 <= end <= history.size
+  require every block in end - 9..end { command_in(history[block].chosen) is none }
+  require every block in end - 9..end - 2 { is_idle(history[block]) or is_idle(history[block + 2]) }
+  require every block in end - 9..end - 6 {
+    is_idle(history[block]) or is_idle(history[block + 3]) or is_idle(history[block + 6])
+  }
+
+  claim end - 3 <= result <= end and is_lull_before(history, result)
+
+  for back in 1..4 {
+    if is_lull_before(history, end - back) { return end - back }
+  }
+
+  end
+}
+
+proof fn lull_releases(sluice: Sluice?, history: [Reading], lull: Int, end: Int) {
+  require lull <= end <= history.size, is_lull_before(history, lull)
+  require every block in lull..end { command_in(history[block].chosen) is none }
+  claim held_after(sluice, history[..end]) is none
+
+  if end > lull { lull_releases(sluice, history, lull, end - 1) }
+}
+
 proof fn history_of_prefix(kind: Kind, samples: [i16], count: Int) {
   require samples.size % 80 == 0, 0 <= count <= samples.size / 80
   claim history_of(kind, samples[..80 * count]) == history_of(kind, samples)[..count]
@@ -417,7 +535,7 @@ proof fn run_is_reported_once(
   }
 
   require every block in 0..samples.size / 80 {
-    if is_around(block, start, end) { is_empty(reading_of(kind, samples, block)) }
+    if is_around(block, start, end) { is_idle(reading_of(kind, samples, block)) }
   }
 
   spec before = as_due(detect(kind, sluice, samples[..start]))
@@ -427,15 +545,45 @@ proof fn run_is_reported_once(
 
   whole = samples[..samples.size - samples.size % 80]
   history = history_of(kind, whole)
+  history_lists_blocks(kind, whole)
+  idle_blocks_release(sluice, history[..start / 80])
+  released_run_is_reported_once(kind, sluice, samples, command, start, end)
+}
+
+proof fn released_run_is_reported_once(
+  kind: Kind,
+  sluice: Sluice?,
+  samples: [i16],
+  command: Command,
+  start: Int,
+  end: Int,
+) {
+  spec whole = samples[..samples.size - samples.size % 80]
+
+  require is_wanted(sluice, command)
+  require 0 <= start, start + 480 <= end, end <= samples.size
+  require held_after(sluice, history_of(kind, whole)[..start / 80]) is none
+  require every block in 0..samples.size / 80 {
+    if is_inside(block, start, end) { heard_in(kind, samples, block) == command }
+  }
+
+  require every block in 0..samples.size / 80 {
+    if is_around(block, start, end) { heard_in(kind, samples, block) is none }
+  }
+
+  spec before = as_due(detect(kind, sluice, samples[..start]))
+  spec after = as_due(detect(kind, sluice, samples))
+  claim after.size == before.size + 1 and after[..before.size] == before
+  claim after[before.size].command == command and (after[before.size].start - start).abs() < 80
+
+  history = history_of(kind, whole)
   (edge, first, last) = (start / 80, (start + 79) / 80, end / 80)
   history_lists_blocks(kind, whole)
   history_of_prefix(kind, whole, edge)
   prove every block in first..last { command_in(history[block].chosen) == command }
   prove every block in 0..history.size {
-    if edge - 4 <= block < edge or block > last { is_empty(history[block]) }
+    if edge - 4 <= block < edge or block > last { command_in(history[block].chosen) is none }
   }
-
-  idle_blocks_release(sluice, history[..edge])
 
   // A block that's partly filled may or may not count.
   from = if command_in(history[edge].chosen) == command { edge } else { first }
@@ -587,9 +735,21 @@ proof fn sounding_is_never_gone(kind: Kind, samples: [i16], history: [Reading], 
     keeps_sounding(kind, samples, report, history.size)
       == is_never_gone(history, Due { command: report.command, start: report.start })
   }
+
+  prove every last in 0..history.size {
+    ends_a_lull(kind, samples, last) == is_lull_before(history[..last + 1], last + 1)
+  } by {
+    lull_is_in_history(kind, samples, history[..last + 1])
+  }
+}
+
+proof fn lull_is_in_history(kind: Kind, samples: [i16], history: [Reading]) {
+  require history.size <= samples.size / 80
+  require every block in 0..history.size { history[block] == reading_of(kind, samples, block) }
+  claim ends_a_lull(kind, samples, history.size - 1) == is_lull_before(history, history.size)
 }
 
 proof fn idle_blocks_release(sluice: Sluice?, history: [Reading]) {
-  require every block in max(history.size - 4, 0)..history.size { is_empty(history[block]) }
+  require every block in max(history.size - 4, 0)..history.size { is_idle(history[block]) }
   claim held_after(sluice, history) is none
 }

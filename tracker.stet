@@ -11,8 +11,13 @@ import ./pairs { command_in }
 pub const blocks_to_confirm = 5
 
 // It's then held, and can't be confirmed again, until it hasn't been sounding for this many blocks
-// in a row or another is confirmed. So a click in the middle of a command doesn't turn it into two.
+// in a row or another is confirmed. So a dropout in the middle doesn't turn a command into two.
 const blocks_to_release = 4
+
+// A click has every tone in it, so a lull releases the command too. That's this many blocks in
+// which nothing counts, and which are idle apart from the neighbors that one 5 ms click can touch.
+const blocks_in_lull = 6
+const blocks_in_click = 2
 
 // Noise that covers a command stops it counting, but leaves its tones on the wire. So it's still
 // sounding unless one of them has lost more than this factor of its energy, which is 9 dB.
@@ -23,7 +28,7 @@ const max_fade = 8
 // has 4 times, but can measure nearly 16 if it also weakened the tone in the confirming block.
 const max_rest = 16
 
-// A block is idle if less than this is left of it, which is an RMS level of 25. That's an eighth of
+// A block is idle if nothing counts in it, and less than this is left of it. That's an eighth of
 // the faintest tone that counts, and more than is left of a wire that's quiet apart from drone.
 const idle_energy = 25 * 25 * block_size
 
@@ -38,7 +43,6 @@ fn tones_of(command: Command, energies: Energies) -> (Energy, Energy) {
 }
 
 fn Held.has_tones_in(self, reading: Reading) -> Bool {
-  if reading.left.total < idle_energy { return false }
   (low, high) = tones_of(@command, reading.chosen)
   (low_left, high_left) = tones_of(@command, reading.left)
   rest = reading.left.total - low_left - high_left
@@ -53,17 +57,32 @@ fn Held.is_kept_by(self, low: Energy, high: Energy) -> Bool {
   max_fade * low >= @low and max_fade * high >= @high
 }
 
+type Activity = idle | noisy | counted
+
+fn activity_of(reading: Reading, heard: Command?) -> Activity {
+  if heard is not none { return :counted }
+  if reading.left.total < idle_energy { :idle } else { :noisy }
+}
+
+fn is_lull(blocks: [Activity; blocks_in_lull]) -> Bool {
+  if blocks.has(:counted) { return false }
+  click = blocks.find(:noisy) else return true
+  every at in click + blocks_in_click..blocks_in_lull { blocks[at] == :idle }
+}
+
 pub type Tracker {
   pub readonly sluice: Sluice?,  // the only one whose commands are confirmed, or none for all four
   latest: Command? = none,  // what counted in the latest block
   run: Run = 0,  // how many blocks in a row that has counted in, only as far as it matters
   held: Held? = none,  // the command that was confirmed and hasn't yet been released
   gap: Gap = 0,  // for how many blocks in a row `held` hasn't been sounding
+  recent: [Activity; blocks_in_lull] = [:idle; blocks_in_lull],  // the latest blocks, oldest first
 
   // What was measured of each block so far. Only proofs have this, so it takes no memory.
   pub readonly history: ProofOnly<List<Reading>> = proof_only([]),
 }
   claim is_latest_run(@history, @latest, @run)
+  claim are_latest_blocks(@history, @recent)
   claim @held == held_after(@sluice, @history)
   claim if @held is some(held) { is_latest_gap(@history, held, @gap) }
 
@@ -83,7 +102,14 @@ pub fn Tracker.advance(edit self, reading: Reading) -> Command? {
   @run = if heard == @latest { min(@run + 1, blocks_to_confirm) } else { 1 }
   @latest = heard
 
-  if @held is some(held) and (heard == held.command or held.has_tones_in(reading)) {
+  activity = activity_of(reading, heard)
+  for at in 1..blocks_in_lull { @recent[at - 1] = @recent[at] }
+  @recent[blocks_in_lull - 1] = activity
+  proof lulls_agree(@history, @recent)
+  if is_lull(@recent) { @held = none }
+
+  if @held is some(held)
+      and (heard == held.command or (activity != :idle and held.has_tones_in(reading))) {
     @gap = 0
   } else if @gap + 1 < blocks_to_release {
     @gap += 1
@@ -128,6 +154,8 @@ pub spec fn is_wanted(sluice: Sluice?, command: Command) -> Bool {
 
 // The command that was confirmed last, unless it has been gone since.
 pub spec fn held_after(sluice: Sluice?, history: [Reading]) -> Held? {
+  claim history.size >= 5 or result is none
+
   last = history.last() else return none
   earlier = held_after(sluice, history[..history.size - 1])
   if lasted_in(sluice, history) is some(command) and earlier?.command != command {
@@ -145,9 +173,21 @@ pub spec fn as_held(command: Command, confirming: Reading) -> Held {
   }
 }
 
-// Whether the command isn't sounding in the last four blocks, or in any if there are fewer.
+// Whether the command isn't sounding in the last four blocks (or in any, if there are fewer), or
+// there has just been a lull.
 pub spec fn is_gone(history: [Reading], held: Held) -> Bool {
-  every at in max(history.size - 4, 0)..history.size { not is_sounding(held, history[at]) }
+  is_lull_before(history, history.size)
+    or every at in max(history.size - 4, 0)..history.size { not is_sounding(held, history[at]) }
+}
+
+// Whether nothing counts in the six blocks before this one, and any two of them that aren't idle
+// are side by side.
+pub spec fn is_lull_before(history: [Reading], end: Int) -> Bool {
+  6 <= end <= history.size
+    and (every at in end - 6..end { command_in(history[at].chosen) is none })
+    and every a in end - 6..end {
+      every b in a + 2..end { is_idle(history[a]) or is_idle(history[b]) }
+    }
 }
 
 pub spec fn is_sounding(held: Held, reading: Reading) -> Bool {
@@ -160,7 +200,17 @@ pub spec fn is_sounding(held: Held, reading: Reading) -> Bool {
   command_in(chosen) == held.command or (has_low and has_high and not is_idle(reading))
 }
 
-pub spec fn is_idle(reading: Reading) -> Bool { reading.left.total < 50_000 }
+pub spec fn is_idle(reading: Reading) -> Bool {
+  command_in(reading.chosen) is none and reading.left.total < 50_000
+}
+
+spec fn are_latest_blocks(history: [Reading], recent: [Activity; blocks_in_lull]) -> Bool {
+  start = history.size - blocks_in_lull
+  every at in 0..blocks_in_lull {
+    start + at < 0
+      or recent[at] == activity_of(history[start + at], command_in(history[start + at].chosen))
+  }
+}
 
 spec fn is_latest_run(history: [Reading], latest: Command?, run: Int) -> Bool {
   start = history.size - run
@@ -175,4 +225,9 @@ spec fn is_latest_gap(history: [Reading], held: Held, gap: Int) -> Bool {
   0 < start <= history.size
     and is_sounding(held, history[start - 1])
     and every at in start..history.size { not is_sounding(held, history[at]) }
+}
+
+proof fn lulls_agree(history: [Reading], recent: [Activity; blocks_in_lull]) {
+  require are_latest_blocks(history, recent)
+  claim if history.size >= 6 { is_lull(recent) == is_lull_before(history, history.size) }
 }

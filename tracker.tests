@@ -70,10 +70,22 @@ test "a command is held while it counts, or both its tones keep an eighth of the
   expect confirmations("aaaaa######aaaaa") == "....a..........."
   expect confirmations("aaaaa~~~~~~aaaaa") == "....a..........."
   expect confirmations("aaaaaffffffaaaaa") == "....a..........."
-  expect confirmations("aaaaa...~...aaaaa") == "....a............"
+  expect confirmations("aaaaalll~lllaaaaa") == "....a............"
   expect confirmations("aaaaallllaaaaa") == "....a........a"
   expect confirmations("aaaaahhhhaaaaa") == "....a........a"
   expect confirmations("aaaaalhlhaaaaa") == "....a........a"
+}
+
+test "it's released by six blocks in which nothing counts, and only two neighbors aren't idle" {
+  expect confirmations("aaaaa...~...aaaaa") == "....a...........a"
+  expect confirmations("aaaaa..##..aaaaa") == "....a..........a"
+  expect confirmations("aaaaa.##..##..aaaaa") == "....a.............a"
+  expect confirmations("aaaaa..###..aaaaa") == "....a............"
+  expect confirmations("aaaaa..#..aaaaa") == "....a.........."
+  expect confirmations("aaaaa#..#..#aaaaa") == "....a............"
+  expect confirmations("aaaaa...#.#aaaaa") == "....a..........."
+  expect confirmations("aaaaa..#a..aaaaa") == "....a..........."
+  expect confirmations("aaaaa..##.laaaaa") == "....a..........."
 }
 
 test "the eighth is of the block that confirmed it, and not of an earlier or a later one" {
@@ -140,8 +152,8 @@ test "the eighth is of what was left, but an idle block holds nothing" {
 }
 
 // The plain version looks back over all the blocks. A command is confirmed when it has just counted
-// in five, unless it was the last to be confirmed and hasn't since stopped sounding for four.
-// If a sluice is named, no other's command is confirmed.
+// in five, unless it was the last to be confirmed and hasn't since stopped sounding for four,
+// or met a lull. If a sluice is named, no other's command is confirmed.
 fn plain_confirmations(sluice: Sluice?, blocks: Str) -> Text {
   measured = blocks.bytes.map(block => energies_of(block))
   var marks = ""
@@ -151,6 +163,7 @@ fn plain_confirmations(sluice: Sluice?, blocks: Str) -> Text {
     is_held = marks.bytes.find_last_where(mark => mark != '.') is some(last)
       and command_in(measured[last]) == heard
       and longest_stop(measured[last..at]) < 4
+      and not has_lull(measured[last..at])
     is_foreign = sluice is not none and heard?.sluice != sluice
     marks.add(mark_of(if has_lasted and not is_held and not is_foreign { heard } else { none }))
   }
@@ -171,6 +184,17 @@ fn longest_stop(blocks: [Energies]) -> Int {
   stops.map(stop => stop.size).max() else 0
 }
 
+fn has_lull(blocks: [Energies]) -> Bool {
+  for end in 6..=blocks.size {
+    six = blocks[end - 6..end]
+    noisy = [0, 1, 2, 3, 4, 5].filter(at => six[at].total >= 50_000)
+    is_one_click = noisy.size <= 1 or noisy == [noisy[0], noisy[0] + 1]
+    if is_one_click and six.all(block => command_in(block) is none) { return true }
+  }
+
+  false
+}
+
 const block_kinds = "abfB#~lhsS."
 
 type Kind = Int where 0 <= it < block_kinds.size
@@ -181,4 +205,13 @@ test "the tracker agrees with a plain version" (runs: List<(Kind, Length)>) {
   for (kind, length) in runs { blocks.add(block_kinds[kind..kind + 1].repeat(length)) }
   sluice: Sluice? = each(none, :north, :south)
   expect confirmations_for(sluice, blocks) == plain_confirmations(sluice, blocks)
+}
+
+test "it also agrees on every pause of seven blocks that are idle, faded, covered or counted" {
+  for number in 0..4.pow(7) {
+    var blocks = "aaaaa"
+    for place in 0..7 { blocks.push(".l#a"[number / 4.pow(place) % 4]) }
+    blocks.add("aaaaa")
+    expect confirmations(blocks) == plain_confirmations(none, blocks)
+  }
 }

@@ -25,6 +25,7 @@ pub proof fn quiet_is_idle(block: [i16]) {
   require block.size == 80, is_quiet(block, 0, 80)
   claim is_idle(kinds.measure(:plain, block))
 
+  half_quiet_holds_nothing(block)
   quiet_energy_is_small(signal_of(block), 80)
   energy_is_total(block, 80)
 }
@@ -37,7 +38,7 @@ proof fn quiet_energy_is_small(x: [Int], count: Int) {
 }
 
 pub proof fn half_quiet_holds_nothing(block: [i16]) {
-  require block.size == 80, is_quiet(block, 0, 40) or is_quiet(block, 40, 80)
+  require block.size == 80, is_half_quiet(signal_of(block))
   claim command_in(measure(block)) is none
 
   energies = measure(block)
@@ -75,7 +76,8 @@ spec fn folded(x: [Int]) -> [Int] {
   range_list(0, 80).map(at => x[at] - x[if at < 40 { at + 40 } else { at - 40 }])
 }
 
-spec fn is_half_quiet(x: [Int]) -> Bool {
+// Whether, of any two samples that are half a block apart, one is quiet.
+pub spec fn is_half_quiet(x: [Int]) -> Bool {
   x.size == 80 and every at in 0..40 { x[at].abs() <= 10 or x[at + 40].abs() <= 10 }
 }
 

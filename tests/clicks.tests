@@ -83,8 +83,9 @@ fn wire_with_dropouts(starts: [Int], whistle: F64) -> Wire {
   wire
 }
 
-test "two dropouts of 20 ms don't repeat a command that a whistle covers, if 30 ms is between them" {
-  (kind, between) = (each(Kind.all), each(240, 320, 1040))
+// With 20 ms between them, they can look just like a pause with a click.
+test "two dropouts of 20 ms don't repeat a command that a whistle covers, unless they make a lull" {
+  (kind, between) = (each(Kind.all), each(80, 240, 320, 1040))
   for first in 1200..1280 {
     wire = wire_with_dropouts([first, first + 160 + between], whistle: 5000.0)
     expect heard_for(north_flush, kind, wire) == reports_of(north_flush, [0])
