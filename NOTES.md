@@ -16,6 +16,8 @@ for its sluice. Where it speaks of what's been reported, that means by the same 
    both its tones through the pause, the two are reported as one. To a detector for one sluice,
    other sluices' commands are such noise.
 2. A burst that's too short is ignored. That's 40 ms or less on a quiet wire, and 30 ms elsewhere.
+   But bursts of the same command that are close together may be reported, as one command with
+   dropouts.
 3. Two tones count only when they hold most of a block's energy and are reasonably balanced. For a
    pumpside detector, that may be most of what's left once low sounds are set aside.
 4. I get the same reports however I divide the samples between calls.

@@ -106,7 +106,8 @@ A command is **clear** if it lasts at least 60 ms, and its tones are within 0.5%
 6 dB of each other, with amplitudes of 150 or more and no clipping. Any noise has to be 30 dB below
 the weaker tone in each block. A burst of 40 ms or less on a quiet wire is **too short**, and one in
 between may go either way. Next to other sounds that share one of its tones, a burst has to be 30 ms
-or less to be sure of being ignored.
+or less to be sure of being ignored. But however short they are, bursts of the same command that are
+close together may be reported, as one command with dropouts.
 
 **Senders mustn't overload the wire.** A block that clips still counts, and two senders who each
 overload the wire can be crossed, so that one's sluice carries out the other's action.
