@@ -90,7 +90,9 @@ begin at least 40 ms apart, leave 100 ms. A dropout of 20 ms doesn't repeat a co
 
 Holding has these limits:
 - If a command is sent twice, and some noise carries both its tones through the pause, it's reported
-  once, even if it was clear both times.
+  once, even if it was clear both times. Noise that's much louder than a faint command can hold it
+  for a minute or more, and so lose even a loud repeat.
+- A faint echo can repeat a command. So can two senders of it whose tones beat.
 - If a louder sender's command is reported in the middle of a long one, the long one is reported
   again afterwards.
 - Two dropouts that add up to 40 ms or more can look like a pause with a click, and so repeat a
@@ -111,6 +113,11 @@ close together may be reported, as one command with dropouts.
 
 **Senders mustn't overload the wire.** A block that clips still counts, and two senders who each
 overload the wire can be crossed, so that one's sluice carries out the other's action.
+
+A command that nobody sent can be reported in two more ways:
+- Three senders at once can make one, even if nothing clips.
+- A tone that's 3% off pitch can count. So one note with its octave is "north open" if it's near
+  1135 Hz, and "east close" if it's near 1265 Hz.
 
 ## Beside a pump
 A pumpside detector can **set aside** a block's low sounds. It finds the best fit to the block's 80
@@ -185,6 +192,10 @@ the commands.
 None was repeated or taken for another. Noise that covers a command's beginning makes its start
 late by 10 ms or more. At 6 dB above chatter, that happened to 6% of a plain detector's commands and
 5% of a pumpside detector's. It happened to 28% at worst, at 3 dB above hiss.
+
+These figures are for one noise at a time, and don't carry over to a pump and hiss together. A
+pumpside detector loses nearly every command that's as loud as a pump and 6 dB above hiss, though
+neither hides any alone.
 
 It also sends 2,000 commands through chatter in each of two ways, to see how well they're held.
 
