@@ -1,12 +1,5 @@
 # Notes
 
-## Open questions
-- Should another sluice's command release the one that a detector for one sluice is holding? For
-  now it doesn't, since that detector doesn't report it, and rule 9 would be broken. The price is in
-  rule 1's exception. If I send a command twice with only another sluice's between, and that one is
-  loud and off pitch enough to carry both its tones, a detector for the sluice reports it once,
-  where one with no sluice reports it twice. 50 ms of quiet before the second always avoids that.
-
 ## Rules that must always hold
 Where a rule promises that a command is reported, for a detector for one sluice that means a command
 for its sluice. Where it speaks of what's been reported, that means by the same detector.
@@ -55,6 +48,10 @@ for its sluice. Where it speaks of what's been reported, that means by the same 
 21. A clear command that I send again is reported again after a pause of 70 ms or more that's quiet
     apart from one click, or of 100 ms or more whose clicks begin at least 40 ms apart. Rule 12
     applies to such a pause.
+22. Another sluice's command doesn't release the one that a detector for one sluice holds. The price
+    is in rule 1's exception. If I send a command twice with only another sluice's between, and that
+    one is loud and off pitch enough to carry both its tones, a detector for the sluice reports it
+    once, where one with no sluice reports it twice. 50 ms of quiet before the second avoids that.
 
 ## Other rules
 - Carrying a command out twice is worse than losing a repeat.

@@ -183,3 +183,13 @@ test "another sluice's command can carry both tones through a pause, but not pas
   expect heard_on(wire, kind, :south) == both[..count]
   expect heard_on(wire, kind, none).filter(report => report.command == south_open) == both
 }
+
+test "it can do so with a different action too, and then doesn't release the held command" {
+  kind = each(Kind.all)
+  (first, again) = (report_of(:south, :open, 0), report_of(:south, :open, 1600))
+  var wire = Wire.new(2400)
+  for sent in [first, again] { wire.add_command(south_open, 1000.0, sent.start) }
+  for hertz in [1890.5, 2487.5] { wire.add_tone(hertz, 10_000.0, start: 800, length: 800) }
+  expect heard_on(wire, kind, :south) == [first]
+  expect heard_on(wire, kind, none) == [first, report_of(:west, :close, 800), again]
+}
