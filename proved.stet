@@ -8,7 +8,7 @@ import ./model { Due, due_after, due_in, history_of }
 import ./pairs { command_in }
 import ./proofs/clear { a_clear_block_counts, is_clear }
 import ./proofs/drone { drone_holds_nothing, full_volume, is_only_drone, quiet_needs_no_drone }
-import ./proofs/quiet { half_quiet_holds_nothing, is_half_quiet, is_quiet, quiet_is_idle }
+import ./proofs/quiet { half_quiet_holds_nothing, is_quiet, quiet_is_idle }
 import ./proofs/senders { a_mix_is_not_crossed, crossed, is_mix }
 import ./proofs/under_drone {
   a_block_under_drone_counts, clear_needs_no_drone, is_clear_under_drone,
@@ -451,6 +451,7 @@ proof fn block_with_clicks(clicks: [Int], samples: [i16], block: Int) {
   require is_quiet_apart_from(clicks, samples, 80 * block, 80 * block + 80)
   claim is_idle_apart_from(clicks, reading_of(:plain, samples, block), block)
 
+  // No click is long enough to touch two samples that are half a block apart.
   prove every at in 80 * block..80 * block + 40 {
     -10 <= samples[at] <= 10 or -10 <= samples[at + 40] <= 10
   }
@@ -581,9 +582,6 @@ proof fn released_run_is_reported_once(
   history_lists_blocks(kind, whole)
   history_of_prefix(kind, whole, edge)
   prove every block in first..last { command_in(history[block].chosen) == command }
-  prove every block in 0..history.size {
-    if edge - 4 <= block < edge or block > last { command_in(history[block].chosen) is none }
-  }
 
   // A block that's partly filled may or may not count.
   from = if command_in(history[edge].chosen) == command { edge } else { first }
@@ -738,15 +736,7 @@ proof fn sounding_is_never_gone(kind: Kind, samples: [i16], history: [Reading], 
 
   prove every last in 0..history.size {
     ends_a_lull(kind, samples, last) == is_lull_before(history[..last + 1], last + 1)
-  } by {
-    lull_is_in_history(kind, samples, history[..last + 1])
   }
-}
-
-proof fn lull_is_in_history(kind: Kind, samples: [i16], history: [Reading]) {
-  require history.size <= samples.size / 80
-  require every block in 0..history.size { history[block] == reading_of(kind, samples, block) }
-  claim ends_a_lull(kind, samples, history.size - 1) == is_lull_before(history, history.size)
 }
 
 proof fn idle_blocks_release(sluice: Sluice?, history: [Reading]) {

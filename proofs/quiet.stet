@@ -6,8 +6,7 @@ import ../kinds
 import ../pairs { command_in }
 import ../tracker { is_idle }
 import ./fourier {
-  agrees_with_fourier, dot, dot_of_halves, dot_to, fourier_size, signal_of, size_of_energy, unit,
-  wave,
+  agrees_with_fourier, dot_of_halves, fourier_size, signal_of, size_of_energy, unit, wave,
 }
 import ./lanes { Lane, pitch_of }
 import ./lengths { product_is_within, root_is_at_least }
@@ -26,15 +25,6 @@ pub proof fn quiet_is_idle(block: [i16]) {
   claim is_idle(kinds.measure(:plain, block))
 
   half_quiet_holds_nothing(block)
-  quiet_energy_is_small(signal_of(block), 80)
-  energy_is_total(block, 80)
-}
-
-proof fn quiet_energy_is_small(x: [Int], count: Int) {
-  require 0 <= count <= x.size, every level in x { level.abs() <= 10 }
-  claim dot_to(x, x, count) <= 100 * count
-
-  if count > 0 { quiet_energy_is_small(x, count - 1) }
 }
 
 pub proof fn half_quiet_holds_nothing(block: [i16]) {
