@@ -4,19 +4,11 @@ import sim
 import tasks
 
 import ./pairs
+import ./tests/listening { commands_in, detect, heard_on }
 import ./wire { Noise, Wire }
 
 const east_open = Command { sluice: :east, action: :open }
 const north_flush = Command { sluice: :north, action: :flush }
-
-fn detect(samples: [i16], kind: Kind = :plain) -> List<Report> {
-  var detector = Detector.new(kind)
-  detector.feed(samples)
-}
-
-fn heard_on(wire: Wire, kind: Kind = :plain) -> List<Command> {
-  detect(wire.samples(), kind).map(report => report.command)
-}
 
 // Adds a command from anywhere in the range that README.md calls clear, and favors its edges. The
 // tones are up to 0.5% off pitch and up to 6 dB apart, with amplitudes of at least 150.
@@ -41,7 +33,7 @@ fn pick(low: F64, high: F64, edit rng: random.Rng) -> F64 {
 test "a command is reported with the time it began" {
   var wire = Wire.new(4000)
   wire.add_command(east_open, 5000.0, start: 2000)
-  reports = detect(wire.samples())
+  reports = heard_on(wire, :plain)
   expect reports == [Report { command: east_open, start: 2000 }]
   expect reports[0].start_time() == 250ms
 }
@@ -84,8 +76,8 @@ test "a clear command is reported exactly once" (
   kind = each(Kind.all)
   var wire = Wire.new(length + 800), rng = random.new(seed)
   add_clear(edit wire, command, 160 + offset, length, edit rng)
-  reports = detect(wire.samples(), kind)
-  expect reports.map(report => report.command) == [command]
+  reports = heard_on(wire, kind)
+  expect commands_in(reports) == [command]
   expect (reports[0].start - (160 + offset)).abs() < 80
 }
 
@@ -109,8 +101,8 @@ test "for every command and alignment, 60 ms is enough and 40 ms isn't" {
       var wire = Wire.new(1280)
       add_clear(edit wire, command, offset, 320, edit rng)
       add_clear(edit wire, command, 720 + offset, 480, edit rng)
-      reports = detect(wire.samples(), kind)
-      expect reports.map(report => report.command) == [command]
+      reports = heard_on(wire, kind)
+      expect commands_in(reports) == [command]
       expect (reports[0].start - (720 + offset)).abs() < 80
     }
   }
@@ -125,13 +117,13 @@ test "between commands that share one of its tones, a burst of 40 ms can be hear
   wire.add_tone(2300.0, 1000.0, start: 0, length: 520)
   wire.add_tone(2900.0, 4000.0, start: 520, length)
   wire.add_tone(2300.0, 1000.0, start: 520 + length, length: 480)
-  expect heard_on(wire).count(command => command.action == :hold) == count
+  expect commands_in(heard_on(wire, :plain)).count(command => command.action == :hold) == count
 }
 
 test "a command that's held for ten seconds is reported once" {
   var wire = Wire.new(80_000)
   wire.add_command(east_open, 5000.0, start: 0, length: 80_000)
-  expect heard_on(wire) == [east_open]
+  expect commands_in(heard_on(wire, :plain)) == [east_open]
 }
 
 test "a command that's loud enough to clip is still heard" {
@@ -139,7 +131,7 @@ test "a command that's loud enough to clip is still heard" {
   for command in Command.all() {
     var wire = Wire.new(800)
     wire.add_command(command, amplitude, start: 0)
-    expect heard_on(wire) == [command]
+    expect commands_in(heard_on(wire, :plain)) == [command]
   }
 }
 
@@ -158,7 +150,7 @@ test "at four or sixty times full volume, some commands are lost and none is mis
   for command in Command.all() {
     var wire = Wire.new(800)
     wire.add_command(command, amplitude, start: 0)
-    heard = heard_on(wire)
+    heard = commands_in(heard_on(wire, :plain))
     if heard.is_empty() { unheard.push("{command}") } else { expect heard == [command] }
   }
 
@@ -172,7 +164,7 @@ test "a dropout of 20 ms doesn't repeat a command, and a pause of 50 ms does" {
     var wire = Wire.new(1600)
     wire.add_command(east_open, 5000.0, start: offset, length: 480)
     wire.add_command(east_open, 5000.0, start: offset + 480 + gap, length: 480)
-    expect heard_on(wire, kind) == List.filled(count, east_open)
+    expect commands_in(heard_on(wire, kind)) == List.filled(count, east_open)
   }
 }
 
@@ -189,8 +181,8 @@ test "a clear command that's sent again after 50 ms of quiet is reported again" 
   add_clear(edit wire, command, offset, length, edit rng)
   wire.add_command(command, 5.0, start: offset + length, length: 400)
   add_clear(edit wire, command, again, 480, edit rng)
-  reports = detect(wire.samples(), kind)
-  expect reports.map(report => report.command) == [command, command]
+  reports = heard_on(wire, kind)
+  expect commands_in(reports) == [command, command]
   expect (reports[1].start - again).abs() < 80
 }
 
@@ -200,7 +192,7 @@ test "different commands need no pause between them" (offset: Offset) {
     wire.add_command(command, 5000.0, start: offset + index * 480, length: 480)
   }
 
-  expect heard_on(wire) == Command.all()
+  expect commands_in(heard_on(wire, :plain)) == Command.all()
 }
 
 test "nor do they at any clear pitch, level and balance" (offset: Offset, seed: u32) {
@@ -211,8 +203,8 @@ test "nor do they at any clear pitch, level and balance" (offset: Offset, seed: 
     add_clear(edit wire, command, offset + index * 480, 480, edit rng)
   }
 
-  reports = detect(wire.samples(), kind)
-  expect reports.map(report => report.command) == sent
+  reports = heard_on(wire, kind)
+  expect commands_in(reports) == sent
   for index, report in reports { expect (report.start - (offset + index * 480)).abs() < 80 }
 }
 
@@ -224,10 +216,9 @@ test "with no pauses, a detector for one sluice hears each of its own" (offset: 
     add_clear(edit wire, command, offset + index * 480, 480, edit rng)
   }
 
-  var detector = Detector.new(kind, sluice)
-  reports = detector.feed(wire.samples())
+  reports = heard_on(wire, kind, sluice)
   expect reports.size == 4
-  expect reports == detect(wire.samples(), kind).filter(report => report.command.sluice == sluice)
+  expect reports == heard_on(wire, kind).filter(report => report.command.sluice == sluice)
 }
 
 test "two senders at once never make up a command that neither sent" {
@@ -238,7 +229,7 @@ test "two senders at once never make up a command that neither sent" {
       var wire = Wire.new(800)
       add_clear(edit wire, first, 0, 800, edit rng)
       add_clear(edit wire, second, 0, 800, edit rng)
-      expect heard_on(wire, kind).all(command => command == first or command == second)
+      expect commands_in(heard_on(wire, kind)).all(command => command == first or command == second)
     }
   }
 }
@@ -256,7 +247,7 @@ test "nor do two that start and stop at any times" (
   var wire = Wire.new(1680), rng = random.new(seed)
   add_clear(edit wire, first, starts[0], 480 + lengths[0], edit rng)
   add_clear(edit wire, second, starts[1], 480 + lengths[1], edit rng)
-  expect heard_on(wire, kind).all(command => command == first or command == second)
+  expect commands_in(heard_on(wire, kind)).all(command => command == first or command == second)
 }
 
 // Two senders are likeliest to be crossed when one's strong tone is its sluice's and the other's is
@@ -283,7 +274,8 @@ test "nor do two that are 6 dB out of balance in opposite ways, up to full volum
           wire.add_tone(pitch, amplitude, 0, 400, phase: tau * rng.float())
         }
 
-        expect heard_on(wire, kind).all(command => command == first or command == second)
+        expect commands_in(heard_on(wire, kind))
+          .all(command => command == first or command == second)
       }
     }
   }
@@ -303,14 +295,14 @@ test "senders who are off pitch aren't crossed, even for one block" {
   wire = wire_with(west_hold[..] + south_flush)
   first_block = goertzel.measure(wire.samples()[..80])
   expect pairs.command_in(first_block) is none
-  expect heard_on(wire) == []
+  expect heard_on(wire, :plain) == []
 }
 
 test "nor are the senders whose crossed tones lead their groups by the most" {
   south_open = [(1691.5, 4000.0, 4.890), (2288.5, 2000.0, 2.351)]
   west_close = [(1890.5, 2038.0, 1.930), (2487.5, 4076.0, 2.562)]
   wire = wire_with(south_open[..] + west_close)
-  expect heard_on(wire) == []
+  expect heard_on(wire, :plain) == []
 
   // Each of the crossed tones leads by over 5.7 in all five blocks, where it would need 6.
   samples = wire.samples()
@@ -333,8 +325,10 @@ test "two senders aren't crossed when the wire clips their sum" {
   kind = each(Kind.all)
   north_open = [(1100.0, 21_000.0, 5.417), (2300.0, 11_000.0, 4.476)]
   south_hold = [(1700.0, 11_000.0, 1.807), (2900.0, 21_000.0, 0.861)]
-  expect heard_on(wire_with(north_open), kind) == [Command { sluice: :north, action: :open }]
-  expect heard_on(wire_with(south_hold), kind) == [Command { sluice: :south, action: :hold }]
+  expect commands_in(heard_on(wire_with(north_open), kind))
+    == [Command { sluice: :north, action: :open }]
+  expect commands_in(heard_on(wire_with(south_hold), kind))
+    == [Command { sluice: :south, action: :hold }]
   expect heard_on(wire_with(north_open[..] + south_hold), kind) == []
 }
 
@@ -363,7 +357,7 @@ test "two senders who each overload the wire can be crossed" {
   south_open = [(1700.0, 77_000.0, 5.117), (2300.0, 39_000.0, 1.337)]
   north_hold = [(1100.0, 31_000.0, 1.690), (2900.0, 58_000.0, 4.689)]
   wire = wire_with(south_open[..] + north_hold)
-  expect heard_on(wire) == [Command { sluice: :south, action: :hold }]
+  expect commands_in(heard_on(wire, :plain)) == [Command { sluice: :south, action: :hold }]
 }
 
 type Piece = Int where 0 <= it <= 250
@@ -403,7 +397,7 @@ test "commands are heard through noise that's 12 dB below them" {
   var wire = Wire.new(16 * 2003)
   wire.add_noise(each(Noise.all), 1000.0, seed: 1)
   for index, command in Command.all() { wire.add_command(command, 4000.0, start: index * 2003) }
-  expect heard_on(wire) == Command.all()
+  expect commands_in(heard_on(wire, :plain)) == Command.all()
 }
 
 test "a long command is reported once, though chatter that's 6 dB below it covers it at times" {
@@ -411,14 +405,14 @@ test "a long command is reported once, though chatter that's 6 dB below it cover
   var wire = Wire.new(80_000)
   wire.add_noise(:chatter, 1000.0, seed: 1)
   wire.add_command(east_open, 2000.0, start: 0, length: 80_000)
-  expect detect(wire.samples(), kind) == [Report { command: east_open, start: 0 }]
+  expect heard_on(wire, kind) == [Report { command: east_open, start: 0 }]
 }
 
 test "a long command is reported once, though a louder whistle covers it for 60 ms" {
   var wire = Wire.new(16_000)
   wire.add_command(north_flush, 3000.0, start: 0, length: 16_000)
   wire.add_tone(500.0, 5000.0, start: 8000, length: 480)
-  expect detect(wire.samples()) == [Report { command: north_flush, start: 0 }]
+  expect heard_on(wire, :plain) == [Report { command: north_flush, start: 0 }]
 }
 
 // Sends "north flush" at 4000 twice, for 100 ms each time, and returns where its reports start. The
@@ -428,7 +422,7 @@ fn starts_around(pause: Size, tones: [(F64, F64)]) -> List<Int> {
   wire.add_command(north_flush, 4000.0, start: 0)
   wire.add_command(north_flush, 4000.0, start: 800 + pause)
   for (hertz, amplitude) in tones { wire.add_tone(hertz, amplitude, start: 800, length: pause) }
-  reports = detect(wire.samples())
+  reports = heard_on(wire, :plain)
   expect reports.all(report => report.command == north_flush)
   reports.map(report => report.start)
 }
@@ -460,10 +454,10 @@ test "a long command is reported again after another sender's, but only if that'
 
   var as_loud = copy wire
   as_loud.add_command(south_close, 1000.0, start: 2400)
-  expect detect(as_loud.samples()) == [first]
+  expect heard_on(as_loud, :plain) == [first]
 
   wire.add_command(south_close, 8000.0, start: 2400)
-  expect detect(wire.samples())
+  expect heard_on(wire, :plain)
     == [first, Report { command: south_close, start: 2400 }, Report { ..first, start: 3200 }]
 }
 
@@ -486,7 +480,7 @@ test "a command whose tones go on is reported once, whatever whistle covers it" 
     wire.add_tone(F64(hertz), pick(1000.0, 20_000.0, edit rng), 400 + start, length)
   }
 
-  expect detect(wire.samples(), kind) == [Report { command, start: 0 }]
+  expect heard_on(wire, kind) == [Report { command, start: 0 }]
 }
 
 test "twenty seconds of loud noise isn't taken for a command" {
@@ -501,7 +495,7 @@ test "a steady offset hides a command only if it's large" {
   (offset, count) = each((4000, 1), (-4000, 1), (4200, 0), (-4200, 0))
   var wire = Wire.new(800)
   wire.add_command(east_open, 5000.0, start: 0)
-  expect detect(wire.samples().map(sample => i16(sample + offset))).size == count
+  expect detect(wire.samples().map(sample => i16(sample + offset)), :plain).size == count
 }
 
 // This compiles only for a value that can't own or borrow any other memory, so its size is fixed.

@@ -6,9 +6,8 @@ import random { Rng }
 import sluicetone { Command, Kind }
 import sluicetone/wire { Wire }
 
-import ./sounds {
-  add_drone, add_tones, clear_tones, expect_reports, heard_for, pick, pick_weak, reports_of,
-}
+import ./listening { expect_reports, heard_alike_for_sluice, reports_of }
+import ./sounds { add_drone, add_tones, clear_tones, pick, pick_weak }
 
 const north_flush = Command { sluice: :north, action: :flush }
 const south_open = Command { sluice: :south, action: :open }
@@ -21,14 +20,14 @@ test "a command that's sent again after 70 ms with one loud sample is reported a
   var wire = Wire.new(2160)
   for start in [0, 1360] { wire.add_command(south_open, 500.0, start) }
   add_sample(edit wire, 1080, 8000.0)
-  expect heard_for(south_open, each(Kind.all), wire) == reports_of(south_open, [0, 1360])
+  expect heard_alike_for_sluice(wire, each(Kind.all), :south) == reports_of(south_open, [0, 1360])
 }
 
 test "so is one that's sent again after half a second with a loud sample every 40 ms" {
   var wire = Wire.new(5600)
   for start in [0, 4800] { wire.add_command(south_open, 500.0, start) }
   for at in 1000..=4520 by 320 { add_sample(edit wire, at, 8000.0) }
-  expect heard_for(south_open, each(Kind.all), wire) == reports_of(south_open, [0, 4800])
+  expect heard_alike_for_sluice(wire, each(Kind.all), :south) == reports_of(south_open, [0, 4800])
 }
 
 // Adds up to 5 ms of noise, or of the command's own tones, at any level.
@@ -66,7 +65,7 @@ test "a clear command is reported again after 70 ms with a click, or 100 ms with
         at += if rng.chance(0.7) { 320 } else { rng.between(320, 480) }
       }
 
-      expect_reports(heard_for(command, kind, wire), command, [start, again])
+      expect_reports(heard_alike_for_sluice(wire, kind, command.sluice), command, [start, again])
     }
   }
 }
@@ -88,7 +87,7 @@ test "two dropouts of 20 ms don't repeat a command that a whistle covers, unless
   (kind, between) = (each(Kind.all), each(80, 240, 320, 1040))
   for first in 1200..1280 {
     wire = wire_with_dropouts([first, first + 160 + between], whistle: 5000.0)
-    expect heard_for(north_flush, kind, wire) == reports_of(north_flush, [0])
+    expect heard_alike_for_sluice(wire, kind, :north) == reports_of(north_flush, [0])
   }
 }
 
@@ -96,6 +95,6 @@ test "nor does any number of them, if it counts between them" {
   kind = each(Kind.all)
   for first in 800..880 {
     wire = wire_with_dropouts(List.filled_by(8, index => first + 320 * index), whistle: 0.0)
-    expect heard_for(north_flush, kind, wire) == reports_of(north_flush, [0])
+    expect heard_alike_for_sluice(wire, kind, :north) == reports_of(north_flush, [0])
   }
 }

@@ -1,9 +1,9 @@
 // Limits that README.md gives, and that the owner has accepted. They aren't wishes.
 
-import sluicetone { Command, Detector, Kind, Report }
+import sluicetone { Command, Kind }
 import sluicetone/wire { Wire }
 
-import ./sounds { heard_for, reports_of }
+import ./listening { commands_in, detect, heard_alike_for_sluice, heard_on, reports_of }
 
 const north_open = Command { sluice: :north, action: :open }
 
@@ -16,15 +16,10 @@ fn wire_with_bursts(bursts: [(Size, Size)]) -> Wire {
 test "two bursts that are each too short are one command with a dropout, if they're close" {
   kind = each(Kind.all)
   (first, second): ((Size, Size), (Size, Size)) = ((0, 220), (260, 160))
-  expect heard_for(north_open, kind, wire_with_bursts([first])) == []
-  expect heard_for(north_open, kind, wire_with_bursts([second])) == []
-  expect heard_for(north_open, kind, wire_with_bursts([first, second]))
+  expect heard_alike_for_sluice(wire_with_bursts([first]), kind, :north) == []
+  expect heard_alike_for_sluice(wire_with_bursts([second]), kind, :north) == []
+  expect heard_alike_for_sluice(wire_with_bursts([first, second]), kind, :north)
     == reports_of(north_open, [0])
-}
-
-fn heard_on(wire: Wire, kind: Kind) -> List<Report> {
-  var detector = Detector.new(kind)
-  detector.feed(wire.samples())
 }
 
 test "one note with its octave can be a command" {
@@ -33,7 +28,7 @@ test "one note with its octave can be a command" {
   var wire = Wire.new(800)
   wire.add_tone(hertz, 4000.0, start: 0, length: 800)
   wire.add_tone(2.0 * hertz, 2000.0, start: 0, length: 800)
-  expect heard_for(command, each(Kind.all), wire) == reports_of(command, [0])
+  expect heard_alike_for_sluice(wire, each(Kind.all), command.sluice) == reports_of(command, [0])
 }
 
 test "three senders at once can make a command that nobody sent" {
@@ -41,31 +36,30 @@ test "three senders at once can make a command that nobody sent" {
   wire.add_command(north_open, 3000.0, start: 0)
   wire.add_command(Command { sluice: :north, action: :close }, 3000.0, start: 40)
   wire.add_command(Command { sluice: :south, action: :open }, 3000.0, start: 40)
-  expect heard_on(wire, each(Kind.all)).map(report => report.command)
-    == [Command { sluice: :south, action: :close }]
+  expect commands_in(heard_on(wire, each(Kind.all))) == [Command { sluice: :south, action: :close }]
 }
 
 test "a faint echo can repeat a command" {
   var wire = Wire.new(2000)
   wire.add_command(north_open, 6000.0, start: 0)
   wire.add_command(north_open, 120.0, start: 1200)
-  expect heard_for(north_open, each(Kind.all), wire) == reports_of(north_open, [0, 1200])
+  expect heard_alike_for_sluice(wire, each(Kind.all), :north) == reports_of(north_open, [0, 1200])
 }
 
 test "so can two senders of it whose tones beat" {
   var wire = Wire.new(8000)
   wire.add_command(north_open, 3000.0, start: 0, length: 8000)
   for hertz in [1102.0, 2304.0] { wire.add_tone(hertz, 3000.0, start: 0, length: 8000) }
-  expect heard_for(north_open, each(Kind.all), wire).first_items(3)
+  expect heard_alike_for_sluice(wire, each(Kind.all), :north).first_items(3)
     == reports_of(north_open, [0, 1200, 2400])
 }
 
 test "loud hiss can hold a faint command for a minute, and so lose a loud repeat" {
-  var faint = Wire.new(800), hiss = Wire.new(480_800), detector = Detector.new(each(Kind.all))
+  var faint = Wire.new(800), hiss = Wire.new(480_800)
   faint.add_command(north_open, 150.0, start: 0)
   hiss.add_noise(:hiss, 2000.0, seed: 1)
   hiss.add_command(north_open, 12_000.0, start: 480_000)
-  expect detector.feed(faint.samples() + hiss.samples()) == reports_of(north_open, [0])
+  expect detect(faint.samples() + hiss.samples(), each(Kind.all)) == reports_of(north_open, [0])
 }
 
 test "a pump and hiss together can hide a command that neither hides alone" {
@@ -74,5 +68,5 @@ test "a pump and hiss together can hide a command that neither hides alone" {
   wire.add_noise(:pump, pump, seed: 1)
   wire.add_noise(:hiss, hiss, seed: 1)
   wire.add_command(north_open, 2000.0, start: 4000)
-  expect heard_for(north_open, :pumpside, wire).size == count
+  expect heard_alike_for_sluice(wire, :pumpside, :north).size == count
 }

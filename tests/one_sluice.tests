@@ -5,22 +5,10 @@ import random
 import sluicetone { Action, Command, Detector, Kind, Report, Sluice }
 import sluicetone/wire { Noise, Wire }
 
+import ./listening { commands_in, heard_alike_in_pieces }
+
 const north_open = Command { sluice: :north, action: :open }
 const south_open = Command { sluice: :south, action: :open }
-
-fn detect(kind: Kind, sluice: Sluice?, samples: [i16], piece_size: Size) -> List<Report> {
-  var detector = Detector.new(kind, sluice), reports = List<Report>()
-  for piece in samples.chunks(piece_size) { reports.append(detector.feed(piece)) }
-  reports
-}
-
-// What's reported of a wire, which has to be the same whatever the size of the pieces.
-fn heard_on(wire: Wire, kind: Kind, sluice: Sluice?) -> List<Report> {
-  samples = wire.samples()
-  reports = detect(kind, sluice, samples, samples.size)
-  for piece_size in [1, 79, 81] { expect detect(kind, sluice, samples, piece_size) == reports }
-  reports
-}
 
 fn report_of(sluice: Sluice, action: Action, start: Int) -> Report {
   Report { command: Command { sluice, action }, start }
@@ -36,25 +24,25 @@ test "of all sixteen commands, a detector for one sluice reports its own four" {
   kind = each(Kind.all)
   sent = List.filled_by(16, index => Report { command: Command.all()[index], start: 1200 * index })
   wire = wire_with(sent)
-  expect heard_on(wire, kind, :east) == [
+  expect heard_alike_in_pieces(wire, kind, :east) == [
     report_of(:east, :open, 4800),
     report_of(:east, :close, 6000),
     report_of(:east, :hold, 7200),
     report_of(:east, :flush, 8400),
   ]
 
-  expect heard_on(wire, kind, :north) == sent[..4]
-  expect heard_on(wire, kind, :south) == sent[8..12]
-  expect heard_on(wire, kind, :west) == sent[12..]
-  expect heard_on(wire, kind, none) == sent
+  expect heard_alike_in_pieces(wire, kind, :north) == sent[..4]
+  expect heard_alike_in_pieces(wire, kind, :south) == sent[8..12]
+  expect heard_alike_in_pieces(wire, kind, :west) == sent[12..]
+  expect heard_alike_in_pieces(wire, kind) == sent
 }
 
 test "a command is reported by its own sluice's detector, and by no other's" {
   kind = each(Kind.all)
   sent = report_of(:south, :open, 800)
   wire = wire_with([sent])
-  expect heard_on(wire, kind, :south) == [sent]
-  expect heard_on(wire, kind, each(:north, :east, :west)) == []
+  expect heard_alike_in_pieces(wire, kind, :south) == [sent]
+  expect heard_alike_in_pieces(wire, kind, each(:north, :east, :west)) == []
 }
 
 test "a command that's sent again straight after another sluice's is reported again" {
@@ -63,8 +51,8 @@ test "a command that's sent again straight after another sluice's is reported ag
   between = report_of(:south, :open, 800)
   again = report_of(:north, :open, 1600)
   wire = wire_with([first, between, again])
-  expect heard_on(wire, kind, :north) == [first, again]
-  expect heard_on(wire, kind, :south) == [between]
+  expect heard_alike_in_pieces(wire, kind, :north) == [first, again]
+  expect heard_alike_in_pieces(wire, kind, :south) == [between]
 }
 
 test "a detector for one sluice hears a repeat and a change of action, but not a burst" {
@@ -76,7 +64,7 @@ test "a detector for one sluice hears a repeat and a change of action, but not a
 
   var wire = wire_with(sent)
   wire.add_command(Command { sluice: :west, action: :flush }, 3000.0, start: 4000, length: 320)
-  expect heard_on(wire, each(Kind.all), :west) == sent
+  expect heard_alike_in_pieces(wire, each(Kind.all), :west) == sent
 }
 
 test "beside a loud pump, only a pumpside detector hears its sluice's command" {
@@ -85,10 +73,10 @@ test "beside a loud pump, only a pumpside detector hears its sluice's command" {
   wire.add_noise(:pump, 4000.0, seed: 1)
   wire.add_command(north_open, 2000.0, start: 4000)
   wire.add_command(east_hold, 2000.0, start: 8000)
-  reports = heard_on(wire, :pumpside, :east)
-  expect reports.map(report => report.command) == [east_hold]
+  reports = heard_alike_in_pieces(wire, :pumpside, :east)
+  expect commands_in(reports) == [east_hold]
   expect (reports[0].start - 8000).abs() <= 79
-  expect heard_on(wire, :plain, :east) == []
+  expect heard_alike_in_pieces(wire, :plain, :east) == []
 }
 
 test "a report arrives after 50 ms, with a start that's counted from the very first sample" {
@@ -99,7 +87,7 @@ test "a report arrives after 50 ms, with a start that's counted from the very fi
   var detector = Detector.new(kind, sluice: :north)
   expect detector.feed(samples[..1999]) == []
   expect detector.feed(samples[1999..2000]) == [own]
-  expect heard_on(wire, kind, :north) == [own]
+  expect heard_alike_in_pieces(wire, kind, :north) == [own]
 }
 
 test "a long command is reported once, though another sluice's louder one covers it" {
@@ -109,9 +97,9 @@ test "a long command is reported once, though another sluice's louder one covers
   var wire = Wire.new(8000)
   wire.add_command(north_open, 1000.0, start: 0, length: 8000)
   wire.add_command(south_open, 8000.0, start: 2400)
-  expect heard_on(wire, kind, :north) == [first]
-  expect heard_on(wire, kind, :south) == [louder]
-  expect heard_on(wire, kind, none) == [first, louder, Report { ..first, start: 3200 }]
+  expect heard_alike_in_pieces(wire, kind, :north) == [first]
+  expect heard_alike_in_pieces(wire, kind, :south) == [louder]
+  expect heard_alike_in_pieces(wire, kind) == [first, louder, Report { ..first, start: 3200 }]
 }
 
 type Start = Int where 0 <= it <= 3000
@@ -129,7 +117,8 @@ test "another sluice's command is never reported, however senders and noise over
   }
 
   sluice = each(Sluice.all)
-  expect heard_on(wire, each(Kind.all), sluice).all(report => report.command.sluice == sluice)
+  expect heard_alike_in_pieces(wire, each(Kind.all), sluice)
+    .all(report => report.command.sluice == sluice)
 }
 
 type Offset = Int where 0 <= it < 80
@@ -150,7 +139,8 @@ test "a long command is reported once, whatever other sluice's command covers it
     wire.add_command(other, amplitude * (2.0 + 13.0 * rng.float()), 400 + offset, length)
   }
 
-  expect heard_on(wire, each(Kind.all), own.sluice) == [Report { command: own, start: 0 }]
+  expect heard_alike_in_pieces(wire, each(Kind.all), own.sluice)
+    == [Report { command: own, start: 0 }]
 }
 
 test "a command that's sent again after another sluice's, which is on pitch, is reported again" (
@@ -165,8 +155,8 @@ test "a command that's sent again after another sluice's, which is on pitch, is 
     wire.add_command(command, 150.0 * 100.0.pow(rng.float()), offset + 480 * index, length: 480)
   }
 
-  reports = heard_on(wire, each(Kind.all), own.sluice)
-  expect reports.map(report => report.command) == [own, own]
+  reports = heard_alike_in_pieces(wire, each(Kind.all), own.sluice)
+  expect commands_in(reports) == [own, own]
   for index, report in reports { expect (report.start - (offset + 960 * index)).abs() < 80 }
 }
 
@@ -180,8 +170,8 @@ test "another sluice's command can carry both tones through a pause, but not pas
   for hertz in [1890.5, 2300.0] { wire.add_tone(hertz, amplitude, start: 800, length: 800) }
   wire.add_command(south_open, 1000.0, start: 1600 + quiet)
   both = [report_of(:south, :open, 0), report_of(:south, :open, 1600 + quiet)]
-  expect heard_on(wire, kind, :south) == both[..count]
-  expect heard_on(wire, kind, none).filter(report => report.command == south_open) == both
+  expect heard_alike_in_pieces(wire, kind, :south) == both[..count]
+  expect heard_alike_in_pieces(wire, kind).filter(report => report.command == south_open) == both
 }
 
 test "it can do so with a different action too, and then doesn't release the held command" {
@@ -190,6 +180,6 @@ test "it can do so with a different action too, and then doesn't release the hel
   var wire = Wire.new(2400)
   for sent in [first, again] { wire.add_command(south_open, 1000.0, sent.start) }
   for hertz in [1890.5, 2487.5] { wire.add_tone(hertz, 10_000.0, start: 800, length: 800) }
-  expect heard_on(wire, kind, :south) == [first]
-  expect heard_on(wire, kind, none) == [first, report_of(:west, :close, 800), again]
+  expect heard_alike_in_pieces(wire, kind, :south) == [first]
+  expect heard_alike_in_pieces(wire, kind) == [first, report_of(:west, :close, 800), again]
 }

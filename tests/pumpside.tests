@@ -3,30 +3,22 @@
 import math { tau }
 import random
 
-import sluicetone { Command, Detector, Kind, Report }
+import sluicetone { Command, Detector, Report }
 import sluicetone/wire { Wire }
 
-import ./sounds {
-  Tone, add_drone, add_tones, clear_tones, drone_tones, expect_reports, pick, pick_weak,
+import ./listening {
+  commands_in, detect_in_pieces, expect_reports, heard_alike_in_pieces, heard_on,
 }
+import ./sounds { Tone, add_drone, add_tones, clear_tones, drone_tones, pick, pick_weak }
 
 const north_open = Command { sluice: :north, action: :open }
 const north_flush = Command { sluice: :north, action: :flush }
 
-fn detect(kind: Kind, samples: [i16], piece_size: Size) -> List<Report> {
-  var detector = Detector.new(kind), reports = List<Report>()
-  for piece in samples.chunks(piece_size) { reports.append(detector.feed(piece)) }
-  reports
-}
-
 // A pumpside detector reports a command at these starts, whatever the size of the pieces, and a
 // plain one reports nothing.
 fn expect_only_pumpside_hears(wire: Wire, command: Command, starts: [Int]) {
-  samples = wire.samples()
-  reports = detect(:pumpside, samples, samples.size)
-  expect_reports(reports, command, starts)
-  for piece_size in [1, 79, 81] { expect detect(:pumpside, samples, piece_size) == reports }
-  expect detect(:plain, samples, samples.size) == []
+  expect_reports(heard_alike_in_pieces(wire, :pumpside), command, starts)
+  expect heard_on(wire, :plain) == []
 }
 
 fn expect_neither_hears(wire: Wire) { expect_only_pumpside_hears(wire, north_open, []) }
@@ -110,8 +102,6 @@ test "a detector is plain unless it's asked to be pumpside" {
   expect detector.feed(wire.samples()) == []
 }
 
-fn heard_on(wire: Wire) -> List<Report> { detect(:pumpside, wire.samples(), wire.length()) }
-
 type Start = Int where 0 <= it <= 600
 type ClearLength = Int where 480 <= it <= 2000
 type ShortLength = Int where 0 <= it <= 320
@@ -138,8 +128,9 @@ test "a command that's clear under drone is reported exactly once, within 60 ms 
   amplitude = if noisy.amplitude == weak { -weak / 32.0 } else { weak / 32.0 }
   add_tones(edit wire, [Tone { ..noisy, amplitude }], start, length)
 
-  expect_reports(heard_on(wire), command, [start])
-  expect detect(:pumpside, wire.samples()[..start + 480], 80) == heard_on(wire)
+  expect_reports(heard_on(wire, :pumpside), command, [start])
+  in_time = wire.samples()[..start + 480]
+  expect detect_in_pieces(in_time, 80, :pumpside, none) == heard_on(wire, :pumpside)
 }
 
 test "a burst of up to 40 ms under drone is ignored" (
@@ -152,7 +143,7 @@ test "a burst of up to 40 ms under drone is ignored" (
   weak = pick_weak(edit rng)
   add_drone(edit wire, weak, 0, 1200, edit rng)
   add_tones(edit wire, clear_tones(command, weak, edit rng), start, length)
-  expect heard_on(wire) == []
+  expect heard_on(wire, :pumpside) == []
 }
 
 test "under drone, for every command and alignment, 60 ms is enough and 40 ms isn't" {
@@ -164,7 +155,7 @@ test "under drone, for every command and alignment, 60 ms is enough and 40 ms is
       add_drone(edit wire, weak, 0, 1280, edit rng)
       add_tones(edit wire, clear_tones(command, weak, edit rng), start, 320)
       add_tones(edit wire, clear_tones(command, weak, edit rng), 720 + start, 480)
-      expect_reports(heard_on(wire), command, [720 + start])
+      expect_reports(heard_on(wire, :pumpside), command, [720 + start])
     }
   }
 }
@@ -183,7 +174,7 @@ test "a command that's sent again after 50 ms of drone is reported again" (
   add_tones(edit wire, clear_tones(command, weak, edit rng), start, length)
   wire.add_command(command, 5.0, start: start + length, length: 400)
   add_tones(edit wire, clear_tones(command, weak, edit rng), again, 480)
-  expect_reports(heard_on(wire), command, [start, again])
+  expect_reports(heard_on(wire, :pumpside), command, [start, again])
 }
 
 test "different commands need no pause between them under drone" (start: Start, seed: u32) {
@@ -195,8 +186,8 @@ test "different commands need no pause between them under drone" (start: Start, 
     add_tones(edit wire, clear_tones(command, weak, edit rng), start + index * 480, 480)
   }
 
-  reports = heard_on(wire)
-  expect reports.map(report => report.command) == sent
+  reports = heard_on(wire, :pumpside)
+  expect commands_in(reports) == sent
   for index, report in reports { expect (report.start - (start + index * 480)).abs() < 80 }
 }
 
@@ -217,7 +208,8 @@ test "two senders who would each be clear under drone make up no command that ne
           wire.add_tone(hertz, amplitude, 0, 400, phase: tau * rng.float())
         }
 
-        expect heard_on(wire).all(report => report.command == first or report.command == second)
+        expect heard_on(wire, :pumpside)
+          .all(report => report.command == first or report.command == second)
       }
     }
   }
@@ -234,7 +226,7 @@ test "nor do two that start and stop at any times" (
     add_tones(edit wire, clear_tones(command, weak, edit rng), start, 480 + extra)
   }
 
-  expect heard_on(wire).all(report => senders.any(sender => sender.0 == report.command))
+  expect heard_on(wire, :pumpside).all(report => senders.any(sender => sender.0 == report.command))
 }
 
 type ToneCount = Int where 1 <= it <= 100
@@ -247,7 +239,7 @@ test "drone alone is never reported, however loud" (count: ToneCount, seed: u32)
   peak = trial.samples().map(sample => Int(sample).abs()).max() else panic("there are samples")
   gain = 32_767.0 / F64(peak + 1)
   add_tones(edit wire, tones.map(tone => Tone { ..tone, amplitude: gain * tone.amplitude }), 0, 800)
-  expect heard_on(wire) == []
+  expect heard_on(wire, :pumpside) == []
 }
 
 type Hundreds = Int where 1 <= it <= 39
@@ -276,7 +268,7 @@ test "a command whose tones go on under drone is reported once, whatever whistle
     )
   }
 
-  expect heard_on(wire) == [Report { command, start: 0 }]
+  expect heard_on(wire, :pumpside) == [Report { command, start: 0 }]
 }
 
 // These two are limits that README.md gives, and not wishes.

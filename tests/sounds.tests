@@ -1,9 +1,9 @@
-// Draws the sounds that README.md defines, and listens to them, for the tests beside this file.
+// Draws the sounds that README.md defines, for the tests.
 
 import math { tau }
 import random { Rng }
 
-import sluicetone { Command, Detector, Kind, Report }
+import sluicetone { Command }
 import sluicetone/wire { Wire }
 
 pub data Tone { hertz: F64, amplitude: F64, phase: F64 }
@@ -59,24 +59,4 @@ pub fn add_drone(edit wire: Wire, weak: F64, start: Size, length: Size, edit rng
   }
 
   add_tones(edit wire, drone_tones(rng.between(1, 4), total, edit rng) + [offset], start, length)
-}
-
-pub fn expect_reports(reports: [Report], command: Command, starts: [Int]) {
-  expect reports.map(report => report.command) == List.filled(starts.size, command)
-  for index, report in reports {
-    expect report.start >= 0 and (report.start - starts[index]).abs() < 80
-  }
-}
-
-// What's reported of a wire, which has to be the same with no sluice and with the command's own.
-pub fn heard_for(command: Command, kind: Kind, wire: Wire) -> List<Report> {
-  samples = wire.samples()
-  var for_all = Detector.new(kind), for_one = Detector.new(kind, command.sluice)
-  reports = for_all.feed(samples)
-  expect for_one.feed(samples) == reports
-  reports
-}
-
-pub fn reports_of(command: Command, starts: [Int]) -> List<Report> {
-  starts.map(start => Report { command, start })
 }

@@ -6,9 +6,8 @@ import random { Rng }
 import sluicetone { Command }
 import sluicetone/wire { Wire }
 
-import ./sounds {
-  Tone, add_tones, clear_tones, drone_tones, expect_reports, heard_for, pick, reports_of,
-}
+import ./listening { commands_in, expect_reports, heard_alike_for_sluice, reports_of }
+import ./sounds { Tone, add_tones, clear_tones, drone_tones, pick }
 
 const north_open = Command { sluice: :north, action: :open }
 const south_hold = Command { sluice: :south, action: :hold }
@@ -20,7 +19,7 @@ test "a command that's sent again after ten seconds of a whistle over hum is rep
   wire.add_command(north_open, first, start: 800)
   wire.add_tone(hertz, amplitude, start: 1680, length: 80_000)
   wire.add_command(north_open, 1000.0, start: 81_840)
-  expect heard_for(north_open, :pumpside, wire) == reports_of(north_open, [800, 81_840])
+  expect heard_alike_for_sluice(wire, :pumpside, :north) == reports_of(north_open, [800, 81_840])
 }
 
 test "a long command is reported once, though a whistle over loud hum covers it" {
@@ -28,7 +27,7 @@ test "a long command is reported once, though a whistle over loud hum covers it"
   wire.add_tone(49.0, 10_000.0, start: 0, length: 4000)
   wire.add_command(south_hold, 500.0, start: 56, length: 3200)
   wire.add_tone(2650.0, 1000.0, start: 1600, length: 800)
-  expect heard_for(south_hold, :pumpside, wire) == reports_of(south_hold, [80])
+  expect heard_alike_for_sluice(wire, :pumpside, :south) == reports_of(south_hold, [80])
 }
 
 // A clear command's tones, a mild whistle for it, and drone. Together they don't clip.
@@ -83,7 +82,8 @@ test "a mild whistle over drone doesn't keep a command held through a pause of 5
       from = if rng.chance(0.7) { end } else { rng.between(end, again) }
       to = if rng.chance(0.7) { again } else { rng.between(from, again) }
       add_tones(edit wire, [whistle], from, to - from)
-      expect_reports(heard_for(command, :pumpside, wire), command, [start, again])
+      reports = heard_alike_for_sluice(wire, :pumpside, command.sluice)
+      expect_reports(reports, command, [start, again])
     }
   }
 }
@@ -97,7 +97,7 @@ test "a mild whistle over drone doesn't release a command whose tones go on" {
       add_tones(edit wire, drone, 0, wire.length())
       add_tones(edit wire, tones, start, 2000)
       add_tones(edit wire, [whistle], start + rng.between(480, 560), rng.between(320, 960))
-      expect_reports(heard_for(command, :pumpside, wire), command, [start])
+      expect_reports(heard_alike_for_sluice(wire, :pumpside, command.sluice), command, [start])
     }
   }
 }
@@ -116,11 +116,12 @@ test "a mild whistle does neither if it begins in the block that confirms the co
       add_tones(edit paused, tones, 0, 400)
       add_tones(edit paused, tones, 800, 480)
 
-      reports = heard_for(command, :pumpside, long)
-      expect reports.map(report => report.command) == [command]
+      reports = heard_alike_for_sluice(long, :pumpside, command.sluice)
+      expect commands_in(reports) == [command]
       if reports[0].start == 0 {
         heard_count += 1
-        expect heard_for(command, :pumpside, paused) == reports_of(command, [0, 800])
+        expect heard_alike_for_sluice(paused, :pumpside, command.sluice)
+          == reports_of(command, [0, 800])
       }
     }
   }
