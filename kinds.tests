@@ -1,19 +1,12 @@
 import math { tau }
 
 import ./commands { Command }
-import ./wire { Wire }
+import ./tests/sounds { Tone, north_open, wire_of }
 
-const north_open = Command { sluice: :north, action: :open }
+fn block_of(tones: [Tone]) -> List<i16> { wire_of(tones, 80).samples() }
 
-// A block of these tones, each a pitch and an amplitude.
-fn block_of(tones: [(F64, F64)]) -> List<i16> {
-  var wire = Wire.new(80)
-  for (hertz, amplitude) in tones { wire.add_tone(hertz, amplitude, start: 0, length: 80) }
-  wire.samples()
-}
-
-const pair = [(1100.0, 1000.0), (2300.0, 1000.0)]
-const drone = [(350.0, 10_000.0)]
+const pair = [Tone(1100.0, 1000.0), Tone(2300.0, 1000.0)]
+const drone = [Tone(350.0, 10_000.0)]
 
 test "a plain detector goes by the whole of any block" (block: [i16; 80]) {
   whole = goertzel.measure(block)
@@ -28,7 +21,7 @@ test "a pair under drone counts only for a pumpside detector" {
 
 // The whistle leaves the pair 67% of the energy.
 test "a pair that's too little of what's left can still count in the whole block" {
-  block = block_of(pair[..] + [(1500.0, 1000.0)])
+  block = block_of(pair[..] + [Tone(1500.0, 1000.0)])
   expect command_in(measure_left(lows.left_of(block))) is none
   expect measure(:pumpside, block).chosen == goertzel.measure(block)
   expect command_in(measure(:pumpside, block).chosen) == north_open
@@ -41,7 +34,7 @@ test "what the filters pick up of drone isn't taken for tones" {
 }
 
 test "what's left is free of drone even when a whistle makes the detector go by the whole block" {
-  whistle = [(1500.0, 2000.0)]
+  whistle = [Tone(1500.0, 2000.0)]
   alone = measure(:pumpside, block_of(whistle))
   mixed = measure(:pumpside, block_of(drone[..] + whistle))
   expect mixed.chosen.sluices[0] - alone.chosen.sluices[0] > 400_000

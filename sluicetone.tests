@@ -1,34 +1,14 @@
-import math { tau }
 import random
 import sim
 import tasks
 
 import ./pairs
 import ./tests/listening { commands_in, detect, heard_on }
+import ./tests/sounds {
+  Alignment, ClearLength, Delay, ShortLength, Tone, add_clear, add_tones, east_open, north_flush,
+  north_open, opposed_tones, pick, south_hold, wire_of,
+}
 import ./wire { Noise, Wire }
-
-const east_open = Command { sluice: :east, action: :open }
-const north_flush = Command { sluice: :north, action: :flush }
-
-// Adds a command from anywhere in the range that README.md calls clear, and favors its edges. The
-// tones are up to 0.5% off pitch and up to 6 dB apart, with amplitudes of at least 150.
-fn add_clear(edit wire: Wire, command: Command, start: Size, length: Size, edit rng: random.Rng) {
-  weak = pick(150.0, 10_900.0, edit rng)
-  strong = weak * pick(1.0, 2.0, edit rng)
-  (low, high) = if rng.chance(0.5) { (weak, strong) } else { (strong, weak) }
-  for (hertz, amplitude) in [(command.sluice.hertz, low), (command.action.hertz, high)] {
-    pitch = F64(hertz) * pick(0.995, 1.005, edit rng)
-    wire.add_tone(pitch, amplitude, start, length, phase: tau * rng.float())
-  }
-}
-
-fn pick(low: F64, high: F64, edit rng: random.Rng) -> F64 {
-  match rng.below(3) {
-    0 => low
-    1 => high
-    else => low + (high - low) * rng.float()
-  }
-}
 
 test "a command is reported with the time it began" {
   var wire = Wire.new(4000)
@@ -63,13 +43,9 @@ test "a command is reported as soon as it has lasted 50 ms" {
   expect detector.feed(samples[400..]) == []
 }
 
-type Offset = Int where 0 <= it < 80
-type ClearLength = Int where 480 <= it <= 2000
-type ShortLength = Int where 0 <= it <= 320
-
 test "a clear command is reported exactly once" (
   command: Command,
-  offset: Offset,
+  offset: Alignment,
   length: ClearLength,
   seed: u32,
 ) {
@@ -83,7 +59,7 @@ test "a clear command is reported exactly once" (
 
 test "a burst of up to 40 ms is ignored" (
   command: Command,
-  offset: Offset,
+  offset: Alignment,
   length: ShortLength,
   seed: u32,
 ) {
@@ -171,7 +147,7 @@ test "a dropout of 20 ms doesn't repeat a command, and a pause of 50 ms does" {
 // The pause isn't silent. It has the command's own tones, as loud as a quiet wire allows.
 test "a clear command that's sent again after 50 ms of quiet is reported again" (
   command: Command,
-  offset: Offset,
+  offset: Alignment,
   length: ClearLength,
   seed: u32,
 ) {
@@ -186,7 +162,7 @@ test "a clear command that's sent again after 50 ms of quiet is reported again" 
   expect (reports[1].start - again).abs() < 80
 }
 
-test "different commands need no pause between them" (offset: Offset) {
+test "different commands need no pause between them" (offset: Alignment) {
   var wire = Wire.new(16 * 480 + 80)
   for index, command in Command.all() {
     wire.add_command(command, 5000.0, start: offset + index * 480, length: 480)
@@ -195,7 +171,7 @@ test "different commands need no pause between them" (offset: Offset) {
   expect commands_in(heard_on(wire, :plain)) == Command.all()
 }
 
-test "nor do they at any clear pitch, level and balance" (offset: Offset, seed: u32) {
+test "nor do they at any clear pitch, level and balance" (offset: Alignment, seed: u32) {
   kind = each(Kind.all)
   var wire = Wire.new(16 * 480 + 80), rng = random.new(seed), sent = Command.all()
   rng.shuffle(edit sent)
@@ -208,7 +184,10 @@ test "nor do they at any clear pitch, level and balance" (offset: Offset, seed: 
   for index, report in reports { expect (report.start - (offset + index * 480)).abs() < 80 }
 }
 
-test "with no pauses, a detector for one sluice hears each of its own" (offset: Offset, seed: u32) {
+test "with no pauses, a detector for one sluice hears each of its own" (
+  offset: Alignment,
+  seed: u32,
+) {
   (kind, sluice) = (each(Kind.all), each(Sluice.all))
   var wire = Wire.new(16 * 480 + 80), rng = random.new(seed), sent = Command.all()
   rng.shuffle(edit sent)
@@ -234,13 +213,11 @@ test "two senders at once never make up a command that neither sent" {
   }
 }
 
-type Start = Int where 0 <= it <= 600
-
 test "nor do two that start and stop at any times" (
   first: Command,
   second: Command,
-  starts: [Start; 2],
-  lengths: [Start; 2],
+  starts: [Delay; 2],
+  lengths: [Delay; 2],
   seed: u32,
 ) {
   kind = each(Kind.all)
@@ -250,8 +227,7 @@ test "nor do two that start and stop at any times" (
   expect commands_in(heard_on(wire, kind)).all(command => command == first or command == second)
 }
 
-// Two senders are likeliest to be crossed when one's strong tone is its sluice's and the other's is
-// its action's. At the higher levels their sum clips, and no proof covers that.
+// At the higher levels their sum clips, and no proof covers that.
 test "nor do two that are 6 dB out of balance in opposite ways, up to full volume" {
   kind = each(Kind.all)
   weak = each(150.0, 5000.0, 8000.0, 10_900.0)
@@ -259,21 +235,7 @@ test "nor do two that are 6 dB out of balance in opposite ways, up to full volum
   for first in Command.all() {
     for second in Command.all() {
       for _ in 0..20 {
-        tones = [
-          (first.sluice.hertz, 2.0 * weak),
-          (first.action.hertz, weak),
-          (second.sluice.hertz, weak),
-          (second.action.hertz, 2.0 * weak),
-        ]
-
-        // Tones that are on pitch keep their phases from block to block, and so does any crossing.
-        tolerance = pick(0.0, 0.005, edit rng)
-        var wire = Wire.new(400)
-        for (hertz, amplitude) in tones {
-          pitch = F64(hertz) * pick(1.0 - tolerance, 1.0 + tolerance, edit rng)
-          wire.add_tone(pitch, amplitude, 0, 400, phase: tau * rng.float())
-        }
-
+        wire = wire_of(opposed_tones(first, second, weak, edit rng), 400)
         expect commands_in(heard_on(wire, kind))
           .all(command => command == first or command == second)
       }
@@ -281,27 +243,21 @@ test "nor do two that are 6 dB out of balance in opposite ways, up to full volum
   }
 }
 
-// Each tone is its pitch, amplitude and phase. The tests below have senders at the limits
-// of their pitch and balance, with the phases that a numerical search found to be worst.
-fn wire_with(tones: [(F64, F64, F64)]) -> Wire {
-  var wire = Wire.new(1600)
-  for (hertz, amplitude, phase) in tones { wire.add_tone(hertz, amplitude, 0, 1600, phase) }
-  wire
-}
-
+// This test and the four after it have senders at the limits of their pitch and balance, with the
+// phases that a numerical search found to be worst.
 test "senders who are off pitch aren't crossed, even for one block" {
-  west_hold = [(1909.5, 4000.0, 5.140), (2885.5, 2000.0, 3.162)]
-  south_flush = [(1708.5, 1990.0, 1.966), (3084.5, 3980.0, 3.271)]
-  wire = wire_with(west_hold[..] + south_flush)
+  to_west = [Tone(1909.5, 4000.0, 5.140), Tone(2885.5, 2000.0, 3.162)]
+  to_south = [Tone(1708.5, 1990.0, 1.966), Tone(3084.5, 3980.0, 3.271)]
+  wire = wire_of(to_west[..] + to_south, 1600)
   first_block = goertzel.measure(wire.samples()[..80])
   expect pairs.command_in(first_block) is none
   expect heard_on(wire, :plain) == []
 }
 
 test "nor are the senders whose crossed tones lead their groups by the most" {
-  south_open = [(1691.5, 4000.0, 4.890), (2288.5, 2000.0, 2.351)]
-  west_close = [(1890.5, 2038.0, 1.930), (2487.5, 4076.0, 2.562)]
-  wire = wire_with(south_open[..] + west_close)
+  to_south = [Tone(1691.5, 4000.0, 4.890), Tone(2288.5, 2000.0, 2.351)]
+  to_west = [Tone(1890.5, 2038.0, 1.930), Tone(2487.5, 4076.0, 2.562)]
+  wire = wire_of(to_south[..] + to_west, 1600)
   expect heard_on(wire, :plain) == []
 
   // Each of the crossed tones leads by over 5.7 in all five blocks, where it would need 6.
@@ -315,49 +271,47 @@ test "nor are the senders whose crossed tones lead their groups by the most" {
 
 test "the same senders aren't crossed if their tones are 6.3 dB apart" {
   kind = each(Kind.all)
-  south_open = [(1691.5, 4000.0, 4.890), (2288.5, 1940.0, 2.351)]
-  west_close = [(1890.5, 1977.0, 1.930), (2487.5, 4076.0, 2.562)]
-  wire = wire_with(south_open[..] + west_close)
+  to_south = [Tone(1691.5, 4000.0, 4.890), Tone(2288.5, 1940.0, 2.351)]
+  to_west = [Tone(1890.5, 1977.0, 1.930), Tone(2487.5, 4076.0, 2.562)]
+  wire = wire_of(to_south[..] + to_west, 1600)
   expect heard_on(wire, kind) == []
 }
 
 test "two senders aren't crossed when the wire clips their sum" {
   kind = each(Kind.all)
-  north_open = [(1100.0, 21_000.0, 5.417), (2300.0, 11_000.0, 4.476)]
-  south_hold = [(1700.0, 11_000.0, 1.807), (2900.0, 21_000.0, 0.861)]
-  expect commands_in(heard_on(wire_with(north_open), kind))
-    == [Command { sluice: :north, action: :open }]
-  expect commands_in(heard_on(wire_with(south_hold), kind))
-    == [Command { sluice: :south, action: :hold }]
-  expect heard_on(wire_with(north_open[..] + south_hold), kind) == []
+  to_north = [Tone(1100.0, 21_000.0, 5.417), Tone(2300.0, 11_000.0, 4.476)]
+  to_south = [Tone(1700.0, 11_000.0, 1.807), Tone(2900.0, 21_000.0, 0.861)]
+  expect commands_in(heard_on(wire_of(to_north, 1600), kind)) == [north_open]
+  expect commands_in(heard_on(wire_of(to_south, 1600), kind)) == [south_hold]
+  expect heard_on(wire_of(to_north[..] + to_south, 1600), kind) == []
 }
 
 test "two senders aren't crossed by noise that leaves each of them clear" {
   kind = each(Kind.all)
-  south_open = [(1691.5, 4000.0, 4.890), (2288.5, 2000.0, 2.351)]
-  west_close = [(1890.5, 2038.0, 1.930), (2487.5, 4076.0, 2.562)]
+  to_south = [Tone(1691.5, 4000.0, 4.890), Tone(2288.5, 2000.0, 2.351)]
+  to_west = [Tone(1890.5, 2038.0, 1.930), Tone(2487.5, 4076.0, 2.562)]
 
   // These faint whistles add to the strong tones, and take from the weak ones.
   whistles = [
-    (1691.5, 19.0, 4.890),
-    (2288.5, -38.0, 2.351),
-    (1890.5, -38.0, 1.930),
-    (2487.5, 19.0, 2.562),
+    Tone(1691.5, 19.0, 4.890),
+    Tone(2288.5, -38.0, 2.351),
+    Tone(1890.5, -38.0, 1.930),
+    Tone(2487.5, 19.0, 2.562),
   ]
 
-  for block in wire_with(whistles).samples().chunks(80) {
+  for block in wire_of(whistles, 1600).samples().chunks(80) {
     expect 1000 * goertzel.measure(block).total <= 40 * 2000 * 2000
   }
 
-  expect heard_on(wire_with(south_open[..] + west_close + whistles), kind) == []
+  expect heard_on(wire_of(to_south[..] + to_west + whistles, 1600), kind) == []
 }
 
 // This is a limit that README.md gives, and not a wish.
 test "two senders who each overload the wire can be crossed" {
-  south_open = [(1700.0, 77_000.0, 5.117), (2300.0, 39_000.0, 1.337)]
-  north_hold = [(1100.0, 31_000.0, 1.690), (2900.0, 58_000.0, 4.689)]
-  wire = wire_with(south_open[..] + north_hold)
-  expect commands_in(heard_on(wire, :plain)) == [Command { sluice: :south, action: :hold }]
+  to_south = [Tone(1700.0, 77_000.0, 5.117), Tone(2300.0, 39_000.0, 1.337)]
+  to_north = [Tone(1100.0, 31_000.0, 1.690), Tone(2900.0, 58_000.0, 4.689)]
+  wire = wire_of(to_south[..] + to_north, 1600)
+  expect commands_in(heard_on(wire, :plain)) == [south_hold]
 }
 
 type Piece = Int where 0 <= it <= 250
@@ -416,12 +370,12 @@ test "a long command is reported once, though a louder whistle covers it for 60 
 }
 
 // Sends "north flush" at 4000 twice, for 100 ms each time, and returns where its reports start. The
-// pause has these tones, each a pitch and an amplitude.
-fn starts_around(pause: Size, tones: [(F64, F64)]) -> List<Int> {
+// pause has these tones.
+fn starts_around(pause: Size, tones: [Tone]) -> List<Int> {
   var wire = Wire.new(1600 + pause)
   wire.add_command(north_flush, 4000.0, start: 0)
   wire.add_command(north_flush, 4000.0, start: 800 + pause)
-  for (hertz, amplitude) in tones { wire.add_tone(hertz, amplitude, start: 800, length: pause) }
+  add_tones(edit wire, tones, start: 800, length: pause)
   reports = heard_on(wire, :plain)
   expect reports.all(report => report.command == north_flush)
   reports.map(report => report.start)
@@ -434,16 +388,16 @@ test "a command that's sent twice is reported twice after four silent blocks, bu
 
 // An eighth of the energy is an amplitude of 1414.
 test "noise in the pause holds a command only if it carries both its tones" {
-  whistle = (500.0, 5000.0)
+  whistle = Tone(500.0, 5000.0)
   expect starts_around(400, [whistle]) == [0, 1200]
-  expect starts_around(400, [whistle, (1100.0, 1500.0), (3100.0, 1500.0)]) == [0]
-  expect starts_around(400, [whistle, (1100.0, 1350.0), (3100.0, 1350.0)]) == [0, 1200]
-  expect starts_around(400, [whistle, (1100.0, 4000.0), (3100.0, 1350.0)]) == [0, 1200]
-  expect starts_around(400, [whistle, (1100.0, 1350.0), (3100.0, 4000.0)]) == [0, 1200]
+  expect starts_around(400, [whistle, Tone(1100.0, 1500.0), Tone(3100.0, 1500.0)]) == [0]
+  expect starts_around(400, [whistle, Tone(1100.0, 1350.0), Tone(3100.0, 1350.0)]) == [0, 1200]
+  expect starts_around(400, [whistle, Tone(1100.0, 4000.0), Tone(3100.0, 1350.0)]) == [0, 1200]
+  expect starts_around(400, [whistle, Tone(1100.0, 1350.0), Tone(3100.0, 4000.0)]) == [0, 1200]
 }
 
 test "a command that fades is held for as long as it still counts" {
-  expect starts_around(400, [(1100.0, 1000.0), (3100.0, 1000.0)]) == [0]
+  expect starts_around(400, [Tone(1100.0, 1000.0), Tone(3100.0, 1000.0)]) == [0]
 }
 
 test "a long command is reported again after another sender's, but only if that's reported" {
@@ -466,7 +420,7 @@ type Hundreds = Int where 1 <= it <= 39
 test "a command whose tones go on is reported once, whatever whistle covers it" (
   command: Command,
   hundreds: Hundreds,
-  start: Start,
+  start: Delay,
   length: ClearLength,
   seed: u32,
 ) {

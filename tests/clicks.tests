@@ -1,19 +1,13 @@
 // A pause with clicks in it releases a command, and a dropout doesn't.
 
-import math { tau }
 import random { Rng }
 
 import sluicetone { Command, Kind }
 import sluicetone/wire { Wire }
 
 import ./listening { expect_reports, heard_alike_for_sluice, reports_of }
-import ./sounds { add_drone, add_tones, clear_tones, pick, pick_weak }
-
-const north_flush = Command { sluice: :north, action: :flush }
-const south_open = Command { sluice: :south, action: :open }
-
-fn add_sample(edit wire: Wire, at: Size, level: F64) {
-  wire.add_tone(0.0, level, start: at, length: 1, phase: tau / 4.0)
+import ./sounds {
+  add_drone, add_sample, add_tones, clear_tones, north_flush, pick, pick_weak, south_open,
 }
 
 test "a command that's sent again after 70 ms with one loud sample is reported again" {

@@ -4,8 +4,7 @@ import sluicetone { Command, Kind }
 import sluicetone/wire { Wire }
 
 import ./listening { commands_in, detect, heard_alike_for_sluice, heard_on, reports_of }
-
-const north_open = Command { sluice: :north, action: :open }
+import ./sounds { north_open }
 
 fn wire_with_bursts(bursts: [(Size, Size)]) -> Wire {
   var wire = Wire.new(1200)

@@ -6,9 +6,7 @@ import sluicetone { Action, Command, Detector, Kind, Report, Sluice }
 import sluicetone/wire { Noise, Wire }
 
 import ./listening { commands_in, heard_alike_in_pieces }
-
-const north_open = Command { sluice: :north, action: :open }
-const south_open = Command { sluice: :south, action: :open }
+import ./sounds { Alignment, north_open, south_open }
 
 fn report_of(sluice: Sluice, action: Action, start: Int) -> Report {
   Report { command: Command { sluice, action }, start }
@@ -121,12 +119,10 @@ test "another sluice's command is never reported, however senders and noise over
     .all(report => report.command.sluice == sluice)
 }
 
-type Offset = Int where 0 <= it < 80
-
 test "a long command is reported once, whatever other sluice's command covers it" (
   own: Command,
   other: Command,
-  offset: Offset,
+  offset: Alignment,
   length: Length,
   seed: u32,
 ) {
@@ -146,7 +142,7 @@ test "a long command is reported once, whatever other sluice's command covers it
 test "a command that's sent again after another sluice's, which is on pitch, is reported again" (
   own: Command,
   other: Command,
-  offset: Offset,
+  offset: Alignment,
   seed: u32,
 ) {
   var wire = Wire.new(1520), rng = random.new(seed)

@@ -9,10 +9,10 @@ import sluicetone/wire { Wire }
 import ./listening {
   commands_in, detect_in_pieces, expect_reports, heard_alike_in_pieces, heard_on,
 }
-import ./sounds { Tone, add_drone, add_tones, clear_tones, drone_tones, pick, pick_weak }
-
-const north_open = Command { sluice: :north, action: :open }
-const north_flush = Command { sluice: :north, action: :flush }
+import ./sounds {
+  ClearLength, Delay, ShortLength, Tone, add_drone, add_tones, clear_tones, drone_tones, hum,
+  north_flush, north_open, offset_of, opposed_tones, pick, pick_weak, wire_of,
+}
 
 // A pumpside detector reports a command at these starts, whatever the size of the pieces, and a
 // plain one reports nothing.
@@ -23,17 +23,6 @@ fn expect_only_pumpside_hears(wire: Wire, command: Command, starts: [Int]) {
 
 fn expect_neither_hears(wire: Wire) { expect_only_pumpside_hears(wire, north_open, []) }
 
-fn add_offset(edit wire: Wire, level: F64) {
-  wire.add_tone(0.0, level, start: 0, length: wire.length(), phase: tau / 4.0)
-}
-
-fn hum() -> Wire {
-  var wire = Wire.new(8000)
-  wire.add_tone(50.0, 6000.0, start: 0, length: 8000)
-  wire.add_tone(400.0, 4000.0, start: 0, length: 8000)
-  wire
-}
-
 test "a command is heard beside a pump that's twice as loud" {
   var wire = Wire.new(16_000)
   wire.add_noise(:pump, 4000.0, seed: 1)
@@ -43,8 +32,7 @@ test "a command is heard beside a pump that's twice as loud" {
 
 test "the faintest and shortest clear command is heard on a large offset" {
   west_hold = Command { sluice: :west, action: :hold }
-  var wire = Wire.new(8000)
-  add_offset(edit wire, 20_000.0)
+  var wire = wire_of([offset_of(20_000.0)], 8000)
   wire.add_command(west_hold, 150.0, start: 1000, length: 480)
   expect_only_pumpside_hears(wire, west_hold, [1000])
 }
@@ -71,15 +59,8 @@ test "a burst of 40 ms over hum is ignored" {
 
 test "two senders over hum aren't crossed" {
   var wire = hum()
-  for (hertz, amplitude) in [
-    (1100.0, 2000.0),
-    (2300.0, 1000.0),
-    (1700.0, 1000.0),
-    (2500.0, 2000.0),
-  ] {
-    wire.add_tone(hertz, amplitude, start: 1000, length: 800)
-  }
-
+  senders = [Tone(1100.0, 2000.0), Tone(2300.0, 1000.0), Tone(1700.0, 1000.0), Tone(2500.0, 2000.0)]
+  add_tones(edit wire, senders, start: 1000, length: 800)
   expect_neither_hears(wire)
 }
 
@@ -102,13 +83,9 @@ test "a detector is plain unless it's asked to be pumpside" {
   expect detector.feed(wire.samples()) == []
 }
 
-type Start = Int where 0 <= it <= 600
-type ClearLength = Int where 480 <= it <= 2000
-type ShortLength = Int where 0 <= it <= 320
-
 test "a command that's clear under drone is reported exactly once, within 60 ms of its start" (
   command: Command,
-  start: Start,
+  start: Delay,
   length: ClearLength,
   seed: u32,
 ) {
@@ -135,7 +112,7 @@ test "a command that's clear under drone is reported exactly once, within 60 ms 
 
 test "a burst of up to 40 ms under drone is ignored" (
   command: Command,
-  start: Start,
+  start: Delay,
   length: ShortLength,
   seed: u32,
 ) {
@@ -163,7 +140,7 @@ test "under drone, for every command and alignment, 60 ms is enough and 40 ms is
 // Apart from the drone, the pause has the command's own tones, as loud as a quiet wire allows.
 test "a command that's sent again after 50 ms of drone is reported again" (
   command: Command,
-  start: Start,
+  start: Delay,
   length: ClearLength,
   seed: u32,
 ) {
@@ -177,7 +154,7 @@ test "a command that's sent again after 50 ms of drone is reported again" (
   expect_reports(heard_on(wire, :pumpside), command, [start, again])
 }
 
-test "different commands need no pause between them under drone" (start: Start, seed: u32) {
+test "different commands need no pause between them under drone" (start: Delay, seed: u32) {
   var wire = Wire.new(start + 16 * 480), rng = random.new(seed), sent = Command.all()
   rng.shuffle(edit sent)
   weak = pick_weak(edit rng)
@@ -191,8 +168,7 @@ test "different commands need no pause between them under drone" (start: Start, 
   for index, report in reports { expect (report.start - (start + index * 480)).abs() < 80 }
 }
 
-// One's strong tone is its sluice's and the other's is its action's, which is when they're
-// likeliest to be crossed. Neither clips with the drone alone, but their sum often does.
+// Neither clips with the drone alone, but their sum often does.
 test "two senders who would each be clear under drone make up no command that neither sent" {
   weak = each(150.0, 2500.0, 8000.0, 10_900.0)
   var rng = random.new(2)
@@ -201,13 +177,7 @@ test "two senders who would each be clear under drone make up no command that ne
       for _ in 0..10 {
         var wire = Wire.new(400)
         add_drone(edit wire, weak, 0, 400, edit rng)
-        tolerance = pick(0.0, 0.005, edit rng)
-        pitches = [first.sluice.hertz, first.action.hertz, second.sluice.hertz, second.action.hertz]
-        for index, amplitude in [2.0 * weak, weak, weak, 2.0 * weak] {
-          hertz = F64(pitches[index]) * pick(1.0 - tolerance, 1.0 + tolerance, edit rng)
-          wire.add_tone(hertz, amplitude, 0, 400, phase: tau * rng.float())
-        }
-
+        add_tones(edit wire, opposed_tones(first, second, weak, edit rng), 0, 400)
         expect heard_on(wire, :pumpside)
           .all(report => report.command == first or report.command == second)
       }
@@ -216,7 +186,7 @@ test "two senders who would each be clear under drone make up no command that ne
 }
 
 test "nor do two that start and stop at any times" (
-  senders: [(Command, Start, Start); 2],
+  senders: [(Command, Delay, Delay); 2],
   seed: u32,
 ) {
   var wire = Wire.new(1680), rng = random.new(seed)
@@ -247,7 +217,7 @@ type Hundreds = Int where 1 <= it <= 39
 test "a command whose tones go on under drone is reported once, whatever whistle covers it" (
   command: Command,
   hundreds: Hundreds,
-  start: Start,
+  start: Delay,
   length: ClearLength,
   seed: u32,
 ) {
@@ -282,7 +252,7 @@ test "drone that starts or stops during a command can hide it" {
 
 test "so can drone that makes the wire clip" {
   var wire = hum()
-  add_offset(edit wire, 30_000.0)
+  add_tones(edit wire, [offset_of(30_000.0)], start: 0, length: 8000)
   wire.add_command(north_open, 1000.0, start: 1000)
   expect_neither_hears(wire)
 }

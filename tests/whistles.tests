@@ -7,10 +7,9 @@ import sluicetone { Command }
 import sluicetone/wire { Wire }
 
 import ./listening { commands_in, expect_reports, heard_alike_for_sluice, reports_of }
-import ./sounds { Tone, add_tones, clear_tones, drone_tones, pick }
-
-const north_open = Command { sluice: :north, action: :open }
-const south_hold = Command { sluice: :south, action: :hold }
+import ./sounds {
+  Tone, add_tones, clear_tones, drone_tones, north_open, offset_of, pick, south_hold,
+}
 
 test "a command that's sent again after ten seconds of a whistle over hum is reported again" {
   (first, hertz, amplitude) = each((1000.0, 1550.0, 2000.0), (800.0, 1500.0, 1000.0))
@@ -53,7 +52,7 @@ fn scene_for(command: Command, edit rng: Rng) -> Scene {
   Scene {
     tones,
     whistle: mild_whistle(command, weak, edit rng),
-    drone: drone + [Tone { hertz: 0.0, amplitude: offset, phase: tau / 4.0 }],
+    drone: drone + [offset_of(offset)],
   }
 }
 
