@@ -58,13 +58,13 @@ test "what's left of any block is what a least-squares fit leaves" (block: [i16;
   expect agrees_with_floats(block)
 }
 
-test "so is what's left of noise at every volume" (seed: u32) {
+test "what's left of noise at every volume is what a least-squares fit leaves" (seed: u32) {
   var rng = random.new(seed)
   bits = rng.below(16)
   expect agrees_with_floats(List.filled_by(80, _ => i16(rng.below(2 << bits) - (1 << bits))))
 }
 
-test "the blocks that leave the loudest samples are counted in steps of 4, and still agree" {
+test "the loudest that can be left is counted in steps of 4, and agrees with a least-squares fit" {
   sign = each(1, -1)
   for row in weights.rows {
     block = row.map(weight => if sign * weight > 0 { i16(32_767) } else { i16(-32_768) })
@@ -86,7 +86,7 @@ test "a tone of up to 400 Hz at full volume leaves under 0.04% of itself, apart 
   }
 }
 
-test "one of up to 700 Hz leaves under 4%" {
+test "a tone of up to 700 Hz leaves under 4% of itself" {
   for hertz in 400..=700 {
     for phase in 0..8 {
       left = left_of(sampled(tone(F64(hertz), 10_000.0, tau * F64(phase) / 16.0)))

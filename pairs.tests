@@ -25,7 +25,7 @@ test "a pair has to hold 60% of the energy" {
   expect command_in(pair(3_000_000, 3_000_000, 10_000_001)) is none
 }
 
-test "it has to hold 87.5% of what's left once low sounds are set aside" {
+test "a pair has to hold 87.5% of what's left once low sounds are set aside" {
   (total, expected) = each((8_000_000, some(east_hold)), (8_000_001, none))
   expect command_in(Energies { ..pair(3_500_000, 3_500_000, total), source: :left }) == expected
 }

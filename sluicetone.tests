@@ -96,7 +96,7 @@ test "between commands that share one of its tones, a burst of 40 ms can be hear
   expect commands_in(heard_on(wire, :plain)).count(command => command.action == :hold) == count
 }
 
-test "a command that's held for ten seconds is reported once" {
+test "a command that lasts ten seconds is reported once" {
   var wire = Wire.new(80_000)
   wire.add_command(east_open, 5000.0, start: 0, length: 80_000)
   expect commands_in(heard_on(wire, :plain)) == [east_open]
@@ -171,7 +171,10 @@ test "different commands need no pause between them" (offset: Alignment) {
   expect commands_in(heard_on(wire, :plain)) == Command.all()
 }
 
-test "nor do they at any clear pitch, level and balance" (offset: Alignment, seed: u32) {
+test "different commands need no pause between them at any clear pitch, level and balance" (
+  offset: Alignment,
+  seed: u32,
+) {
   kind = each(Kind.all)
   var wire = Wire.new(16 * 480 + 80), rng = random.new(seed), sent = Command.all()
   rng.shuffle(edit sent)
@@ -184,7 +187,7 @@ test "nor do they at any clear pitch, level and balance" (offset: Alignment, see
   for index, report in reports { expect (report.start - (offset + index * 480)).abs() < 80 }
 }
 
-test "with no pauses, a detector for one sluice hears each of its own" (
+test "a detector for one sluice hears its own four commands when all sixteen come with no pause" (
   offset: Alignment,
   seed: u32,
 ) {
@@ -213,7 +216,7 @@ test "two senders at once never make up a command that neither sent" {
   }
 }
 
-test "nor do two that start and stop at any times" (
+test "two senders who start and stop at any times make up no command" (
   first: Command,
   second: Command,
   starts: [Delay; 2],
@@ -228,7 +231,7 @@ test "nor do two that start and stop at any times" (
 }
 
 // At the higher levels their sum clips, and no proof covers that.
-test "nor do two that are 6 dB out of balance in opposite ways, up to full volume" {
+test "two senders who are 6 dB out of balance in opposite ways make up no command, at any level" {
   kind = each(Kind.all)
   weak = each(150.0, 5000.0, 8000.0, 10_900.0)
   var rng = random.new(3)
@@ -254,7 +257,7 @@ test "senders who are off pitch aren't crossed, even for one block" {
   expect heard_on(wire, :plain) == []
 }
 
-test "nor are the senders whose crossed tones lead their groups by the most" {
+test "the two senders whose crossed tones lead their groups by the most aren't crossed" {
   to_south = [Tone(1691.5, 4000.0, 4.890), Tone(2288.5, 2000.0, 2.351)]
   to_west = [Tone(1890.5, 2038.0, 1.930), Tone(2487.5, 4076.0, 2.562)]
   wire = wire_of(to_south[..] + to_west, 1600)
@@ -269,7 +272,7 @@ test "nor are the senders whose crossed tones lead their groups by the most" {
   }
 }
 
-test "the same senders aren't crossed if their tones are 6.3 dB apart" {
+test "two senders at the worst pitches and phases aren't crossed if their tones are 6.3 dB apart" {
   kind = each(Kind.all)
   to_south = [Tone(1691.5, 4000.0, 4.890), Tone(2288.5, 1940.0, 2.351)]
   to_west = [Tone(1890.5, 1977.0, 1.930), Tone(2487.5, 4076.0, 2.562)]
@@ -445,7 +448,7 @@ test "twenty seconds of loud noise isn't taken for a command" {
 }
 
 // The pair holds 60% of the energy until the offset is 82% of each tone's amplitude.
-test "a steady offset hides a command only if it's large" {
+test "a steady offset hides a command from a plain detector only if it's large" {
   (offset, count) = each((4000, 1), (-4000, 1), (4200, 0), (-4200, 0))
   var wire = Wire.new(800)
   wire.add_command(east_open, 5000.0, start: 0)

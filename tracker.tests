@@ -76,7 +76,7 @@ test "a command is held while it counts, or both its tones keep an eighth of the
   expect confirmations("aaaaalhlhaaaaa") == "....a........a"
 }
 
-test "it's released by six blocks in which nothing counts, and only two neighbors aren't idle" {
+test "six blocks release a command if nothing counts in them, and only two neighbors aren't idle" {
   expect confirmations("aaaaa...~...aaaaa") == "....a...........a"
   expect confirmations("aaaaa..##..aaaaa") == "....a..........a"
   expect confirmations("aaaaa.##..##..aaaaa") == "....a.............a"
@@ -88,19 +88,19 @@ test "it's released by six blocks in which nothing counts, and only two neighbor
   expect confirmations("aaaaa..##.laaaaa") == "....a..........."
 }
 
-test "the eighth is of the block that confirmed it, and not of an earlier or a later one" {
+test "a command's held energies are the confirming block's, and not an earlier or a later one's" {
   expect confirmations("ffffallllaaaaa") == "....a........a"
   expect confirmations("aaaafllllaaaaa") == "....a........."
   expect confirmations("aaaaafllllaaaaa") == "....a.........a"
   expect confirmations("fffffallllaaaaa") == "....a.........."
 }
 
-test "a different command releases it only by being confirmed" {
+test "a different command releases the held one only by being confirmed" {
   expect confirmations("aaaaaBBBBaaaaa") == "....a........."
   expect confirmations("aaaaaBBBBBaaaaa") == "....a....b....a"
 }
 
-test "another sluice's command isn't confirmed, and releases it only if its tones are gone" {
+test "another sluice's command isn't confirmed, and releases the held one only if its tones go" {
   expect confirmations_for(:north, "aaaaaSSSSSaaaaa") == "....a.........."
   expect confirmations_for(:south, "aaaaaSSSSSaaaaa") == ".........s....."
   expect confirmations_for(none, "aaaaaSSSSSaaaaa") == "....a....s....a"
@@ -108,7 +108,7 @@ test "another sluice's command isn't confirmed, and releases it only if its tone
   expect confirmations_for(:north, "aaaaassssaaaaa") == "....a........a"
 }
 
-test "a different command for the same sluice still releases it" {
+test "a tracker for one sluice releases the held command when it confirms a different one" {
   expect confirmations_for(:north, "aaaaaBBBBBaaaaa") == "....a....b....a"
 }
 
@@ -145,7 +145,7 @@ test "a block is calm until the rest of what's left has 16 times the energy of t
   expect is_held_through(Reading { chosen: both, left: neither }) == not is_calm
 }
 
-test "the eighth is of what was left, but an idle block holds nothing" {
+test "a command's held energies are of what was left, but an idle block holds nothing" {
   confirming = Reading { chosen: energies_of('a'), left: block_with(80, 80, 0, noise: 0) }
   expect is_held_through(plain(block_with(10, 10, 0, noise: 30)), confirming)
   expect not is_held_through(plain(block_with(10, 10, 0, noise: 29)), confirming)
@@ -207,7 +207,8 @@ test "the tracker agrees with a plain version" (runs: List<(Kind, Length)>) {
   expect confirmations_for(sluice, blocks) == plain_confirmations(sluice, blocks)
 }
 
-test "it also agrees on every pause of seven blocks that are idle, faded, covered or counted" {
+// Each block is idle, faded, covered or counted.
+test "the tracker agrees with a plain version on every pause of seven blocks of four kinds" {
   for number in 0..4.pow(7) {
     var blocks = "aaaaa"
     for place in 0..7 { blocks.push(".l#a"[number / 4.pow(place) % 4]) }

@@ -17,7 +17,7 @@ test "a command that's sent again after 70 ms with one loud sample is reported a
   expect heard_alike_for_sluice(wire, each(Kind.all), :south) == reports_of(south_open, [0, 1360])
 }
 
-test "so is one that's sent again after half a second with a loud sample every 40 ms" {
+test "a command is reported again after half a second with a loud sample every 40 ms" {
   var wire = Wire.new(5600)
   for start in [0, 4800] { wire.add_command(south_open, 500.0, start) }
   for at in 1000..=4520 by 320 { add_sample(edit wire, at, 8000.0) }
@@ -85,7 +85,7 @@ test "two dropouts of 20 ms don't repeat a command that a whistle covers, unless
   }
 }
 
-test "nor does any number of them, if it counts between them" {
+test "many dropouts of 20 ms don't repeat a command that counts between them" {
   kind = each(Kind.all)
   for first in 800..880 {
     wire = wire_with_dropouts(List.filled_by(8, index => first + 320 * index), whistle: 0.0)

@@ -45,7 +45,7 @@ test "a faint echo can repeat a command" {
   expect heard_alike_for_sluice(wire, each(Kind.all), :north) == reports_of(north_open, [0, 1200])
 }
 
-test "so can two senders of it whose tones beat" {
+test "two senders of one command can repeat it if their tones beat" {
   var wire = Wire.new(8000)
   wire.add_command(north_open, 3000.0, start: 0, length: 8000)
   for hertz in [1102.0, 2304.0] { wire.add_tone(hertz, 3000.0, start: 0, length: 8000) }

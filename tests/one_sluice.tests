@@ -77,7 +77,7 @@ test "beside a loud pump, only a pumpside detector hears its sluice's command" {
   expect heard_alike_in_pieces(wire, :plain, :east) == []
 }
 
-test "a report arrives after 50 ms, with a start that's counted from the very first sample" {
+test "a report for one sluice arrives after 50 ms, with a start counted from the first sample" {
   kind = each(Kind.all)
   own = report_of(:north, :hold, 1600)
   wire = wire_with([report_of(:east, :close, 0), own])
@@ -170,7 +170,7 @@ test "another sluice's command can carry both tones through a pause, but not pas
   expect heard_alike_in_pieces(wire, kind).filter(report => report.command == south_open) == both
 }
 
-test "it can do so with a different action too, and then doesn't release the held command" {
+test "another sluice's command can carry both tones through a pause, though its action differs" {
   kind = each(Kind.all)
   (first, again) = (report_of(:south, :open, 0), report_of(:south, :open, 1600))
   var wire = Wire.new(2400)

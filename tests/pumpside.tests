@@ -185,7 +185,7 @@ test "two senders who would each be clear under drone make up no command that ne
   }
 }
 
-test "nor do two that start and stop at any times" (
+test "two senders under drone who start and stop at any times make up no command" (
   senders: [(Command, Delay, Delay); 2],
   seed: u32,
 ) {
@@ -250,7 +250,7 @@ test "drone that starts or stops during a command can hide it" {
   expect_neither_hears(wire)
 }
 
-test "so can drone that makes the wire clip" {
+test "drone that makes the wire clip can hide a command" {
   var wire = hum()
   add_tones(edit wire, [offset_of(30_000.0)], start: 0, length: 8000)
   wire.add_command(north_open, 1000.0, start: 1000)

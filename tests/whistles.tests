@@ -102,7 +102,7 @@ test "a mild whistle over drone doesn't release a command whose tones go on" {
 }
 
 // The whistle then skews the energies that the command is held by. It may also hide the command.
-test "a mild whistle does neither if it begins in the block that confirms the command" {
+test "a mild whistle that begins in the confirming block neither holds nor releases a command" {
   var rng = random.new(3), heard_count = 0
   for command in Command.all() {
     for from in 320..400 {
