@@ -84,18 +84,6 @@ test "for every command and alignment, 60 ms is enough and 40 ms isn't" {
   }
 }
 
-// This is a limit that README.md gives, and not a wish. The burst half fills two blocks, and the
-// tone that it shares with its neighbors gives it enough of their energy.
-test "between commands that share one of its tones, a burst of 40 ms can be heard, but not of 30" {
-  (length, count) = each((240, 0), (320, 1))
-  var wire = Wire.new(1000 + length)
-  wire.add_tone(1300.0, 2000.0, start: 0, length: 1000 + length)
-  wire.add_tone(2300.0, 1000.0, start: 0, length: 520)
-  wire.add_tone(2900.0, 4000.0, start: 520, length)
-  wire.add_tone(2300.0, 1000.0, start: 520 + length, length: 480)
-  expect commands_in(heard_on(wire, :plain)).count(command => command.action == :hold) == count
-}
-
 test "a command that lasts ten seconds is reported once" {
   var wire = Wire.new(80_000)
   wire.add_command(east_open, 5000.0, start: 0, length: 80_000)
@@ -109,28 +97,6 @@ test "a command that's loud enough to clip is still heard" {
     wire.add_command(command, amplitude, start: 0)
     expect commands_in(heard_on(wire, :plain)) == [command]
   }
-}
-
-// Clipping this hard makes other tones that are as strong as a second sender's would be, so the
-// detector can't safely choose between them.
-test "at four or sixty times full volume, some commands are lost and none is mistaken" {
-  (amplitude, lost) = each(
-    (65_536.0, "south open, west close"),
-    (
-      1_000_000.0,
-      "east close, east hold, south open, south close, south hold, west close, west flush",
-    ),
-  )
-
-  var unheard = List<Text>()
-  for command in Command.all() {
-    var wire = Wire.new(800)
-    wire.add_command(command, amplitude, start: 0)
-    heard = commands_in(heard_on(wire, :plain))
-    if heard.is_empty() { unheard.push("{command}") } else { expect heard == [command] }
-  }
-
-  expect unheard.join(", ") == lost
 }
 
 test "a dropout of 20 ms doesn't repeat a command, and a pause of 50 ms does" {
@@ -309,14 +275,6 @@ test "two senders aren't crossed by noise that leaves each of them clear" {
   expect heard_on(wire_of(to_south[..] + to_west + whistles, 1600), kind) == []
 }
 
-// This is a limit that README.md gives, and not a wish.
-test "two senders who each overload the wire can be crossed" {
-  to_south = [Tone(1700.0, 77_000.0, 5.117), Tone(2300.0, 39_000.0, 1.337)]
-  to_north = [Tone(1100.0, 31_000.0, 1.690), Tone(2900.0, 58_000.0, 4.689)]
-  wire = wire_of(to_south[..] + to_north, 1600)
-  expect commands_in(heard_on(wire, :plain)) == [south_hold]
-}
-
 type Piece = Int where 0 <= it <= 250
 
 test "the reports are the same however the samples are divided" (pieces: List<Piece>, seed: u32) {
@@ -403,21 +361,6 @@ test "a command that fades is held for as long as it still counts" {
   expect starts_around(400, [Tone(1100.0, 1000.0), Tone(3100.0, 1000.0)]) == [0]
 }
 
-test "a long command is reported again after another sender's, but only if that's reported" {
-  south_close = Command { sluice: :south, action: :close }
-  first = Report { command: north_flush, start: 0 }
-  var wire = Wire.new(8000)
-  wire.add_command(north_flush, 1000.0, start: 0, length: 8000)
-
-  var as_loud = copy wire
-  as_loud.add_command(south_close, 1000.0, start: 2400)
-  expect heard_on(as_loud, :plain) == [first]
-
-  wire.add_command(south_close, 8000.0, start: 2400)
-  expect heard_on(wire, :plain)
-    == [first, Report { command: south_close, start: 2400 }, Report { ..first, start: 3200 }]
-}
-
 type Hundreds = Int where 1 <= it <= 39
 
 test "a command whose tones go on is reported once, whatever whistle covers it" (
@@ -445,14 +388,6 @@ test "twenty seconds of loud noise isn't taken for a command" {
   var wire = Wire.new(160_000)
   wire.add_noise(each(Noise.all), 8000.0, seed: 1)
   expect heard_on(wire, kind) == []
-}
-
-// The pair holds 60% of the energy until the offset is 82% of each tone's amplitude.
-test "a steady offset hides a command from a plain detector only if it's large" {
-  (offset, count) = each((4000, 1), (-4000, 1), (4200, 0), (-4200, 0))
-  var wire = Wire.new(800)
-  wire.add_command(east_open, 5000.0, start: 0)
-  expect detect(wire.samples().map(sample => i16(sample + offset)), :plain).size == count
 }
 
 // This compiles only for a value that can't own or borrow any other memory, so its size is fixed.

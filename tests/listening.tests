@@ -1,7 +1,7 @@
 // Listens to a wire, for the tests. Only the functions with `alike` or `expect` in their names
 // check anything themselves.
 
-import sluicetone { Command, Detector, Kind, Report, Sluice }
+import sluicetone { Action, Command, Detector, Kind, Report, Sluice }
 import sluicetone/wire { Wire }
 
 // What a new detector reports when it's fed these samples in one call.
@@ -51,4 +51,21 @@ pub fn expect_reports(reports: [Report], command: Command, starts: [Int]) {
   for index, report in reports {
     expect report.start >= 0 and (report.start - starts[index]).abs() < 80
   }
+}
+
+// A pumpside detector reports a command at these starts, whatever the size of the pieces, and a
+// plain one reports nothing.
+pub fn expect_only_pumpside_hears(wire: Wire, command: Command, starts: [Int]) {
+  expect_reports(heard_alike_in_pieces(wire, :pumpside), command, starts)
+  expect heard_on(wire, :plain) == []
+}
+
+// Neither kind of detector reports anything, and a pumpside one doesn't in small pieces either.
+pub fn expect_neither_hears(wire: Wire) {
+  expect heard_alike_in_pieces(wire, :pumpside) == []
+  expect heard_on(wire, :plain) == []
+}
+
+pub fn report_of(sluice: Sluice, action: Action, start: Int) -> Report {
+  Report { command: Command { sluice, action }, start }
 }

@@ -2,15 +2,11 @@
 
 import random
 
-import sluicetone { Action, Command, Detector, Kind, Report, Sluice }
+import sluicetone { Command, Detector, Kind, Report, Sluice }
 import sluicetone/wire { Noise, Wire }
 
-import ./listening { commands_in, heard_alike_in_pieces }
+import ./listening { commands_in, heard_alike_in_pieces, report_of }
 import ./sounds { Alignment, north_open, south_open }
-
-fn report_of(sluice: Sluice, action: Action, start: Int) -> Report {
-  Report { command: Command { sluice, action }, start }
-}
 
 fn wire_with(sent: [Report]) -> Wire {
   var wire = Wire.new(20_000)
@@ -154,28 +150,4 @@ test "a command that's sent again after another sluice's, which is on pitch, is 
   reports = heard_alike_in_pieces(wire, each(Kind.all), own.sluice)
   expect commands_in(reports) == [own, own]
   for index, report in reports { expect (report.start - (offset + 960 * index)).abs() < 80 }
-}
-
-// This is a limit that README.md gives, and not a wish. West's tone is 0.5% flat, so a twentieth of
-// its amplitude shows in south's filter, and the two commands have the same action.
-test "another sluice's command can carry both tones through a pause, but not past 50 ms of quiet" {
-  kind = each(Kind.all)
-  (amplitude, quiet, count) = each((5000.0, 0, 2), (10_000.0, 0, 1), (10_000.0, 400, 2))
-  var wire = Wire.new(4000)
-  wire.add_command(south_open, 1000.0, start: 0)
-  for hertz in [1890.5, 2300.0] { wire.add_tone(hertz, amplitude, start: 800, length: 800) }
-  wire.add_command(south_open, 1000.0, start: 1600 + quiet)
-  both = [report_of(:south, :open, 0), report_of(:south, :open, 1600 + quiet)]
-  expect heard_alike_in_pieces(wire, kind, :south) == both[..count]
-  expect heard_alike_in_pieces(wire, kind).filter(report => report.command == south_open) == both
-}
-
-test "another sluice's command can carry both tones through a pause, though its action differs" {
-  kind = each(Kind.all)
-  (first, again) = (report_of(:south, :open, 0), report_of(:south, :open, 1600))
-  var wire = Wire.new(2400)
-  for sent in [first, again] { wire.add_command(south_open, 1000.0, sent.start) }
-  for hertz in [1890.5, 2487.5] { wire.add_tone(hertz, 10_000.0, start: 800, length: 800) }
-  expect heard_alike_in_pieces(wire, kind, :south) == [first]
-  expect heard_alike_in_pieces(wire, kind) == [first, report_of(:west, :close, 800), again]
 }

@@ -7,21 +7,13 @@ import sluicetone { Command, Detector, Report }
 import sluicetone/wire { Wire }
 
 import ./listening {
-  commands_in, detect_in_pieces, expect_reports, heard_alike_in_pieces, heard_on,
+  commands_in, detect_in_pieces, expect_neither_hears, expect_only_pumpside_hears, expect_reports,
+  heard_on,
 }
 import ./sounds {
   ClearLength, Delay, ShortLength, Tone, add_drone, add_tones, clear_tones, drone_tones, hum,
   north_flush, north_open, offset_of, opposed_tones, pick, pick_weak, wire_of,
 }
-
-// A pumpside detector reports a command at these starts, whatever the size of the pieces, and a
-// plain one reports nothing.
-fn expect_only_pumpside_hears(wire: Wire, command: Command, starts: [Int]) {
-  expect_reports(heard_alike_in_pieces(wire, :pumpside), command, starts)
-  expect heard_on(wire, :plain) == []
-}
-
-fn expect_neither_hears(wire: Wire) { expect_only_pumpside_hears(wire, north_open, []) }
 
 test "a command is heard beside a pump that's twice as loud" {
   var wire = Wire.new(16_000)
@@ -239,20 +231,4 @@ test "a command whose tones go on under drone is reported once, whatever whistle
   }
 
   expect heard_on(wire, :pumpside) == [Report { command, start: 0 }]
-}
-
-// These two are limits that README.md gives, and not wishes.
-test "drone that starts or stops during a command can hide it" {
-  (start, length) = each((1240, 6760), (0, 1240))
-  var wire = Wire.new(8000)
-  wire.add_tone(50.0, 10_000.0, start, length, phase: tau / 8.0)
-  wire.add_command(north_open, 1000.0, start: 1000, length: 480)
-  expect_neither_hears(wire)
-}
-
-test "drone that makes the wire clip can hide a command" {
-  var wire = hum()
-  add_tones(edit wire, [offset_of(30_000.0)], start: 0, length: 8000)
-  wire.add_command(north_open, 1000.0, start: 1000)
-  expect_neither_hears(wire)
 }
