@@ -6,7 +6,7 @@ import ./pairs
 import ./tests/listening { commands_in, detect, heard_on }
 import ./tests/sounds {
   Alignment, ClearLength, Delay, ShortLength, Tone, add_clear, add_tones, east_open, north_flush,
-  north_open, opposed_tones, pick, south_hold, wire_of,
+  north_open, opposed_tones, south_hold, wire_of,
 }
 import ./wire { Noise, Wire }
 
@@ -323,13 +323,6 @@ test "a long command is reported once, though chatter that's 6 dB below it cover
   expect heard_on(wire, kind) == [Report { command: east_open, start: 0 }]
 }
 
-test "a long command is reported once, though a louder whistle covers it for 60 ms" {
-  var wire = Wire.new(16_000)
-  wire.add_command(north_flush, 3000.0, start: 0, length: 16_000)
-  wire.add_tone(500.0, 5000.0, start: 8000, length: 480)
-  expect heard_on(wire, :plain) == [Report { command: north_flush, start: 0 }]
-}
-
 // Sends "north flush" at 4000 twice, for 100 ms each time, and returns where its reports start. The
 // pause has these tones.
 fn starts_around(pause: Size, tones: [Tone]) -> List<Int> {
@@ -359,28 +352,6 @@ test "noise in the pause holds a command only if it carries both its tones" {
 
 test "a command that fades is held for as long as it still counts" {
   expect starts_around(400, [Tone(1100.0, 1000.0), Tone(3100.0, 1000.0)]) == [0]
-}
-
-type Hundreds = Int where 1 <= it <= 39
-
-test "a command whose tones go on is reported once, whatever whistle covers it" (
-  command: Command,
-  hundreds: Hundreds,
-  start: Delay,
-  length: ClearLength,
-  seed: u32,
-) {
-  kind = each(Kind.all)
-  var wire = Wire.new(4000), rng = random.new(seed)
-  wire.add_command(command, pick(150.0, 5000.0, edit rng), start: 0, length: 4000)
-
-  // At one of the command's own pitches it could cancel that tone.
-  hertz = 100 * hundreds
-  if hertz != command.sluice.hertz and hertz != command.action.hertz {
-    wire.add_tone(F64(hertz), pick(1000.0, 20_000.0, edit rng), 400 + start, length)
-  }
-
-  expect heard_on(wire, kind) == [Report { command, start: 0 }]
 }
 
 test "twenty seconds of loud noise isn't taken for a command" {

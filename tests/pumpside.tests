@@ -1,9 +1,8 @@
 // What a pumpside detector hears, as a user of the package sees it.
 
-import math { tau }
 import random
 
-import sluicetone { Command, Detector, Report }
+import sluicetone { Command, Detector }
 import sluicetone/wire { Wire }
 
 import ./listening {
@@ -12,7 +11,7 @@ import ./listening {
 }
 import ./sounds {
   ClearLength, Delay, ShortLength, Tone, add_drone, add_tones, clear_tones, drone_tones, hum,
-  north_flush, north_open, offset_of, opposed_tones, pick, pick_weak, wire_of,
+  north_flush, north_open, offset_of, opposed_tones, pick_weak, wire_of,
 }
 
 test "a command is heard beside a pump that's twice as loud" {
@@ -36,13 +35,6 @@ test "a command that's sent again after 50 ms of hum is reported again" {
   expect_only_pumpside_hears(wire, north_flush, [1000, 2200])
 }
 
-test "a long command over hum is reported once, though a louder whistle covers it for 60 ms" {
-  var wire = hum()
-  wire.add_command(north_flush, 1000.0, start: 1000, length: 6000)
-  wire.add_tone(1500.0, 5000.0, start: 4000, length: 480)
-  expect_only_pumpside_hears(wire, north_flush, [1000])
-}
-
 test "a burst of 40 ms over hum is ignored" {
   var wire = hum()
   wire.add_command(Command { sluice: :east, action: :close }, 1000.0, start: 1000, length: 320)
@@ -53,13 +45,6 @@ test "two senders over hum aren't crossed" {
   var wire = hum()
   senders = [Tone(1100.0, 2000.0), Tone(2300.0, 1000.0), Tone(1700.0, 1000.0), Tone(2500.0, 2000.0)]
   add_tones(edit wire, senders, start: 1000, length: 800)
-  expect_neither_hears(wire)
-}
-
-test "a whistle isn't set aside with the hum, so it still hides a command" {
-  var wire = hum()
-  wire.add_command(north_open, 1000.0, start: 1000)
-  wire.add_tone(1500.0, 2000.0, start: 0, length: 8000)
   expect_neither_hears(wire)
 }
 
@@ -202,33 +187,4 @@ test "drone alone is never reported, however loud" (count: ToneCount, seed: u32)
   gain = 32_767.0 / F64(peak + 1)
   add_tones(edit wire, tones.map(tone => Tone { ..tone, amplitude: gain * tone.amplitude }), 0, 800)
   expect heard_on(wire, :pumpside) == []
-}
-
-type Hundreds = Int where 1 <= it <= 39
-
-test "a command whose tones go on under drone is reported once, whatever whistle covers it" (
-  command: Command,
-  hundreds: Hundreds,
-  start: Delay,
-  length: ClearLength,
-  seed: u32,
-) {
-  var wire = Wire.new(4000), rng = random.new(seed)
-  weak = pick(150.0, 1000.0, edit rng)
-  wire.add_command(command, weak, start: 0, length: 4000)
-  add_tones(edit wire, drone_tones(rng.between(1, 4), 10.0 * weak, edit rng), 0, 4000)
-
-  // At one of the command's own pitches it could cancel that tone.
-  hertz = 100 * hundreds
-  if hertz != command.sluice.hertz and hertz != command.action.hertz {
-    wire.add_tone(
-      F64(hertz),
-      weak * pick(1.0, 20.0, edit rng),
-      400 + start,
-      length,
-      tau * rng.float(),
-    )
-  }
-
-  expect heard_on(wire, :pumpside) == [Report { command, start: 0 }]
 }

@@ -1,14 +1,88 @@
-// How a pumpside detector holds a command while there's a whistle on the wire.
+// How a command is heard and held while there's a whistle on the wire.
 
 import math { tau }
 import random { Rng }
 
-import sluicetone { Command }
+import sluicetone { Command, Kind, Report }
 import sluicetone/wire { Wire }
 
-import ./listening { commands_in, expect_reports, heard_alike_for_sluice, reports_of }
+import ./listening {
+  commands_in, expect_neither_hears, expect_only_pumpside_hears, expect_reports,
+  heard_alike_for_sluice, heard_on, reports_of,
+}
 import ./sounds {
-  Tone, add_tones, clear_tones, drone_tones, north_open, offset_of, pick, south_hold,
+  ClearLength, Delay, Tone, add_tones, clear_tones, drone_tones, hum, north_flush, north_open,
+  offset_of, pick, south_hold,
+}
+
+test "a whistle isn't set aside with the hum, so it still hides a command" {
+  var wire = hum()
+  wire.add_command(north_open, 1000.0, start: 1000)
+  wire.add_tone(1500.0, 2000.0, start: 0, length: 8000)
+  expect_neither_hears(wire)
+}
+
+test "a long command is reported once, though a louder whistle covers it for 60 ms" {
+  var wire = Wire.new(16_000)
+  wire.add_command(north_flush, 3000.0, start: 0, length: 16_000)
+  wire.add_tone(500.0, 5000.0, start: 8000, length: 480)
+  expect heard_on(wire, :plain) == [Report { command: north_flush, start: 0 }]
+}
+
+test "a long command over hum is reported once, though a louder whistle covers it for 60 ms" {
+  var wire = hum()
+  wire.add_command(north_flush, 1000.0, start: 1000, length: 6000)
+  wire.add_tone(1500.0, 5000.0, start: 4000, length: 480)
+  expect_only_pumpside_hears(wire, north_flush, [1000])
+}
+
+type Hundreds = Int where 1 <= it <= 39
+
+test "a command whose tones go on is reported once, whatever whistle covers it" (
+  command: Command,
+  hundreds: Hundreds,
+  start: Delay,
+  length: ClearLength,
+  seed: u32,
+) {
+  kind = each(Kind.all)
+  var wire = Wire.new(4000), rng = random.new(seed)
+  wire.add_command(command, pick(150.0, 5000.0, edit rng), start: 0, length: 4000)
+
+  // At one of the command's own pitches it could cancel that tone.
+  hertz = 100 * hundreds
+  if hertz != command.sluice.hertz and hertz != command.action.hertz {
+    wire.add_tone(F64(hertz), pick(1000.0, 20_000.0, edit rng), 400 + start, length)
+  }
+
+  expect heard_on(wire, kind) == [Report { command, start: 0 }]
+}
+
+test "a command whose tones go on under drone is reported once, whatever whistle covers it" (
+  command: Command,
+  hundreds: Hundreds,
+  start: Delay,
+  length: ClearLength,
+  seed: u32,
+) {
+  var wire = Wire.new(4000), rng = random.new(seed)
+  weak = pick(150.0, 1000.0, edit rng)
+  wire.add_command(command, weak, start: 0, length: 4000)
+  add_tones(edit wire, drone_tones(rng.between(1, 4), 10.0 * weak, edit rng), 0, 4000)
+
+  // At one of the command's own pitches it could cancel that tone.
+  hertz = 100 * hundreds
+  if hertz != command.sluice.hertz and hertz != command.action.hertz {
+    wire.add_tone(
+      F64(hertz),
+      weak * pick(1.0, 20.0, edit rng),
+      400 + start,
+      length,
+      tau * rng.float(),
+    )
+  }
+
+  expect heard_on(wire, :pumpside) == [Report { command, start: 0 }]
 }
 
 test "a command that's sent again after ten seconds of a whistle over hum is reported again" {
