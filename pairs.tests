@@ -1,3 +1,7 @@
+import ./kinds { Kind }
+import ./tests/listening { heard_on }
+import ./tests/sounds { Tone, wire_of }
+
 const east_hold = Command { sluice: :east, action: :hold }
 
 // A block with only the tones for "east hold", and whatever else makes up its total.
@@ -63,4 +67,50 @@ test "a pair has to have over 13 times the energy of the two runners-up together
   energies.sluices[each(0, 2, 3)] = 400_000
   energies.actions[each(0, 1, 3)] = rival
   expect command_in(energies) == expected
+}
+
+// The last three tests have senders at the limits of their pitch and balance, with the
+// phases that a numerical search found to be worst.
+test "senders who are off pitch aren't crossed, even for one block" {
+  to_west = [Tone(1909.5, 4000.0, 5.140), Tone(2885.5, 2000.0, 3.162)]
+  to_south = [Tone(1708.5, 1990.0, 1.966), Tone(3084.5, 3980.0, 3.271)]
+  wire = wire_of(to_west[..] + to_south, 1600)
+  first_block = goertzel.measure(wire.samples()[..80])
+  expect command_in(first_block) is none
+  expect heard_on(wire, :plain) == []
+}
+
+test "the two senders whose crossed tones lead their groups by the most aren't crossed" {
+  to_south = [Tone(1691.5, 4000.0, 4.890), Tone(2288.5, 2000.0, 2.351)]
+  to_west = [Tone(1890.5, 2038.0, 1.930), Tone(2487.5, 4076.0, 2.562)]
+  wire = wire_of(to_south[..] + to_west, 1600)
+  expect heard_on(wire, :plain) == []
+
+  // Each of the crossed tones leads by over 5.7 in all five blocks, where it would need 6.
+  samples = wire.samples()
+  for block in samples[..400].chunks(80) {
+    goertzel.Energies { sluices, actions, .. } = goertzel.measure(block)
+    expect 10 * sluices[Int(Sluice.south)] > 57 * sluices[Int(Sluice.west)]
+    expect 10 * actions[Int(Action.close)] > 57 * actions[Int(Action.open)]
+  }
+}
+
+test "two senders aren't crossed by noise that leaves each of them clear" {
+  kind = each(Kind.all)
+  to_south = [Tone(1691.5, 4000.0, 4.890), Tone(2288.5, 2000.0, 2.351)]
+  to_west = [Tone(1890.5, 2038.0, 1.930), Tone(2487.5, 4076.0, 2.562)]
+
+  // These faint whistles add to the strong tones, and take from the weak ones.
+  whistles = [
+    Tone(1691.5, 19.0, 4.890),
+    Tone(2288.5, -38.0, 2.351),
+    Tone(1890.5, -38.0, 1.930),
+    Tone(2487.5, 19.0, 2.562),
+  ]
+
+  for block in wire_of(whistles, 1600).samples().chunks(80) {
+    expect 1000 * goertzel.measure(block).total <= 40 * 2000 * 2000
+  }
+
+  expect heard_on(wire_of(to_south[..] + to_west + whistles, 1600), kind) == []
 }

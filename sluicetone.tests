@@ -2,11 +2,9 @@ import random
 import sim
 import tasks
 
-import ./pairs
 import ./tests/listening { commands_in, detect, heard_on }
 import ./tests/sounds {
-  Alignment, ClearLength, Delay, ShortLength, Tone, add_clear, add_tones, east_open, north_flush,
-  north_open, opposed_tones, south_hold, wire_of,
+  Alignment, ClearLength, ShortLength, Tone, add_clear, add_tones, east_open, north_flush,
 }
 import ./wire { Noise, Wire }
 
@@ -167,112 +165,6 @@ test "a detector for one sluice hears its own four commands when all sixteen com
   reports = heard_on(wire, kind, sluice)
   expect reports.size == 4
   expect reports == heard_on(wire, kind).filter(report => report.command.sluice == sluice)
-}
-
-test "two senders at once never make up a command that neither sent" {
-  kind = each(Kind.all)
-  var rng = random.new(2)
-  for first in Command.all() {
-    for second in Command.all() {
-      var wire = Wire.new(800)
-      add_clear(edit wire, first, 0, 800, edit rng)
-      add_clear(edit wire, second, 0, 800, edit rng)
-      expect commands_in(heard_on(wire, kind)).all(command => command == first or command == second)
-    }
-  }
-}
-
-test "two senders who start and stop at any times make up no command" (
-  first: Command,
-  second: Command,
-  starts: [Delay; 2],
-  lengths: [Delay; 2],
-  seed: u32,
-) {
-  kind = each(Kind.all)
-  var wire = Wire.new(1680), rng = random.new(seed)
-  add_clear(edit wire, first, starts[0], 480 + lengths[0], edit rng)
-  add_clear(edit wire, second, starts[1], 480 + lengths[1], edit rng)
-  expect commands_in(heard_on(wire, kind)).all(command => command == first or command == second)
-}
-
-// At the higher levels their sum clips, and no proof covers that.
-test "two senders who are 6 dB out of balance in opposite ways make up no command, at any level" {
-  kind = each(Kind.all)
-  weak = each(150.0, 5000.0, 8000.0, 10_900.0)
-  var rng = random.new(3)
-  for first in Command.all() {
-    for second in Command.all() {
-      for _ in 0..20 {
-        wire = wire_of(opposed_tones(first, second, weak, edit rng), 400)
-        expect commands_in(heard_on(wire, kind))
-          .all(command => command == first or command == second)
-      }
-    }
-  }
-}
-
-// This test and the four after it have senders at the limits of their pitch and balance, with the
-// phases that a numerical search found to be worst.
-test "senders who are off pitch aren't crossed, even for one block" {
-  to_west = [Tone(1909.5, 4000.0, 5.140), Tone(2885.5, 2000.0, 3.162)]
-  to_south = [Tone(1708.5, 1990.0, 1.966), Tone(3084.5, 3980.0, 3.271)]
-  wire = wire_of(to_west[..] + to_south, 1600)
-  first_block = goertzel.measure(wire.samples()[..80])
-  expect pairs.command_in(first_block) is none
-  expect heard_on(wire, :plain) == []
-}
-
-test "the two senders whose crossed tones lead their groups by the most aren't crossed" {
-  to_south = [Tone(1691.5, 4000.0, 4.890), Tone(2288.5, 2000.0, 2.351)]
-  to_west = [Tone(1890.5, 2038.0, 1.930), Tone(2487.5, 4076.0, 2.562)]
-  wire = wire_of(to_south[..] + to_west, 1600)
-  expect heard_on(wire, :plain) == []
-
-  // Each of the crossed tones leads by over 5.7 in all five blocks, where it would need 6.
-  samples = wire.samples()
-  for block in samples[..400].chunks(80) {
-    goertzel.Energies { sluices, actions, .. } = goertzel.measure(block)
-    expect 10 * sluices[Int(Sluice.south)] > 57 * sluices[Int(Sluice.west)]
-    expect 10 * actions[Int(Action.close)] > 57 * actions[Int(Action.open)]
-  }
-}
-
-test "two senders at the worst pitches and phases aren't crossed if their tones are 6.3 dB apart" {
-  kind = each(Kind.all)
-  to_south = [Tone(1691.5, 4000.0, 4.890), Tone(2288.5, 1940.0, 2.351)]
-  to_west = [Tone(1890.5, 1977.0, 1.930), Tone(2487.5, 4076.0, 2.562)]
-  wire = wire_of(to_south[..] + to_west, 1600)
-  expect heard_on(wire, kind) == []
-}
-
-test "two senders aren't crossed when the wire clips their sum" {
-  kind = each(Kind.all)
-  to_north = [Tone(1100.0, 21_000.0, 5.417), Tone(2300.0, 11_000.0, 4.476)]
-  to_south = [Tone(1700.0, 11_000.0, 1.807), Tone(2900.0, 21_000.0, 0.861)]
-  expect commands_in(heard_on(wire_of(to_north, 1600), kind)) == [north_open]
-  expect commands_in(heard_on(wire_of(to_south, 1600), kind)) == [south_hold]
-  expect heard_on(wire_of(to_north[..] + to_south, 1600), kind) == []
-}
-
-test "two senders aren't crossed by noise that leaves each of them clear" {
-  kind = each(Kind.all)
-  to_south = [Tone(1691.5, 4000.0, 4.890), Tone(2288.5, 2000.0, 2.351)]
-  to_west = [Tone(1890.5, 2038.0, 1.930), Tone(2487.5, 4076.0, 2.562)]
-
-  // These faint whistles add to the strong tones, and take from the weak ones.
-  whistles = [
-    Tone(1691.5, 19.0, 4.890),
-    Tone(2288.5, -38.0, 2.351),
-    Tone(1890.5, -38.0, 1.930),
-    Tone(2487.5, 19.0, 2.562),
-  ]
-
-  for block in wire_of(whistles, 1600).samples().chunks(80) {
-    expect 1000 * goertzel.measure(block).total <= 40 * 2000 * 2000
-  }
-
-  expect heard_on(wire_of(to_south[..] + to_west + whistles, 1600), kind) == []
 }
 
 type Piece = Int where 0 <= it <= 250

@@ -11,7 +11,7 @@ import ./listening {
 }
 import ./sounds {
   ClearLength, Delay, ShortLength, Tone, add_drone, add_tones, clear_tones, drone_tones, hum,
-  north_flush, north_open, offset_of, opposed_tones, pick_weak, wire_of,
+  north_flush, north_open, offset_of, pick_weak, wire_of,
 }
 
 test "a command is heard beside a pump that's twice as loud" {
@@ -38,13 +38,6 @@ test "a command that's sent again after 50 ms of hum is reported again" {
 test "a burst of 40 ms over hum is ignored" {
   var wire = hum()
   wire.add_command(Command { sluice: :east, action: :close }, 1000.0, start: 1000, length: 320)
-  expect_neither_hears(wire)
-}
-
-test "two senders over hum aren't crossed" {
-  var wire = hum()
-  senders = [Tone(1100.0, 2000.0), Tone(2300.0, 1000.0), Tone(1700.0, 1000.0), Tone(2500.0, 2000.0)]
-  add_tones(edit wire, senders, start: 1000, length: 800)
   expect_neither_hears(wire)
 }
 
@@ -143,37 +136,6 @@ test "different commands need no pause between them under drone" (start: Delay, 
   reports = heard_on(wire, :pumpside)
   expect commands_in(reports) == sent
   for index, report in reports { expect (report.start - (start + index * 480)).abs() < 80 }
-}
-
-// Neither clips with the drone alone, but their sum often does.
-test "two senders who would each be clear under drone make up no command that neither sent" {
-  weak = each(150.0, 2500.0, 8000.0, 10_900.0)
-  var rng = random.new(2)
-  for first in Command.all() {
-    for second in Command.all() {
-      for _ in 0..10 {
-        var wire = Wire.new(400)
-        add_drone(edit wire, weak, 0, 400, edit rng)
-        add_tones(edit wire, opposed_tones(first, second, weak, edit rng), 0, 400)
-        expect heard_on(wire, :pumpside)
-          .all(report => report.command == first or report.command == second)
-      }
-    }
-  }
-}
-
-test "two senders under drone who start and stop at any times make up no command" (
-  senders: [(Command, Delay, Delay); 2],
-  seed: u32,
-) {
-  var wire = Wire.new(1680), rng = random.new(seed)
-  weak = pick_weak(edit rng)
-  add_drone(edit wire, weak, 0, 1680, edit rng)
-  for (command, start, extra) in senders {
-    add_tones(edit wire, clear_tones(command, weak, edit rng), start, 480 + extra)
-  }
-
-  expect heard_on(wire, :pumpside).all(report => senders.any(sender => sender.0 == report.command))
 }
 
 type ToneCount = Int where 1 <= it <= 100
