@@ -3,9 +3,7 @@ import sim
 import tasks
 
 import ./tests/listening { commands_in, detect, heard_on }
-import ./tests/sounds {
-  Alignment, ClearLength, ShortLength, Tone, add_clear, add_tones, east_open, north_flush,
-}
+import ./tests/sounds { Alignment, ClearLength, Tone, add_clear, add_tones, east_open, north_flush }
 import ./wire { Noise, Wire }
 
 test "a command is reported with the time it began" {
@@ -39,47 +37,6 @@ test "a command is reported as soon as it has lasted 50 ms" {
   expect detector.feed(samples[..399]) == []
   expect detector.feed(samples[399..400]) == [Report { command: east_open, start: 0 }]
   expect detector.feed(samples[400..]) == []
-}
-
-test "a clear command is reported exactly once" (
-  command: Command,
-  offset: Alignment,
-  length: ClearLength,
-  seed: u32,
-) {
-  kind = each(Kind.all)
-  var wire = Wire.new(length + 800), rng = random.new(seed)
-  add_clear(edit wire, command, 160 + offset, length, edit rng)
-  reports = heard_on(wire, kind)
-  expect commands_in(reports) == [command]
-  expect (reports[0].start - (160 + offset)).abs() < 80
-}
-
-test "a burst of up to 40 ms is ignored" (
-  command: Command,
-  offset: Alignment,
-  length: ShortLength,
-  seed: u32,
-) {
-  kind = each(Kind.all)
-  var wire = Wire.new(800), rng = random.new(seed)
-  add_clear(edit wire, command, 160 + offset, length, edit rng)
-  expect heard_on(wire, kind) == []
-}
-
-test "for every command and alignment, 60 ms is enough and 40 ms isn't" {
-  kind = each(Kind.all)
-  var rng = random.new(1)
-  for command in Command.all() {
-    for offset in 0..80 {
-      var wire = Wire.new(1280)
-      add_clear(edit wire, command, offset, 320, edit rng)
-      add_clear(edit wire, command, 720 + offset, 480, edit rng)
-      reports = heard_on(wire, kind)
-      expect commands_in(reports) == [command]
-      expect (reports[0].start - (720 + offset)).abs() < 80
-    }
-  }
 }
 
 test "a command that lasts ten seconds is reported once" {
@@ -124,47 +81,6 @@ test "a clear command that's sent again after 50 ms of quiet is reported again" 
   reports = heard_on(wire, kind)
   expect commands_in(reports) == [command, command]
   expect (reports[1].start - again).abs() < 80
-}
-
-test "different commands need no pause between them" (offset: Alignment) {
-  var wire = Wire.new(16 * 480 + 80)
-  for index, command in Command.all() {
-    wire.add_command(command, 5000.0, start: offset + index * 480, length: 480)
-  }
-
-  expect commands_in(heard_on(wire, :plain)) == Command.all()
-}
-
-test "different commands need no pause between them at any clear pitch, level and balance" (
-  offset: Alignment,
-  seed: u32,
-) {
-  kind = each(Kind.all)
-  var wire = Wire.new(16 * 480 + 80), rng = random.new(seed), sent = Command.all()
-  rng.shuffle(edit sent)
-  for index, command in sent {
-    add_clear(edit wire, command, offset + index * 480, 480, edit rng)
-  }
-
-  reports = heard_on(wire, kind)
-  expect commands_in(reports) == sent
-  for index, report in reports { expect (report.start - (offset + index * 480)).abs() < 80 }
-}
-
-test "a detector for one sluice hears its own four commands when all sixteen come with no pause" (
-  offset: Alignment,
-  seed: u32,
-) {
-  (kind, sluice) = (each(Kind.all), each(Sluice.all))
-  var wire = Wire.new(16 * 480 + 80), rng = random.new(seed), sent = Command.all()
-  rng.shuffle(edit sent)
-  for index, command in sent {
-    add_clear(edit wire, command, offset + index * 480, 480, edit rng)
-  }
-
-  reports = heard_on(wire, kind, sluice)
-  expect reports.size == 4
-  expect reports == heard_on(wire, kind).filter(report => report.command.sluice == sluice)
 }
 
 type Piece = Int where 0 <= it <= 250

@@ -5,8 +5,8 @@ import random
 import sluicetone { Command, Detector, Kind, Report, Sluice }
 import sluicetone/wire { Noise, Wire }
 
-import ./listening { commands_in, heard_alike_in_pieces, report_of }
-import ./sounds { Alignment, north_open, south_open }
+import ./listening { commands_in, heard_alike_in_pieces, heard_on, report_of }
+import ./sounds { Alignment, add_clear, north_open, south_open }
 
 fn wire_with(sent: [Report]) -> Wire {
   var wire = Wire.new(20_000)
@@ -29,6 +29,22 @@ test "of all sixteen commands, a detector for one sluice reports its own four" {
   expect heard_alike_in_pieces(wire, kind, :south) == sent[8..12]
   expect heard_alike_in_pieces(wire, kind, :west) == sent[12..]
   expect heard_alike_in_pieces(wire, kind) == sent
+}
+
+test "a detector for one sluice hears its own four commands when all sixteen come with no pause" (
+  offset: Alignment,
+  seed: u32,
+) {
+  (kind, sluice) = (each(Kind.all), each(Sluice.all))
+  var wire = Wire.new(16 * 480 + 80), rng = random.new(seed), sent = Command.all()
+  rng.shuffle(edit sent)
+  for index, command in sent {
+    add_clear(edit wire, command, offset + index * 480, 480, edit rng)
+  }
+
+  reports = heard_on(wire, kind, sluice)
+  expect reports.size == 4
+  expect reports == heard_on(wire, kind).filter(report => report.command.sluice == sluice)
 }
 
 test "a command is reported by its own sluice's detector, and by no other's" {
