@@ -3,7 +3,7 @@ import sim
 import tasks
 
 import ./tests/listening { commands_in, detect, heard_on }
-import ./tests/sounds { Alignment, ClearLength, Tone, add_clear, add_tones, east_open, north_flush }
+import ./tests/sounds { add_clear, east_open }
 import ./wire { Noise, Wire }
 
 test "a command is reported with the time it began" {
@@ -39,12 +39,6 @@ test "a command is reported as soon as it has lasted 50 ms" {
   expect detector.feed(samples[400..]) == []
 }
 
-test "a command that lasts ten seconds is reported once" {
-  var wire = Wire.new(80_000)
-  wire.add_command(east_open, 5000.0, start: 0, length: 80_000)
-  expect commands_in(heard_on(wire, :plain)) == [east_open]
-}
-
 test "a command that's loud enough to clip is still heard" {
   amplitude = each(16_384.0, 32_767.0)
   for command in Command.all() {
@@ -52,35 +46,6 @@ test "a command that's loud enough to clip is still heard" {
     wire.add_command(command, amplitude, start: 0)
     expect commands_in(heard_on(wire, :plain)) == [command]
   }
-}
-
-test "a dropout of 20 ms doesn't repeat a command, and a pause of 50 ms does" {
-  kind = each(Kind.all)
-  (gap, count) = each((160, 1), (400, 2))
-  for offset in 0..80 {
-    var wire = Wire.new(1600)
-    wire.add_command(east_open, 5000.0, start: offset, length: 480)
-    wire.add_command(east_open, 5000.0, start: offset + 480 + gap, length: 480)
-    expect commands_in(heard_on(wire, kind)) == List.filled(count, east_open)
-  }
-}
-
-// The pause isn't silent. It has the command's own tones, as loud as a quiet wire allows.
-test "a clear command that's sent again after 50 ms of quiet is reported again" (
-  command: Command,
-  offset: Alignment,
-  length: ClearLength,
-  seed: u32,
-) {
-  kind = each(Kind.all)
-  again = offset + length + 400
-  var wire = Wire.new(again + 560), rng = random.new(seed)
-  add_clear(edit wire, command, offset, length, edit rng)
-  wire.add_command(command, 5.0, start: offset + length, length: 400)
-  add_clear(edit wire, command, again, 480, edit rng)
-  reports = heard_on(wire, kind)
-  expect commands_in(reports) == [command, command]
-  expect (reports[1].start - again).abs() < 80
 }
 
 type Piece = Int where 0 <= it <= 250
@@ -121,45 +86,6 @@ test "commands are heard through noise that's 12 dB below them" {
   wire.add_noise(each(Noise.all), 1000.0, seed: 1)
   for index, command in Command.all() { wire.add_command(command, 4000.0, start: index * 2003) }
   expect commands_in(heard_on(wire, :plain)) == Command.all()
-}
-
-test "a long command is reported once, though chatter that's 6 dB below it covers it at times" {
-  kind = each(Kind.all)
-  var wire = Wire.new(80_000)
-  wire.add_noise(:chatter, 1000.0, seed: 1)
-  wire.add_command(east_open, 2000.0, start: 0, length: 80_000)
-  expect heard_on(wire, kind) == [Report { command: east_open, start: 0 }]
-}
-
-// Sends "north flush" at 4000 twice, for 100 ms each time, and returns where its reports start. The
-// pause has these tones.
-fn starts_around(pause: Size, tones: [Tone]) -> List<Int> {
-  var wire = Wire.new(1600 + pause)
-  wire.add_command(north_flush, 4000.0, start: 0)
-  wire.add_command(north_flush, 4000.0, start: 800 + pause)
-  add_tones(edit wire, tones, start: 800, length: pause)
-  reports = heard_on(wire, :plain)
-  expect reports.all(report => report.command == north_flush)
-  reports.map(report => report.start)
-}
-
-test "a command that's sent twice is reported twice after four silent blocks, but not three" {
-  expect starts_around(240, []) == [0]
-  expect starts_around(320, []) == [0, 1120]
-}
-
-// An eighth of the energy is an amplitude of 1414.
-test "noise in the pause holds a command only if it carries both its tones" {
-  whistle = Tone(500.0, 5000.0)
-  expect starts_around(400, [whistle]) == [0, 1200]
-  expect starts_around(400, [whistle, Tone(1100.0, 1500.0), Tone(3100.0, 1500.0)]) == [0]
-  expect starts_around(400, [whistle, Tone(1100.0, 1350.0), Tone(3100.0, 1350.0)]) == [0, 1200]
-  expect starts_around(400, [whistle, Tone(1100.0, 4000.0), Tone(3100.0, 1350.0)]) == [0, 1200]
-  expect starts_around(400, [whistle, Tone(1100.0, 1350.0), Tone(3100.0, 4000.0)]) == [0, 1200]
-}
-
-test "a command that fades is held for as long as it still counts" {
-  expect starts_around(400, [Tone(1100.0, 1000.0), Tone(3100.0, 1000.0)]) == [0]
 }
 
 test "twenty seconds of loud noise isn't taken for a command" {

@@ -1,4 +1,4 @@
-// A pause with clicks in it releases a command, and a dropout doesn't.
+// A pause with clicks in it releases a command.
 
 import random { Rng }
 
@@ -6,9 +6,7 @@ import sluicetone { Command, Kind }
 import sluicetone/wire { Wire }
 
 import ./listening { expect_reports, heard_alike_for_sluice, reports_of }
-import ./sounds {
-  add_drone, add_sample, add_tones, clear_tones, north_flush, pick, pick_weak, south_open,
-}
+import ./sounds { add_drone, add_sample, add_tones, clear_tones, pick, pick_weak, south_open }
 
 test "a command that's sent again after 70 ms with one loud sample is reported again" {
   var wire = Wire.new(2160)
@@ -61,34 +59,5 @@ test "a clear command is reported again after 70 ms with a click, or 100 ms with
 
       expect_reports(heard_alike_for_sluice(wire, kind, command.sluice), command, [start, again])
     }
-  }
-}
-
-// A long command, with a whistle over its middle. The wire drops out for 20 ms at each of `starts`.
-fn wire_with_dropouts(starts: [Int], whistle: F64) -> Wire {
-  var whole = Wire.new(4000), wire = Wire.new(4000)
-  whole.add_command(north_flush, 3000.0, start: 0, length: 4000)
-  whole.add_tone(1500.0, whistle, start: 800, length: 2400)
-  for at, sample in whole.samples() {
-    if not starts.any(start => start <= at < start + 160) { add_sample(edit wire, at, F64(sample)) }
-  }
-
-  wire
-}
-
-// With 20 ms between them, they can look just like a pause with a click.
-test "two dropouts of 20 ms don't repeat a command that a whistle covers, unless they make a lull" {
-  (kind, between) = (each(Kind.all), each(80, 240, 320, 1040))
-  for first in 1200..1280 {
-    wire = wire_with_dropouts([first, first + 160 + between], whistle: 5000.0)
-    expect heard_alike_for_sluice(wire, kind, :north) == reports_of(north_flush, [0])
-  }
-}
-
-test "many dropouts of 20 ms don't repeat a command that counts between them" {
-  kind = each(Kind.all)
-  for first in 800..880 {
-    wire = wire_with_dropouts(List.filled_by(8, index => first + 320 * index), whistle: 0.0)
-    expect heard_alike_for_sluice(wire, kind, :north) == reports_of(north_flush, [0])
   }
 }

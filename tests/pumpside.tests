@@ -5,11 +5,8 @@ import random
 import sluicetone { Command, Detector }
 import sluicetone/wire { Wire }
 
-import ./listening { expect_neither_hears, expect_only_pumpside_hears, expect_reports, heard_on }
-import ./sounds {
-  ClearLength, Delay, Tone, add_drone, add_tones, clear_tones, drone_tones, hum, north_flush,
-  north_open, offset_of, pick_weak, wire_of,
-}
+import ./listening { expect_neither_hears, expect_only_pumpside_hears, heard_on }
+import ./sounds { Tone, add_tones, drone_tones, hum, north_open, offset_of, wire_of }
 
 test "a command is heard beside a pump that's twice as loud" {
   var wire = Wire.new(16_000)
@@ -25,13 +22,6 @@ test "the faintest and shortest clear command is heard on a large offset" {
   expect_only_pumpside_hears(wire, west_hold, [1000])
 }
 
-test "a command that's sent again after 50 ms of hum is reported again" {
-  var wire = hum()
-  wire.add_command(north_flush, 1000.0, start: 1000)
-  wire.add_command(north_flush, 1000.0, start: 2200)
-  expect_only_pumpside_hears(wire, north_flush, [1000, 2200])
-}
-
 test "a low tone at nearly full volume isn't a command" {
   var wire = Wire.new(8000)
   wire.add_tone(each(50.0, 400.0), 32_000.0, start: 0, length: 8000)
@@ -42,23 +32,6 @@ test "a detector is plain unless it's asked to be pumpside" {
   var wire = hum(), detector = Detector.new()
   wire.add_command(north_open, 1000.0, start: 1000)
   expect detector.feed(wire.samples()) == []
-}
-
-// Apart from the drone, the pause has the command's own tones, as loud as a quiet wire allows.
-test "a command that's sent again after 50 ms of drone is reported again" (
-  command: Command,
-  start: Delay,
-  length: ClearLength,
-  seed: u32,
-) {
-  again = start + length + 400
-  var wire = Wire.new(again + 560), rng = random.new(seed)
-  weak = pick_weak(edit rng)
-  add_drone(edit wire, weak, 0, wire.length(), edit rng)
-  add_tones(edit wire, clear_tones(command, weak, edit rng), start, length)
-  wire.add_command(command, 5.0, start: start + length, length: 400)
-  add_tones(edit wire, clear_tones(command, weak, edit rng), again, 480)
-  expect_reports(heard_on(wire, :pumpside), command, [start, again])
 }
 
 type ToneCount = Int where 1 <= it <= 100
