@@ -1,10 +1,12 @@
+// Making a detector, feeding it and reading its reports. The tests of what it hears are in tests/.
+
 import random
 import sim
 import tasks
 
-import ./tests/listening { commands_in, detect, heard_on }
-import ./tests/sounds { add_clear, east_open }
-import ./wire { Noise, Wire }
+import ./tests/listening { detect, heard_on }
+import ./tests/sounds { add_clear, east_open, hum, north_open }
+import ./wire { Wire }
 
 test "a command is reported with the time it began" {
   var wire = Wire.new(4000)
@@ -39,13 +41,10 @@ test "a command is reported as soon as it has lasted 50 ms" {
   expect detector.feed(samples[400..]) == []
 }
 
-test "a command that's loud enough to clip is still heard" {
-  amplitude = each(16_384.0, 32_767.0)
-  for command in Command.all() {
-    var wire = Wire.new(800)
-    wire.add_command(command, amplitude, start: 0)
-    expect commands_in(heard_on(wire, :plain)) == [command]
-  }
+test "a detector is plain unless it's asked to be pumpside" {
+  var wire = hum(), detector = Detector.new()
+  wire.add_command(north_open, 1000.0, start: 1000)
+  expect detector.feed(wire.samples()) == []
 }
 
 type Piece = Int where 0 <= it <= 250
@@ -79,20 +78,6 @@ test "the reports are the same however the samples are divided" (pieces: List<Pi
 
   expect reports.size > 0
   expect reports == detect(samples, kind)
-}
-
-test "commands are heard through noise that's 12 dB below them" {
-  var wire = Wire.new(16 * 2003)
-  wire.add_noise(each(Noise.all), 1000.0, seed: 1)
-  for index, command in Command.all() { wire.add_command(command, 4000.0, start: index * 2003) }
-  expect commands_in(heard_on(wire, :plain)) == Command.all()
-}
-
-test "twenty seconds of loud noise isn't taken for a command" {
-  kind = each(Kind.all)
-  var wire = Wire.new(160_000)
-  wire.add_noise(each(Noise.all), 8000.0, seed: 1)
-  expect heard_on(wire, kind) == []
 }
 
 // This compiles only for a value that can't own or borrow any other memory, so its size is fixed.

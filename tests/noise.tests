@@ -1,12 +1,19 @@
-// What a pumpside detector hears, as a user of the package sees it.
+// Commands are heard through hiss, chatter and drone, and none of those is taken for a command.
 
 import random
 
-import sluicetone { Command, Detector }
-import sluicetone/wire { Wire }
+import sluicetone { Command, Kind }
+import sluicetone/wire { Noise, Wire }
 
-import ./listening { expect_neither_hears, expect_only_pumpside_hears, heard_on }
-import ./sounds { Tone, add_tones, drone_tones, hum, north_open, offset_of, wire_of }
+import ./listening { commands_in, expect_neither_hears, expect_only_pumpside_hears, heard_on }
+import ./sounds { Tone, add_tones, drone_tones, north_open, offset_of, wire_of }
+
+test "commands are heard through noise that's 12 dB below them" {
+  var wire = Wire.new(16 * 2003)
+  wire.add_noise(each(Noise.all), 1000.0, seed: 1)
+  for index, command in Command.all() { wire.add_command(command, 4000.0, start: index * 2003) }
+  expect commands_in(heard_on(wire, :plain)) == Command.all()
+}
 
 test "a command is heard beside a pump that's twice as loud" {
   var wire = Wire.new(16_000)
@@ -22,16 +29,17 @@ test "the faintest and shortest clear command is heard on a large offset" {
   expect_only_pumpside_hears(wire, west_hold, [1000])
 }
 
+test "twenty seconds of loud noise isn't taken for a command" {
+  kind = each(Kind.all)
+  var wire = Wire.new(160_000)
+  wire.add_noise(each(Noise.all), 8000.0, seed: 1)
+  expect heard_on(wire, kind) == []
+}
+
 test "a low tone at nearly full volume isn't a command" {
   var wire = Wire.new(8000)
   wire.add_tone(each(50.0, 400.0), 32_000.0, start: 0, length: 8000)
   expect_neither_hears(wire)
-}
-
-test "a detector is plain unless it's asked to be pumpside" {
-  var wire = hum(), detector = Detector.new()
-  wire.add_command(north_open, 1000.0, start: 1000)
-  expect detector.feed(wire.samples()) == []
 }
 
 type ToneCount = Int where 1 <= it <= 100
