@@ -22,6 +22,19 @@ test "a command is reported again after half a second with a loud sample every 4
   expect heard_alike_for_sluice(wire, each(Kind.all), :south) == reports_of(south_open, [0, 4800])
 }
 
+// A block is idle under an RMS level of 25, and a pumpside detector sets an offset aside first.
+test "an offset of 25 makes a pause with a click no lull, but only to a plain detector" {
+  (kind, level) = (each(Kind.all), each(24.0, 25.0))
+  var wire = Wire.new(2160)
+  for start in [0, 1360] { wire.add_command(south_open, 500.0, start) }
+  for at in 800..1360 {
+    add_sample(edit wire, at, if at == 1080 { 8000.0 } else { level })
+  }
+
+  count = if kind == :plain and level == 25.0 { 1 } else { 2 }
+  expect heard_alike_for_sluice(wire, kind, :south) == reports_of(south_open, [0, 1360])[..count]
+}
+
 // Adds up to 5 ms of noise, or of the command's own tones, at any level.
 fn add_click(edit wire: Wire, command: Command, start: Size, end: Size, edit rng: Rng) {
   length = min(if rng.chance(0.7) { 40 } else { rng.between(1, 40) }, end - start)

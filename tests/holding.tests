@@ -11,8 +11,8 @@ import ./listening {
   reports_of,
 }
 import ./sounds {
-  Alignment, ClearLength, Delay, Tone, add_clear, add_drone, add_sample, add_tones, clear_tones,
-  east_open, hum, north_flush, pick_weak,
+  Alignment, ClearLength, Delay, Tone, add_clear, add_drone, add_tones, clear_tones, east_open, hum,
+  north_flush, pick_weak, wire_with_dropouts,
 }
 
 test "a command that lasts ten seconds is reported once" {
@@ -38,18 +38,6 @@ test "a dropout of 20 ms doesn't repeat a command, and a pause of 50 ms does" {
     wire.add_command(east_open, 5000.0, start: offset + 480 + gap, length: 480)
     expect commands_in(heard_on(wire, kind)) == List.filled(count, east_open)
   }
-}
-
-// A long command, with a whistle over its middle. The wire drops out for 20 ms at each of `starts`.
-fn wire_with_dropouts(starts: [Int], whistle: F64) -> Wire {
-  var whole = Wire.new(4000), wire = Wire.new(4000)
-  whole.add_command(north_flush, 3000.0, start: 0, length: 4000)
-  whole.add_tone(1500.0, whistle, start: 800, length: 2400)
-  for at, sample in whole.samples() {
-    if not starts.any(start => start <= at < start + 160) { add_sample(edit wire, at, F64(sample)) }
-  }
-
-  wire
 }
 
 // With 20 ms between them, they can look just like a pause with a click.

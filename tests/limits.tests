@@ -2,7 +2,7 @@
 
 import math { tau }
 
-import sluicetone { Command, Kind, Report }
+import sluicetone { Command, Kind, Report, Sluice }
 import sluicetone/wire { Wire }
 
 import ./listening {
@@ -10,8 +10,8 @@ import ./listening {
   heard_on, report_of, reports_of,
 }
 import ./sounds {
-  Tone, add_tones, east_open, hum, north_flush, north_open, offset_of, south_hold, south_open,
-  wire_of,
+  Tone, add_sample, add_tones, east_close, east_open, hum, north_flush, north_open, offset_of,
+  south_hold, south_open, wire_of, wire_with_dropouts,
 }
 
 fn wire_with_bursts(bursts: [(Size, Size)]) -> Wire {
@@ -42,7 +42,6 @@ test "between commands that share one of its tones, a burst of 40 ms can be hear
 }
 
 test "one note with its octave can be a command" {
-  east_close = Command { sluice: :east, action: :close }
   (hertz, command) = each((1135.0, north_open), (1265.0, east_close))
   var wire = Wire.new(800)
   wire.add_tone(hertz, 4000.0, start: 0, length: 800)
@@ -95,6 +94,27 @@ test "a long command is reported again after another sender's, but only if that'
     == [first, Report { command: south_close, start: 2400 }, Report { ..first, start: 3200 }]
 }
 
+test "two dropouts of 20 ms that are 20 ms apart can repeat a command that a whistle covers" {
+  wire = wire_with_dropouts([1200, 1520], whistle: 5000.0)
+  expect heard_alike_for_sluice(wire, each(Kind.all), :north) == reports_of(north_flush, [0, 3200])
+}
+
+test "a whistle that's close to one of a long command's tones can repeat it" {
+  var wire = Wire.new(4000)
+  wire.add_command(north_flush, 1000.0, start: 0, length: 4000)
+  wire.add_tone(1102.0, 1000.0, start: 800, length: 2400)
+  expect heard_alike_for_sluice(wire, each(Kind.all), :north) == reports_of(north_flush, [0, 3040])
+}
+
+test "a click in the middle of a 50 ms pause can lose a repeat, where one at its start doesn't" {
+  (click, count) = each((840, 2), (1000, 1))
+  var wire = Wire.new(2000)
+  for start in [0, 1200] { wire.add_command(south_open, 500.0, start) }
+  add_sample(edit wire, click, 8000.0)
+  expect heard_alike_for_sluice(wire, each(Kind.all), :south)
+    == reports_of(south_open, [0, 1200])[..count]
+}
+
 test "loud hiss can hold a faint command for a minute, and so lose a loud repeat" {
   var faint = Wire.new(800), hiss = Wire.new(480_800)
   faint.add_command(north_open, 150.0, start: 0)
@@ -125,6 +145,18 @@ test "another sluice's command can carry both tones through a pause, though its 
   for hertz in [1890.5, 2487.5] { wire.add_tone(hertz, 10_000.0, start: 800, length: 800) }
   expect heard_alike_in_pieces(wire, kind, :south) == [first]
   expect heard_alike_in_pieces(wire, kind) == [first, report_of(:west, :close, 800), again]
+}
+
+// Samples 399 and 400 are in the fifth and sixth of the command's ten blocks.
+test "a click in the middle of a command can make it late, or lose it" {
+  var wire = Wire.new(800)
+  wire.add_command(south_open, 500.0, start: 0)
+  var samples = wire.samples()
+  (kind, sluice): (Kind, Sluice?) = (each(Kind.all), each(none, :south))
+  samples[399] = 8000
+  expect detect(samples, kind, sluice) == reports_of(south_open, [400])
+  samples[400] = 8000
+  expect detect(samples, kind, sluice) == []
 }
 
 // Clipping this hard makes other tones that are as strong as a second sender's would be, so the

@@ -9,6 +9,7 @@ import sluicetone/wire { Wire }
 pub const north_open = Command { sluice: :north, action: :open }
 pub const north_flush = Command { sluice: :north, action: :flush }
 pub const east_open = Command { sluice: :east, action: :open }
+pub const east_close = Command { sluice: :east, action: :close }
 pub const south_open = Command { sluice: :south, action: :open }
 pub const south_hold = Command { sluice: :south, action: :hold }
 
@@ -109,4 +110,17 @@ pub fn opposed_tones(first: Command, second: Command, weak: F64, edit rng: Rng) 
     amplitude: amplitudes[at],
     phase: tau * rng.float(),
   })
+}
+
+// A long "north flush", with a whistle of this amplitude over its middle. The wire drops out for 20
+// ms at each of `starts`.
+pub fn wire_with_dropouts(starts: [Int], whistle: F64) -> Wire {
+  var whole = Wire.new(4000), wire = Wire.new(4000)
+  whole.add_command(north_flush, 3000.0, start: 0, length: 4000)
+  whole.add_tone(1500.0, whistle, start: 800, length: 2400)
+  for at, sample in whole.samples() {
+    if not starts.any(start => start <= at < start + 160) { add_sample(edit wire, at, F64(sample)) }
+  }
+
+  wire
 }
