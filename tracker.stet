@@ -32,29 +32,18 @@ const max_rest = 16
 // the faintest tone that counts, and more than is left of a wire that's quiet apart from drone.
 const idle_energy = 25 * 25 * block_size
 
-type Run = Int where 0 <= it <= blocks_to_confirm
-type Gap = Int where 0 <= it < blocks_to_release
+type RunLength = Int where 0 <= it <= blocks_to_confirm
 
-// A command, and the energies that its two tones had in what's left of the block that confirmed it.
-pub data Held { command: Command, low: Energy, high: Energy }
+// What counted in the latest block, and in how many blocks in a row, only as far as that matters.
+type Run { heard: Command? = none, length: RunLength = 0 }
 
-fn tones_of(command: Command, energies: Energies) -> (Energy, Energy) {
-  (energies.sluices[Int(command.sluice)], energies.actions[Int(command.action)])
+fn Run.after(self, heard: Command?) -> Run {
+  Run { heard, length: if heard == @heard { min(@length + 1, blocks_to_confirm) } else { 1 } }
 }
 
-fn Held.has_tones_in(self, reading: Reading) -> Bool {
-  (low, high) = tones_of(@command, reading.chosen)
-  (low_left, high_left) = tones_of(@command, reading.left)
-  rest = reading.left.total - low_left - high_left
-  if rest > max_rest * @high { return @is_kept_by(low, high) }
-
-  // In the whole block, drone can imitate a tone or cancel it, so what's left has the last word.
-  // But a sluice's tone is blurred three times as much as an action's, so it may show in either.
-  @is_kept_by(max(low, low_left), high_left)
-}
-
-fn Held.is_kept_by(self, low: Energy, high: Energy) -> Bool {
-  max_fade * low >= @low and max_fade * high >= @high
+// The command that has counted for long enough to be confirmed, if there is one.
+fn Run.lasted(self) -> Command? {
+  if @length == blocks_to_confirm { @heard } else { none }
 }
 
 type Activity = idle | noisy | counted
@@ -64,27 +53,81 @@ fn activity_of(reading: Reading, heard: Command?) -> Activity {
   if reading.left.total < idle_energy { :idle } else { :noisy }
 }
 
-fn is_lull(blocks: [Activity; blocks_in_lull]) -> Bool {
-  if blocks.has(:counted) { return false }
-  click = blocks.find(:noisy) else return true
-  every at in click + blocks_in_click..blocks_in_lull { blocks[at] == :idle }
+// The latest blocks, oldest first.
+type Recent { blocks: [Activity; blocks_in_lull] = [:idle; blocks_in_lull] }
+
+fn Recent.push(edit self, activity: Activity) {
+  for at in 1..blocks_in_lull { @blocks[at - 1] = @blocks[at] }
+  @blocks[blocks_in_lull - 1] = activity
+}
+
+fn Recent.is_lull(self) -> Bool {
+  if @blocks.has(:counted) { return false }
+  click = @blocks.find(:noisy) else return true
+  every at in click + blocks_in_click..blocks_in_lull { @blocks[at] == :idle }
+}
+
+// The energies of a command's two tones.
+pub data Tones { sluice: Energy, action: Energy }
+
+fn tones_of(command: Command, energies: Energies) -> Tones {
+  Tones {
+    sluice: energies.sluices[Int(command.sluice)],
+    action: energies.actions[Int(command.action)],
+  }
+}
+
+// A command, and the energies that its two tones had in what's left of the block that confirmed it.
+pub data Held { command: Command, tones: Tones }
+
+fn Held.sounds_in(self, reading: Reading, heard: Command?) -> Bool {
+  heard == @command or (activity_of(reading, heard) != :idle and @has_tones_in(reading))
+}
+
+fn Held.has_tones_in(self, reading: Reading) -> Bool {
+  chosen = tones_of(@command, reading.chosen)
+  if not @is_calm(reading) { return @is_kept_by(chosen) }
+
+  // In the whole block, drone can imitate a tone or cancel it, so what's left has the last word.
+  // But a sluice's tone is blurred three times as much as an action's, so it may show in either.
+  left = tones_of(@command, reading.left)
+  @is_kept_by(Tones { sluice: max(chosen.sluice, left.sluice), action: left.action })
+}
+
+// Whether the other sounds in what's left are too faint to be blurred into the action's tone.
+fn Held.is_calm(self, reading: Reading) -> Bool {
+  own = tones_of(@command, reading.left)
+  reading.left.total - own.sluice - own.action <= max_rest * @tones.action
+}
+
+fn Held.is_kept_by(self, now: Tones) -> Bool {
+  max_fade * now.sluice >= @tones.sluice and max_fade * now.action >= @tones.action
+}
+
+type Gap = Int where 0 <= it < blocks_to_release
+
+// A command that's held, and for how many blocks in a row it hasn't been sounding.
+type Hold { held: Held, gap: Gap = 0 }
+
+// The hold after one more block, or none if that releases it. `recent` ends with that block.
+fn Hold.after(self, reading: Reading, heard: Command?, recent: Recent) -> Hold? {
+  gap = if @held.sounds_in(reading, heard) { 0 } else { @gap + 1 }
+  if gap == blocks_to_release or recent.is_lull() { none } else { Hold { held: @held, gap } }
 }
 
 pub type Tracker {
   pub readonly sluice: Sluice?,  // the only one whose commands are confirmed, or none for all four
-  latest: Command? = none,  // what counted in the latest block
-  run: Run = 0,  // how many blocks in a row that has counted in, only as far as it matters
-  held: Held? = none,  // the command that was confirmed and hasn't yet been released
-  gap: Gap = 0,  // for how many blocks in a row `held` hasn't been sounding
-  recent: [Activity; blocks_in_lull] = [:idle; blocks_in_lull],  // the latest blocks, oldest first
+  run: Run = Run {},
+  recent: Recent = Recent {},
+  hold: Hold? = none,  // of the command that was confirmed and hasn't yet been released
 
   // What was measured of each block so far. Only proofs have this, so it takes no memory.
   pub readonly history: ProofOnly<List<Reading>> = proof_only([]),
 }
-  claim is_latest_run(@history, @latest, @run)
-  claim are_latest_blocks(@history, @recent)
-  claim @held == held_after(@sluice, @history)
-  claim if @held is some(held) { is_latest_gap(@history, held, @gap) }
+  claim is_latest_run(@history, @run.heard, @run.length)
+  claim are_latest_blocks(@history, @recent.blocks)
+  claim @hold?.held == held_after(@sluice, @history)
+  claim if @hold is some(hold) { is_latest_gap(@history, hold.held, hold.gap) }
 
 pub fn Tracker.new(sluice: Sluice?) -> Tracker {
   claim result.sluice == sluice and result.history.size == 0
@@ -99,34 +142,21 @@ pub fn Tracker.advance(edit self, reading: Reading) -> Command? {
 
   @history = proof_only(@history + [reading])
   heard = command_in(reading.chosen)
-  @run = if heard == @latest { min(@run + 1, blocks_to_confirm) } else { 1 }
-  @latest = heard
-
-  activity = activity_of(reading, heard)
-  for at in 1..blocks_in_lull { @recent[at - 1] = @recent[at] }
-  @recent[blocks_in_lull - 1] = activity
+  @run = @run.after(heard)
+  @recent.push(activity_of(reading, heard))
   proof lulls_agree(@history, @recent)
-  if is_lull(@recent) { @held = none }
+  if @hold is some(hold) { @hold = hold.after(reading, heard, @recent) }
 
-  if @held is some(held)
-      and (heard == held.command or (activity != :idle and held.has_tones_in(reading))) {
-    @gap = 0
-  } else if @gap + 1 < blocks_to_release {
-    @gap += 1
-  } else {
-    (@held, @gap) = (none, 0)
-  }
-
-  command = try heard
-  if @run < blocks_to_confirm or @held?.command == command { return none }
-
-  // Another sluice's command mustn't take the held one's place. Nobody would be told of it, so a
-  // long command that it covered for a while would seem to have been sent twice.
-  if @sluice is some(own) and command.sluice != own { return none }
-
-  (low, high) = tones_of(command, reading.left)
-  (@held, @gap) = (Held { command, low, high }, 0)
+  command = try @run.lasted()
+  if not may_confirm(command, @sluice, @hold) { return none }
+  @hold = Hold { held: Held { command, tones: tones_of(command, reading.left) } }
   command
+}
+
+// Another sluice's command mustn't take the held one's place. Nobody would be told of it, so a long
+// command that it covered for a while would seem to have been sent twice.
+fn may_confirm(command: Command, own: Sluice?, hold: Hold?) -> Bool {
+  hold?.held.command != command and (own is none or own == command.sluice)
 }
 
 // The rule, as README.md words it: what the last block of a history confirms. This and its helpers
@@ -166,11 +196,9 @@ pub spec fn held_after(sluice: Sluice?, history: [Reading]) -> Held? {
 }
 
 pub spec fn as_held(command: Command, confirming: Reading) -> Held {
-  Held {
-    command,
-    low: confirming.left.sluices[Int(command.sluice)],
-    high: confirming.left.actions[Int(command.action)],
-  }
+  sluice = confirming.left.sluices[Int(command.sluice)]
+  action = confirming.left.actions[Int(command.action)]
+  Held { command, tones: Tones { sluice, action } }
 }
 
 // Whether the command isn't sounding in the last four blocks (or in any, if there are fewer), or
@@ -193,11 +221,11 @@ pub spec fn is_lull_before(history: [Reading], end: Int) -> Bool {
 pub spec fn is_sounding(held: Held, reading: Reading) -> Bool {
   Reading { chosen, left } = reading
   (sluice, action) = (Int(held.command.sluice), Int(held.command.action))
-  is_calm = left.total - left.sluices[sluice] - left.actions[action] <= 16 * held.high
-  has_low =
-    8 * chosen.sluices[sluice] >= held.low or (is_calm and 8 * left.sluices[sluice] >= held.low)
-  has_high = 8 * (if is_calm { left } else { chosen }).actions[action] >= held.high
-  command_in(chosen) == held.command or (has_low and has_high and not is_idle(reading))
+  is_calm = left.total - left.sluices[sluice] - left.actions[action] <= 16 * held.tones.action
+  has_sluice = 8 * chosen.sluices[sluice] >= held.tones.sluice
+    or (is_calm and 8 * left.sluices[sluice] >= held.tones.sluice)
+  has_action = 8 * (if is_calm { left } else { chosen }).actions[action] >= held.tones.action
+  command_in(chosen) == held.command or (has_sluice and has_action and not is_idle(reading))
 }
 
 pub spec fn is_idle(reading: Reading) -> Bool {
@@ -227,7 +255,7 @@ spec fn is_latest_gap(history: [Reading], held: Held, gap: Int) -> Bool {
     and every at in start..history.size { not is_sounding(held, history[at]) }
 }
 
-proof fn lulls_agree(history: [Reading], recent: [Activity; blocks_in_lull]) {
-  require are_latest_blocks(history, recent)
-  claim if history.size >= 6 { is_lull(recent) == is_lull_before(history, history.size) }
+proof fn lulls_agree(history: [Reading], recent: Recent) {
+  require are_latest_blocks(history, recent.blocks)
+  claim if history.size >= 6 { recent.is_lull() == is_lull_before(history, history.size) }
 }

@@ -19,8 +19,8 @@ table energies_of(block: u8) -> Energies {
   'B'  => block_with(64_000, 1600, 64_000, noise: 0)  // `b` counts, over an eighth of `a`
   '#'  => block_with(6400, 12_800, 0, noise: 90_000)  // `a` is covered
   '~'  => block_with(800, 1600, 0, noise: 90_000)     // an eighth of `a` is covered
-  'l'  => block_with(799, 12_800, 0, noise: 90_000)   // its low tone is under an eighth
-  'h'  => block_with(6400, 1599, 0, noise: 90_000)    // its high tone is
+  'l'  => block_with(799, 12_800, 0, noise: 90_000)   // its sluice's tone is under an eighth
+  'h'  => block_with(6400, 1599, 0, noise: 90_000)    // its action's tone is
   's'  => block_with(0, 12_800, 0, noise: 0, south: 6400)
   'S'  => block_with(800, 64_000, 0, noise: 0, south: 64_000)  // `s` counts, over an eighth of `a`
   else => block_with(0, 0, 0, noise: 0)
@@ -174,11 +174,11 @@ fn plain_confirmations(sluice: Sluice?, blocks: Str) -> Text {
 // The most blocks in a row in which the command that the first one confirmed isn't sounding.
 fn longest_stop(blocks: [Energies]) -> Int {
   command = command_in(blocks[0]) else panic("a block that confirms a command holds it")
-  (low, high) = (Int(command.sluice), Int(command.action))
+  (sluice, action) = (Int(command.sluice), Int(command.action))
   stops = blocks.split_where(block => {
     command_in(block) == command
-      or (8 * block.sluices[low] >= blocks[0].sluices[low]
-        and 8 * block.actions[high] >= blocks[0].actions[high])
+      or (8 * block.sluices[sluice] >= blocks[0].sluices[sluice]
+        and 8 * block.actions[action] >= blocks[0].actions[action])
   })
 
   stops.map(stop => stop.size).max() else 0
