@@ -8,10 +8,13 @@ import ./tracker { confirmed_by }
 // A report, with no limit on its start.
 pub spec data Due { command: Command, start: Int }
 
-// The reports that are due after these samples. A block that isn't complete counts for nothing.
+// The reports that are due after these samples.
 pub spec fn due_after(kind: Kind, sluice: Sluice?, samples: [i16]) -> [Due] {
-  due_in(sluice, history_of(kind, samples[..samples.size - samples.size % 80]))
+  due_in(sluice, history_of(kind, whole_blocks(samples)))
 }
+
+// A block that isn't complete counts for nothing.
+pub spec fn whole_blocks(samples: [i16]) -> [i16] { samples[..samples.size - samples.size % 80] }
 
 // What's measured of each of some whole blocks.
 pub spec fn history_of(kind: Kind, samples: [i16]) -> [Reading] {

@@ -4,7 +4,7 @@
 // Each law is about a detector for any one `sluice`, or for all four if that's none.
 
 import ./kinds { Reading }
-import ./model { Due, due_after, due_in, history_of }
+import ./model { Due, due_after, due_in, history_of, whole_blocks }
 import ./pairs { command_in }
 import ./proofs/clear { a_clear_block_counts, is_clear }
 import ./proofs/drone { drone_holds_nothing, full_volume, is_only_drone, quiet_needs_no_drone }
@@ -54,7 +54,7 @@ pub fn detect_in_pieces(
 pub proof fn other_sluices_are_never_reported(kind: Kind, sluice: Sluice, samples: [i16]) {
   claim every report in detect(kind, sluice, samples) { report.command.sluice == sluice }
 
-  due_is_for_sluice(sluice, history_of(kind, samples[..samples.size - samples.size % 80]))
+  due_is_for_sluice(sluice, history_of(kind, whole_blocks(samples)))
 }
 
 // A block's samples, where the first block is number 0.
@@ -122,7 +122,7 @@ pub proof fn short_bursts_are_ignored(kind: Kind, sluice: Sluice?, samples: [i16
     heard_in(kind, samples, block) == report.command
   }
 
-  whole = samples[..samples.size - samples.size % 80]
+  whole = whole_blocks(samples)
   history_lists_blocks(kind, whole)
   due_has_lasted(sluice, history_of(kind, whole))
   prove as_due(detect(kind, sluice, samples))[index]
@@ -180,7 +180,7 @@ pub proof fn a_held_command_is_not_repeated(
   claim if keeps_sounding(kind, samples, report, next.start / 80) { next.command != report.command }
 
   short_bursts_are_ignored(kind, sluice, samples, index)
-  whole = samples[..samples.size - samples.size % 80]
+  whole = whole_blocks(samples)
   history = history_of(kind, whole)
   history_lists_blocks(kind, whole)
   repeats_follow_a_stop(sluice, history, index)
@@ -205,10 +205,8 @@ pub proof fn a_clear_command_is_reported_once(
     if is_inside(block, start, end) { is_clear(block_of(samples, block), command) }
   }
 
-  spec before = as_due(detect(kind, sluice, samples[..start]))
-  spec after = as_due(detect(kind, sluice, samples))
-  claim after.size == before.size + 1 and after[..before.size] == before
-  claim after[before.size].command == command and (after[before.size].start - start).abs() < 80
+  spec before = detect(kind, sluice, samples[..start])
+  claim is_reported_once(command, start, before, detect(kind, sluice, samples))
 
   prove every block in 0..samples.size / 80 {
     if is_inside(block, start, end) { heard_in(kind, samples, block) == command }
@@ -248,10 +246,8 @@ pub proof fn a_command_under_drone_is_reported_once(
     if is_around(block, start, end) { is_only_drone(block_of(samples, block), full_volume) }
   }
 
-  spec before = as_due(detect(:pumpside, sluice, samples[..start]))
-  spec after = as_due(detect(:pumpside, sluice, samples))
-  claim after.size == before.size + 1 and after[..before.size] == before
-  claim after[before.size].command == command and (after[before.size].start - start).abs() < 80
+  spec before = detect(:pumpside, sluice, samples[..start])
+  claim is_reported_once(command, start, before, detect(:pumpside, sluice, samples))
 
   prove every block in 0..samples.size / 80 {
     if is_inside(block, start, end) { heard_in(:pumpside, samples, block) == command }
@@ -287,12 +283,10 @@ pub proof fn a_command_after_clicks_is_reported_once(
     if is_inside(block, start, end) { is_clear(block_of(samples, block), command) }
   }
 
-  spec before = as_due(detect(:plain, sluice, samples[..start]))
-  spec after = as_due(detect(:plain, sluice, samples))
-  claim after.size == before.size + 1 and after[..before.size] == before
-  claim after[before.size].command == command and (after[before.size].start - start).abs() < 80
+  spec before = detect(:plain, sluice, samples[..start])
+  claim is_reported_once(command, start, before, detect(:plain, sluice, samples))
 
-  whole = samples[..samples.size - samples.size % 80]
+  whole = whole_blocks(samples)
   history = history_of(:plain, whole)
   history_lists_blocks(:plain, whole)
   prove every block in 0..samples.size / 80 {
@@ -334,6 +328,15 @@ spec fn is_quiet_apart_from(clicks: [Int], samples: [i16], from: Int, to: Int) -
   }
 }
 
+// Whether the reports `after` a command are those from `before` it began and exactly one more,
+// which is of that command, with a start that's right to within 10 ms.
+spec fn is_reported_once(command: Command, start: Int, before: [Report], after: [Report]) -> Bool {
+  after.size == before.size + 1
+    and as_due(after)[..before.size] == as_due(before)
+    and after[before.size].command == command
+    and (after[before.size].start - start).abs() < 80
+}
+
 // Whether a command fills a block.
 spec fn is_inside(block: Int, start: Int, end: Int) -> Bool {
   start <= 80 * block and 80 * block + 80 <= end
@@ -351,7 +354,7 @@ pub proof fn a_short_sound_is_ignored(sluice: Sluice?, samples: [i16], start: In
   require is_quiet(samples, start - 80, start), is_quiet(samples, end, samples.size)
   claim as_due(detect(:plain, sluice, samples)) == as_due(detect(:plain, sluice, samples[..start]))
 
-  whole = samples[..samples.size - samples.size % 80]
+  whole = whole_blocks(samples)
   history = history_of(:plain, whole)
   history_lists_blocks(:plain, whole)
   history_of_prefix(:plain, whole, start / 80)
@@ -382,7 +385,7 @@ pub proof fn two_senders_are_never_crossed(
   require every block in 0..samples.size / 80 {
     edges.has(block)
       or is_quiet(samples, 80 * block, 80 * block + 80)
-      or is_mix(samples[80 * block..80 * block + 80], first, second)
+      or is_mix(block_of(samples, block), first, second)
   }
 
   require 0 <= index < detect(:plain, sluice, samples).size
@@ -392,8 +395,8 @@ pub proof fn two_senders_are_never_crossed(
   short_bursts_are_ignored(:plain, sluice, samples, index)
   block = first_without_edge(edges, detect(:plain, sluice, samples)[index].start / 80)
   quiet_block(samples, block)
-  if is_mix(samples[80 * block..80 * block + 80], first, second) {
-    a_mix_is_not_crossed(samples[80 * block..80 * block + 80], first, second)
+  if is_mix(block_of(samples, block), first, second) {
+    a_mix_is_not_crossed(block_of(samples, block), first, second)
   }
 }
 
@@ -539,12 +542,10 @@ proof fn run_is_reported_once(
     if is_around(block, start, end) { is_idle(reading_of(kind, samples, block)) }
   }
 
-  spec before = as_due(detect(kind, sluice, samples[..start]))
-  spec after = as_due(detect(kind, sluice, samples))
-  claim after.size == before.size + 1 and after[..before.size] == before
-  claim after[before.size].command == command and (after[before.size].start - start).abs() < 80
+  spec before = detect(kind, sluice, samples[..start])
+  claim is_reported_once(command, start, before, detect(kind, sluice, samples))
 
-  whole = samples[..samples.size - samples.size % 80]
+  whole = whole_blocks(samples)
   history = history_of(kind, whole)
   history_lists_blocks(kind, whole)
   idle_blocks_release(sluice, history[..start / 80])
@@ -559,7 +560,7 @@ proof fn released_run_is_reported_once(
   start: Int,
   end: Int,
 ) {
-  spec whole = samples[..samples.size - samples.size % 80]
+  spec whole = whole_blocks(samples)
 
   require is_wanted(sluice, command)
   require 0 <= start, start + 480 <= end, end <= samples.size
@@ -572,10 +573,8 @@ proof fn released_run_is_reported_once(
     if is_around(block, start, end) { heard_in(kind, samples, block) is none }
   }
 
-  spec before = as_due(detect(kind, sluice, samples[..start]))
-  spec after = as_due(detect(kind, sluice, samples))
-  claim after.size == before.size + 1 and after[..before.size] == before
-  claim after[before.size].command == command and (after[before.size].start - start).abs() < 80
+  spec before = detect(kind, sluice, samples[..start])
+  claim is_reported_once(command, start, before, detect(kind, sluice, samples))
 
   history = history_of(kind, whole)
   (edge, first, last) = (start / 80, (start + 79) / 80, end / 80)
