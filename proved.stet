@@ -113,7 +113,12 @@ spec fn keeps_sounding(kind: Kind, samples: [i16], report: Report, end: Int) -> 
 }
 
 // Nothing is reported unless it counted in five blocks in a row, from the report's start.
-pub proof fn short_bursts_are_ignored(kind: Kind, sluice: Sluice?, samples: [i16], index: Int) {
+pub proof fn a_report_has_counted_in_five_blocks(
+  kind: Kind,
+  sluice: Sluice?,
+  samples: [i16],
+  index: Int,
+) {
   require 0 <= index < detect(kind, sluice, samples).size
 
   spec report = detect(kind, sluice, samples)[index]
@@ -132,7 +137,7 @@ pub proof fn short_bursts_are_ignored(kind: Kind, sluice: Sluice?, samples: [i16
 // A command that counts in five or more blocks in a row is reported with the start of the first,
 // unless it's still held: it was the last to be reported, and has kept sounding. Nothing else is
 // reported until it ends, however long it is.
-pub proof fn a_command_is_reported_once(
+pub proof fn a_command_that_counts_is_reported_unless_held(
   kind: Kind,
   sluice: Sluice?,
   samples: [i16],
@@ -158,7 +163,7 @@ pub proof fn a_command_is_reported_once(
   prove history_of(kind, samples[..80 * first]) == history[..first]
   last_due_is_held(sluice, history[..first])
   if before.size > 0 {
-    short_bursts_are_ignored(kind, sluice, samples[..80 * first], before.size - 1)
+    a_report_has_counted_in_five_blocks(kind, sluice, samples[..80 * first], before.size - 1)
     sounding_is_never_gone(kind, samples, history[..first], before[before.size - 1])
   }
 
@@ -179,7 +184,7 @@ pub proof fn a_held_command_is_not_repeated(
   spec next = detect(kind, sluice, samples)[index + 1]
   claim if keeps_sounding(kind, samples, report, next.start / 80) { next.command != report.command }
 
-  short_bursts_are_ignored(kind, sluice, samples, index)
+  a_report_has_counted_in_five_blocks(kind, sluice, samples, index)
   whole = whole_blocks(samples)
   history = history_of(kind, whole)
   history_lists_blocks(kind, whole)
@@ -224,7 +229,7 @@ pub proof fn a_clear_command_is_reported_once(
     drone_holds_nothing(block_of(samples, block), full_volume)
   }
 
-  run_is_reported_once(kind, sluice, samples, command, start, end)
+  one_report_after_idle_blocks(kind, sluice, samples, command, start, end)
 }
 
 // A pumpside detector does the same for a command that's clear under drone, if the wire is quiet
@@ -261,7 +266,7 @@ pub proof fn a_command_under_drone_is_reported_once(
     drone_holds_nothing(block_of(samples, block), full_volume)
   }
 
-  run_is_reported_once(:pumpside, sluice, samples, command, start, end)
+  one_report_after_idle_blocks(:pumpside, sluice, samples, command, start, end)
 }
 
 // A plain detector also does so if the wire before it is only quiet apart from clicks, from `pause`
@@ -307,7 +312,7 @@ pub proof fn a_command_after_clicks_is_reported_once(
   }
 
   clicks_release(sluice, history, clicks, first, edge)
-  released_run_is_reported_once(:plain, sluice, samples, command, start, end)
+  one_report_after_release(:plain, sluice, samples, command, start, end)
 }
 
 // A pause needs 70 ms if it has one click, or 100 ms if its clicks begin at least 40 ms apart. Each
@@ -392,7 +397,7 @@ pub proof fn two_senders_are_never_crossed(
   claim detect(:plain, sluice, samples)[index].command != crossed(first, second)
 
   // One of a report's five blocks isn't an edge.
-  short_bursts_are_ignored(:plain, sluice, samples, index)
+  a_report_has_counted_in_five_blocks(:plain, sluice, samples, index)
   block = first_without_edge(edges, detect(:plain, sluice, samples)[index].start / 80)
   quiet_block(samples, block)
   if is_mix(block_of(samples, block), first, second) {
@@ -413,7 +418,7 @@ pub proof fn drone_is_never_reported(sluice: Sluice?, samples: [i16]) {
   }
 
   if detect(:pumpside, sluice, samples).size > 0 {
-    short_bursts_are_ignored(:pumpside, sluice, samples, 0)
+    a_report_has_counted_in_five_blocks(:pumpside, sluice, samples, 0)
   }
 }
 
@@ -524,7 +529,8 @@ proof fn history_of_prefix(kind: Kind, samples: [i16], count: Int) {
   claim history_of(kind, samples[..80 * count]) == history_of(kind, samples)[..count]
 }
 
-proof fn run_is_reported_once(
+// A command that counts in each block that it fills is reported once, if those around it are idle.
+proof fn one_report_after_idle_blocks(
   kind: Kind,
   sluice: Sluice?,
   samples: [i16],
@@ -549,10 +555,11 @@ proof fn run_is_reported_once(
   history = history_of(kind, whole)
   history_lists_blocks(kind, whole)
   idle_blocks_release(sluice, history[..start / 80])
-  released_run_is_reported_once(kind, sluice, samples, command, start, end)
+  one_report_after_release(kind, sluice, samples, command, start, end)
 }
 
-proof fn released_run_is_reported_once(
+// The blocks around it needn't be idle, if nothing counts in them and nothing is held as it begins.
+proof fn one_report_after_release(
   kind: Kind,
   sluice: Sluice?,
   samples: [i16],
