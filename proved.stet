@@ -3,6 +3,8 @@
 //
 // Each law is about a detector for any one `sluice`, or for all four if that's none.
 
+part proofs/history, proofs/runs
+
 import ./kinds { Reading }
 import ./model { Due, due_after, due_in, history_of, whole_blocks }
 import ./pairs { command_in }
@@ -524,166 +526,6 @@ proof fn lull_releases(sluice: Sluice?, history: [Reading], lull: Int, end: Int)
   if end > lull { lull_releases(sluice, history, lull, end - 1) }
 }
 
-proof fn history_of_prefix(kind: Kind, samples: [i16], count: Int) {
-  require samples.size % 80 == 0, 0 <= count <= samples.size / 80
-  claim history_of(kind, samples[..80 * count]) == history_of(kind, samples)[..count]
-}
-
-// A command that counts in each block that it fills is reported once, if those around it are idle.
-proof fn one_report_after_idle_blocks(
-  kind: Kind,
-  sluice: Sluice?,
-  samples: [i16],
-  command: Command,
-  start: Int,
-  end: Int,
-) {
-  require is_wanted(sluice, command)
-  require 0 <= start, start + 480 <= end, end <= samples.size
-  require every block in 0..samples.size / 80 {
-    if is_inside(block, start, end) { heard_in(kind, samples, block) == command }
-  }
-
-  require every block in 0..samples.size / 80 {
-    if is_around(block, start, end) { is_idle(reading_of(kind, samples, block)) }
-  }
-
-  spec before = detect(kind, sluice, samples[..start])
-  claim is_reported_once(command, start, before, detect(kind, sluice, samples))
-
-  whole = whole_blocks(samples)
-  history = history_of(kind, whole)
-  history_lists_blocks(kind, whole)
-  idle_blocks_release(sluice, history[..start / 80])
-  one_report_after_release(kind, sluice, samples, command, start, end)
-}
-
-// The blocks around it needn't be idle, if nothing counts in them and nothing is held as it begins.
-proof fn one_report_after_release(
-  kind: Kind,
-  sluice: Sluice?,
-  samples: [i16],
-  command: Command,
-  start: Int,
-  end: Int,
-) {
-  spec whole = whole_blocks(samples)
-
-  require is_wanted(sluice, command)
-  require 0 <= start, start + 480 <= end, end <= samples.size
-  require held_after(sluice, history_of(kind, whole)[..start / 80]) is none
-  require every block in 0..samples.size / 80 {
-    if is_inside(block, start, end) { heard_in(kind, samples, block) == command }
-  }
-
-  require every block in 0..samples.size / 80 {
-    if is_around(block, start, end) { heard_in(kind, samples, block) is none }
-  }
-
-  spec before = detect(kind, sluice, samples[..start])
-  claim is_reported_once(command, start, before, detect(kind, sluice, samples))
-
-  history = history_of(kind, whole)
-  (edge, first, last) = (start / 80, (start + 79) / 80, end / 80)
-  history_lists_blocks(kind, whole)
-  history_of_prefix(kind, whole, edge)
-  prove every block in first..last { command_in(history[block].chosen) == command }
-
-  // A block that's partly filled may or may not count.
-  from = if command_in(history[edge].chosen) == command { edge } else { first }
-  nothing_else_is_due(sluice, history, command, edge, from, last)
-}
-
-// A run of blocks from `first` to `last` is all that's due, if nothing was held before it and only
-// its two neighbors hold anything.
-proof fn nothing_else_is_due(
-  sluice: Sluice?,
-  history: [Reading],
-  command: Command,
-  edge: Int,
-  first: Int,
-  last: Int,
-) {
-  require is_wanted(sluice, command)
-  require 0 <= edge <= first <= edge + 1, first + 5 <= last <= history.size
-  require held_after(sluice, history[..edge]) is none
-  require first == edge or command_in(history[edge].chosen) != command
-  require every block in first..last { command_in(history[block].chosen) == command }
-  require every block in 0..history.size {
-    if edge - 4 <= block < edge or block > last { command_in(history[block].chosen) is none }
-  }
-
-  claim due_in(sluice, history)
-    == due_in(sluice, history[..edge]) + [Due { command, start: 80 * first }]
-
-  run_is_due_once(sluice, history, command, first, last)
-}
-
-// Nothing is due if only the four blocks from `first` hold anything.
-proof fn nothing_lasts(sluice: Sluice?, history: [Reading], first: Int, from: Int, end: Int) {
-  require 0 <= from <= end <= history.size, from <= first <= from + 1
-  require every block in 0..history.size {
-    if block == first - 1 or block >= first + 4 { command_in(history[block].chosen) is none }
-  }
-
-  claim due_in(sluice, history[..end]) == due_in(sluice, history[..from])
-
-  if end > from {
-    nothing_lasts(sluice, history, first, from, end - 1)
-
-    // Any five blocks that end here have one that holds nothing.
-    prove lasted_in(sluice, history[..end]) is none
-  }
-}
-
-proof fn history_lists_blocks(kind: Kind, samples: [i16]) {
-  require samples.size % 80 == 0
-  claim every block in 0..samples.size / 80 {
-    history_of(kind, samples)[block] == reading_of(kind, samples, block)
-  }
-
-  if samples.size > 0 { history_lists_blocks(kind, samples[..samples.size - 80]) }
-}
-
-proof fn due_has_lasted(sluice: Sluice?, history: [Reading]) {
-  claim every due in due_in(sluice, history) {
-    due.start % 80 == 0
-      and 0 <= due.start / 80 <= history.size - 5
-      and every block in due.start / 80..due.start / 80 + 5 {
-        command_in(history[block].chosen) == due.command
-      }
-  }
-
-  if history.size > 0 { due_has_lasted(sluice, history[..history.size - 1]) }
-}
-
-proof fn due_is_for_sluice(sluice: Sluice, history: [Reading]) {
-  claim every due in due_in(sluice, history) { due.command.sluice == sluice }
-
-  if history.size > 0 { due_is_for_sluice(sluice, history[..history.size - 1]) }
-}
-
-proof fn run_is_due_once(
-  sluice: Sluice?,
-  history: [Reading],
-  command: Command,
-  first: Int,
-  end: Int,
-) {
-  require is_wanted(sluice, command)
-  require 0 <= first <= end <= history.size
-  require first == 0 or command_in(history[first - 1].chosen) != command
-  require every block in first..end { command_in(history[block].chosen) == command }
-
-  spec was_held = held_after(sluice, history[..first])?.command == command
-  claim (held_after(sluice, history[..end])?.command == command) == (was_held or end - first >= 5)
-  claim due_in(sluice, history[..end])
-    == due_in(sluice, history[..first])
-      + if end - first >= 5 and not was_held { [Due { command, start: 80 * first }] } else { [] }
-
-  if end > first { run_is_due_once(sluice, history, command, first, end - 1) }
-}
-
 // The block that confirmed a report.
 spec fn fifth_block(due: Due) -> Int { due.start / 80 + 4 }
 
@@ -743,9 +585,4 @@ proof fn sounding_is_never_gone(kind: Kind, samples: [i16], history: [Reading], 
   prove every last in 0..history.size {
     ends_a_lull(kind, samples, last) == is_lull_before(history[..last + 1], last + 1)
   }
-}
-
-proof fn idle_blocks_release(sluice: Sluice?, history: [Reading]) {
-  require every block in max(history.size - 4, 0)..history.size { is_idle(history[block]) }
-  claim held_after(sluice, history) is none
 }
