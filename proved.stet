@@ -3,7 +3,7 @@
 //
 // Each law is about a detector for any one `sluice`, or for all four if that's none.
 
-part proofs/history, proofs/runs
+part proofs/blocks, proofs/clicks, proofs/history, proofs/holding, proofs/runs
 
 import ./kinds { Reading }
 import ./model { Due, due_after, due_in, history_of, whole_blocks }
@@ -421,168 +421,5 @@ pub proof fn drone_is_never_reported(sluice: Sluice?, samples: [i16]) {
 
   if detect(:pumpside, sluice, samples).size > 0 {
     a_report_has_counted_in_five_blocks(:pumpside, sluice, samples, 0)
-  }
-}
-
-spec fn first_without_edge(edges: [Int; 4], from: Int) -> Int {
-  opaque
-
-  claim from <= result < from + 5 and not edges.has(result)
-
-  for block in from..from + 4 {
-    if not edges.has(block) { return block }
-  }
-
-  from + 4
-}
-
-proof fn quiet_block(samples: [i16], block: Int) {
-  require 0 <= block < samples.size / 80
-
-  spec at = 80 * block
-  claim if is_quiet(samples, at, at + 40) or is_quiet(samples, at + 40, at + 80) {
-    heard_in(:plain, samples, block) is none
-  } by {
-    half_quiet_holds_nothing(samples[at..at + 80])
-  }
-}
-
-spec fn has_click(clicks: [Int], block: Int) -> Bool {
-  any click in clicks { 80 * block - 40 < click < 80 * block + 80 }
-}
-
-spec fn is_idle_apart_from(clicks: [Int], reading: Reading, block: Int) -> Bool {
-  is_idle(reading) or (has_click(clicks, block) and command_in(reading.chosen) is none)
-}
-
-// A click leaves half of a block quiet, so it can't count.
-proof fn block_with_clicks(clicks: [Int], samples: [i16], block: Int) {
-  require 0 <= block < samples.size / 80, are_apart(clicks)
-  require is_quiet_apart_from(clicks, samples, 80 * block, 80 * block + 80)
-  claim is_idle_apart_from(clicks, reading_of(:plain, samples, block), block)
-
-  // No click is long enough to touch two samples that are half a block apart.
-  prove every at in 80 * block..80 * block + 40 {
-    -10 <= samples[at] <= 10 or -10 <= samples[at + 40] <= 10
-  }
-
-  half_quiet_holds_nothing(block_of(samples, block))
-  if not has_click(clicks, block) { quiet_is_idle(block_of(samples, block)) }
-}
-
-// Six blocks with one click are a lull, and nine with regular ones have a lull among them.
-proof fn clicks_release(sluice: Sluice?, history: [Reading], clicks: [Int], first: Int, end: Int) {
-  require 0 <= first, end <= history.size, are_apart(clicks)
-  require end - first >= if clicks.size <= 1 { 6 } else { 9 }
-  require every block in first..end { is_idle_apart_from(clicks, history[block], block) }
-  claim held_after(sluice, history[..end]) is none
-
-  prove every block in first..end { command_in(history[block].chosen) is none }
-
-  if clicks.size <= 1 {
-    prove every a in first..end {
-      every b in a + 2..end { is_idle(history[a]) or is_idle(history[b]) }
-    }
-
-    prove is_lull_before(history, end)
-    lull_releases(sluice, history, end, end)
-  } else {
-    prove every block in first..end - 2 { is_idle(history[block]) or is_idle(history[block + 2]) }
-    prove every block in first..end - 6 {
-      is_idle(history[block]) or is_idle(history[block + 3]) or is_idle(history[block + 6])
-    }
-
-    lull = lull_among(history, end)
-    lull_releases(sluice, history, lull, end)
-  }
-}
-
-// Where a lull ends among nine blocks, if clicks touch no two that are 20 ms apart, and no three
-// that are 30 ms apart.
-spec fn lull_among(history: [Reading], end: Int) -> Int {
-  opaque
-
-  require 9 <= end <= history.size
-  require every block in end - 9..end { command_in(history[block].chosen) is none }
-  require every block in end - 9..end - 2 { is_idle(history[block]) or is_idle(history[block + 2]) }
-  require every block in end - 9..end - 6 {
-    is_idle(history[block]) or is_idle(history[block + 3]) or is_idle(history[block + 6])
-  }
-
-  claim end - 3 <= result <= end and is_lull_before(history, result)
-
-  for back in 1..4 {
-    if is_lull_before(history, end - back) { return end - back }
-  }
-
-  end
-}
-
-proof fn lull_releases(sluice: Sluice?, history: [Reading], lull: Int, end: Int) {
-  require lull <= end <= history.size, is_lull_before(history, lull)
-  require every block in lull..end { command_in(history[block].chosen) is none }
-  claim held_after(sluice, history[..end]) is none
-
-  if end > lull { lull_releases(sluice, history, lull, end - 1) }
-}
-
-// The block that confirmed a report.
-spec fn fifth_block(due: Due) -> Int { due.start / 80 + 4 }
-
-spec fn held_for(history: [Reading], due: Due) -> Held {
-  require 0 <= fifth_block(due) < history.size
-
-  as_held(due.command, history[fifth_block(due)])
-}
-
-// Whether a report's command was never gone, from the block that confirmed it to a history's end.
-spec fn is_never_gone(history: [Reading], due: Due) -> Bool {
-  require 0 <= fifth_block(due) < history.size
-
-  held = held_for(history, due)
-  every end in fifth_block(due)..history.size { not is_gone(history[..end + 1], held) }
-}
-
-// Only the latest report's command can be held, and it is until it's first gone.
-proof fn last_due_is_held(sluice: Sluice?, history: [Reading]) {
-  claim if due_in(sluice, history).size == 0 { held_after(sluice, history) is none }
-  claim if due_in(sluice, history).last() is some(due) {
-    4 <= fifth_block(due) < history.size
-      and held_after(sluice, history)
-        == if is_never_gone(history, due) { held_for(history, due) } else { none }
-  }
-
-  if history.size > 0 { last_due_is_held(sluice, history[..history.size - 1]) }
-}
-
-proof fn repeats_follow_a_stop(sluice: Sluice?, history: [Reading], index: Int) {
-  require 0 <= index, index + 1 < due_in(sluice, history).size
-
-  spec due = due_in(sluice, history)[index]
-  spec next = due_in(sluice, history)[index + 1]
-  claim 0 <= next.start / 80 <= history.size
-  claim if next.command == due.command {
-    0 <= fifth_block(due) < next.start / 80 and not is_never_gone(history[..next.start / 80], due)
-  }
-
-  earlier = history[..history.size - 1]
-  if index + 1 < due_in(sluice, earlier).size {
-    repeats_follow_a_stop(sluice, earlier, index)
-  } else {
-    last_due_is_held(sluice, earlier)
-  }
-}
-
-// The laws' words for samples say the same as the tracker's do for a history.
-proof fn sounding_is_never_gone(kind: Kind, samples: [i16], history: [Reading], report: Report) {
-  require 0 <= report.start <= samples.size - 400, history.size <= samples.size / 80
-  require every block in 0..history.size { history[block] == reading_of(kind, samples, block) }
-  claim if report.start / 80 + 4 < history.size {
-    keeps_sounding(kind, samples, report, history.size)
-      == is_never_gone(history, Due { command: report.command, start: report.start })
-  }
-
-  prove every last in 0..history.size {
-    ends_a_lull(kind, samples, last) == is_lull_before(history[..last + 1], last + 1)
   }
 }
