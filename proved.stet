@@ -160,16 +160,9 @@ pub proof fn a_command_that_counts_is_reported_unless_held(
     == as_due(before) + if is_held { [] } else { [Due { command, start: 80 * first }] }
 
   history_lists_blocks(kind, samples[..80 * end])
-  history_lists_blocks(kind, samples[..80 * first])
-  history = history_of(kind, samples[..80 * end])
-  prove history_of(kind, samples[..80 * first]) == history[..first]
-  last_due_is_held(sluice, history[..first])
-  if before.size > 0 {
-    a_report_has_counted_in_five_blocks(kind, sluice, samples[..80 * first], before.size - 1)
-    sounding_is_never_gone(kind, samples, history[..first], before[before.size - 1])
-  }
-
-  run_is_due_once(sluice, history, command, first, end)
+  history_of_prefix(kind, samples[..80 * end], first)
+  held_is_what_keeps_sounding(kind, sluice, samples, command, first)
+  run_is_due_once(sluice, history_of(kind, samples[..80 * end]), command, first, end)
 }
 
 // While a reported command keeps sounding, the next report is never of the same command, whatever
@@ -215,22 +208,8 @@ pub proof fn a_clear_command_is_reported_once(
   spec before = detect(kind, sluice, samples[..start])
   claim is_reported_once(command, start, before, detect(kind, sluice, samples))
 
-  prove every block in 0..samples.size / 80 {
-    if is_inside(block, start, end) { heard_in(kind, samples, block) == command }
-  } by {
-    a_clear_block_counts(block_of(samples, block), command)
-    clear_needs_no_drone(block_of(samples, block), command)
-    a_block_under_drone_counts(block_of(samples, block), command)
-  }
-
-  prove every block in 0..samples.size / 80 {
-    if is_around(block, start, end) { is_idle(reading_of(kind, samples, block)) }
-  } by {
-    quiet_is_idle(block_of(samples, block))
-    quiet_needs_no_drone(block_of(samples, block))
-    drone_holds_nothing(block_of(samples, block), full_volume)
-  }
-
+  clear_blocks_count(kind, samples, command)
+  quiet_blocks_are_idle(kind, samples)
   one_report_after_idle_blocks(kind, sluice, samples, command, start, end)
 }
 
@@ -256,18 +235,8 @@ pub proof fn a_command_under_drone_is_reported_once(
   spec before = detect(:pumpside, sluice, samples[..start])
   claim is_reported_once(command, start, before, detect(:pumpside, sluice, samples))
 
-  prove every block in 0..samples.size / 80 {
-    if is_inside(block, start, end) { heard_in(:pumpside, samples, block) == command }
-  } by {
-    a_block_under_drone_counts(block_of(samples, block), command)
-  }
-
-  prove every block in 0..samples.size / 80 {
-    if is_around(block, start, end) { is_idle(reading_of(:pumpside, samples, block)) }
-  } by {
-    drone_holds_nothing(block_of(samples, block), full_volume)
-  }
-
+  blocks_under_drone_count(samples, command)
+  drone_blocks_hold_nothing(samples, full_volume)
   one_report_after_idle_blocks(:pumpside, sluice, samples, command, start, end)
 }
 
@@ -293,27 +262,9 @@ pub proof fn a_command_after_clicks_is_reported_once(
   spec before = detect(:plain, sluice, samples[..start])
   claim is_reported_once(command, start, before, detect(:plain, sluice, samples))
 
-  whole = whole_blocks(samples)
-  history = history_of(:plain, whole)
-  history_lists_blocks(:plain, whole)
-  prove every block in 0..samples.size / 80 {
-    if is_inside(block, start, end) { heard_in(:plain, samples, block) == command }
-  } by {
-    a_clear_block_counts(block_of(samples, block), command)
-  }
-
-  prove every block in 0..samples.size / 80 {
-    if end <= 80 * block { heard_in(:plain, samples, block) is none }
-  } by {
-    quiet_block(samples, block)
-  }
-
-  (first, edge) = ((pause + 79) / 80, start / 80)
-  prove every block in first..edge { is_idle_apart_from(clicks, history[block], block) } by {
-    block_with_clicks(clicks, samples, block)
-  }
-
-  clicks_release(sluice, history, clicks, first, edge)
+  clear_blocks_count(:plain, samples, command)
+  half_quiet_blocks_hold_nothing(samples)
+  pause_with_clicks_releases(sluice, samples, clicks, pause, start)
   one_report_after_release(:plain, sluice, samples, command, start, end)
 }
 
@@ -361,20 +312,9 @@ pub proof fn a_short_sound_is_ignored(sluice: Sluice?, samples: [i16], start: In
   require is_quiet(samples, start - 80, start), is_quiet(samples, end, samples.size)
   claim as_due(detect(:plain, sluice, samples)) == as_due(detect(:plain, sluice, samples[..start]))
 
-  whole = whole_blocks(samples)
-  history = history_of(:plain, whole)
-  history_lists_blocks(:plain, whole)
-  history_of_prefix(:plain, whole, start / 80)
-
   // A block can only count if its middle is inside the sound, and at most four blocks' middles are.
-  first = (start + 40) / 80
-  prove every block in 0..history.size {
-    if block == first - 1 or block >= first + 4 { command_in(history[block].chosen) is none }
-  } by {
-    quiet_block(samples, block)
-  }
-
-  nothing_lasts(sluice, history, first, start / 80, history.size)
+  half_quiet_blocks_hold_nothing(samples)
+  four_blocks_report_nothing(sluice, samples, (start + 40) / 80, start)
 }
 
 // With a plain detector, two senders never make one's sluice carry out the other's action, whenever
@@ -401,7 +341,7 @@ pub proof fn two_senders_are_never_crossed(
   // One of a report's five blocks isn't an edge.
   a_report_has_counted_in_five_blocks(:plain, sluice, samples, index)
   block = first_without_edge(edges, detect(:plain, sluice, samples)[index].start / 80)
-  quiet_block(samples, block)
+  half_quiet_blocks_hold_nothing(samples)
   if is_mix(block_of(samples, block), first, second) {
     a_mix_is_not_crossed(block_of(samples, block), first, second)
   }
@@ -415,10 +355,7 @@ pub proof fn drone_is_never_reported(sluice: Sluice?, samples: [i16]) {
 
   claim detect(:pumpside, sluice, samples).size == 0
 
-  prove every block in 0..samples.size / 80 { heard_in(:pumpside, samples, block) is none } by {
-    drone_holds_nothing(block_of(samples, block), 5 * full_volume)
-  }
-
+  drone_blocks_hold_nothing(samples, 5 * full_volume)
   if detect(:pumpside, sluice, samples).size > 0 {
     a_report_has_counted_in_five_blocks(:pumpside, sluice, samples, 0)
   }

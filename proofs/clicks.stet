@@ -2,6 +2,29 @@
 
 part of proved
 
+proof fn pause_with_clicks_releases(
+  sluice: Sluice?,
+  samples: [i16],
+  clicks: [Int],
+  from: Int,
+  to: Int,
+) {
+  require 0 <= from, to <= samples.size, is_long_enough(to - from, clicks)
+  require is_quiet_apart_from(clicks, samples, from, to)
+
+  spec history = history_of(:plain, whole_blocks(samples))
+  claim held_after(sluice, history[..to / 80]) is none
+  claim every block in (from + 79) / 80..to / 80 { heard_in(:plain, samples, block) is none }
+
+  (first, end) = ((from + 79) / 80, to / 80)
+  history_lists_blocks(:plain, whole_blocks(samples))
+  prove every block in first..end { is_idle_apart_from(clicks, history[block], block) } by {
+    block_with_clicks(clicks, samples, block)
+  }
+
+  clicks_release(sluice, history, clicks, first, end)
+}
+
 spec fn has_click(clicks: [Int], block: Int) -> Bool {
   any click in clicks { 80 * block - 40 < click < 80 * block + 80 }
 }

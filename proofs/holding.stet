@@ -62,3 +62,28 @@ proof fn sounding_is_never_gone(kind: Kind, samples: [i16], history: [Reading], 
     ends_a_lull(kind, samples, last) == is_lull_before(history[..last + 1], last + 1)
   }
 }
+
+// What's held after some blocks is the last command to be reported, if it has kept sounding.
+proof fn held_is_what_keeps_sounding(
+  kind: Kind,
+  sluice: Sluice?,
+  samples: [i16],
+  command: Command,
+  end: Int,
+) {
+  require 0 <= end <= samples.size / 80
+
+  spec history = history_of(kind, samples[..80 * end])
+  spec reports = detect(kind, sluice, samples[..80 * end])
+  claim (held_after(sluice, history)?.command == command)
+    == (reports.last() is some(last)
+      and last.command == command
+      and keeps_sounding(kind, samples, last, end))
+
+  history_lists_blocks(kind, samples[..80 * end])
+  last_due_is_held(sluice, history)
+  if reports.size > 0 {
+    a_report_has_counted_in_five_blocks(kind, sluice, samples[..80 * end], reports.size - 1)
+    sounding_is_never_gone(kind, samples, history, reports[reports.size - 1])
+  }
+}

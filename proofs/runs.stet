@@ -119,6 +119,22 @@ proof fn run_is_due_once(
   if end > first { run_is_due_once(sluice, history, command, first, end - 1) }
 }
 
+// Nothing is reported from `start` on, if only the four blocks from `first` can count.
+proof fn four_blocks_report_nothing(sluice: Sluice?, samples: [i16], first: Int, start: Int) {
+  require 0 <= start <= samples.size, start / 80 <= first <= start / 80 + 1
+  require every block in 0..samples.size / 80 {
+    if block == first - 1 or block >= first + 4 { heard_in(:plain, samples, block) is none }
+  }
+
+  claim due_after(:plain, sluice, samples) == due_after(:plain, sluice, samples[..start])
+
+  whole = whole_blocks(samples)
+  history = history_of(:plain, whole)
+  history_lists_blocks(:plain, whole)
+  history_of_prefix(:plain, whole, start / 80)
+  nothing_lasts(sluice, history, first, start / 80, history.size)
+}
+
 // Nothing is due if only the four blocks from `first` hold anything.
 proof fn nothing_lasts(sluice: Sluice?, history: [Reading], first: Int, from: Int, end: Int) {
   require 0 <= from <= end <= history.size, from <= first <= from + 1
