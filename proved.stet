@@ -1,24 +1,25 @@
-// Laws about whole runs of a detector. This file is only here for its proofs, and the package's
-// users can't import it.
+// What's promised about whole runs of a detector. Promises about one call are claims beside its
+// code. This file is only here for its proofs, and the package's users can't import it.
 //
-// Each law is about a detector for any one `sluice`, or for all four if that's none.
+// Each `pub` function is a law: its `claim` lines hold whenever its `require` lines do. The lines
+// after those are its proof, whose lemmas are in proofs/. Each law is about a detector for any one
+// `sluice`, or for all four if that's none. The terms that the laws use are at the end, or imported
+// below.
 
 part proofs/blocks, proofs/clicks, proofs/history, proofs/holding, proofs/runs
 
 import ./kinds { Reading }
-import ./model { Due, due_after, due_in, history_of, whole_blocks }
+import ./model { Due, due_after, history_of, whole_blocks }
 import ./pairs { command_in }
-import ./proofs/clear { a_clear_block_counts, is_clear }
-import ./proofs/drone { drone_holds_nothing, full_volume, is_only_drone, quiet_needs_no_drone }
-import ./proofs/quiet { half_quiet_holds_nothing, is_quiet, quiet_is_idle }
+import ./proofs/clear { is_clear }
+import ./proofs/drone { full_volume, is_only_drone }
+import ./proofs/quiet { is_quiet }
 import ./proofs/senders { a_mix_is_not_crossed, crossed, is_mix }
-import ./proofs/under_drone {
-  a_block_under_drone_counts, clear_needs_no_drone, is_clear_under_drone,
-}
+import ./proofs/under_drone { is_clear_under_drone }
 import ./sluicetone { Command, Detector, Kind, Report, Sluice, as_due }
-import ./tracker {
-  Held, as_held, held_after, is_gone, is_idle, is_lull_before, is_sounding, is_wanted, lasted_in,
-}
+import ./tracker { as_held, is_idle, is_sounding, is_wanted }
+
+// Laws about any samples.
 
 // What a new detector reports when it's fed everything in one call.
 pub fn detect(kind: Kind, sluice: Sluice?, samples: [i16]) -> List<Report> {
@@ -57,61 +58,6 @@ pub proof fn other_sluices_are_never_reported(kind: Kind, sluice: Sluice, sample
   claim every report in detect(kind, sluice, samples) { report.command.sluice == sluice }
 
   due_is_for_sluice(sluice, history_of(kind, whole_blocks(samples)))
-}
-
-// A block's samples, where the first block is number 0.
-spec fn block_of(samples: [i16], block: Int) -> [i16] {
-  require 0 <= block < samples.size / 80
-
-  samples[80 * block..80 * block + 80]
-}
-
-// What's measured of a block.
-spec fn reading_of(kind: Kind, samples: [i16], block: Int) -> Reading {
-  require 0 <= block < samples.size / 80
-
-  kinds.measure(kind, block_of(samples, block))
-}
-
-// The command that counts in a block.
-spec fn heard_in(kind: Kind, samples: [i16], block: Int) -> Command? {
-  require 0 <= block < samples.size / 80
-
-  command_in(reading_of(kind, samples, block).chosen)
-}
-
-// Whether a reported command is still sounding in a block, going by the energies that its tones had
-// in the last of the report's five blocks.
-spec fn sounds_in(kind: Kind, samples: [i16], report: Report, block: Int) -> Bool {
-  require 0 <= report.start <= samples.size - 400, 0 <= block < samples.size / 80
-
-  held = as_held(report.command, reading_of(kind, samples, report.start / 80 + 4))
-  is_sounding(held, reading_of(kind, samples, block))
-}
-
-// Whether nothing counts in the six blocks that end with this one, and any two of them that aren't
-// idle are side by side.
-spec fn ends_a_lull(kind: Kind, samples: [i16], last: Int) -> Bool {
-  require last < samples.size / 80
-
-  last >= 5
-    and (every block in last - 5..last + 1 { heard_in(kind, samples, block) is none })
-    and every a in last - 5..last + 1 {
-      every b in a + 2..last + 1 {
-        is_idle(reading_of(kind, samples, a)) or is_idle(reading_of(kind, samples, b))
-      }
-    }
-}
-
-// Whether it sounds in at least one of any four blocks in a row, and there's no lull, from its
-// start up to block `end`.
-spec fn keeps_sounding(kind: Kind, samples: [i16], report: Report, end: Int) -> Bool {
-  require 0 <= report.start <= samples.size - 400, end <= samples.size / 80
-
-  every last in report.start / 80 + 4..end {
-    not ends_a_lull(kind, samples, last)
-      and any block in last - 3..last + 1 { sounds_in(kind, samples, report, block) }
-  }
 }
 
 // Nothing is reported unless it counted in five blocks in a row, from the report's start.
@@ -186,6 +132,8 @@ pub proof fn a_held_command_is_not_repeated(
   repeats_follow_a_stop(sluice, history, index)
   sounding_is_never_gone(kind, samples, history[..next.start / 80], report)
 }
+
+// Laws about sounds.
 
 // A command that lasts 60 ms or more, and is clear in each block that it fills, is reported exactly
 // once, with a start that's right to within 10 ms. The wire has to be quiet for 50 ms before it and
@@ -268,43 +216,6 @@ pub proof fn a_command_after_clicks_is_reported_once(
   one_report_after_release(:plain, sluice, samples, command, start, end)
 }
 
-// A pause needs 70 ms if it has one click, or 100 ms if its clicks begin at least 40 ms apart. Each
-// click is given by its first sample, and lasts 5 ms.
-spec fn is_long_enough(length: Int, clicks: [Int]) -> Bool {
-  (length >= 560 and clicks.size <= 1) or (length >= 800 and are_apart(clicks))
-}
-
-spec fn are_apart(clicks: [Int]) -> Bool {
-  every a in clicks {
-    every b in clicks { a == b or (a - b).abs() >= 320 }
-  }
-}
-
-spec fn is_quiet_apart_from(clicks: [Int], samples: [i16], from: Int, to: Int) -> Bool {
-  every at in max(from, 0)..min(to, samples.size) {
-    -10 <= samples[at] <= 10 or any click in clicks { click <= at < click + 40 }
-  }
-}
-
-// Whether the reports `after` a command are those from `before` it began and exactly one more,
-// which is of that command, with a start that's right to within 10 ms.
-spec fn is_reported_once(command: Command, start: Int, before: [Report], after: [Report]) -> Bool {
-  after.size == before.size + 1
-    and as_due(after)[..before.size] == as_due(before)
-    and after[before.size].command == command
-    and (after[before.size].start - start).abs() < 80
-}
-
-// Whether a command fills a block.
-spec fn is_inside(block: Int, start: Int, end: Int) -> Bool {
-  start <= 80 * block and 80 * block + 80 <= end
-}
-
-// Whether all of a block is in the 50 ms before a command, or after it.
-spec fn is_around(block: Int, start: Int, end: Int) -> Bool {
-  (start - 400 <= 80 * block and 80 * block + 80 <= start) or end <= 80 * block
-}
-
 // A plain detector ignores any sound at all that lasts 40 ms or less, if the wire is quiet for 10
 // ms before it and from then on.
 pub proof fn a_short_sound_is_ignored(sluice: Sluice?, samples: [i16], start: Int, end: Int) {
@@ -358,5 +269,99 @@ pub proof fn drone_is_never_reported(sluice: Sluice?, samples: [i16]) {
   drone_blocks_hold_nothing(samples, 5 * full_volume)
   if detect(:pumpside, sluice, samples).size > 0 {
     a_report_has_counted_in_five_blocks(:pumpside, sluice, samples, 0)
+  }
+}
+
+// The terms that the laws use.
+
+// A block's samples, where the first block is number 0.
+spec fn block_of(samples: [i16], block: Int) -> [i16] {
+  require 0 <= block < samples.size / 80
+
+  samples[80 * block..80 * block + 80]
+}
+
+// What's measured of a block.
+spec fn reading_of(kind: Kind, samples: [i16], block: Int) -> Reading {
+  require 0 <= block < samples.size / 80
+
+  kinds.measure(kind, block_of(samples, block))
+}
+
+// The command that counts in a block.
+spec fn heard_in(kind: Kind, samples: [i16], block: Int) -> Command? {
+  require 0 <= block < samples.size / 80
+
+  command_in(reading_of(kind, samples, block).chosen)
+}
+
+// Whether a reported command is still sounding in a block, going by the energies that its tones had
+// in the last of the report's five blocks.
+spec fn sounds_in(kind: Kind, samples: [i16], report: Report, block: Int) -> Bool {
+  require 0 <= report.start <= samples.size - 400, 0 <= block < samples.size / 80
+
+  held = as_held(report.command, reading_of(kind, samples, report.start / 80 + 4))
+  is_sounding(held, reading_of(kind, samples, block))
+}
+
+// Whether nothing counts in the six blocks that end with this one, and any two of them that aren't
+// idle are side by side.
+spec fn ends_a_lull(kind: Kind, samples: [i16], last: Int) -> Bool {
+  require last < samples.size / 80
+
+  last >= 5
+    and (every block in last - 5..last + 1 { heard_in(kind, samples, block) is none })
+    and every a in last - 5..last + 1 {
+      every b in a + 2..last + 1 {
+        is_idle(reading_of(kind, samples, a)) or is_idle(reading_of(kind, samples, b))
+      }
+    }
+}
+
+// Whether it sounds in at least one of any four blocks in a row, and there's no lull, from its
+// start up to block `end`.
+spec fn keeps_sounding(kind: Kind, samples: [i16], report: Report, end: Int) -> Bool {
+  require 0 <= report.start <= samples.size - 400, end <= samples.size / 80
+
+  every last in report.start / 80 + 4..end {
+    not ends_a_lull(kind, samples, last)
+      and any block in last - 3..last + 1 { sounds_in(kind, samples, report, block) }
+  }
+}
+
+// Whether the reports `after` a command are those from `before` it began and exactly one more,
+// which is of that command, with a start that's right to within 10 ms.
+spec fn is_reported_once(command: Command, start: Int, before: [Report], after: [Report]) -> Bool {
+  after.size == before.size + 1
+    and as_due(after)[..before.size] == as_due(before)
+    and after[before.size].command == command
+    and (after[before.size].start - start).abs() < 80
+}
+
+// Whether a command fills a block.
+spec fn is_inside(block: Int, start: Int, end: Int) -> Bool {
+  start <= 80 * block and 80 * block + 80 <= end
+}
+
+// Whether all of a block is in the 50 ms before a command, or after it.
+spec fn is_around(block: Int, start: Int, end: Int) -> Bool {
+  (start - 400 <= 80 * block and 80 * block + 80 <= start) or end <= 80 * block
+}
+
+// A pause needs 70 ms if it has one click, or 100 ms if its clicks begin at least 40 ms apart. Each
+// click is given by its first sample, and lasts 5 ms.
+spec fn is_long_enough(length: Int, clicks: [Int]) -> Bool {
+  (length >= 560 and clicks.size <= 1) or (length >= 800 and are_apart(clicks))
+}
+
+spec fn are_apart(clicks: [Int]) -> Bool {
+  every a in clicks {
+    every b in clicks { a == b or (a - b).abs() >= 320 }
+  }
+}
+
+spec fn is_quiet_apart_from(clicks: [Int], samples: [i16], from: Int, to: Int) -> Bool {
+  every at in max(from, 0)..min(to, samples.size) {
+    -10 <= samples[at] <= 10 or any click in clicks { click <= at < click + 40 }
   }
 }

@@ -2,6 +2,11 @@
 
 part of proved
 
+import ./clear { a_clear_block_counts }
+import ./drone { drone_holds_nothing, quiet_needs_no_drone }
+import ./quiet { half_quiet_holds_nothing, quiet_is_idle }
+import ./under_drone { a_block_under_drone_counts, clear_needs_no_drone }
+
 proof fn clear_blocks_count(kind: Kind, samples: [i16], command: Command) {
   claim every block in 0..samples.size / 80 {
     if is_clear(block_of(samples, block), command) { heard_in(kind, samples, block) == command }

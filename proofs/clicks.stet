@@ -2,6 +2,8 @@
 
 part of proved
 
+import ../tracker { is_lull_before }
+
 proof fn pause_with_clicks_releases(
   sluice: Sluice?,
   samples: [i16],

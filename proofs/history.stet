@@ -3,6 +3,8 @@
 
 part of proved
 
+import ../model { due_in }
+
 proof fn history_lists_blocks(kind: Kind, samples: [i16]) {
   require samples.size % 80 == 0
   claim every block in 0..samples.size / 80 {

@@ -2,6 +2,8 @@
 
 part of proved
 
+import ../tracker { Held, held_after, is_gone }
+
 // The block that confirmed a report.
 spec fn fifth_block(due: Due) -> Int { due.start / 80 + 4 }
 

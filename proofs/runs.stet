@@ -3,6 +3,8 @@
 
 part of proved
 
+import ../tracker { lasted_in }
+
 // A command that counts in each block that it fills is reported once, if those around it are idle.
 proof fn one_report_after_idle_blocks(
   kind: Kind,
