@@ -3,13 +3,14 @@
 import ../commands { Command }
 import ../goertzel { measure }
 import ../pairs { command_in }
-import ./fourier { dot_to, signal_of, size_of_energy, unit }
+import ./fourier { signal_of, size_of_energy, unit }
 import ./lanes { Lane }
 import ./lengths { root_is_at_most, smaller_square, square_is_positive }
+import ./loudness { small_samples_add_up }
 import ./signals { blend, energy, energy_is_total, energy_of_blend }
 import ./sounds {
   Sound, compare_energies, energy_in, filter_measures, filter_picks_up, high_lane, is_nearly,
-  low_lane, noise_in,
+  is_own, low_lane, noise_in,
 }
 import ./tones { energy_of_pair }
 
@@ -53,17 +54,7 @@ pub proof fn rounding_leaves_a_block_clear(block: [i16], command: Command, sound
 
   claim is_clear(block, command)
 
-  small_samples_have_little_energy(noise_in(block, sound.signal()), 80)
-}
-
-proof fn small_samples_have_little_energy(noise: [Int], count: Int) {
-  require 0 <= count <= noise.size, every level in noise { level.abs() <= 3 * unit * unit }
-  claim dot_to(noise, noise, count) <= 9 * unit * unit * unit * unit * count
-
-  if count > 0 {
-    small_samples_have_little_energy(noise, count - 1)
-    smaller_square(noise[count - 1], 3 * unit * unit)
-  }
+  small_samples_add_up(noise_in(block, sound.signal()), 3 * unit * unit, 80)
 }
 
 proof fn clear_sound_counts(block: [i16], command: Command, sound: Sound) {
@@ -87,10 +78,6 @@ proof fn clear_sound_counts(block: [i16], command: Command, sound: Sound) {
   total_is_little_more(block, command, sound)
   smaller_square(150 * unit, sound.low.amplitude())
   smaller_square(150 * unit, sound.high.amplitude())
-}
-
-spec fn is_own(command: Command, lane: Lane) -> Bool {
-  lane == low_lane(command) or lane == high_lane(command)
 }
 
 // A lead of 13 for each tone is enough for the pair as well.

@@ -3,10 +3,10 @@
 
 import ./fourier { dot, dot_to, fourier_size, unit }
 import ./lanes { Lane, pitch_of }
-import ./lengths { root_is_at_most, smaller_square }
+import ./lengths { smaller_square }
 import ./overlaps { thousandth }
 import ./signals { blend, energy, energy_is_positive, energy_of_blend }
-import ./tones { found_in, pair_finds_no_more }
+import ./tones { filter_finds_at_most }
 
 // Whether a signal has no more energy than a tone of this amplitude.
 pub spec fn is_under(signal: [Int], amplitude: Int) -> Bool {
@@ -76,7 +76,7 @@ pub proof fn small_samples_are_under(signal: [Int], level: Int, amplitude: Int) 
   small_samples_add_up(signal, unit * level, 80)
 }
 
-proof fn small_samples_add_up(signal: [Int], most: Int, count: Int) {
+pub proof fn small_samples_add_up(signal: [Int], most: Int, count: Int) {
   require 0 <= count <= signal.size, every level in signal { level.abs() <= most }
   claim dot_to(signal, signal, count) <= most * most * count
 
@@ -94,7 +94,5 @@ pub proof fn filter_finds_no_more(signal: [Int], amplitude: Int, lane: Lane) {
   require is_under(signal, amplitude)
   claim fourier_size(signal, pitch_of(lane)) <= 1001 * thousandth() * amplitude
 
-  other = if lane < 4 { 4 } else { 0 }
-  pair_finds_no_more(signal, min(lane, other), max(lane, other))
-  root_is_at_most(found_in(signal, lane).square(), 1001 * thousandth() * amplitude)
+  filter_finds_at_most(signal, lane, 1001 * thousandth() * amplitude)
 }

@@ -4,10 +4,10 @@ import ../commands { Command }
 import ../goertzel { Energies, measure }
 import ./fourier { agrees_with_fourier, dot, fourier_size, signal_of, size_of_energy, unit, wave }
 import ./lanes { Lane, pitch_of }
-import ./lengths { product_is_within, root_is_at_most, square_is_positive, stretch, triangle }
+import ./lengths { product_is_within, square_is_positive, stretch, triangle }
 import ./overlaps { Tuning, is_near, least_pickup, limits_hold, most_pickup, thousandth }
 import ./signals { blend, dot_of_blend, energy, plus, size_of_sum }
-import ./tones { Tone, dot_with_waves, found_in, pair_finds_no_more }
+import ./tones { Tone, dot_with_waves, filter_finds_at_most }
 
 // What one sender puts on the wire during a block.
 pub spec data Sound { low: Tone, high: Tone }
@@ -17,6 +17,10 @@ pub spec fn Sound.weaker(self) -> Int { min(@low.amplitude(), @high.amplitude())
 
 pub spec fn low_lane(command: Command) -> Lane { Int(command.sluice) }
 pub spec fn high_lane(command: Command) -> Lane { Int(command.action) + 4 }
+
+pub spec fn is_own(command: Command, lane: Lane) -> Bool {
+  lane == low_lane(command) or lane == high_lane(command)
+}
 
 // Whether these are a command's tones, in tune and within 6 dB of each other.
 pub spec fn Sound.sends(self, command: Command, tuning: Tuning) -> Bool {
@@ -56,21 +60,11 @@ pub proof fn filter_measures(block: [i16], signal: [Int], amplitude: Int, lane: 
   (cosine, sine) = (wave(pitch_of(lane), :cosine), wave(pitch_of(lane), :sine))
   prove agrees_with_fourier(energy_in(measure(block), lane), block, pitch_of(lane))
 
-  noise_is_faint(noise, amplitude, lane)
+  filter_finds_at_most(noise, lane, 32 * thousandth() * amplitude)
   dot_of_blend(unit * unit, x, -1, signal, cosine)
   dot_of_blend(unit * unit, x, -1, signal, sine)
   triangle(dot(signal, cosine), dot(signal, sine), dot(noise, cosine), dot(noise, sine))
   stretch(dot(x, cosine), dot(x, sine), unit * unit, unit * unit, unit * unit, unit * unit)
-}
-
-proof fn noise_is_faint(noise: [Int], amplitude: Int, lane: Lane) {
-  require noise.size == 80, amplitude >= 0
-  require 1000 * energy(noise) <= 40 * unit * unit * (amplitude * amplitude)
-  claim fourier_size(noise, pitch_of(lane)) <= 32 * thousandth() * amplitude
-
-  other = if lane < 4 { 4 } else { 0 }
-  pair_finds_no_more(noise, min(lane, other), max(lane, other))
-  root_is_at_most(found_in(noise, lane).square(), 32 * thousandth() * amplitude)
 }
 
 // The least and the most of a sound that's in a filter's Fourier sum.

@@ -1,8 +1,8 @@
 // Ideal tones, and the most of any signal's energy that a pair of filters can find.
 
-import ./fourier { dot, unit, wave }
+import ./fourier { dot, fourier_size, unit, wave }
 import ./lanes { Lane, pitch_of }
-import ./lengths { length, square_is_positive }
+import ./lengths { length, root_is_at_most, square_is_positive }
 import ./overlaps { Tuning, is_near, limits_hold, overlap_is, thousandth }
 import ./signals { blend, dot_of_blend, energy, energy_of_blend, plus }
 
@@ -89,4 +89,14 @@ pub proof fn pair_finds_no_more(signal: [Int], low_lane: Lane, high_lane: Lane) 
   prove dot(signal, found) == low.square() + high.square()
   energy_of_pair(low, high, low_lane, high_lane, :exact)
   energy_of_blend(1002 * thousandth(), signal, -1, found)
+}
+
+// So one filter can't either, and any limit on the energy is one on its Fourier sum.
+pub proof fn filter_finds_at_most(signal: [Int], lane: Lane, most: Int) {
+  require signal.size == 80, most >= 0, 1002 * thousandth() * energy(signal) <= most * most
+  claim fourier_size(signal, pitch_of(lane)) <= most
+
+  other = if lane < 4 { 4 } else { 0 }
+  pair_finds_no_more(signal, min(lane, other), max(lane, other))
+  root_is_at_most(found_in(signal, lane).square(), most)
 }

@@ -20,7 +20,7 @@ import ./shapes {
   whole_shape,
 }
 import ./signals { blend, dot_of_blend, energy, energy_of_blend, plus, size_of_sum }
-import ./sounds { Sound, compare_energies, energy_in, high_lane, is_nearly, low_lane }
+import ./sounds { Sound, compare_energies, energy_in, high_lane, is_nearly, is_own, low_lane }
 import ./tones { Tone, energy_of_pair, found_in }
 
 // Whether a block would be clear without some drone, whose tones' amplitudes add up to at most ten
@@ -223,10 +223,6 @@ proof fn what_is_left_counts(left: Left, command: Command, sound: Sound) {
   tone_is_loud(left, command, sound, low)
   tone_is_loud(left, command, sound, high)
   pair_holds_most(left, command, sound)
-}
-
-spec fn is_own(command: Command, lane: Lane) -> Bool {
-  lane == low_lane(command) or lane == high_lane(command)
 }
 
 proof fn tone_leads(left: Left, command: Command, sound: Sound, own: Lane, rival: Lane) {
