@@ -7,8 +7,8 @@ import ../tracker { is_idle }
 import ./fourier { size_of_energy, unit, wave }
 import ./gain { left_of_blend }
 import ./leftovers {
-  block_is_left, dot_of_shaped, faint_is_exact, heard, is_left_of, left_agrees_with_fourier,
-  left_of_tone, sum_is_left, tone_is_left, total_is_heard,
+  block_is_left, faint_is_exact, heard, is_left_of, left_agrees_with_fourier, left_of_tone,
+  sum_is_left, tone_is_left, total_is_heard,
 }
 import ./lengths { smaller_square }
 import ./loudness {
@@ -18,7 +18,7 @@ import ./quiet { is_quiet }
 import ./shapes { drone_is_set_aside, left_shape }
 import ./signals { blend, energy_of_blend, plus }
 import ./sounds { energy_in, noise_in }
-import ./tones { Tone }
+import ./tones { Tone, dot_of_shaped }
 
 // An offset of any size, and any number of tones. `unit` stands for one step of a sample.
 pub spec data Drone { offset: Int, tones: List<Tone> }

@@ -10,43 +10,15 @@ import ./lengths { root_is_at_least, root_is_at_most, smaller_square, stretch }
 import ./loudness {
   fraction_is_under, is_under, one_sample_is_under_energy, small_samples_are_under, sum_is_under,
 }
-import ./shapes { Shape, left_shape, overlap_by, speck }
+import ./shapes { left_shape }
 import ./signals { blend, dot_of_blend, energy, energy_is_total, energy_of_blend, plus }
 import ./sounds { energy_in, noise_in }
-import ./tones { Tone, product_is_under_squares }
-
-// A tone's samples, if its cosine and sine have been given this shape.
-pub spec fn shaped(tone: Tone, shape: Shape) -> [Int] {
-  blend(tone.cosine, shape.cosine, tone.sine, shape.sine)
-}
+import ./tones { Tone, shaped }
 
 pub spec fn left_of_tone(tone: Tone) -> [Int] {
   require 0 <= tone.hertz <= 4000
 
   shaped(tone, left_shape(tone.hertz))
-}
-
-pub proof fn dot_with_shape(tone: Tone, a: Shape, b: Shape, least: Int, most: Int) {
-  require overlap_by(a, b, least, most)
-  claim dot(shaped(tone, a), b.cosine) == tone.cosine * dot(a.cosine, b.cosine)
-  claim dot(shaped(tone, a), b.sine) == tone.sine * dot(a.sine, b.sine)
-
-  dot_of_blend(tone.cosine, a.cosine, tone.sine, a.sine, b.cosine)
-  dot_of_blend(tone.cosine, a.cosine, tone.sine, a.sine, b.sine)
-}
-
-pub proof fn dot_of_shaped(first: Tone, a: Shape, second: Tone, b: Shape, least: Int, most: Int) {
-  require overlap_by(a, b, least, most), least >= -most
-  claim 2 * dot(shaped(first, a), shaped(second, b)).abs()
-    <= most * speck * (first.square() + second.square())
-
-  (cosines, sines) = (dot(a.cosine, b.cosine), dot(a.sine, b.sine))
-  dot_with_shape(first, a, b, least, most)
-  dot_of_blend(second.cosine, b.cosine, second.sine, b.sine, shaped(first, a))
-  product_is_under_squares(first.cosine, second.cosine, cosines, most * speck)
-  product_is_under_squares(first.sine, second.sine, sines, most * speck)
-  product_is_under_squares(first.cosine, second.cosine, -cosines, most * speck)
-  product_is_under_squares(first.sine, second.sine, -sines, most * speck)
 }
 
 // Whether `left` is what's left of a signal, apart from the rounding in the shapes of its tones,

@@ -4,9 +4,9 @@
 import ./fourier { dot, dot_to, fourier_size, unit }
 import ./lanes { Lane, pitch_of }
 import ./lengths { smaller_square }
-import ./overlaps { thousandth }
 import ./signals { blend, energy, energy_is_positive, energy_of_blend }
 import ./tones { filter_finds_at_most }
+import ./waves { thousandth }
 
 // Whether a signal has no more energy than a tone of this amplitude.
 pub spec fn is_under(signal: [Int], amplitude: Int) -> Bool {

@@ -2,8 +2,9 @@
 // picks up. The build works these out for every whole number of hertz, and the proofs about sound
 // need nothing else of sines and cosines.
 
-import ./fourier { Hertz, Level, dot, dot_to, sample_wave, unit, wave }
+import ./fourier { Hertz, wave }
 import ./lanes { Lane, pitch_of }
+import ./waves { Shape, check_overlap, mil, overlap_by, whole_shape }
 
 // How far off pitch a tone may be, and the limits that follow. All are in thousandths.
 //   kept    the least of its amplitude that its own filter picks up
@@ -15,9 +16,6 @@ pub table Tuning | tolerance: u8 | kept: u16 | beside: u16 | across: u16 | energ
   exact          | 0             | 999       | 1           | 1           | 1001        | 1
   clear          | 5             | 954       | 87          | 33          | 1016        | 51
 }
-
-// A thousandth of a tone's overlap with itself.
-pub spec fn thousandth() -> Int { 40 * unit * unit / 1000 }
 
 pub fn lowest(lane: Lane, tuning: Tuning) -> Hertz {
   pitch_of(lane) - pitch_of(lane) * Int(tuning.tolerance) / 1000
@@ -46,30 +44,25 @@ pub fn most_pickup(tone: Lane, filter: Lane, tuning: Tuning) -> Int {
   }
 }
 
-// Whether two pitches' cosines overlap by an amount in this range, and their sines do too.
-pub spec fn overlap_is(first: Int, second: Int, least: Int, most: Int) -> Bool {
-  opaque
-
-  least * thousandth() <= dot(wave(first, :cosine), wave(second, :cosine)) <= most * thousandth()
-    and least * thousandth() <= dot(wave(first, :sine), wave(second, :sine)) <= most * thousandth()
-    and dot(wave(first, :cosine), wave(second, :sine)) == 0
-    and dot(wave(first, :sine), wave(second, :cosine)) == 0
+// Whether a tone at this pitch keeps to the limits, as far as they concern one other lane.
+spec fn has_limits(hertz: Hertz, lane: Lane, other: Lane, tuning: Tuning) -> Bool {
+  tone = whole_shape(hertz)
+  overlap_by(tone, tone, 0, mil * Int(tuning.energy))
+    and overlap_by(
+      tone,
+      whole_shape(pitch_of(other)),
+      mil * least_pickup(lane, other, tuning),
+      mil * most_pickup(lane, other, tuning),
+    )
+    and if lane < 4 <= other { pairs_with(tone, other, tuning) }
 }
 
-// Whether a tone at this pitch keeps to the limits, as far as they concern one other lane.
-spec fn has_limits(hertz: Int, lane: Lane, other: Lane, tuning: Tuning) -> Bool {
-  overlap_is(hertz, hertz, 0, tuning.energy)
-    and overlap_is(
-      hertz,
-      pitch_of(other),
-      least_pickup(lane, other, tuning),
-      most_pickup(lane, other, tuning),
-    )
-    and if lane < 4 <= other {
-      every second in lowest(other, tuning)..highest(other, tuning) + 1 {
-        overlap_is(hertz, second, -Int(tuning.pair), tuning.pair)
-      }
-    }
+// Whether a tone hardly overlaps any that's near a lane's pitch.
+spec fn pairs_with(tone: Shape, other: Lane, tuning: Tuning) -> Bool {
+  most = mil * Int(tuning.pair)
+  every second in lowest(other, tuning)..highest(other, tuning) + 1 {
+    overlap_by(tone, whole_shape(second), -most, most)
+  }
 }
 
 spec fn all_have_limits(lane: Lane, other: Lane, tuning: Tuning) -> Bool {
@@ -85,7 +78,7 @@ pub spec fn flips(w: [Int]) -> Bool {
   w.size == 80 and every at in 0..40 { w[at + 40] == -w[at] }
 }
 
-pub proof fn limits_hold(hertz: Int, lane: Lane, other: Lane, tuning: Tuning) {
+pub proof fn limits_hold(hertz: Hertz, lane: Lane, other: Lane, tuning: Tuning) {
   require is_near(hertz, lane, tuning)
   claim has_limits(hertz, lane, other, tuning)
 
@@ -113,7 +106,7 @@ proof fn read_evidence(checked: CheckedLane, other: Lane, tuning: Tuning) {
 const checked_lanes = lanes.all.filter_map(check_lane)
 
 fn check_lane(lane: Lane) -> CheckedLane? {
-  Waves { cosine, sine, .. } = Waves.new(pitch_of(lane))
+  Shape { cosine, sine } = whole_shape(pitch_of(lane))
   does_flip = every at in 0..40 {
     cosine[at + 40] == -cosine[at] and sine[at + 40] == -sine[at]
   }
@@ -128,63 +121,40 @@ fn check_lane(lane: Lane) -> CheckedLane? {
 fn check_limits(lane: Lane, other: Lane, tuning: Tuning) -> Bool {
   claim if result { all_have_limits(lane, other, tuning) }
 
-  filter = Waves.new(pitch_of(other))
+  filter = whole_shape(pitch_of(other))
   (from, to) = (lowest(other, tuning), highest(other, tuning) + 1)
-  seconds = List.filled_by(to - from, at => Waves.new(from + at))
+  seconds = List.filled_by(to - from, at => whole_shape(from + at))
   for hertz in lowest(lane, tuning)..highest(lane, tuning) + 1 {
     invariant every done in lowest(lane, tuning)..hertz { has_limits(done, lane, other, tuning) }
 
-    tone = Waves.new(hertz)
-    passes = check_overlap(tone, tone, 0, tuning.energy)
+    tone = whole_shape(hertz)
+    passes = check_overlap(tone, tone, 0, mil * Int(tuning.energy))
       and check_overlap(
         tone,
         filter,
-        least_pickup(lane, other, tuning),
-        most_pickup(lane, other, tuning),
+        mil * least_pickup(lane, other, tuning),
+        mil * most_pickup(lane, other, tuning),
       )
-      and (not (lane < 4 <= other) or check_pairs(tone, seconds, from, tuning.pair))
+      and (not (lane < 4 <= other) or check_pairs(tone, other, tuning, seconds))
     if not passes { return false }
   }
 
   true
 }
 
-fn check_pairs(tone: Waves, seconds: [Waves], from: Hertz, most: u16) -> Bool {
-  claim if result {
-    every second in from..from + seconds.size { overlap_is(tone.hertz, second, -Int(most), most) }
+// `seconds` has the shape of each pitch in the other lane, so that they're only worked out once.
+fn check_pairs(tone: Shape, other: Lane, tuning: Tuning, seconds: [Shape]) -> Bool {
+  proved require seconds.size == highest(other, tuning) + 1 - lowest(other, tuning)
+  proved require every at in 0..seconds.size {
+    seconds[at] == whole_shape(lowest(other, tuning) + at)
   }
 
-  for at, second in seconds {
-    if second.hertz != from + at or not check_overlap(tone, second, -Int(most), most) {
-      return false
-    }
+  claim if result { pairs_with(tone, other, tuning) }
+
+  (from, most) = (lowest(other, tuning), mil * Int(tuning.pair))
+  for second in from..from + seconds.size {
+    if not check_overlap(tone, seconds[second - from], -most, most) { return false }
   }
 
   true
-}
-
-type Waves { hertz: Hertz, cosine: [Level; 80], sine: [Level; 80] }
-  claim @cosine == wave(@hertz, :cosine) and @sine == wave(@hertz, :sine)
-
-fn Waves.new(hertz: Hertz) -> Waves {
-  Waves { hertz, cosine: sample_wave(hertz, :cosine), sine: sample_wave(hertz, :sine) }
-}
-
-fn check_overlap(first: Waves, second: Waves, least: Int, most: Int) -> Bool {
-  claim if result { overlap_is(first.hertz, second.hertz, least, most) }
-
-  scale = i128(unit) * unit / 25
-  least * scale <= overlap(first.cosine, second.cosine) <= most * scale
-    and least * scale <= overlap(first.sine, second.sine) <= most * scale
-    and overlap(first.cosine, second.sine) == 0
-    and overlap(first.sine, second.cosine) == 0
-}
-
-fn overlap(a: [Level; 80], b: [Level; 80]) -> i128 {
-  claim result == dot(a, b)
-
-  var sum: i128 = 0
-  for at in 0..80 { sum += i128(a[at]) * b[at] }
-
-  sum
 }

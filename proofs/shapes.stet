@@ -6,23 +6,7 @@ import ./fourier { Hertz, Level, dot, dot_to, sample_wave, wave }
 import ./gain { exactly_left }
 import ./lanes { Lane, pitch_of }
 import ./overlaps { highest, is_near, lowest }
-
-type Wide = Int where -(1 << 50) <= it <= 1 << 50
-
-// What has become of a pitch's cosine and sine.
-pub data Shape { cosine: [Wide; 80], sine: [Wide; 80] }
-
-pub fn whole_shape(hertz: Hertz) -> Shape {
-  claim never panics
-  claim terminates
-  claim result.cosine == wave(hertz, :cosine) and result.sine == wave(hertz, :sine)
-
-  cosine = sample_wave(hertz, :cosine)
-  sine = sample_wave(hertz, :sine)
-  var shape = Shape { cosine: [0; 80], sine: [0; 80] }
-  for at in 0..80 { (shape.cosine[at], shape.sine[at]) = (cosine[at], sine[at]) }
-  shape
-}
+import ./waves { Shape, Wide, check_overlap, mil, overlap_by, whole_shape }
 
 pub fn left_shape(hertz: Hertz) -> Shape {
   claim never panics
@@ -82,22 +66,6 @@ pub fn stray_shape(hertz: Hertz, lane: Lane) -> Shape {
   }
 
   shape
-}
-
-// A hundred-millionth of a tone's overlap with itself.
-pub const speck = 4_000_000_000_000_000
-
-// A thousandth of it, in specks.
-pub const mil = 100_000
-
-// Whether two shapes' cosines overlap by a number of specks in this range, and their sines do too.
-pub spec fn overlap_by(a: Shape, b: Shape, least: Int, most: Int) -> Bool {
-  opaque
-
-  least * speck <= dot(a.cosine, b.cosine) <= most * speck
-    and least * speck <= dot(a.sine, b.sine) <= most * speck
-    and dot(a.cosine, b.sine) == 0
-    and dot(a.sine, b.cosine) == 0
 }
 
 // The least and the most that a filter picks up of what's left of a clear tone, in thousandths.
@@ -279,22 +247,4 @@ fn check_band(top: Hertz) -> Band? {
   offset = sample_wave(0, :cosine)
   leaves_nothing = every at in 0..80 { weighted_sum(lows.weights.rows[at], offset) == 0 }
   if leaves_nothing { Band { top } } else { none }
-}
-
-fn check_overlap(a: Shape, b: Shape, least: Int, most: Int) -> Bool {
-  claim if result { overlap_by(a, b, least, most) }
-
-  i128(least) * speck <= overlap(a.cosine, b.cosine) <= i128(most) * speck
-    and i128(least) * speck <= overlap(a.sine, b.sine) <= i128(most) * speck
-    and overlap(a.cosine, b.sine) == 0
-    and overlap(a.sine, b.cosine) == 0
-}
-
-fn overlap(a: [Wide; 80], b: [Wide; 80]) -> i128 {
-  claim result == dot(a, b)
-
-  var sum: i128 = 0
-  for at in 0..80 { sum += i128(a[at]) * b[at] }
-
-  sum
 }

@@ -5,9 +5,10 @@ import ../goertzel { Energies, measure }
 import ./fourier { agrees_with_fourier, dot, fourier_size, signal_of, size_of_energy, unit, wave }
 import ./lanes { Lane, pitch_of }
 import ./lengths { product_is_within, square_is_positive, stretch, triangle }
-import ./overlaps { Tuning, is_near, least_pickup, limits_hold, most_pickup, thousandth }
+import ./overlaps { Tuning, is_near, least_pickup, limits_hold, most_pickup }
 import ./signals { blend, dot_of_blend, energy, plus, size_of_sum }
-import ./tones { Tone, dot_with_waves, filter_finds_at_most }
+import ./tones { Tone, dot_with_shape, filter_finds_at_most }
+import ./waves { mil, thousandth, whole_shape }
 
 // What one sender puts on the wire during a block.
 pub spec data Sound { low: Tone, high: Tone }
@@ -100,10 +101,10 @@ proof fn filter_picks_up_tone(tone: Tone, lane: Lane, tuning: Tuning, filter: La
   claim if filter == lane { size >= thousandth() * tuning.kept * (tone.amplitude() - 1) }
 
   (least, most) = (least_pickup(lane, filter, tuning), most_pickup(lane, filter, tuning))
-  cosines = dot(wave(tone.hertz, :cosine), wave(pitch_of(filter), :cosine))
-  sines = dot(wave(tone.hertz, :sine), wave(pitch_of(filter), :sine))
+  (a, b) = (whole_shape(tone.hertz), whole_shape(pitch_of(filter)))
+  (cosines, sines) = (dot(a.cosine, b.cosine), dot(a.sine, b.sine))
   limits_hold(tone.hertz, lane, filter, tuning)
-  dot_with_waves(tone, pitch_of(filter), least, most)
+  dot_with_shape(tone, a, b, mil * least, mil * most)
   stretch(tone.cosine, tone.sine, cosines, sines, least * thousandth(), most * thousandth())
 }
 

@@ -3,8 +3,9 @@
 import ./fourier { dot, fourier_size, unit, wave }
 import ./lanes { Lane, pitch_of }
 import ./lengths { length, root_is_at_most, square_is_positive }
-import ./overlaps { Tuning, is_near, limits_hold, overlap_is, thousandth }
+import ./overlaps { Tuning, is_near, limits_hold }
 import ./signals { blend, dot_of_blend, energy, energy_of_blend, plus }
+import ./waves { Shape, mil, overlap_by, speck, thousandth, whole_shape }
 
 // A sine wave that fills a block, at any amplitude and phase. It's so much of the cosine at its
 // pitch plus so much of the sine, where `unit` stands for one step of a sample.
@@ -18,29 +19,32 @@ pub spec fn Tone.signal(self) -> [Int] {
   blend(@cosine, wave(@hertz, :cosine), @sine, wave(@hertz, :sine))
 }
 
-// How much of a pair of waves is in a tone.
-pub proof fn dot_with_waves(tone: Tone, hertz: Int, least: Int, most: Int) {
-  require overlap_is(tone.hertz, hertz, least, most)
-  claim dot(tone.signal(), wave(hertz, :cosine))
-    == tone.cosine * dot(wave(tone.hertz, :cosine), wave(hertz, :cosine))
-  claim dot(tone.signal(), wave(hertz, :sine))
-    == tone.sine * dot(wave(tone.hertz, :sine), wave(hertz, :sine))
-
-  (cosine, sine) = (wave(tone.hertz, :cosine), wave(tone.hertz, :sine))
-  dot_of_blend(tone.cosine, cosine, tone.sine, sine, wave(hertz, :cosine))
-  dot_of_blend(tone.cosine, cosine, tone.sine, sine, wave(hertz, :sine))
+// A tone's samples, if its cosine and sine have been given this shape.
+pub spec fn shaped(tone: Tone, shape: Shape) -> [Int] {
+  blend(tone.cosine, shape.cosine, tone.sine, shape.sine)
 }
 
-proof fn dot_of_tones(a: Tone, b: Tone, least: Int, most: Int) {
-  require overlap_is(a.hertz, b.hertz, least, most), least >= -most
-  claim 2 * dot(a.signal(), b.signal()) <= most * thousandth() * (a.square() + b.square())
+pub proof fn dot_with_shape(tone: Tone, a: Shape, b: Shape, least: Int, most: Int) {
+  require overlap_by(a, b, least, most)
+  claim dot(shaped(tone, a), b.cosine) == tone.cosine * dot(a.cosine, b.cosine)
+  claim dot(shaped(tone, a), b.sine) == tone.sine * dot(a.sine, b.sine)
 
-  cosines = dot(wave(a.hertz, :cosine), wave(b.hertz, :cosine))
-  sines = dot(wave(a.hertz, :sine), wave(b.hertz, :sine))
-  dot_with_waves(a, b.hertz, least, most)
-  dot_of_blend(b.cosine, wave(b.hertz, :cosine), b.sine, wave(b.hertz, :sine), a.signal())
-  product_is_under_squares(a.cosine, b.cosine, cosines, most * thousandth())
-  product_is_under_squares(a.sine, b.sine, sines, most * thousandth())
+  dot_of_blend(tone.cosine, a.cosine, tone.sine, a.sine, b.cosine)
+  dot_of_blend(tone.cosine, a.cosine, tone.sine, a.sine, b.sine)
+}
+
+pub proof fn dot_of_shaped(first: Tone, a: Shape, second: Tone, b: Shape, least: Int, most: Int) {
+  require overlap_by(a, b, least, most), least >= -most
+  claim 2 * dot(shaped(first, a), shaped(second, b)).abs()
+    <= most * speck * (first.square() + second.square())
+
+  (cosines, sines) = (dot(a.cosine, b.cosine), dot(a.sine, b.sine))
+  dot_with_shape(first, a, b, least, most)
+  dot_of_blend(second.cosine, b.cosine, second.sine, b.sine, shaped(first, a))
+  product_is_under_squares(first.cosine, second.cosine, cosines, most * speck)
+  product_is_under_squares(first.sine, second.sine, sines, most * speck)
+  product_is_under_squares(first.cosine, second.cosine, -cosines, most * speck)
+  product_is_under_squares(first.sine, second.sine, -sines, most * speck)
 }
 
 pub proof fn product_is_under_squares(a: Int, b: Int, factor: Int, most: Int) {
@@ -63,9 +67,10 @@ pub proof fn energy_of_pair(
 
   limits_hold(low.hertz, low_lane, high_lane, tuning)
   limits_hold(high.hertz, high_lane, low_lane, tuning)
-  dot_of_tones(low, low, 0, tuning.energy)
-  dot_of_tones(high, high, 0, tuning.energy)
-  dot_of_tones(low, high, -Int(tuning.pair), tuning.pair)
+  (a, b) = (whole_shape(low.hertz), whole_shape(high.hertz))
+  dot_of_shaped(low, a, low, a, 0, mil * Int(tuning.energy))
+  dot_of_shaped(high, b, high, b, 0, mil * Int(tuning.energy))
+  dot_of_shaped(low, a, high, b, -mil * Int(tuning.pair), mil * Int(tuning.pair))
   energy_of_blend(1, low.signal(), 1, high.signal())
 }
 

@@ -9,19 +9,19 @@ import ./drone { Drone, drone_is_left, no_drone }
 import ./fourier { dot, fourier_size, size_of_energy, unit, wave }
 import ./lanes { Lane, pitch_of }
 import ./leftovers {
-  block_is_left, dot_of_shaped, dot_with_shape, faint_is_exact, heard, is_close,
-  left_agrees_with_fourier, left_of_tone, shaped, sum_is_left, tone_is_left, total_is_heard,
+  block_is_left, faint_is_exact, heard, is_close, left_agrees_with_fourier, left_of_tone,
+  sum_is_left, tone_is_left, total_is_heard,
 }
 import ./lengths { root, smaller_square, square_is_positive, stretch }
 import ./loudness { filter_finds_no_more, is_under, sum_is_under }
-import ./overlaps { is_near, limits_hold, overlap_is, thousandth }
+import ./overlaps { is_near, limits_hold }
 import ./shapes {
-  least_left, left_shape, mil, most_left, stray_shape, tones_are_kept, tones_stray_apart,
-  whole_shape,
+  least_left, left_shape, most_left, stray_shape, tones_are_kept, tones_stray_apart,
 }
 import ./signals { blend, dot_of_blend, energy, energy_of_blend, plus, size_of_sum }
 import ./sounds { Sound, compare_energies, energy_in, high_lane, is_nearly, is_own, low_lane }
-import ./tones { Tone, energy_of_pair, found_in }
+import ./tones { Tone, dot_of_shaped, dot_with_shape, energy_of_pair, found_in, shaped }
+import ./waves { mil, overlap_by, thousandth, whole_shape }
 
 // Whether a block would be clear without some drone, whose tones' amplitudes add up to at most ten
 // times the weaker tone's.
@@ -328,7 +328,7 @@ proof fn tone_has_its_energy(tone: Tone, lane: Lane) {
 
   (cosine, sine) = (wave(tone.hertz, :cosine), wave(tone.hertz, :sine))
   limits_hold(tone.hertz, lane, lane, :exact)
-  prove overlap_is(tone.hertz, tone.hertz, 999, 1001)
+  prove overlap_by(whole_shape(tone.hertz), whole_shape(tone.hertz), 999 * mil, 1001 * mil)
   energy_of_blend(tone.cosine, cosine, tone.sine, sine)
   mul_monotonic(999 * thousandth(), energy(cosine), tone.cosine * tone.cosine)
   mul_monotonic(999 * thousandth(), energy(sine), tone.sine * tone.sine)
