@@ -1,12 +1,15 @@
 # sluicetone
-A Stet package that lets simulated irrigation sluices recognise two-tone commands on a wire shared
-with chatter and pump noise. Feed it 16-bit samples, taken 8,000 times a second, and it reports each
-command with the time it began. It uses integers alone, keeps under one block of 80 samples and a
-few counters, and gets through an hour of audio in about 0.08 s (0.2 s if fed a sample at a time).
-A pumpside detector, which also hears beside a running pump, takes about 0.5 s (0.7 s).
+This Stet package lets simulated irrigation sluices recognise two-tone commands, such as "north
+open", on a wire that they share with chatter and pump noise. You feed a detector 16-bit samples,
+taken 8,000 times a second, and it reports each command with the time it began.
+
+A detector uses integers alone, and keeps under one block of 80 samples and a few counters. It gets
+through an hour of audio in about 0.08 s, or 0.2 s if it's fed a sample at a time. A pumpside
+detector, which also hears beside a running pump, takes about 0.5 s, or 0.7 s.
 
 ## Using it
-Add it to your program with `stet add PATH/TO/THIS/FOLDER farm/sluicetone`.
+In your program's folder, add the package with `stet add PATH/TO/THIS/FOLDER farm/sluicetone`. Then
+save this as src/main.stet.
 
 ```stet
 import farm/sluicetone { Command, Detector }
@@ -22,10 +25,16 @@ fn main() {
   var detector = Detector.new()
   for piece in samples.chunks(256) {
     for report in detector.feed(piece) {
-      Console.print("{report.start_time()}: {report.command}")  // 500ms: north open
+      Console.print("{report.start_time()}: {report.command}")
     }
   }
 }
+```
+
+`stet run src/main.stet` prints the one command that was heard.
+
+```text
+500ms: north open
 ```
 
 A report has a `command`, with its `sluice` and `action`, and a `start`, in samples since the first
@@ -50,11 +59,7 @@ afterwards. It's as fast as the others, and its reports are as prompt, with a `s
 counted from the first sample that was fed. Wherever this page says that a command is reported, for
 such a detector that means a command for its sluice.
 
-Three programs come with it. Build one with `stet build demo/main.stet -o tmp/demo`, and so on.
-demo/main.stet is a longer example, survey/main.stet prints the noise figures below in about a
-minute, and test/hour.stet times an hour of audio.
-
-## Commands
+## What a sender has to do
 A command is a sluice's tone and an action's tone together, usually for 100 ms.
 
 | Sluice | Hz | Action | Hz |
@@ -64,14 +69,108 @@ A command is a sluice's tone and an action's tone together, usually for 100 ms.
 | south | 1700 | hold | 2900 |
 | west | 1900 | flush | 3100 |
 
+A command is **clear** if it meets the first four of these conditions. A clear command is reported
+exactly once, so long as you leave the pause that the fifth asks for.
+1. **Length.** It lasts at least 60 ms. A burst of 40 ms or less on a quiet wire is **too short**,
+   and is ignored. One in between may go either way.
+2. **Pitch.** Each tone is within 0.5% of its pitch.
+3. **Level.** The tones are within 6 dB of each other, and each has an amplitude of 150 or more, out
+   of 32,767. Nothing clips, so **senders mustn't overload the wire.**
+4. **Noise.** Any noise is at least 30 dB below the weaker tone in each block of 10 ms. Most
+   commands get through far more than that, as the noise figures below show.
+5. **Pauses.** Leave 50 ms of quiet before you repeat a command. If the pause may have a click,
+   leave 70 ms. If it may have several, which begin at least 40 ms apart, leave 100 ms. A different
+   command needs no pause, and a dropout of 20 ms doesn't repeat a command.
+
+The wire is **quiet** while no sample is over 10 steps from zero. A **click** is any sound of 5 ms
+or less.
+
+### Beside a pump
+**Drone** is a steady offset, and any steady tones of 400 Hz or less. A command is **clear under
+drone** if:
+- it would be clear without the drone,
+- the amplitudes of the drone's tones add up to at most ten times its weaker tone's, whatever the
+  offset is,
+- the drone is unchanged from 50 ms before it to 10 ms after,
+- no other sound within 10 ms of it is louder than it is, and
+- nothing clips.
+
+A pumpside detector reports such a command exactly once, as it does a clear one, at most 60 ms after
+it began. A wire that's quiet apart from such drone is as good as quiet. Two senders who would each
+be clear under drone aren't **crossed**, which means that one's sluice never carries out the other's
+action. Drone alone is never reported, so long as it doesn't clip.
+
+A **mild whistle** is one steady tone that's at least 400 Hz from both of a clear command's tones,
+with at most twice the amplitude of its weaker one. A detector holds a command that it has reported,
+so as not to report it again. For a pumpside detector, a mild whistle doesn't keep it held through a
+pause of 50 ms or more, and doesn't release it while its tones go on unchanged. That's so with no
+drone, and under unchanging drone of up to thirty times the weaker tone, if nothing clips and
+there's no other sound.
+
+## Limits
+These apply to both kinds of detector, unless they name one. tests/limits.tests has examples.
+
+**A command can be late or lost.**
+- Noise can hide a command. If it covers only the beginning, the start is late by 10 ms or more.
+- A click in the middle of a command can make it late, or lose it. One loud sample in the fifth
+  block of a 100 ms command can make its start 50 ms late, and a click that touches the sixth block
+  too can lose it.
+- A pump, mains hum or a steady offset hides commands from a plain detector if it's nearly as loud
+  as they are, since it's energy like any other noise.
+- A pump that starts or stops during a command may hide it from a pumpside detector. So may drone
+  that makes the wire clip.
+- The noise figures are for one noise at a time, and don't carry over to a pump and hiss together. A
+  pumpside detector loses nearly every command that's as loud as a pump and 6 dB above hiss, though
+  neither hides any alone.
+- Clipping can lose a command. At four times full volume, some are lost.
+
+**A command that's sent twice can be reported only once.**
+- That happens if some noise carries both its tones through the pause, even if it was clear both
+  times. Chatter can do so. Noise that's much louder than a faint command can hold it for a minute
+  or more, and so lose even a loud repeat.
+- A repeat can be lost to one loud click in a pause of under 70 ms, or to clicks that are under 40
+  ms apart.
+- To a detector for one sluice, another sluice's command is like any noise, so one that fills the
+  pause loses the repeat if it carries both its tones. It can if it's off pitch and much louder,
+  whatever its action: "west close" at 0.5% flat does that to a "south open" of a tenth its
+  amplitude. Leaving 50 ms of quiet before the repeat avoids it.
+
+**A command that's sent once can be reported again.**
+- A faint echo can repeat a command. So can two senders of it whose tones beat.
+- A whistle that isn't mild, because it's louder or close to one of the tones, can repeat a long
+  command. For example, 1102 Hz beats with north's tone, and cancels it for a while.
+- Chatter can repeat a command by weakening one of its tones for four blocks.
+- If a louder sender's command is reported in the middle of a long one, the long one is reported
+  again afterwards. A detector for one sluice reports it once, if the louder one is for another.
+- Two dropouts that add up to 40 ms or more can look like a pause with a click, and so repeat a
+  command. That's if only about 20 ms or less is between them, and it doesn't count there.
+
+**A burst that's too short can be reported.**
+- Next to other sounds that share one of its tones, a burst has to be 30 ms or less to be sure of
+  being ignored.
+- However short they are, bursts of the same command that are close together may be reported, as one
+  command with dropouts.
+
+**A command that nobody sent can be reported.**
+- A block that clips still counts, and two senders who each overload the wire can be crossed, so that
+  one's sluice carries out the other's action.
+- Three senders at once can make a command, even if nothing clips.
+- A tone that's 3% off pitch can count. So one note with its octave is "north open" if it's near
+  1135 Hz, and "east close" if it's near 1265 Hz.
+- The survey's voices imitated nothing, but they're synthetic vowels. Real speech, singing or music
+  may do worse.
+
+## The exact rules
+### Counting
 Eight Goertzel filters measure each block of 10 ms. A command **counts** in a block when:
 - its two tones hold at least 60% of the block's energy,
 - neither has over six times the other's energy,
-- each has over six times the energy of any other tone in its column,
+- each has over six times the energy of any other tone in its column of the table of tones,
 - together they have over 13 times the energy of the two columns' runners-up together, and
 - each has an energy of 400,000, which is an amplitude of 100 out of 32,767, or more.
 
-It's **reported** when it has counted in five blocks in a row. It's then **held**, and isn't
+### Reporting and holding
+A command is **reported** when it has counted in five blocks in a row. It's then **held**, and isn't
 reported again while it's held. It's **still sounding** in a block if:
 - it counts there, or
 - each of its two tones has at least an eighth of its **held energy**, which is what it had in the
@@ -84,42 +183,10 @@ of 25. A held command is **released** as soon as:
   idle, apart from at most one block or two side by side, or
 - a different command is reported.
 
-So leave 50 ms of quiet before you repeat a command. A different one needs no pause. A **click** is
-any sound of 5 ms or less. If the pause may have one, leave 70 ms. If it may have several, which
-begin at least 40 ms apart, leave 100 ms. A dropout of 20 ms doesn't repeat a command.
+A detector for one sluice doesn't report another sluice's command, so that releases the held one
+only as any noise would.
 
-Holding has these limits:
-- If a command is sent twice, and some noise carries both its tones through the pause, it's reported
-  once, even if it was clear both times. Noise that's much louder than a faint command can hold it
-  for a minute or more, and so lose even a loud repeat.
-- A faint echo can repeat a command. So can two senders of it whose tones beat.
-- If a louder sender's command is reported in the middle of a long one, the long one is reported
-  again afterwards.
-- Two dropouts that add up to 40 ms or more can look like a pause with a click, and so repeat a
-  command. That's if only about 20 ms or less is between them, and it doesn't count there.
-
-A detector for one sluice doesn't report another sluice's command, so to it that's like any noise.
-It reports a long command once, even if a louder one for another sluice comes in the middle. And a
-command that's sent twice, with only another sluice's between, is reported once if that one carries
-both its tones. It can if it's off pitch and much louder, whatever its action: "west close" at 0.5%
-flat does that to a "south open" of a tenth its amplitude. Leaving 50 ms of quiet avoids it.
-
-A command is **clear** if it lasts at least 60 ms, and its tones are within 0.5% of their pitch and
-6 dB of each other, with amplitudes of 150 or more and no clipping. Any noise has to be 30 dB below
-the weaker tone in each block. A burst of 40 ms or less on a quiet wire is **too short**, and one in
-between may go either way. Next to other sounds that share one of its tones, a burst has to be 30 ms
-or less to be sure of being ignored. But however short they are, bursts of the same command that are
-close together may be reported, as one command with dropouts.
-
-**Senders mustn't overload the wire.** A block that clips still counts, and two senders who each
-overload the wire can be crossed, so that one's sluice carries out the other's action.
-
-A command that nobody sent can be reported in two more ways:
-- Three senders at once can make one, even if nothing clips.
-- A tone that's 3% off pitch can count. So one note with its octave is "north open" if it's near
-  1135 Hz, and "east close" if it's near 1265 Hz.
-
-## Beside a pump
+### What a pumpside detector measures
 A pumpside detector can **set aside** a block's low sounds. It finds the best fit to the block's 80
 samples, by least squares, from these, each at any amplitude and phase:
 - an offset, and waves at 100, 200, 250, 300, 350, 400, 500, 600 and 700 Hz, which it subtracts, and
@@ -145,30 +212,7 @@ their energies as follows, since drone can imitate or cancel a tone in the whole
 - In any other block, both tones are measured in what the detector goes by. Setting low sounds aside
   blurs the others into the tones, so what's left is no guide under a loud whistle.
 
-**Drone** is a steady offset, and any steady tones of 400 Hz or less. A command is **clear under
-drone** if:
-- it would be clear without the drone,
-- the amplitudes of the drone's tones add up to at most ten times its weaker tone's, whatever the
-  offset is,
-- the drone is unchanged from 50 ms before it to 10 ms after,
-- no other sound within 10 ms of it is louder than it is, and
-- nothing clips.
-
-A pumpside detector reports such a command exactly once, as it does a clear one, at most 60 ms after
-it began. A wire that's quiet apart from such drone is as good as quiet, and two senders who would
-each be clear under drone aren't crossed. Drone alone is never reported, so long as it doesn't clip.
-
-A **mild whistle** is one steady tone that's at least 400 Hz from both of a clear command's tones,
-with at most twice the amplitude of its weaker one. Once the command is reported, such a whistle
-doesn't keep it held through a pause of 50 ms or more, and doesn't release it while its tones go on
-unchanged. That's so with no drone, and under unchanging drone of up to thirty times the weaker
-tone, if nothing clips and there's no other sound.
-
-A pumpside detector has two more limits:
-- A pump that starts or stops during a command may hide it.
-- So may drone that makes the wire clip.
-
-## Noise
+## Noise figures
 The survey sends 2,000 commands of 100 ms through each kind of noise, at each margin between their
 RMS levels. Its detectors have no sluice named. These are the shares that were **hidden**.
 
@@ -193,32 +237,25 @@ None was repeated or taken for another. Noise that covers a command's beginning 
 late by 10 ms or more. At 6 dB above chatter, that happened to 6% of a plain detector's commands and
 5% of a pumpside detector's. It happened to 28% at worst, at 3 dB above hiss.
 
-These figures are for one noise at a time, and don't carry over to a pump and hiss together. A
-pumpside detector loses nearly every command that's as loud as a pump and 6 dB above hiss, though
-neither hides any alone.
-
-It also sends 2,000 commands through chatter in each of two ways, to see how well they're held.
+The survey also sends 2,000 commands through chatter in each of two ways, to see how they're held.
 
 | Command above chatter by | 12 dB | 6 dB | 0 dB |
 |-|-:|-:|-:|
 | One of a second is repeated, plain | 0 | 0 | 0.1% |
 | One of a second is repeated, pumpside | 0 | 0 | 0 |
-| One of 100 ms that's sent twice, 50 ms apart, is reported twice, plain | 98.6% | 79.05% | 28.7% |
-| One of 100 ms that's sent twice, 50 ms apart, is reported twice, pumpside | 98.85% | 83% | 36.65%
-|
+| One of 100 ms, sent twice 50 ms apart, is reported twice, plain | 98.6% | 79.05% | 28.7% |
+| One of 100 ms, sent twice 50 ms apart, is reported twice, pumpside | 98.85% | 83% | 36.65% |
 
-Chatter can repeat a command by weakening one of its tones for four blocks. One that's sent twice
-isn't reported twice if either time is hidden, or if chatter carries both its tones in the pause.
+A command that's sent twice isn't reported twice if either time is hidden, or if it's still held.
 
 In the survey, 5 hours of each noise alone **imitated** no command, for either kind of detector, and
-nor did 5 hours of chatter with an equally loud pump. The voices are synthetic vowels, so real
-speech, singing or music may do worse.
+nor did 5 hours of chatter with an equally loud pump.
 
 ## What's proved
 All of this holds with or without a sluice named. For a detector for one sluice, a promise to report
 a command covers only that sluice's commands.
 
-**Of any samples,** for both kinds of detector:
+These hold **of any samples,** for both kinds of detector.
 - No accumulator overflows, even at full volume, and nothing else in measuring a block does. `feed`
   can panic only after 285,000 years of audio, or if memory for its reports runs out.
 - Each tone's energy agrees with a direct Fourier calculation at that tone's pitch, to within one
@@ -239,8 +276,7 @@ a command covers only that sluice's commands.
 - `feed` always returns, unless it panics as above.
 - `start_time` is exactly 125 µs for each sample before the `start`, for the first 36,000 years.
 
-**Of sounds,** at any phase and any alignment with the blocks. Here the wire is **quiet** while no
-sample is over 10 steps from zero.
+These hold **of sounds,** at any phase and any alignment with the blocks.
 - A clear command is reported exactly once, with its start right to within 10 ms, if the wire is
   quiet for 50 ms before it and stays quiet after it. Anything may have come earlier, so a command
   that's sent again after 50 ms of quiet is reported again. That holds for both kinds.
@@ -259,14 +295,11 @@ sample is over 10 steps from zero.
   has to be 30 dB below both tones of one who's sending, and the wire has to be quiet when neither
   is.
 
-Without such a pause, it isn't proved that a clear command is reported. A repeat can be lost to one
-loud click in a pause of under 70 ms, or to clicks that are under 40 ms apart. A detector for one
-sluice can also lose it to another sluice's command in the pause.
+Without one of those pauses before it, it isn't proved that a clear command is reported.
 
 The proofs of sounds cover only pitches that are whole numbers of hertz, in drone too. They and the
 Fourier calculation use a table of sines and cosines, rounded to eleven places, and the build works
-out the sums that they need of it. The laws are in proved.stet, and the reasoning about sound is in
-proofs/.
+out the sums that they need of it.
 
 ## What's only tested
 The tests of sounds are of detectors with no sluice named, unless they say otherwise.
@@ -296,13 +329,29 @@ The tests of sounds are of detectors with no sluice named, unless they say other
 - A dropout of 20 ms doesn't repeat a command. Nor do several, if it counts between them, and nor do
   two that have 10, 30, 40 or 130 ms between them while a whistle covers it.
 - A plain detector still hears a command whose tones are equally loud at twice full volume, and so
-  clipped. At four times, some are lost.
-- The noise figures. test/noise_figures.sh measures them again, and fails if this page differs. It
-  listens to only ten minutes of the pump, alone and with chatter, and slow/pump.stet listens to all
-  five hours of both.
+  clipped.
+- The noise figures are measured. test/noise_figures.sh measures them again, and fails if this page
+  differs. It listens to only ten minutes of the pump, alone and with chatter, and slow/pump.stet
+  listens to all five hours of both.
 - A detector's whole state fits in 512 bytes. The compiler checks that it can't own any other
   memory, so that size can't grow.
 - Detection uses integers alone: test/integers.sh finds no floating-point arithmetic in its x86-64
   machine code. It needs objdump, and is skipped without it. The fit uses floating point, but only
   while the package is built, to make a table of 25 KB that all pumpside detectors share.
-- The speed and the simulated wire.
+- An hour of audio takes under five seconds, and the simulated wire adds the signals that it's asked
+  to.
+
+## Working on the package
+`stet prove --thorough` proves the claims, and `stet test --thorough --scripts` runs the tests.
+NOTES.md has the rules that a change must keep.
+
+- sluicetone.stet gathers samples into blocks. kinds.stet measures each one, with the filters in
+  goertzel.stet and the fit in lows.stet. pairs.stet says what counts in it, and tracker.stet
+  confirms, holds and releases commands.
+- proved.stet states the laws, and proofs/README.md says where to start on the reasoning.
+- The tests of what a detector hears are in tests/, by subject. They draw their wires with
+  tests/sounds.tests, and listen with tests/listening.tests. A module's own tests are beside it.
+
+Three programs come with it. Build one with `stet build demo/main.stet -o tmp/demo`, and so on.
+demo/main.stet is a longer example, survey/main.stet prints the noise figures below in about a
+minute, and test/hour.stet times an hour of audio.

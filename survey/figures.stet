@@ -95,7 +95,7 @@ fn hides_too_many(outcome: Outcome, outcomes: [Outcome]) -> Bool {
 
 table caption(sending: Sending) -> Str {
   :long  => "One of a second is repeated"
-  :twice => "One of 100 ms that's sent twice, 50 ms apart, is reported twice"
+  :twice => "One of 100 ms, sent twice 50 ms apart, is reported twice"
 }
 
 // What it has to say about the commands that were held through chatter.
