@@ -35,8 +35,8 @@ pub proof fn tone_is_left(tone: Tone) {
 
   (cosine, sine) = (wave(tone.hertz, :cosine), wave(tone.hertz, :sine))
   left_of_blend(tone.cosine, cosine, tone.sine, sine)
-  smaller_square(tone.cosine, tone.amplitude())
-  smaller_square(tone.sine, tone.amplitude())  // As for the cosine.
+  smaller_square(tone.cosine, tone.amplitude())  // It's no larger than the amplitude.
+  smaller_square(tone.sine, tone.amplitude())    // As for the cosine.
   prove every at in 0..80 {
     (exactly_left(tone.signal())[at] - one * left_of_tone(tone)[at]).abs()
       <= 2 * one * tone.amplitude()

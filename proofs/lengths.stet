@@ -63,16 +63,16 @@ pub proof fn stretch(x: Int, y: Int, a: Int, b: Int, least: Int, most: Int) {
   smaller_square(a, most)
   smaller_square(b, most)
   mul_monotonic(a * a, most * most, x * x)
-  mul_monotonic(b * b, most * most, y * y)
-  mul_monotonic(x * x + y * y, size * size, most * most)
+  mul_monotonic(b * b, most * most, y * y)                // As for x.
+  mul_monotonic(x * x + y * y, size * size, most * most)  // So does their sum.
   root_is_at_most(square, most * size)
   if least >= 0 and size > 0 {
     smaller_square(least, a)
     smaller_square(least, b)
-    mul_monotonic(least * least, a * a, x * x)
-    mul_monotonic(least * least, b * b, y * y)
+    mul_monotonic(least * least, a * a, x * x)  // The least goes the same way.
+    mul_monotonic(least * least, b * b, y * y)  // As for x.
     mul_monotonic((size - 1) * (size - 1), x * x + y * y, least * least)
-    root_is_at_least(square, least * (size - 1))
+    root_is_at_least(square, least * (size - 1))  // The 1 is for rounding the length up.
   }
 }
 

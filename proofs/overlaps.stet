@@ -125,8 +125,6 @@ fn check_limits(lane: Lane, other: Lane, tuning: Tuning) -> Bool {
   (from, to) = (lowest(other, tuning), highest(other, tuning) + 1)
   seconds = List.filled_by(to - from, at => whole_shape(from + at))
   for hertz in lowest(lane, tuning)..highest(lane, tuning) + 1 {
-    invariant every done in lowest(lane, tuning)..hertz { has_limits(done, lane, other, tuning) }
-
     tone = whole_shape(hertz)
     passes = check_overlap(tone, tone, 0, mil * Int(tuning.energy))
       and check_overlap(

@@ -277,6 +277,8 @@ proof fn pair_holds_most(left: Left, command: Command, sound: Sound) {
   dot_of_blend(1, low.signal(), 1, high.signal(), x)
   filter_finds_tone(x, low, low_lane(command))
   filter_finds_tone(x, high, high_lane(command))
+
+  // The two tones' Fourier sums have 89.4% of the energy, which leaves room for rounding.
   prove 894 * thousandth() * energy(x)
     <= found_in(x, low_lane(command)).square() + found_in(x, high_lane(command)).square()
   tone_is_loud(left, command, sound, low_lane(command))
