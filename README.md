@@ -152,8 +152,8 @@ These apply to both kinds of detector, unless they name one. tests/limits.tests 
   command with dropouts.
 
 **A command that nobody sent can be reported.**
-- A block that clips still counts, and two senders who each overload the wire can be crossed, so that
-  one's sluice carries out the other's action.
+- A block that clips still counts, and two senders who each overload the wire can be crossed, so
+  that one's sluice carries out the other's action.
 - Three senders at once can make a command, even if nothing clips.
 - A tone that's 3% off pitch can count. So one note with its octave is "north open" if it's near
   1135 Hz, and "east close" if it's near 1265 Hz.
@@ -263,8 +263,8 @@ These hold **of any samples,** for both kinds of detector.
   it's too loud for 16 bits.
 - A detector for one sluice never reports another sluice's command, and its sluice never changes.
 - A plain detector goes by each whole block, and sets nothing aside.
-- Given the energies that a detector goes by, a command counts exactly when the five rules above say
-  so. That a pumpside detector asks for 87.5% of what's left, and not 60%, is only tested.
+- Given the energies that a detector goes by, a command counts exactly when the five rules for
+  counting say so. That a pumpside detector asks for 87.5% of what's left is only tested.
 - If those energies come from two senders, with different sluices and actions, and each one's tones
   measure within 6 dB, then one's sluice never counts with the other's action.
 - When a command begins to count, and goes on for five blocks or more, it's reported exactly once in
@@ -309,7 +309,7 @@ The tests of sounds are of detectors with no sluice named, unless they say other
 - A clear command is also reported once if its pitches aren't whole numbers of hertz, even when it's
   sent again after 50 ms of quiet, or if a different command comes straight before or after it.
 - Two senders make up no command that neither sent, even if their sum clips, so long as each would
-  be clear alone. Senders who each clip the wire by themselves can be crossed.
+  be clear alone.
 - A pumpside detector ignores a command of 40 ms or less, and doesn't cross two senders, with or
   without drone.
 - What's left is what the fit above leaves, and a pumpside detector asks for 87.5% of it. It chooses
@@ -353,5 +353,5 @@ NOTES.md has the rules that a change must keep.
   tests/sounds.tests, and listen with tests/listening.tests. A module's own tests are beside it.
 
 Three programs come with it. Build one with `stet build demo/main.stet -o tmp/demo`, and so on.
-demo/main.stet is a longer example, survey/main.stet prints the noise figures below in about a
+demo/main.stet is a longer example, survey/main.stet prints the noise figures above in about a
 minute, and test/hour.stet times an hour of audio.
